@@ -1,0 +1,125 @@
+// All of a student's lessons, and which of them need which.
+import json { Json }
+import text_search
+import ./lesson { Lesson, LessonId, QuartersDone, Status }
+
+pub type Refusal = no_such_lesson | circular
+
+// The lessons are in the student's own order, with those that matter most at the front.
+pub type Course { pub readonly lessons: List<Lesson> = [], next_id: LessonId = 1 }
+  // An id names one lesson, and is never used again.
+  // allow(slow-guard): A board has a few hundred lessons at most, since they're typed by hand.
+  claim every later in 0..@lessons.size {
+    every earlier in 0..later { @lessons[earlier].id != @lessons[later].id }
+  }
+  claim every lesson in @lessons { lesson.id < @next_id }
+
+pub Course is Json
+
+pub fn Course.new() -> Course { Course {} }
+
+pub fn Course.find(self, id: LessonId) -> Lesson? {
+  @lessons.first_where(lesson => lesson.id == id)
+}
+
+fn Course.position(self, id: LessonId) -> Size {
+  @lessons.find_where(lesson => lesson.id == id) else fail Refusal.no_such_lesson
+}
+
+// The subjects, in the order that they were first used, which dragging doesn't change.
+pub fn Course.subjects(self) -> List<Text> {
+  var subjects = List<Text>()
+  for lesson in @lessons.sorted_by(lesson => lesson.id) {
+    if not subjects.has(lesson.subject) { subjects.push(lesson.subject) }
+  }
+
+  subjects
+}
+
+// The lessons that `lesson` names as its prerequisites, and that aren't learned yet.
+pub fn Course.unlearned_needs(self, lesson: Lesson) -> List<Lesson> {
+  @lessons.filter(other => lesson.needs.has(other.id) and not other.is_learned())
+}
+
+// The lessons that name this one as a prerequisite.
+pub fn Course.needing(self, id: LessonId) -> List<Lesson> {
+  @lessons.filter(lesson => lesson.needs.has(id))
+}
+
+// Every lesson that rests on this one, however many steps away it is.
+pub fn Course.resting_on(self, id: LessonId) -> Set<LessonId> {
+  var found = Set<LessonId>(), to_visit: List<LessonId> = [id]
+  while to_visit.pop() is some(visited) {
+    for lesson in @lessons {
+      if lesson.needs.has(visited) and found.add(lesson.id) { to_visit.push(lesson.id) }
+    }
+  }
+
+  found
+}
+
+// Spells a lesson's subject as the other lessons do. Otherwise "Matemática" could pass for a second
+// subject beside "matematica".
+fn Course.usual_spelling(self, lesson: Lesson) -> Text {
+  folded = text_search.fold(lesson.subject)
+  for other in @lessons {
+    if other.id != lesson.id and text_search.fold(other.subject) == folded { return other.subject }
+  }
+
+  lesson.subject
+}
+
+// A prerequisite may have been removed, in another tab, while the lesson was being written.
+fn Course.tidied(self, lesson: Lesson) -> Lesson {
+  needs = lesson.needs.filter(need => @lessons.any(other => other.id == need))
+  Lesson { ..lesson, subject: @usual_spelling(lesson), needs }
+}
+
+// Adds a lesson at the end, under a new id.
+pub fn Course.add(edit self, lesson: Lesson) -> ignorable LessonId {
+  id = @next_id
+  added = @tidied(Lesson { ..lesson, id })
+  @lessons.push(added)
+  @next_id += 1
+  id
+}
+
+// Replaces the details of the lesson that has this one's id, and keeps its status and progress.
+pub fn Course.revise(edit self, lesson: Lesson) {
+  claim if fails { identical(self, old self) }
+
+  at = @position(lesson.id)
+  later = @resting_on(lesson.id)
+  if lesson.needs.any(need => need == lesson.id or later.has(need)) { fail Refusal.circular }
+  @lessons[at] = Lesson {
+    ..@tidied(lesson),
+    status: @lessons[at].status,
+    quarters_done: @lessons[at].quarters_done,
+  }
+}
+
+// Takes a lesson off the board. The lessons that needed it no longer do.
+pub fn Course.remove(edit self, id: LessonId) {
+  @lessons.remove(@position(id))
+  @lessons =
+    @lessons.map(lesson => Lesson { ..lesson, needs: lesson.needs.filter(need => need != id) })
+}
+
+// Puts a lesson just ahead of another, or at the end if there's no such lesson.
+pub fn Course.place(edit self, id: LessonId, before: LessonId?) {
+  moved = @lessons.remove(@position(id))
+  at = @lessons.find_where(lesson => lesson.id == before) else @lessons.size
+  @lessons.insert(at, moved)
+}
+
+pub fn Course.set_status(edit self, id: LessonId, status: Status) {
+  @lessons[@position(id)].status = status
+}
+
+pub fn Course.set_progress(edit self, id: LessonId, quarters_done: QuartersDone) {
+  @lessons[@position(id)].quarters_done = quarters_done
+}
+
+pub fn Course.set_reference(edit self, id: LessonId, is_reference: Bool) {
+  @lessons[@position(id)].is_reference = is_reference
+}

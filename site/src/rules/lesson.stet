@@ -1,0 +1,67 @@
+// A lesson, and how far along it is.
+import json { Json }
+
+pub const max_size = 100_000
+pub const max_minutes = 6000
+
+pub type Megabytes = Decimal(2)
+pub type FileSize = Megabytes where 0 < it <= max_size
+pub type StudyMinutes = Int where 1 <= it <= max_minutes
+pub type QuartersDone = Int where 0 <= it <= 3
+pub type LessonId = Int
+
+// The board's four columns.
+pub type Stage = wanted | on_phone | studying | learned
+
+// A status says more than its column does. A learned lesson stays on the board once its file is
+// deleted, since later lessons still rest on it.
+pub table Status | stage: Stage | has_file: Bool {
+  wanted         | :wanted      | false
+  on_phone       | :on_phone    | true
+  studying       | :studying    | true
+  stuck          | :studying    | true
+  learned        | :learned     | true
+  deleted        | :learned     | false
+}
+
+pub data Lesson {
+  key id: LessonId = 0,
+  title: Text,
+  subject: Text,
+  size: FileSize,
+  minutes: StudyMinutes,
+  needs: List<LessonId> = [],
+  link: Text = "",
+  is_reference: Bool = false,
+  status: Status = :wanted,
+  quarters_done: QuartersDone = 0,
+}
+
+pub Lesson is Json
+
+pub fn Lesson.is_learned(self) -> Bool {
+  claim result == (@status is :learned | :deleted)
+
+  @status.stage == :learned
+}
+
+pub fn Lesson.has_file(self) -> Bool {
+  claim result == (@status is not :wanted | :deleted)
+
+  @status.has_file
+}
+
+// This rounds up, so that an unfinished lesson always has some time left.
+pub fn Lesson.minutes_left(self) -> Int {
+  claim (result == 0) == @is_learned()
+  claim 0 <= result <= @minutes
+
+  if @is_learned() { 0 } else { (@minutes * (4 - @quarters_done)).ceil_div(4) }
+}
+
+test "the time that's left follows the progress" {
+  lesson = Lesson { title: "Fractions", subject: "Math", size: 1, minutes: 50 }
+  expect lesson.minutes_left() == 50
+  expect Lesson { ..lesson, quarters_done: 3 }.minutes_left() == 13
+  expect Lesson { ..lesson, status: :deleted }.minutes_left() == 0
+}
