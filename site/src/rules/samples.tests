@@ -1,6 +1,9 @@
 // Helpers that the rules' tests share.
+import time
+import ./board { Board }
 import ./course { Course }
 import ./lesson { FileSize, Lesson, LessonId, Status, StudyMinutes }
+import ./trip { Amount, DaysApart, Trip }
 
 // A title's first letter is its subject, so "M1" and "M2" are in one subject and "E1" in another.
 pub fn sample(
@@ -22,3 +25,15 @@ pub fn course_of(lessons: [Lesson]) -> Course {
 }
 
 pub fn titles(lessons: [Lesson]) -> Text { lessons.map(lesson => lesson.title).join(" ") }
+
+pub fn january(day: Int) -> time.Date { time.Date.of(2027, 1, day) else panic("no such day") }
+
+// The trip is on January 10, and she studies for an hour a day.
+pub fn board_of(
+  lessons: [Lesson],
+  data: Amount = 1000,
+  space: Amount = 1000,
+  days: DaysApart = 7,
+) -> Board {
+  Board(course_of(lessons), Trip { day: january(10), days_apart: days, allowance: data }, space, 60)
+}

@@ -1,0 +1,118 @@
+// Everything that the page saves. Each change to a lesson goes through here, so that the free space
+// and the data follow the files that come and go.
+import json { Json }
+import ./course { Course, Refusal }
+import ./lesson { Lesson, LessonId, Megabytes, QuartersDone, Stage, Status }
+import ./trip { Amount, Download, Trip }
+
+pub const max_daily_minutes = 720
+
+pub type DailyMinutes = Int where 1 <= it <= max_daily_minutes
+
+pub type Board {
+  pub readonly course: Course,
+  pub trip: Trip,
+  // This goes below zero if she stores more than she said there was room for, so that taking the
+  // lesson off again doesn't make up space.
+  pub readonly space: Megabytes,
+  pub daily_minutes: DailyMinutes,
+  // Whether the list goes on past the work that she needs, as suits data that expires.
+  pub uses_spare_data: Bool = false,
+  pub is_example: Bool = false,
+}
+
+pub Board is Json
+
+pub fn Board.new(
+  course: Course,
+  trip: Trip,
+  free_space: Amount,
+  daily_minutes: DailyMinutes,
+) -> Board {
+  Board { course, trip, space: free_space, daily_minutes }
+}
+
+pub fn Board.free_space(self) -> Megabytes { max(0, @space) }
+
+pub fn Board.set_free_space(edit self, amount: Amount) { @space = amount }
+
+// The most that can still be downloaded on this trip.
+pub fn Board.budget(self) -> Megabytes { min(@trip.data_left(), @free_space()) }
+
+fn Board.lesson(self, id: LessonId) -> Lesson { @course.find(id) else fail Refusal.no_such_lesson }
+
+// Listing a lesson moves no file, even if it's one that she already has.
+pub fn Board.add(edit self, lesson: Lesson) { @course.add(lesson) }
+
+// If a stored lesson turns out to be larger, there's less room. The reverse doesn't hold, since she
+// may have read the free space off her phone since she stored it.
+pub fn Board.revise(edit self, lesson: Lesson) {
+  claim @space <= old @space
+
+  before = @lesson(lesson.id)
+  @course.revise(lesson)
+  if before.has_file() and lesson.size > before.size { @space -= lesson.size - before.size }
+  for edit download in @trip.downloads {
+    if download.lesson == lesson.id { download.size = lesson.size }
+  }
+}
+
+// The page can't tell whether the file went too, so this frees nothing.
+pub fn Board.remove(edit self, id: LessonId) { @course.remove(id) }
+
+// A file that arrives takes both data and space, and one that goes gives back only the space.
+pub fn Board.set_status(edit self, id: LessonId, status: Status) {
+  claim if old @course.find(id) is some(lesson) {
+    if status.has_file and not lesson.has_file() {
+      @trip.data_used() == old @trip.data_used() + lesson.size
+        and @space == old @space - lesson.size
+    } else if lesson.has_file() and not status.has_file {
+      @trip == old @trip and @space == old @space + lesson.size
+    } else {
+      @trip == old @trip and @space == old @space
+    }
+  }
+
+  lesson = @lesson(id)
+  if status.has_file and not lesson.has_file() {
+    @trip.downloads.push(Download { lesson: id, size: lesson.size })
+    @space -= lesson.size
+  } else if lesson.has_file() and not status.has_file {
+    @space += lesson.size
+  }
+
+  @course.set_status(id, status)
+}
+
+// A lesson that goes straight from wanted to learned is one that she knew already, so it has no
+// file.
+table status_after_move(stage: Stage, has_file: Bool) -> Status {
+  :wanted   | _     => :wanted
+  :on_phone | _     => :on_phone
+  :studying | _     => :studying
+  :learned  | true  => :learned
+  :learned  | false => :deleted
+}
+
+pub fn Board.move(edit self, id: LessonId, stage: Stage) {
+  lesson = @lesson(id)
+  if lesson.status.stage != stage { @set_status(id, status_after_move(stage, lesson.has_file())) }
+}
+
+// Takes back a tick that was a mistake. Unlike a move back to wanted, this returns the data too.
+pub fn Board.cancel_download(edit self, id: LessonId) {
+  at = @trip.downloads.find_last_where(download => download.lesson == id) else return
+  if @lesson(id).status != :on_phone { return }
+  @trip.downloads.remove(at)
+  @set_status(id, :wanted)
+}
+
+pub fn Board.place(edit self, id: LessonId, before: LessonId?) { @course.place(id, before) }
+
+pub fn Board.set_progress(edit self, id: LessonId, quarters_done: QuartersDone) {
+  @course.set_progress(id, quarters_done)
+}
+
+pub fn Board.set_reference(edit self, id: LessonId, is_reference: Bool) {
+  @course.set_reference(id, is_reference)
+}

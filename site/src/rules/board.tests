@@ -1,0 +1,66 @@
+import ./samples { board_of, sample }
+
+fn Board.amounts(self) -> (Megabytes, Megabytes) { (@trip.data_left(), @free_space()) }
+
+fn one_lesson() -> Board { board_of([sample("M1", size: 12.5)], data: 50, space: 80) }
+
+test "a lesson takes data and space once on its way across the board" {
+  var board = one_lesson()
+  for stage in [Stage.on_phone, :on_phone, :studying, :learned] {
+    board.move(1, stage)
+    expect board.amounts() == (37.5, 67.5)
+  }
+
+  board.set_status(1, :deleted)
+  expect board.amounts() == (37.5, 80)
+}
+
+test "a lesson that she already knew takes nothing, until she fetches it to study again" {
+  var board = one_lesson()
+  board.move(1, :learned)
+  expect board.amounts() == (50, 80) and board.course.lessons[0].status == :deleted
+  board.move(1, :studying)
+  expect board.amounts() == (37.5, 67.5)
+}
+
+test "moving a lesson back frees its space, but only canceling its download returns the data" {
+  var board = one_lesson()
+  board.move(1, :on_phone)
+  board.move(1, :wanted)
+  expect board.amounts() == (37.5, 80)
+  board.move(1, :on_phone)
+  for _ in 0..2 {
+    board.cancel_download(1)
+    expect board.amounts() == (37.5, 80)
+  }
+}
+
+test "removing a lesson returns neither data nor space" {
+  var board = one_lesson()
+  board.move(1, :on_phone)
+  board.remove(1)
+  expect board.amounts() == (37.5, 67.5)
+}
+
+test "a corrected size corrects the data, and never adds space" {
+  var board = one_lesson()
+  board.move(1, :on_phone)
+  board.revise(Lesson { ..sample("M1", size: 20), id: 1 })
+  expect board.amounts() == (30, 60)
+  board.revise(Lesson { ..sample("M1", size: 5), id: 1 })
+  expect board.amounts() == (45, 60)
+}
+
+test "storing too much and taking it off again doesn't make up space" {
+  var board = board_of([sample("M1", size: 30)], space: 10)
+  board.move(1, :on_phone)
+  expect board.free_space() == 0
+  board.move(1, :wanted)
+  expect board.free_space() == 10
+}
+
+test "a stuck lesson stays stuck when it's moved within its column" {
+  var board = board_of([sample("M1", status: :stuck)])
+  board.move(1, :studying)
+  expect board.course.lessons[0].status == :stuck
+}

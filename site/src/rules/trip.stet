@@ -1,0 +1,45 @@
+// A trip to town: when it is, and how much data it has left.
+import json { Json }
+import time
+import ./lesson { FileSize, LessonId, Megabytes }
+
+pub const max_days = 60
+pub const max_amount = 1_000_000
+
+pub type DaysApart = Int where 1 <= it <= max_days
+pub type Amount = Megabytes where 0 <= it <= max_amount
+
+// A download keeps its own size, since the data stays spent if its lesson is removed.
+pub data Download { lesson: LessonId, size: FileSize }
+
+pub data Trip {
+  day: time.Date,
+  days_apart: DaysApart = 7,
+  allowance: Amount,
+  downloads: List<Download> = [],
+}
+
+pub Trip is Json
+
+pub fn Trip.data_used(self) -> Megabytes { @downloads.sum(download => download.size) }
+
+pub fn Trip.data_left(self) -> Megabytes { max(0, @allowance - @data_used()) }
+
+pub fn Trip.has_downloaded(self, id: LessonId) -> Bool {
+  @downloads.any(download => download.lesson == id)
+}
+
+// The limit matters on a phone whose clock has gone back to 1970 after its battery ran out.
+pub fn Trip.days_to_go(self, today: time.Date) -> Int {
+  time.days_between(today, @day).clamp(0, max_days)
+}
+
+// Once a trip's day has passed, the next one takes its place, with a fresh allowance.
+pub fn Trip.catch_up(edit self, today: time.Date) {
+  claim if old @day >= today { identical(self, old self) }
+
+  if @day >= today { return }
+  wait = time.days_between(today, @day).floor_mod(@days_apart)
+  @day = today.plus_days(wait) else today
+  @downloads.clear()
+}
