@@ -1,0 +1,100 @@
+// Which lessons can be studied, in what order, and what to turn to after getting stuck.
+import ./course { Course }
+import ./lesson { Lesson, LessonId, Stage }
+
+// Keeps the lessons' order, except that a prerequisite is pulled ahead of the first that needs it.
+pub fn prerequisites_first(lessons: [Lesson]) -> List<Lesson> {
+  by_id = Map.of(lessons, lesson => (lesson.id, lesson))
+  var ordered = List<Lesson>(), seen = Set<LessonId>(), waiting = List<Lesson>()
+  for lesson in lessons {
+    if seen.add(lesson.id) { waiting.push(lesson) }
+    while waiting.pop() is some(latest) {
+      unseen = latest.needs.first_where(need => by_id.has(need) and not seen.has(need))
+      if unseen is some(need) {
+        seen.add(need)
+        waiting.extend([latest, by_id[need]])
+      } else {
+        ordered.push(latest)
+      }
+    }
+  }
+
+  ordered
+}
+
+table urgency(stage: Stage) -> Int {
+  :studying => 0
+  :on_phone => 1
+  :wanted   => 2
+  :learned  => 3
+}
+
+// What she has begun comes first, then the rest of what's on the phone, and then what she wants.
+pub fn unfinished(course: Course) -> List<Lesson> {
+  left = course.lessons.filter(lesson => not lesson.is_learned())
+  prerequisites_first(left.sorted_by(lesson => urgency(lesson.status.stage)))
+}
+
+pub fn learned_ids(course: Course) -> Set<LessonId> {
+  Set.of(course.lessons.filter(lesson => lesson.is_learned()).map(lesson => lesson.id))
+}
+
+// The work that she could get through with what's on the phone and these downloads, in order. A
+// lesson that she's stuck on is no use, and nor is one that rests on it or on a missing lesson.
+pub fn usable(
+  course: Course,
+  downloads: [Lesson] = [],
+  without_subject: Str? = none,
+) -> List<Lesson> {
+  coming = Set.of(downloads.map(lesson => lesson.id))
+  var known = learned_ids(course), work = List<Lesson>()
+  for lesson in unfinished(course) {
+    is_at_hand = lesson.has_file() or coming.has(lesson.id)
+    is_blocked = lesson.status == :stuck or lesson.subject == without_subject
+    if is_at_hand and not is_blocked and lesson.needs.all(need => known.has(need)) {
+      known.add(lesson.id)
+      work.push(lesson)
+    }
+  }
+
+  work
+}
+
+pub fn minutes_in(lessons: [Lesson]) -> Int { lessons.sum(lesson => lesson.minutes_left()) }
+
+// Whether she could sit down to a lesson as soon as she had its file.
+pub fn can_start(course: Course, lesson: Lesson) -> Bool {
+  claim result
+    == (lesson.status is :wanted | :on_phone | :studying and every need in lesson.needs {
+      any other in course.lessons { other.id == need and other.status is :learned | :deleted }
+    })
+
+  not lesson.is_learned()
+    and lesson.status != :stuck
+    and lesson.needs.all(
+      need => course.lessons.any(other => other.id == need and other.is_learned())
+    )
+}
+
+// The lesson to study now, from any subject but the one given. It's one that she has begun, if
+// there is one, and it's only in a subject that she's stuck in if nothing else is ready.
+pub fn next_lesson(course: Course, other_than: Str? = none) -> Lesson? {
+  claim if result is some(lesson) {
+    course.lessons.has(lesson)
+      and lesson.has_file()
+      and can_start(course, lesson)
+      and lesson.subject != other_than
+  }
+
+  claim if result is none {
+    every lesson in course.lessons {
+      not (lesson.has_file() and can_start(course, lesson)) or lesson.subject == other_than
+    }
+  }
+
+  stuck = course.lessons.filter(lesson => lesson.status == :stuck).map(lesson => lesson.subject)
+  ready = course.lessons.filter(
+    lesson => lesson.has_file() and can_start(course, lesson) and lesson.subject != other_than
+  )
+  ready.min_by(lesson => (stuck.has(lesson.subject), urgency(lesson.status.stage)))
+}
