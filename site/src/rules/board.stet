@@ -37,7 +37,11 @@ pub fn Board.free_space(self) -> Megabytes { max(0, @space) }
 pub fn Board.set_free_space(edit self, amount: Amount) { @space = amount }
 
 // The most that can still be downloaded on this trip.
-pub fn Board.budget(self) -> Megabytes { min(@trip.data_left(), @free_space()) }
+pub fn Board.budget(self) -> Megabytes {
+  claim result == max(0, min(@trip.allowance - @trip.downloads.sum(it => it.size), @space))
+
+  min(@trip.data_left(), @free_space())
+}
 
 fn Board.lesson(self, id: LessonId) -> Lesson { @course.find(id) else fail Refusal.no_such_lesson }
 
