@@ -21,6 +21,8 @@
     repeating-linear-gradient(90deg, #d6336c 0 20px, #0f8a80 0 40px, #e8681a 0 60px, #3557b7 0 80px) 10px 0;
 }
 
+.masthead > :global(.ghost) { color: inherit }
+.masthead > :global(.ghost:is(:hover, [aria-expanded=true])) { background: rgb(255 255 255 / 0.15) }
 hgroup { margin-inline-end: auto; min-width: 0 }
 h1 { font-size: clamp(1.35rem, 4vw, 2rem); line-height: 1.1; color: inherit }
 hgroup p { color: #f6cfd0; font-size: 0.9375rem }

@@ -1,17 +1,29 @@
 // The saved board. Other files can read it, and can change it only through the functions here.
 import locale
+import messages
 import storage
 import time
+import extra/undo
+import widgets/toasts
 import ./example { example_board }
 import ./rules/board { Board }
 
+table Say | text: Literal? {
+  undo    | `Undo`
+}
+
+Say is translated
+
 pub var today = local_today()
+var history = undo.History<Board>.new(max_steps: 50)
 
 // A phone that runs out of battery can lose its last saves, unless they're in this area.
-live saved = storage.slot("board", example_board(@today), area: :unsent)
+live saved =
+  storage.slot("board", example_board(@today), area: :unsent, on.outside_change: forget_history())
 
 pub live board = caught_up(@saved.value, @today)
 pub live course = @board.course
+pub live can_undo = @history.can_undo()
 pub live subjects = @course.subjects()
 
 fn local_today() -> time.Date {
@@ -32,11 +44,41 @@ task follow_the_date {
   }
 }
 
+// Makes a change as one step that can be undone. If it fails, nothing is saved.
 pub fn change<E>(make_change: pure fn(edit Board) fails E) fails E {
   day = local_today()
   @today = day
+  before = copy @board
   @saved.change(board => {
     board.trip.catch_up(day)
     make_change(edit board)
   })
+
+  if @board != before {
+    @history.record(before)
+    announce.stop()
+  }
+}
+
+// Says what the last change did, and offers to undo it until there's another.
+pub action announce(news: Text) {
+  restart if running
+
+  if await toasts.show_with_button(news, say(:undo), duration: 6s) { step_back() }
+}
+
+pub fn undo_change() {
+  announce.stop()
+  step_back()
+}
+
+fn step_back() {
+  var earlier = copy @board
+  if @history.undo(edit earlier) { @saved.set(earlier) }
+}
+
+// After another tab has saved, an undo here would erase its work.
+fn forget_history() {
+  @history.clear()
+  announce.stop()
 }

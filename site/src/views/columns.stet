@@ -2,7 +2,8 @@
 import icons { Icon }
 import messages
 import extra/sortable
-import ../rules/lesson { Lesson, LessonId, Stage }
+import ../moves
+import ../rules/lesson { Lesson, Stage }
 import ../rules/study
 import ../state
 import ../words
@@ -24,16 +25,14 @@ table empty_words(stage: Stage) -> Say {
   :learned  => :no_learned
 }
 
-fn drop(move: sortable.Move<LessonId>) {
-  state.change(board => {
-    board.move(move.id, Stage.all[move.to.list])
-    board.place(move.id, move.before)
-  })
-}
-
 pub view Columns() {
   live lists = Stage.all.map(stage => state.course.lessons.filter(it => it.status.stage == stage))
-  live board = sortable.board(@lists, it => it.id, it => it.title, on.move: drop(value))
+  live board = sortable.board(
+    @lists,
+    it => it.id,
+    it => it.title,
+    on.move: moves.drop(value.id, Stage.all[value.to.list], value.before),
+  )
 
   <div class="stages">
     for at, stage in Stage.all key stage {

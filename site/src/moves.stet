@@ -1,0 +1,47 @@
+// The things that she can do to a lesson from more than one place, each with its announcement.
+import messages
+import ./rules/lesson { Lesson, LessonId, Stage }
+import ./state
+import ./words
+
+table Say                             | text: Literal? {
+  moved(title: Text, stage: Text)     | `“{title}” moved to {stage}.`
+  downloaded(title: Text, size: Text) | `“{title}” is on your phone, and used {size} of this trip's data.`
+  learned(title: Text)                | `You've learned “{title}”!`
+}
+
+Say is translated
+
+pub fn move(lesson: Lesson, stage: Stage) {
+  id = lesson.id
+  state.change(board => board.move(id, stage))
+  announce_move(lesson, stage)
+}
+
+// A drag also chooses the lesson's place in its column.
+pub fn drop(id: LessonId, stage: Stage, before: LessonId?) {
+  lesson = state.course.find(id) else return
+  state.change(board => {
+    board.move(id, stage)
+    board.place(id, before)
+  })
+
+  if lesson.status.stage != stage { announce_move(lesson, stage) }
+}
+
+fn announce_move(lesson: Lesson, stage: Stage) {
+  state.announce(match stage {
+    :learned => say(:learned(lesson.title))
+    :on_phone | :studying if not lesson.has_file() =>
+      say(:downloaded(lesson.title, words.size(lesson.size)))
+    else => say(:moved(lesson.title, words.stage_name(stage)))
+  })
+}
+
+pub fn set_stuck(id: LessonId, is_stuck: Bool) {
+  state.change(board => board.set_status(id, if is_stuck { :stuck } else { :studying }))
+}
+
+pub fn set_reference(id: LessonId, is_reference: Bool) {
+  state.change(board => board.set_reference(id, is_reference))
+}

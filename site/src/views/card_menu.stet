@@ -1,0 +1,71 @@
+// The less common things to do with a lesson.
+import icons { Icon }
+import messages
+import widgets/dialog
+import widgets/menus { CheckboxItem, Menu, MenuItem }
+import ../moves
+import ../rules/cleanup
+import ../rules/lesson { Lesson, Stage }
+import ../state
+import ../words
+
+table Say                      | text: Literal? {
+  more(title: Text)            | `More for {title}`
+  move_to(stage: Text)         | `Move to {stage}`
+  put_first                    | `Put it first`
+  keep                         | `Keep for reference`
+  remove                       | `Remove from the board`
+  remove_question(title: Text) | `Remove “{title}”?`
+  remove_detail(titles: Text)  | `It's needed for {titles}, which will then be suggested without it.`
+  remove_anyway                | `Remove`
+  removed(title: Text)         | `Removed “{title}”.`
+}
+
+Say is translated
+
+pub view CardMenu(lesson: Lesson) {
+  <Menu class="ghost icon small" aria-label={say(:more(lesson.title))}>
+    view label() { <Icon name={icons.ellipsis}/> }
+    <MenuItem on.click={put_first(lesson)}>{say(:put_first)}</MenuItem>
+    <CheckboxItem
+      checked={lesson.is_reference}
+      on.click={moves.set_reference(lesson.id, not lesson.is_reference)}
+    >
+      {say(:keep)}
+    </CheckboxItem>
+    <hr/>
+    for stage in Stage.all if stage != lesson.status.stage {
+      <MenuItem on.click={moves.move(lesson, stage)}>
+        {say(:move_to(words.stage_name(stage)))}
+      </MenuItem>
+    }
+    <hr/>
+    <MenuItem class="danger" on.click={remove(lesson)}>{say(:remove)}</MenuItem>
+  </Menu>
+}
+
+fn put_first(lesson: Lesson) {
+  id = lesson.id
+  state.change(board => board.place(id, board.course.lessons.first_where(it => it.id != id)?.id))
+}
+
+// This asks first only if the removal would unlock lessons that she isn't ready for.
+action remove(lesson: Lesson) {
+  skip if running
+
+  later = cleanup.still_needed_by(state.course, lesson)
+  if not lesson.is_learned() and not later.is_empty() {
+    is_sure = await dialog.confirm(
+      say(:remove_question(lesson.title)),
+      detail: say(:remove_detail(words.titles(later))),
+      accept: say(:remove_anyway),
+      is_destructive: true,
+    )
+
+    if not is_sure { return }
+  }
+
+  id = lesson.id
+  state.change(board => board.remove(id)) catch :no_such_lesson { return }
+  state.announce(say(:removed(lesson.title)))
+}
