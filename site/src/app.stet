@@ -5,6 +5,7 @@ import widgets/dialog
 import widgets/toasts
 import ./state
 import ./views/columns { Columns }
+import ./views/editor { Editor }
 
 table Say | text: Literal? {
   name    | `Market Day`
@@ -30,6 +31,7 @@ view Page() {
   <main>
     <Columns/>
   </main>
+  <Editor/>
   <dialog.ConfirmDialog/>
   <toasts.ToastList/>
 }

@@ -8,9 +8,11 @@ import ../rules/cleanup
 import ../rules/lesson { Lesson, Stage }
 import ../state
 import ../words
+import ./editor
 
 table Say                      | text: Literal? {
   more(title: Text)            | `More for {title}`
+  change                       | `Edit`
   move_to(stage: Text)         | `Move to {stage}`
   put_first                    | `Put it first`
   keep                         | `Keep for reference`
@@ -26,6 +28,7 @@ Say is translated
 pub view CardMenu(lesson: Lesson) {
   <Menu class="ghost icon small" aria-label={say(:more(lesson.title))}>
     view label() { <Icon name={icons.ellipsis}/> }
+    <MenuItem on.click={editor.edit_lesson(lesson)}>{say(:change)}</MenuItem>
     <MenuItem on.click={put_first(lesson)}>{say(:put_first)}</MenuItem>
     <CheckboxItem
       checked={lesson.is_reference}

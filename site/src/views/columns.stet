@@ -8,8 +8,10 @@ import ../rules/study
 import ../state
 import ../words
 import ./card { Card }
+import ./editor
 
 table Say     | text: Literal? {
+  add         | `Add a lesson`
   no_wanted   | `Add the lessons that you'd like to get. Those at the top are chosen first.`
   no_on_phone | `Lessons land here once you've downloaded them.`
   no_studying | `Start a lesson that's on your phone.`
@@ -38,6 +40,11 @@ pub view Columns() {
     for at, stage in Stage.all key stage {
       <section class="stage" data-stage={stage.name}>
         <Heading stage={stage} lessons={@lists[at]}/>
+        if stage == :wanted {
+          <button class="primary" on.click={editor.add_lesson()}>
+            <Icon name={icons.plus}/>{say(:add)}
+          </button>
+        }
         if @lists[at].is_empty() { <p class="hint">{say(empty_words(stage))}</p> }
         <sortable.Column board={@board} index={at} label={words.stage_name(stage)}>
           view row(lesson) { <Card lesson={lesson}/> }

@@ -1,0 +1,187 @@
+// The dialog for adding a lesson, or changing one.
+import messages
+import unicode
+import widgets/dialog
+import ../rules/lesson {
+  FileSize, Lesson, LessonId, Megabytes, Status, StudyMinutes, max_minutes, max_size,
+}
+import ../state
+import ./pickers { NeedsPicker, SubjectPicker }
+
+table Say                | text: Literal? {
+  add_heading            | `Add a lesson`
+  edit_heading           | `Edit the lesson`
+  title                  | `Title`
+  size                   | `Size in MB`
+  minutes                | `Minutes to study`
+  link                   | `Link to download it (optional)`
+  status                 | `Where is it now?`
+  wanted                 | `I still need to download it`
+  on_phone               | `It's already on my phone`
+  learned                | `I've learned it, and it's on my phone`
+  deleted                | `I've learned it, and it's not on my phone`
+  keep                   | `Keep it for reference, even once it's learned`
+  cancel                 | `Cancel`
+  save                   | `Save`
+  save_and_add           | `Save and add another`
+  saved(title: Text)     | `Saved “{title}”.`
+  discard_question       | `Throw away what you've typed?`
+  discard                | `Throw it away`
+  keep_typing            | `Keep typing`
+  no_title               | `Give the lesson a title.`
+  no_subject             | `Say which subject it's in.`
+  bad_size(most: Int)    | `The size has to be from 0.01 to {most, number} MB.`
+  bad_minutes(most: Int) | `The time has to be from 1 to {most, number} minutes.`
+  bad_link               | `The link has to begin with https:// or http://.`
+  circular               | `It can't need a lesson that comes after it.`
+  gone                   | `This lesson has been removed in another tab.`
+}
+
+Say is translated
+
+// What's in the form, which may not be a valid lesson yet. A new lesson has no id.
+data Draft {
+  id: LessonId? = none,
+  title: Text = "",
+  subject: Text = "",
+  size: Megabytes? = none,
+  minutes: Int? = none,
+  needs: List<LessonId> = [],
+  link: Text = "",
+  is_reference: Bool = false,
+  status: Status = :wanted,
+}
+
+var opened: Draft? = none
+
+pub fn add_lesson() { @opened = Draft {} }
+
+pub fn edit_lesson(lesson: Lesson) {
+  Lesson { id, title, subject, size, minutes, needs, link, is_reference, status, .. } = lesson
+  @opened = Draft { id, title, subject, size, minutes, needs, link, is_reference, status }
+}
+
+fn close() { @opened = none }
+
+// Fails with what to tell her about the first field that's wrong.
+fn Draft.lesson(self) -> Lesson {
+  (title, subject, link) = (unicode.trim(@title), unicode.trim(@subject), unicode.trim(@link))
+  if title.is_empty() { fail Say.no_title }
+  if subject.is_empty() { fail Say.no_subject }
+  size = FileSize.of(@size else 0) else fail Say.bad_size(max_size)
+  minutes = StudyMinutes.of(@minutes else 0) else fail Say.bad_minutes(max_minutes)
+  if not link.is_empty() and web_address(link) is none { fail Say.bad_link }
+  Lesson {
+    id: @id else 0,
+    title,
+    subject,
+    size,
+    minutes,
+    needs: @needs,
+    link,
+    is_reference: @is_reference,
+    status: @status,
+  }
+}
+
+pub fn web_address(link: Str) -> Href? {
+  if link.lower_ascii().cut_text("://") is ("http" | "https", some(_)) {
+    safe_href(link)
+  } else {
+    none
+  }
+}
+
+fn save(draft: Draft) {
+  lesson = draft.lesson()
+  is_new = draft.id is none
+  state.change(board => if is_new {
+    board.add(lesson)
+  } else {
+    board.revise(lesson)
+  }) catch refusal {
+    fail if refusal == :circular { Say.circular } else { Say.gone }
+  }
+
+  state.announce(say(:saved(lesson.title)))
+}
+
+pub view Editor() {
+  if @opened is some(start) { <LessonDialog start={start}/> }
+}
+
+view LessonDialog(start: Draft) {
+  var draft = start
+  var untouched = start
+  var problem: Say? = none
+
+  live heading = say(if start.id is none { :add_heading } else { :edit_heading })
+
+  fn submit() -> Bool {
+    @problem = none
+    save(@draft) catch reason { @problem = reason }
+    @problem is none
+  }
+
+  fn submit_and_go_on() {
+    if not submit() { return }
+    @draft = Draft { subject: @draft.subject, status: @draft.status }
+    @untouched = @draft
+    Window.focus("lesson-title")
+  }
+
+  action leave() {
+    skip if running
+
+    if @draft == @untouched or await confirm_discard() { close() }
+  }
+
+  <dialog.Dialog aria-label={@heading} on.close={leave()}>
+    <h2>{@heading}</h2>
+    <form on.submit={if submit() { close() }}>
+      <Fields draft={edit @draft}/>
+      if @problem is some(reason) { <p class="alert danger" role="alert">{say(reason)}</p> }
+      <footer>
+        <button type="button" class="ghost" on.click={leave()}>{say(:cancel)}</button>
+        if start.id is none {
+          <button type="button" on.click={submit_and_go_on()}>{say(:save_and_add)}</button>
+        }
+        <button class="primary">{say(:save)}</button>
+      </footer>
+    </form>
+  </dialog.Dialog>
+}
+
+fn confirm_discard() -> Bool {
+  await dialog.confirm(
+    say(:discard_question),
+    accept: say(:discard),
+    decline: say(:keep_typing),
+    is_destructive: true,
+  )
+}
+
+view Fields(edit draft: Draft) {
+  <label>
+    {say(:title)} <input id="lesson-title" autofocus autocomplete="off" value={edit @draft.title}/>
+  </label>
+  <SubjectPicker subject={edit @draft.subject}/>
+  <div class="pair">
+    <label>{say(:size)} <input inputmode="decimal" value={edit @draft.size}/></label>
+    <label>{say(:minutes)} <input inputmode="numeric" value={edit @draft.minutes}/></label>
+  </div>
+  <NeedsPicker id={@draft.id} needs={edit @draft.needs}/>
+  <label>{say(:link)} <input inputmode="url" autocomplete="off" value={edit @draft.link}/></label>
+  if @draft.id is none {
+    <label>
+      {say(:status)}
+      <select value={edit @draft.status}>
+        <option value="wanted">{say(:wanted)}</option>
+        <option value="on_phone">{say(:on_phone)}</option>
+        <option value="learned">{say(:learned)}</option>
+        <option value="deleted">{say(:deleted)}</option>
+      </select>
+    </label>
+  }
+  <label><input type="checkbox" checked={edit @draft.is_reference}/>{say(:keep)}</label>
+}

@@ -1,0 +1,87 @@
+import test_tabs { BrowserTab, css, open_tab, role }
+import ../pages { choose, column, fill_in, on_card, pick_need }
+
+with test_tabs
+
+fn open_form() -> BrowserTab {
+  tab = open_tab("/")
+  tab.click(role(:button, "Add a lesson"))
+  tab
+}
+
+test "a new lesson joins the end of Wanted, with all that was typed" {
+  tab = open_form()
+  fill_in(tab, " Parabolas ", "math", "2.35", "95")
+  pick_need(tab, "Graphing lines")
+  tab.click("Keep it for reference, even once it's learned")
+  tab.click("Save")
+  expect column(tab, "wanted").last() == "Parabolas" and tab.count(css("dialog")) == 0
+  expect on_card(tab, "Parabolas", ".facts span") == ["Math", "2.35 MB", "1 h 35 min"]
+  expect on_card(tab, "Parabolas", ".needs") == ["After “Graphing lines”"]
+  expect on_card(tab, "Parabolas", ".badge").has("Reference")
+}
+
+test "each mistake gets its own sentence, and nothing is saved" {
+  tab = open_form()
+  for (title, subject, size, minutes, problem) in [
+    (" ", "Art", "1", "1", "Give the lesson a title."),
+    ("Clay", "", "1", "1", "Say which subject it's in."),
+    ("Clay", "Art", "", "1", "The size has to be from 0.01 to 100,000 MB."),
+    ("Clay", "Art", "-4", "1", "The size has to be from 0.01 to 100,000 MB."),
+    ("Clay", "Art", "1", "0", "The time has to be from 1 to 6,000 minutes."),
+  ] {
+    fill_in(tab, title, subject, size, minutes)
+    tab.click("Save")
+    expect tab.texts(css("form .alert")) == [problem]
+  }
+
+  fill_in(tab, "Clay", "Art", "1", "1")
+  tab.type("Link to download it (optional)", "javascript:alert(1)")
+  tab.click("Save and add another")
+  expect tab.texts(css("form .alert")) == ["The link has to begin with https:// or http://."]
+  expect column(tab, "wanted").size == 9
+}
+
+test "adding another keeps the subject, and a second press doesn't add the lesson twice" {
+  tab = open_form()
+  fill_in(tab, "Clay", "Art", "1", "30")
+  tab.type("Where is it now?", "It's already on my phone")
+  tab.click("Save and add another")
+  expect tab.value("Title") == "" and tab.value("Subject") == "Art" and tab.is_focused("Title")
+  tab.click("Save and add another")
+  tab.click("Cancel")
+  expect column(tab, "on_phone") == ["Past simple", "Photosynthesis", "Clay"]
+  expect tab.count(css("dialog")) == 0
+}
+
+test "a half-filled form isn't lost to a stray Escape" {
+  tab = open_form()
+  tab.type("Title", "Clay")
+  tab.press("escape")
+  tab.click("Keep typing")
+  expect tab.value("Title") == "Clay"
+  tab.click("Cancel")
+  tab.click("Throw it away")
+  tab.click(role(:button, "Add a lesson"))
+  expect tab.value("Title") == ""
+}
+
+test "editing starts from the lesson, and doesn't offer prerequisites that would make a circle" {
+  tab = open_tab("/")
+  choose(tab, "Linear equations", "Edit")
+  expect tab.value("Minutes to study") == "70"
+  tab.type("Earlier lessons that it needs", "math")
+  expect tab.texts(role(:option)) == ["Algebra formula sheet"]
+  tab.type("Earlier lessons that it needs", "")
+  tab.type("Minutes to study", "100")
+  tab.click("Save")
+  expect tab.texts(css("[data-status=studying] .facts span")) == ["Math", "24 MB", "50 min left"]
+}
+
+test "a form whose lesson another tab has removed says so" {
+  (tab, other) = (open_tab("/"), open_tab("/"))
+  choose(tab, "Speed and motion", "Edit")
+  choose(other, "Speed and motion", "Remove from the board")
+  tab.click("Save")
+  expect tab.texts(css("form .alert")) == ["This lesson has been removed in another tab."]
+}
