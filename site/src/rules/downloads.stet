@@ -53,7 +53,8 @@ pub fn download_list(board: Board, today: time.Date) -> List<Lesson> {
   }
 
   starters = cheapest_starters(board)
-  proposal = search.propose(board.course, goal(board, today), starters)
+  ranks = study.list_ranks(board.course)
+  proposal = search.propose(board.course, goal(board, today), starters).sorted_by(id => ranks[id])
   list = admit(board, [], proposal)
   if has_backup(board.course, list) { return list }
 

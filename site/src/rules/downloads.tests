@@ -125,7 +125,7 @@ test "the rest of the list stays put as she downloads it, in any order" (
   for pick in picks {
     if left.is_empty() { break }
     board.move(left.remove(pick % left.size).id, :on_phone)
-    expect download_list(board, january(10)).sorted_by(it => it.id) == left.sorted_by(it => it.id)
+    expect download_list(board, january(10)) == left
     expect board.trip.data_used() <= board.trip.allowance and board.space >= 0
   }
 }

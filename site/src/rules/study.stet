@@ -22,6 +22,14 @@ pub fn prerequisites_first(lessons: [Lesson]) -> List<Lesson> {
   ordered
 }
 
+// Where each lesson comes in the download list. This doesn't depend on what's been downloaded.
+pub fn list_ranks(course: Course) -> Map<LessonId, Size> {
+  var ranks = Map<LessonId, Size>()
+  for rank, lesson in prerequisites_first(course.lessons) { ranks[lesson.id] = rank }
+
+  ranks
+}
+
 table urgency(stage: Stage) -> Int {
   :studying => 0
   :on_phone => 1

@@ -1,0 +1,42 @@
+import ./samples { board_of, january, sample, titles }
+
+fn reasons(board: Board) -> List<Reason> {
+  Plan(board, january(10)).left_out(board).map(left => left.reason)
+}
+
+test "a lesson that's left out has a reason" {
+  lessons = [sample("M1"), sample("M2", size: 25), sample("M3", needs: [2])]
+  waiting = Reason.waits_for([Lesson { ..lessons[1], id: 2 }])
+  expect reasons(board_of(lessons, data: 30)) == [:data_short(5), waiting]
+  expect reasons(board_of(lessons, data: 30, space: 20)) == [:space_short(15), waiting]
+  expect reasons(board_of(lessons, days: 1)) == [:not_needed, waiting]
+}
+
+test "a ticked lesson keeps its place in the checklist" {
+  var board = board_of([
+    sample("M1"),
+    sample("E1"),
+    sample("M2", needs: [1]),
+    sample("E2", status: :on_phone),
+  ])
+  board.move(3, :on_phone)
+  steps = Plan(board, january(10)).checklist(board)
+  expect titles(steps.map(step => step.lesson)) == "M1 E1 M2"
+  expect steps.map(step => step.is_downloaded) == [false, false, true]
+}
+
+test "each subject's backup leaves out all that rests on that subject" {
+  board = board_of([sample("M1"), sample("P1", needs: [1]), sample("E1", minutes: 20)])
+  backups = Plan(board, january(10)).backups(board)
+  expect backups.map(it => "{it.subject} {it.lesson?.title else ""} {it.minutes}")
+    == ["M E1 20", "P M1 80", "E M1 120"]
+}
+
+test "deleting only helps when it's space that's short" {
+  lessons = [sample("M1"), sample("M2"), sample("M3"), sample("E1", size: 15, status: :learned)]
+  for (data, gain) in [(100, 60), (10, 0)] {
+    board = board_of(lessons, data: Megabytes.units(100 * data), space: 10)
+    plan = Plan(board, january(10))
+    expect plan.minutes_short == 360 and plan.gain_from_deleting(board, january(10)) == gain
+  }
+}
