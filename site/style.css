@@ -16,7 +16,14 @@
   --gutter: clamp(0.875rem, 3vw, 2rem);
 }
 
-body { background: var(--wool) }
+html, body { background: var(--wool) }
+button.small:not(.ghost, .primary), a.button.small {
+  border: 1px solid var(--input);
+  background: transparent;
+}
+
+button.small:not(.ghost, .primary):hover, a.button.small:hover { background: var(--wool-deep) }
+.badge:not(.primary, .warning) { background: var(--wool-deep) }
 h1, h2, h3, p { margin: 0 }
 h1, h2 { font-family: var(--font-heading) }
 
@@ -40,4 +47,42 @@ h1, h2 { font-family: var(--font-heading) }
   color: var(--muted-foreground);
   font-size: 0.8125rem;
   overflow-wrap: anywhere;
+}
+
+.panel {
+  display: grid;
+  grid-template-columns: minmax(0, 1fr);
+  align-content: start;
+  gap: 0.85rem;
+  padding: 1rem 1.15rem;
+  border: 1px solid var(--thread);
+  border-radius: 14px;
+  background: var(--paper);
+}
+
+.panel h2 { font-size: 1.2rem }
+.panel > header { display: flex; align-items: start; justify-content: space-between; gap: 0.75rem }
+.panel hgroup p { color: var(--muted-foreground) }
+
+/* A list of lessons in a panel, each with its words and then its buttons. */
+.rows { margin: 0; padding: 0; list-style: none }
+
+.rows > li {
+  display: flex;
+  align-items: center;
+  gap: 0.5rem;
+  margin: 0;
+  padding-block: 0.6rem;
+  border-top: 1px solid var(--thread);
+}
+
+.rows > li:last-child { padding-bottom: 0 }
+.words { flex: 1; display: grid; min-width: 0; overflow-wrap: anywhere }
+
+/* A wide column and a narrow one, which become a single column on a phone. */
+.sides { display: grid; grid-template-columns: minmax(0, 1fr) 23rem; align-items: start; gap: 1rem }
+.side { display: grid; grid-template-columns: minmax(0, 1fr); gap: 1rem }
+
+@media (max-width: 52rem) {
+  .sides { grid-template-columns: minmax(0, 1fr) }
 }

@@ -35,3 +35,45 @@ main {
   margin-inline: auto;
   padding: 1.25rem var(--gutter) 4rem;
 }
+
+.screen { display: grid; grid-template-columns: minmax(0, 1fr); gap: 1rem; padding: 0 }
+.screens { margin: 0 }
+.screens :global([role=tab]) { font-size: 1rem }
+
+.count {
+  min-width: 1.25rem;
+  padding-inline: 0.35rem;
+  border-radius: 1rem;
+  background: var(--primary);
+  color: var(--primary-foreground);
+  font-size: 0.75rem;
+  line-height: 1.25rem;
+}
+
+/* On a phone, the tabs are along the bottom, under her thumb. */
+@media (max-width: 40rem) {
+  main { padding-bottom: 6rem }
+  :global(.toasts) { --toasts-inset: auto 1rem 4.75rem auto }
+
+  .screens {
+    position: fixed;
+    inset: auto 0 0;
+    z-index: 2;
+    gap: 0;
+    padding: 0 0 env(safe-area-inset-bottom);
+    border-top: 1px solid var(--thread);
+    background: var(--paper);
+  }
+
+  .screens :global([role=tab]) {
+    position: relative;
+    flex: 1;
+    flex-direction: column;
+    gap: 0.15rem;
+    height: 3.75rem;
+    font-size: 0.8125rem;
+  }
+
+  .screens :global(svg) { width: 1.35rem; height: 1.35rem }
+  .count { position: absolute; top: 0.3rem; left: calc(50% + 0.75rem) }
+}

@@ -2,15 +2,21 @@
 import icons { Icon }
 import messages
 import widgets/dialog
+import widgets/tabs
 import widgets/toasts
+import ./navigation { Screen }
 import ./state
 import ./views/columns { Columns }
+import ./views/downloads_screen { DownloadsScreen }
 import ./views/editor { Editor }
 
-table Say | text: Literal? {
-  name    | `Market Day`
-  motto   | `Fetch it in town. Study it at home.`
-  undo    | `Undo the last change`
+table Say   | text: Literal? {
+  name      | `Market Day`
+  motto     | `Fetch it in town. Study it at home.`
+  sections  | `Sections`
+  board     | `Board`
+  downloads | `Download list`
+  undo      | `Undo the last change`
 }
 
 Say is translated
@@ -29,9 +35,37 @@ view Page() {
     </button>
   </header>
   <main>
-    <Columns/>
+    <tabs.Tabs
+      id="screens"
+      class="screens"
+      aria-label={say(:sections)}
+      items={Screen.all}
+      selected={navigation.screen}
+      on.select={navigation.go_to(value)}
+    >
+      view label(screen) { <TabLabel screen={screen}/> }
+    </tabs.Tabs>
+    <tabs.Panel id="screens" class="screen">
+      match navigation.screen {
+        :board => <Columns/>
+        :downloads => <DownloadsScreen/>
+      }
+    </tabs.Panel>
   </main>
   <Editor/>
   <dialog.ConfirmDialog/>
   <toasts.ToastList/>
+}
+
+view TabLabel(screen: Screen) {
+  match screen {
+    :board => <Label icon={icons.square_kanban} name={say(:board)}/>
+    :downloads => <Label icon={icons.download} name={say(:downloads)} count={state.plan.list.size}/>
+  }
+}
+
+view Label(icon: icons.Drawing, name: Str, count: Int = 0) {
+  <Icon name={icon}/>
+  <span>{name}</span>
+  if count > 0 { <span class="count">{count}</span> }
 }

@@ -5,7 +5,7 @@ import time
 import ./rules/board { Board }
 import ./rules/course { Course }
 import ./rules/lesson { FileSize, Lesson, LessonId, Status, StudyMinutes }
-import ./rules/trip { Trip }
+import ./rules/trip { Trip, days_after }
 
 table Say        | text: Literal? {
   math           | `Math`
@@ -68,7 +68,7 @@ fn example_course() -> Course {
 }
 
 pub fn example_board(today: time.Date) -> Board {
-  trip = Trip { day: today.plus_days(2) else today, allowance: 150 }
+  trip = Trip { day: days_after(today, 2), allowance: 150 }
   var board = Board(example_course(), trip, 90, 60)
   board.is_example = true
   board

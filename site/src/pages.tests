@@ -1,5 +1,5 @@
 // Helpers that the page's tests share.
-import test_tabs { BrowserTab, css, in_row, role }
+import test_tabs { BrowserTab, css, in_row, open_tab, role }
 
 pub fn column(tab: BrowserTab, stage: Str) -> List<Text> {
   tab.texts(css("[data-stage={stage}] .lesson h3"))
@@ -26,3 +26,24 @@ pub fn pick_need(tab: BrowserTab, title: Str) {
   tab.type("Earlier lessons that it needs", title)
   tab.click(role(:option, title))
 }
+
+pub fn go_to(tab: BrowserTab, name: Str) { tab.click(css("[role=tab] span", text: name)) }
+
+pub fn open_at(name: Str) -> BrowserTab {
+  tab = open_tab("/")
+  go_to(tab, name)
+  tab
+}
+
+pub fn enter(tab: BrowserTab, field: Str, text: Str) {
+  tab.type(field, text)
+  tab.press_in(field, "enter")
+}
+
+// The lessons in the download list that aren't ticked yet.
+pub fn to_download(tab: BrowserTab) -> List<Text> {
+  tab.texts(css(".checklist li:not(.done) strong"))
+}
+
+pub const data_field = "Data for each trip, in MB"
+pub const space_field = "Free space on your phone now, in MB"

@@ -7,6 +7,7 @@ import extra/undo
 import widgets/toasts
 import ./example { example_board }
 import ./rules/board { Board }
+import ./rules/plan { Plan }
 
 table Say | text: Literal? {
   undo    | `Undo`
@@ -23,6 +24,7 @@ live saved =
 
 pub live board = caught_up(@saved.value, @today)
 pub live course = @board.course
+pub live plan = Plan(@board, @today)
 pub live can_undo = @history.can_undo()
 pub live subjects = @course.subjects()
 

@@ -1,6 +1,7 @@
 // How the page writes the things that several views show.
 import locale
 import messages
+import time
 import ./rules/lesson { Lesson, Megabytes, Stage }
 
 table Say             | text: Literal? {
@@ -8,6 +9,7 @@ table Say             | text: Literal? {
   on_phone            | `On my phone`
   studying            | `Studying`
   learned             | `Learned`
+  left(time: Text)    | `{time} left`
   quoted(title: Text) | `“{title}”`
 }
 
@@ -30,6 +32,12 @@ pub fn duration(minutes: Int) -> Text {
     (hours, 0) => "{hours} h"
     (hours, rest) => "{hours} h {rest} min"
   }
+}
+
+pub fn time_left(minutes: Int) -> Text { say(:left(duration(minutes))) }
+
+pub fn day(date: time.Date) -> Text {
+  "{locale.date(date, :weekday)}, {locale.date(date, :month_and_day)}"
 }
 
 pub fn titles(lessons: [Lesson]) -> Text {

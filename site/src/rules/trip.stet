@@ -6,8 +6,8 @@ import ./lesson { FileSize, LessonId, Megabytes }
 pub const max_days = 60
 pub const max_amount = 1_000_000
 
-pub type DaysApart = Int where 1 <= it <= max_days
-pub type Amount = Megabytes where 0 <= it <= max_amount
+pub type DaysApart = Int where 1 <= it <= max_days, "Enter from 1 to 60 days."
+pub type Amount = Megabytes where 0 <= it <= max_amount, "Enter from 0 to 1,000,000 MB."
 
 // A download keeps its own size, since the data stays spent if its lesson is removed.
 pub data Download { lesson: LessonId, size: FileSize }
@@ -20,6 +20,10 @@ pub data Trip {
 }
 
 pub Trip is Json
+
+pub fn days_after(day: time.Date, count: Int) -> time.Date {
+  day.plus_days(count) else panic("the date is beyond the calendar")
+}
 
 pub fn Trip.data_used(self) -> Megabytes { @downloads.sum(download => download.size) }
 
@@ -40,6 +44,6 @@ pub fn Trip.catch_up(edit self, today: time.Date) {
 
   if @day >= today { return }
   wait = time.days_between(today, @day).floor_mod(@days_apart)
-  @day = today.plus_days(wait) else today
+  @day = days_after(today, wait)
   @downloads.clear()
 }

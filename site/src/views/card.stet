@@ -6,13 +6,13 @@ import ../rules/lesson { Lesson, QuartersDone }
 import ../state
 import ../words
 import ./card_menu { CardMenu }
-import ./subject { SubjectTag, color_of }
+import ./subject { Facts, color_of }
 
 table Say                | text: Literal? {
   after(titles: Text)    | `After {titles}`
-  time_left(time: Text)  | `{time} left`
+  listed                 | `In the list`
   progress(percent: Int) | `{percent}% done`
-  got_it                 | `Downloaded`
+  got_it                 | `I have it`
   start                  | `Start`
   finish                 | `Learned`
   get_stuck              | `I'm stuck`
@@ -29,15 +29,7 @@ pub view Card(lesson: Lesson) {
 
   <article class="lesson" data-color={color_of(lesson.subject)} data-status={lesson.status.name}>
     <header><h3>{lesson.title}</h3><CardMenu lesson={lesson}/></header>
-    <p class="facts">
-      <SubjectTag subject={lesson.subject}/>
-      <span>{words.size(lesson.size)}</span>
-      if 0 < lesson.minutes_left() < lesson.minutes {
-        <span>{say(:time_left(words.duration(lesson.minutes_left())))}</span>
-      } else {
-        <span>{words.duration(lesson.minutes)}</span>
-      }
-    </p>
+    <Facts lesson={lesson}/>
     if not lesson.is_learned() and not @waiting_for.is_empty() {
       <p class="needs">
         <Icon name={icons.corner_down_right}/>{say(:after(words.titles(@waiting_for)))}
@@ -49,6 +41,7 @@ pub view Card(lesson: Lesson) {
 }
 
 view Badges(lesson: Lesson) {
+  if state.plan.has(lesson.id) { <span class="badge primary">{say(:listed)}</span> }
   if lesson.status == :stuck { <span class="badge warning">{say(:stuck)}</span> }
   if lesson.is_reference {
     <span class="badge"><Icon name={icons.bookmark}/>{say(:reference)}</span>

@@ -5,7 +5,7 @@ with test_tabs
 
 test "a lesson's buttons take it all the way across the board" {
   tab = open_tab("/")
-  tab.click("Downloaded: Telling a story")
+  tab.click("I have it: Telling a story")
   expect tab.is_visible("“Telling a story” is on your phone, and used 6.5 MB of this trip's data.")
   tab.click("Start: Telling a story")
   expect column(tab, "studying") == ["Linear equations", "Telling a story"]

@@ -1,5 +1,7 @@
 // Each subject has a color, which is the same on the board, in the list and on the calendar.
+import ../rules/lesson { Lesson }
 import ../state
+import ../words
 
 const color_count = 8
 
@@ -10,4 +12,16 @@ pub fn color_of(subject: Str) -> Int {
 
 pub view SubjectTag(subject: Str) {
   <span class="subject" data-color={color_of(subject)}>{subject}</span>
+}
+
+pub view Facts(lesson: Lesson) {
+  <span class="facts">
+    <SubjectTag subject={lesson.subject}/>
+    <span>{words.size(lesson.size)}</span>
+    if 0 < lesson.minutes_left() < lesson.minutes {
+      <span>{words.time_left(lesson.minutes_left())}</span>
+    } else {
+      <span>{words.duration(lesson.minutes)}</span>
+    }
+  </span>
 }

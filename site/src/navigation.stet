@@ -1,0 +1,6 @@
+// Which of the page's tabs is showing.
+pub type Screen = board | downloads
+
+pub var screen = Screen.board
+
+pub fn go_to(next: Screen) { @screen = next }

@@ -1,0 +1,6 @@
+label { flex: 1; display: flex; align-items: center; gap: 0.85rem; min-width: 0; font-weight: 400; cursor: pointer }
+input { flex: none; width: 1.4rem; height: 1.4rem; margin: 0 }
+.done strong { color: var(--muted-foreground); text-decoration: line-through }
+.needs { color: var(--muted-foreground); font-size: 0.8125rem }
+li { counter-increment: step }
+strong::before { content: counter(step) ". " }

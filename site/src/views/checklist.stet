@@ -1,0 +1,123 @@
+// The download list, which she ticks off in town.
+import icons { Icon }
+import messages
+import widgets/toasts
+import ../rules/lesson { Lesson }
+import ../rules/plan { Step }
+import ../rules/study
+import ../state
+import ../words
+import ./editor
+import ./subject { Facts }
+
+table Say                                   | text: Literal? {
+  heading                                   | `Download these, in this order`
+  total(count: Int, size: Text, time: Text) | `{count, plural, one {# lesson} other {# lessons}} to get · {size} · {time}`
+  all_done                                  | `That's everything for this trip.`
+  none_wanted                               | `There's nothing to download yet. Add the lessons that you want on the board.`
+  none_needed                               | `You don't need to download anything this time.`
+  none_fit                                  | `None of the lessons that you want can be downloaded this time. The reasons are below.`
+  after(titles: Text)                       | `After {titles}`
+  open                                      | `Open`
+  copy_list                                 | `Copy`
+  copied                                    | `The list is copied, ready to paste into a message.`
+  not_copied                                | `This browser wouldn't copy it.`
+}
+
+Say is translated
+
+pub view Checklist() {
+  live steps = state.plan.checklist(state.board)
+
+  <section class="panel checklist">
+    <header>
+      <hgroup><h2>{say(:heading)}</h2><p class="total">{summary(@steps)}</p></hgroup>
+      if not state.plan.list.is_empty() {
+        <button class="small" on.click={copy_list()}>
+          <Icon name={icons.clipboard_copy}/>{say(:copy_list)}
+        </button>
+      }
+    </header>
+    if not @steps.is_empty() {
+      <ol class="rows">
+        for step in @steps key step.lesson.id { <Row step={step}/> }
+      </ol>
+    }
+  </section>
+}
+
+fn summary(steps: [Step]) -> Text {
+  list = state.plan.list
+  if not list.is_empty() {
+    say(:total(list.size, words.size(state.plan.size()), words.duration(study.minutes_in(list))))
+  } else if not steps.is_empty() {
+    say(:all_done)
+  } else if state.plan.minutes_short == 0 {
+    say(:none_needed)
+  } else if state.course.lessons.any(lesson => lesson.status == :wanted) {
+    say(:none_fit)
+  } else {
+    say(:none_wanted)
+  }
+}
+
+view Row(step: Step) {
+  lesson = step.lesson
+  waiting_for = state.course.unlearned_needs(lesson)
+
+  <li class.done={step.is_downloaded}>
+    <label>
+      <input
+        type="checkbox"
+        aria-label={lesson.title}
+        checked={step.is_downloaded}
+        disabled={step.is_downloaded and lesson.status != :on_phone}
+        on.change={tick(lesson, checked)}
+      />
+      <span class="words">
+        <strong>{lesson.title}</strong>
+        <Facts lesson={lesson}/>
+        if not waiting_for.is_empty() {
+          <small class="needs">{say(:after(words.titles(waiting_for)))}</small>
+        }
+      </span>
+    </label>
+    if editor.web_address(lesson.link) is some(address) {
+      <a
+        class="button small"
+        href={address}
+        target="_blank"
+        rel="noreferrer"
+        aria-label="{say(:open)}: {lesson.title}"
+      >
+        {say(:open)}<Icon name={icons.external_link}/>
+      </a>
+    }
+  </li>
+}
+
+fn tick(lesson: Lesson, is_downloaded: Bool) {
+  id = lesson.id
+  state.change(board => if is_downloaded {
+    board.move(id, :on_phone)
+  } else {
+    board.cancel_download(id)
+  })
+}
+
+// Someone else may be the one who goes to town.
+action copy_list() {
+  skip if running
+
+  var text = ""
+  for at, lesson in state.plan.list {
+    text.add("{at + 1}. {lesson.title} ({lesson.subject}, {words.size(lesson.size)})\n")
+    if not lesson.link.is_empty() { text.add("   {lesson.link}\n") }
+  }
+
+  if await Clipboard.write(text) {
+    toasts.show(say(:copied), kind: :success)
+  } else {
+    toasts.show(say(:not_copied), kind: :error)
+  }
+}

@@ -1,0 +1,147 @@
+// The trip's limits, and how much of each the list takes.
+import messages
+import ../rules/lesson { Megabytes }
+import ../rules/trip { Amount, days_after, max_amount, max_days }
+import ../state
+import ../words
+
+table Say               | text: Literal? {
+  limits                | `Your limits`
+  allowance             | `Data for each trip, in MB`
+  free_space            | `Free space on your phone now, in MB`
+  used(size: Text)      | `{size} used`
+  listed(size: Text)    | `{size} in the list`
+  spare(size: Text)     | `{size} to spare`
+  over_data(size: Text) | `You've downloaded {size} more than your data allows.`
+  over_space            | `You've stored more than would have fit. Look up the free space in your phone's settings.`
+  count_again           | `Start the data count again`
+  counting_again        | `The data count is back at zero.`
+  use_spare             | `Use spare data to get ahead`
+  days                  | `Your days`
+  trip_day              | `Next day in town`
+  today                 | `Today`
+  tomorrow              | `Tomorrow`
+  days_apart            | `Days between trips`
+  daily_minutes         | `Minutes of study a day`
+}
+
+Say is translated
+
+pub view Limits() {
+  live trip = state.board.trip
+  live listed = state.plan.size()
+
+  <section class="panel limits">
+    <h2>{say(:limits)}</h2>
+    <div class="limit" id="data">
+      <label>
+        {say(:allowance)}
+        <input
+          inputmode="decimal"
+          value={@trip.allowance}
+          on.change={state.change(it => it.trip.allowance = value)}
+        />
+      </label>
+      <Gauge used={@trip.data_used()} listed={@listed} spare={@trip.data_left() - @listed}/>
+      if @trip.data_used() > @trip.allowance {
+        <p class="alert warning">
+          {say(:over_data(words.size(@trip.data_used() - @trip.allowance)))}
+        </p>
+      }
+      if not @trip.downloads.is_empty() {
+        <button class="link" on.click={count_again()}>{say(:count_again)}</button>
+      }
+    </div>
+    <div class="limit" id="space">
+      <FreeSpaceField/>
+      <Gauge used={0} listed={@listed} spare={state.board.free_space() - @listed}/>
+      if state.board.space < 0 { <p class="alert warning">{say(:over_space)}</p> }
+    </div>
+    <label>
+      <input
+        type="checkbox"
+        role="switch"
+        checked={state.board.uses_spare_data}
+        on.change={state.change(it => it.uses_spare_data = checked)}
+      />
+      {say(:use_spare)}
+    </label>
+  </section>
+}
+
+view FreeSpaceField() {
+  live amount: Amount = Amount.of(state.board.free_space()) else max_amount
+
+  <label>
+    {say(:free_space)}
+    <input
+      inputmode="decimal"
+      value={@amount}
+      on.change={state.change(it => it.set_free_space(value))}
+    />
+  </label>
+}
+
+// This is for lessons that came from a friend's phone, and so cost no data.
+fn count_again() {
+  state.change(board => board.trip.downloads.clear())
+  state.announce(say(:counting_again))
+}
+
+view Gauge(used: Megabytes, listed: Megabytes, spare: Megabytes) {
+  <div class="gauge" aria-hidden="true">
+    <span class="used" style.flex-grow={used.units}></span>
+    <span class="listed" style.flex-grow={listed.units}></span>
+    <span style.flex-grow={spare.units}></span>
+  </div>
+  <p class="key">
+    if used > 0 { <span class="used">{say(:used(words.size(used)))}</span> }
+    <span class="listed">{say(:listed(words.size(listed)))}</span>
+    <span>{say(:spare(words.size(spare)))}</span>
+  </p>
+}
+
+pub view Days() {
+  live wait = state.board.trip.days_to_go(state.today)
+
+  <section class="panel days">
+    <h2>{say(:days)}</h2>
+    <label>
+      {say(:trip_day)}
+      <select value={@wait} on.change={set_trip_day(value)}>
+        for days in 0..=max_days { <option value="{days}">{day_name(days)}</option> }
+      </select>
+    </label>
+    <div class="pair">
+      <label>
+        {say(:days_apart)}
+        <input
+          inputmode="numeric"
+          value={state.board.trip.days_apart}
+          on.change={state.change(it => it.trip.days_apart = value)}
+        />
+      </label>
+      <label>
+        {say(:daily_minutes)}
+        <input
+          inputmode="numeric"
+          value={state.board.daily_minutes}
+          on.change={state.change(it => it.daily_minutes = value)}
+        />
+      </label>
+    </div>
+  </section>
+}
+
+fn day_name(days_from_now: Int) -> Text {
+  match days_from_now {
+    0 => say(:today)
+    1 => say(:tomorrow)
+    else => words.day(days_after(state.today, days_from_now))
+  }
+}
+
+fn set_trip_day(days_from_now: Int) {
+  day = days_after(state.today, days_from_now)
+  state.change(board => board.trip.day = day)
+}

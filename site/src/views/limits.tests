@@ -1,0 +1,50 @@
+import test_tabs { css, role, wait }
+import ../pages { data_field, enter, open_at, space_field, to_download }
+
+with test_tabs
+
+test "with room for more, the list stops at enough, unless she asks to get ahead" {
+  tab = open_at("Download list")
+  enter(tab, data_field, "500")
+  enter(tab, space_field, "500")
+  expect tab.texts(css(".total")) == ["7 lessons to get · 125.9 MB · 7 h 10 min"]
+  tab.click("Use spare data to get ahead")
+  expect tab.texts(css(".total")) == ["9 lessons to get · 348.9 MB · 9 h"]
+}
+
+test "a limit that makes no sense changes nothing" {
+  tab = open_at("Download list")
+  for (field, text) in [
+    (data_field, "-5"),
+    (space_field, "lots"),
+    ("Days between trips", "0"),
+    ("Minutes of study a day", ""),
+  ] {
+    enter(tab, field, text)
+    expect tab.texts(css(".total")) == ["6 lessons to get · 79.9 MB · 5 h 40 min"]
+  }
+
+  expect tab.is_disabled("Undo the last change")
+}
+
+test "going over the allowance empties the list, and the count can be started again" {
+  tab = open_at("Download list")
+  tab.click(role(:checkbox, "Systems of equations"))
+  enter(tab, data_field, "30")
+  expect tab.is_visible("You've downloaded 2 MB more than your data allows.")
+  expect to_download(tab).is_empty()
+  tab.click("Start the data count again")
+  expect tab.texts(css("#data .key span")) == ["26.9 MB in the list", "3.1 MB to spare"]
+}
+
+// The tests' clock starts on Monday, March 1, at 9:00.
+test "the day after a trip, the next one is a week on, with all its data" {
+  tab = open_at("Download list")
+  tab.type("Next day in town", "Today")
+  tab.click(role(:checkbox, "Graphing lines"))
+  wait(14h)
+  expect tab.texts(css("#data .key .used")) == ["21 MB used"]
+  wait(2h)
+  expect tab.count(css("#data .key .used")) == 0 and tab.value("Next day in town") == "6"
+  expect tab.value(space_field).to_float() == 69.0
+}
