@@ -6,7 +6,7 @@ import widgets/tabs
 import widgets/toasts
 import ./navigation { Screen }
 import ./state
-import ./views/columns { Columns }
+import ./views/board_screen { BoardScreen }
 import ./views/downloads_screen { DownloadsScreen }
 import ./views/editor { Editor }
 
@@ -47,7 +47,7 @@ view Page() {
     </tabs.Tabs>
     <tabs.Panel id="screens" class="screen">
       match navigation.screen {
-        :board => <Columns/>
+        :board => <BoardScreen/>
         :downloads => <DownloadsScreen/>
       }
     </tabs.Panel>

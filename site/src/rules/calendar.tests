@@ -1,0 +1,42 @@
+import ./plan { Plan }
+import ./samples { board_of, january, sample }
+
+fn described(board: Board, today: Int) -> List<Text> {
+  days = lay_out(board, Plan(board, january(today)).work, january(today))
+  days.map(day => day.sittings.map(it => "{it.lesson.title}:{it.minutes}").join(" "))
+}
+
+test "a lesson runs over into the next day, and nothing that waits for the trip comes before it" {
+  board = board_of(
+    [
+      sample("E1", minutes: 80, status: :on_phone),
+      sample("M1", minutes: 30),
+      sample("M2", minutes: 45, needs: [2], status: :on_phone),
+    ],
+    days: 3,
+  )
+
+  expect described(board, 7) == ["E1:60", "E1:20", "", "M1:30 M2:30", "M2:15", ""]
+  expect described(board, 10) == ["E1:60", "E1:20 M1:30 M2:10", "M2:35"]
+}
+
+type Small = Int where 0 <= it <= 9
+
+test "the gaps after the trip add up to the time that the plan says is missing" (
+  lengths: List<(Small, Bool)>,
+  wait: Small,
+  days: Small,
+) {
+  lessons = lengths.map(
+    ((length, is_stored)) => sample(
+      "M",
+      minutes: 17 * length + 1,
+      status: if is_stored { :on_phone } else { :wanted },
+    )
+  )
+  board = board_of(lessons, data: 50, days: days + 1)
+  today = january(10 - wait)
+  plan = Plan(board, today)
+  expect lay_out(board, plan.work, today)[wait..].sum(day => 60 - day.minutes())
+    == plan.minutes_short
+}

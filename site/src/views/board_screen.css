@@ -1,0 +1,1 @@
+.overview { align-items: stretch }
