@@ -5,10 +5,12 @@ import widgets/dialog
 import widgets/tabs
 import widgets/toasts
 import ./navigation { Screen }
+import ./rules/cleanup
 import ./state
 import ./views/board_screen { BoardScreen }
 import ./views/downloads_screen { DownloadsScreen }
 import ./views/editor { Editor }
+import ./views/room_screen { RoomScreen }
 
 table Say   | text: Literal? {
   name      | `Market Day`
@@ -16,6 +18,7 @@ table Say   | text: Literal? {
   sections  | `Sections`
   board     | `Board`
   downloads | `Download list`
+  room      | `Make room`
   undo      | `Undo the last change`
 }
 
@@ -49,6 +52,7 @@ view Page() {
       match navigation.screen {
         :board => <BoardScreen/>
         :downloads => <DownloadsScreen/>
+        :room => <RoomScreen/>
       }
     </tabs.Panel>
   </main>
@@ -61,6 +65,11 @@ view TabLabel(screen: Screen) {
   match screen {
     :board => <Label icon={icons.square_kanban} name={say(:board)}/>
     :downloads => <Label icon={icons.download} name={say(:downloads)} count={state.plan.list.size}/>
+    :room => <Label
+      icon={icons.trash_2}
+      name={say(:room)}
+      count={cleanup.deletable(state.course).size}
+    />
   }
 }
 

@@ -1,5 +1,5 @@
 // Which of the page's tabs is showing.
-pub type Screen = board | downloads
+pub type Screen = board | downloads | room
 
 pub var screen = Screen.board
 

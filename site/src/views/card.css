@@ -14,7 +14,7 @@ h3 { padding-top: 0.4rem; font: 600 0.95rem/1.3 var(--font-sans); overflow-wrap:
 
 footer { display: flex; flex-wrap: wrap; align-items: center; gap: 0.35rem; padding: 0.25rem 0.25rem 0 0 }
 footer:empty { display: none }
-footer > button:first-of-type { margin-inline-start: auto }
+footer > :global(button:first-of-type) { margin-inline-start: auto }
 
 /* The bar has a fourth quarter, which is only filled by finishing the lesson. */
 .progress { display: grid; grid-template-columns: repeat(4, 1fr); gap: 2px; margin: 0.35rem 0.25rem 0.15rem 0 }

@@ -6,6 +6,7 @@ import ../rules/lesson { Lesson, QuartersDone }
 import ../state
 import ../words
 import ./card_menu { CardMenu }
+import ./step { Step }
 import ./subject { Facts, color_of }
 
 table Say                | text: Literal? {
@@ -51,27 +52,23 @@ view Badges(lesson: Lesson) {
 
 view Buttons(lesson: Lesson) {
   match lesson.status {
-    :wanted => <Step label={say(:got_it)} lesson={lesson} on.click={moves.move(lesson, :on_phone)}/>
+    :wanted => <Step label={say(:got_it)} lesson={lesson} on.press={moves.move(lesson, :on_phone)}/>
     :on_phone => <Step
       label={say(:start)}
       lesson={lesson}
-      on.click={moves.move(lesson, :studying)}
+      on.press={moves.move(lesson, :studying)}
     />
     :studying | :stuck => {
       is_stuck = lesson.status == :stuck
       <Step
         label={say(if is_stuck { :get_unstuck } else { :get_stuck })}
         lesson={lesson}
-        on.click={moves.set_stuck(lesson.id, not is_stuck)}
+        on.press={moves.set_stuck(lesson.id, not is_stuck)}
       />
-      <Step label={say(:finish)} lesson={lesson} on.click={moves.move(lesson, :learned)}/>
+      <Step label={say(:finish)} lesson={lesson} on.press={moves.move(lesson, :learned)}/>
     }
     :learned | :deleted => {}
   }
-}
-
-view Step(label: Str, lesson: Lesson, on.click) {
-  <button class="small" aria-label="{label}: {lesson.title}" on.click={on.click()}>{label}</button>
 }
 
 // Pressing the last quarter that's filled empties it again.

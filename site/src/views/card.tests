@@ -1,4 +1,4 @@
-import test_tabs { css, open_tab }
+import test_tabs { browser_only, css, open_tab }
 import ../pages { choose, column, on_card }
 
 with test_tabs
@@ -51,4 +51,11 @@ test "removing a prerequisite asks first, and Undo brings back what needed it" {
   expect column(tab, "on_phone") == ["Photosynthesis"]
   tab.click("Undo")
   expect on_card(tab, "Telling a story", ".needs") == ["After “Past simple”"]
+}
+
+test "a double tap moves one lesson, and not the next as well" {
+  browser_only()
+  tab = open_tab("/")
+  tab.double_click("Start: Past simple")
+  expect column(tab, "on_phone") == ["Photosynthesis"]
 }

@@ -8,6 +8,7 @@ import ../rules/study
 import ../rules/trip { days_after }
 import ../state
 import ../words
+import ./advice { Advice }
 import ./subject { SubjectTag, color_of }
 
 table Say                      | text: Literal? {
@@ -53,6 +54,7 @@ pub view Outlook() {
       <DayColumn day={Day { date: @trip_after, sittings: [] }} is_in_town={true} is_beyond={true}/>
     </ol>
     <Key days={@days}/>
+    <Advice/>
   </section>
 }
 

@@ -1,18 +1,18 @@
 // What to study now, and what to turn to if that doesn't go well.
-import icons { Icon }
 import messages
 import ../moves
 import ../rules/lesson { Lesson }
 import ../rules/study
 import ../state
 import ../words
+import ./step { Step }
 import ./subject { Facts, color_of }
 
 table Say                | text: Literal? {
   heading                | `Study now`
   start                  | `Start this lesson`
   finish                 | `I've learned it`
-  get_stuck              | `I'm stuck`
+  get_stuck              | `I'm stuck on it`
   stuck_on(titles: Text) | `You're stuck on {titles}. Ask for help in town.`
   otherwise              | `If you get stuck, turn to`
   no_other               | `No other subject on your phone is ready to start.`
@@ -43,14 +43,10 @@ view Suggestion(lesson: Lesson) {
     <div class="words"><strong>{lesson.title}</strong><Facts lesson={lesson}/></div>
     <div class="row">
       if lesson.status == :studying {
-        <button class="small" on.click={moves.move(lesson, :learned)}>
-          <Icon name={icons.check}/>{say(:finish)}
-        </button>
-        <button class="small" on.click={moves.set_stuck(lesson.id, true)}>{say(:get_stuck)}</button>
+        <Step label={say(:finish)} lesson={lesson} on.press={moves.move(lesson, :learned)}/>
+        <Step label={say(:get_stuck)} lesson={lesson} on.press={moves.set_stuck(lesson.id, true)}/>
       } else {
-        <button class="small" on.click={moves.move(lesson, :studying)}>
-          <Icon name={icons.play}/>{say(:start)}
-        </button>
+        <Step label={say(:start)} lesson={lesson} on.press={moves.move(lesson, :studying)}/>
       }
     </div>
   </div>

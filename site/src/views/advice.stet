@@ -1,0 +1,42 @@
+// What she can do about a list that falls short.
+import icons { Icon }
+import messages
+import ../navigation
+import ../state
+import ../words
+
+table Say            | text: Literal? {
+  delete(time: Text) | `Deleting what you've learned would make room for {time} more.`
+  see                | `See what can go`
+  more_data          | `More data or smaller lessons would fill the gap.`
+  more_space         | `More free space or smaller lessons would fill the gap.`
+  more_lessons       | `Add more lessons to fill the gap.`
+}
+
+Say is translated
+
+pub view Advice() {
+  live gain = state.plan.gain_from_deleting(state.board, state.today)
+
+  if state.plan.minutes_short == 0 { return }
+  <p class="advice">
+    <Icon name={icons.lightbulb}/>
+    <span>
+      if @gain > 0 {
+        "{say(:delete(words.duration(@gain)))} "
+        <button class="link" on.click={navigation.go_to(:room)}>{say(:see)}</button>
+      } else {
+        {say(remedy())}
+      }
+    </span>
+  </p>
+}
+
+fn remedy() -> Say {
+  for left in state.plan.left_out(state.board) {
+    if left.reason is :data_short(_) { return :more_data }
+    if left.reason is :space_short(_) { return :more_space }
+  }
+
+  :more_lessons
+}

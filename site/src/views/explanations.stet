@@ -1,0 +1,72 @@
+// The two panels that explain the list: where to turn when stuck, and what was left out.
+import messages
+import ../rules/plan { Reason }
+import ../state
+import ../words
+import ./subject { Facts, SubjectTag }
+
+table Say                          | text: Literal? {
+  backups                          | `If you get stuck`
+  stuck_in                         | `Stuck in`
+  turn_to(title: Text, time: Text) | `Turn to “{title}”. You'll have {time} of other work.`
+  nowhere                          | `You'll have nothing else to turn to. Add a small lesson in another subject, one that you could start straight away.`
+  left_out                         | `Not this time`
+  waits_for(titles: Text)          | `It has to wait for {titles}.`
+  data_short(size: Text)           | `Adding it would take {size} more data.`
+  space_short(size: Text)          | `Adding it would take {size} more space.`
+  not_needed                       | `You'll have enough without it. To get it sooner, put it higher in Wanted.`
+}
+
+Say is translated
+
+pub view Backups() {
+  live backups = state.plan.backups(state.board)
+
+  if @backups.is_empty() { return }
+  <section class="panel backups">
+    <h2>{say(:backups)}</h2>
+    <ul class="rows">
+      for backup in @backups {
+        <li>
+          <div class="words">
+            <span>"{say(:stuck_in)} "<SubjectTag subject={backup.subject}/></span>
+            if backup.lesson is some(lesson) {
+              <p class="hint">{say(:turn_to(lesson.title, words.duration(backup.minutes)))}</p>
+            } else {
+              <p class="alert warning">{say(:nowhere)}</p>
+            }
+          </div>
+        </li>
+      }
+    </ul>
+  </section>
+}
+
+pub view LeftOut() {
+  live others = state.plan.left_out(state.board)
+
+  if @others.is_empty() { return }
+  <section class="panel left-out">
+    <h2>{say(:left_out)}</h2>
+    <ul class="rows">
+      for left in @others key left.lesson.id {
+        <li>
+          <div class="words">
+            <strong>{left.lesson.title}</strong>
+            <Facts lesson={left.lesson}/>
+            <p class="hint">{explain(left.reason)}</p>
+          </div>
+        </li>
+      }
+    </ul>
+  </section>
+}
+
+fn explain(reason: Reason) -> Text {
+  say(match reason {
+    :waits_for(lessons) => :waits_for(words.titles(lessons))
+    :data_short(size) => :data_short(words.size(size))
+    :space_short(size) => :space_short(words.size(size))
+    :not_needed => :not_needed
+  })
+}

@@ -1,0 +1,37 @@
+import test_tabs { css, open_tab }
+import ../pages { data_field, enter, go_to, open_at, space_field, to_download }
+
+with test_tabs
+
+test "each lesson that's left out says why" {
+  tab = open_at("Download list")
+  expect tab.texts(css(".left-out strong"))
+    == ["Quadratic equations", "Speed and motion", "The Inca road (video)"]
+  expect tab.texts(css(".left-out .hint"))
+    == ["35.9", "27.9", "174.9"].map(size => "Adding it would take {size} MB more space.")
+
+  enter(tab, space_field, "500")
+  enter(tab, data_field, "170")
+  expect tab.texts(css(".left-out .hint")) == [
+    "You'll have enough without it. To get it sooner, put it higher in Wanted.",
+    "Adding it would take 140.9 MB more data.",
+  ]
+}
+
+test "each subject has another to turn to, without the work that rests on it" {
+  tab = open_at("Download list")
+  expect tab.texts(css(".backups .subject")) == ["Math", "English", "Science", "Humanities"]
+  expect tab.texts(css(".backups .hint"))[..2] == [
+    "Turn to “Past simple”. You'll have 4 h 50 min of other work.",
+    "Turn to “Linear equations”. You'll have 5 h 25 min of other work.",
+  ]
+}
+
+test "getting stuck takes what follows out of the list" {
+  tab = open_tab("/")
+  tab.click("I'm stuck: Linear equations")
+  go_to(tab, "Download list")
+  expect not to_download(tab).has("Graphing lines")
+  expect tab.texts(css(".left-out .hint"))[0] == "It has to wait for “Linear equations”."
+  expect tab.texts(css(".advice")) == ["More free space or smaller lessons would fill the gap."]
+}
