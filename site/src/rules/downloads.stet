@@ -76,6 +76,7 @@ fn goal(board: Board, today: time.Date) -> search.Goal {
     minutes: minutes_needed(board, today),
     backup_minutes: board.daily_minutes,
     uses_spare_data: board.uses_spare_data,
+    downloaded: board.trip.downloads.map(download => download.lesson),
   }
 }
 

@@ -99,7 +99,7 @@ fn best_worth(board: Board) -> (Bool, Int, Int) {
   affordable.map(choice => worth(board, choice)).max() else panic("she can always fetch nothing")
 }
 
-test "no choice of lessons is better than the list, and it has none to spare" (
+test "no choice of lessons is better than the list, which ends once it has enough" (
   sketches: List<Sketch>,
   limits: Limits,
 ) {
@@ -108,8 +108,12 @@ test "no choice of lessons is better than the list, and it has none to spare" (
   expect worth(board, list) == best_worth(board)
   expect has_backup(board.course, list) == worth(board, list).0
   expect study.minutes_in(study.usable(board.course, list)) == minutes_studied(board, list)
-  for lesson in list {
-    expect worth(board, list.filter(it => it != lesson)) < worth(board, list)
+
+  // A lesson can only be spare if it's ahead of one that's needed to fill the days.
+  for lesson in reverse list {
+    without = worth(board, list.filter(it => it != lesson))
+    expect without < worth(board, list)
+    if without.1 < worth(board, list).1 { break }
   }
 }
 

@@ -8,12 +8,26 @@ import ./study
 // How many lessons one search may look at, which keeps it quick on a cheap phone.
 const max_steps = 100_000
 
-// `backup_minutes` is how much work she'd like to have left, whichever subject she gets stuck in.
-pub data Goal { budget: Megabytes, minutes: Int, backup_minutes: Int, uses_spare_data: Bool }
+pub data Goal {
+  budget: Megabytes,
+  minutes: Int,
+  // How much work she'd like to have left, whichever subject she gets stuck in.
+  backup_minutes: Int,
+  uses_spare_data: Bool = false,
+  // The lessons that she has already downloaded on this trip.
+  downloaded: List<LessonId> = [],
+}
 
-// A lesson that could be part of her work. `needs` has the positions of earlier items, and
-// `subjects` has each subject that could hold it up, which includes those of its prerequisites.
-data Item { id: LessonId, cost: Megabytes, minutes: Int, needs: List<Size>, subjects: List<Size> }
+// A lesson that could be part of her work.
+data Item {
+  id: LessonId,
+  cost: Megabytes,
+  minutes: Int,
+  // The positions of its unlearned prerequisites, which are earlier items.
+  needs: List<Size>,
+  // Each subject that could hold it up, which includes those of its prerequisites.
+  subjects: List<Size>,
+}
 
 // Scores are compared field by field, and nothing beyond the goal counts.
 data Score { has_backup: Bool, minutes: Int, backup_minutes: Int }
@@ -25,7 +39,7 @@ data Outcome { ids: List<LessonId>, score: Score, is_best: Bool }
 // Returns the ids of the lessons to download. If the search in her own order is cut short, a second
 // one begins with `starters`, which are the cheapest way to a backup, and goes on by price.
 pub fn propose(course: Course, goal: Goal, starters: [Lesson]) -> List<LessonId> {
-  lessons = study.unfinished(course)
+  lessons = study.prerequisites_first(course.lessons).filter(lesson => not lesson.is_learned())
   by_priority = Search(course, lessons, goal)
   first = by_priority.run()
   if first.is_best { return first.ids }
@@ -110,13 +124,17 @@ fn Search.advance(self, edit chosen: List<Bool>) -> Bool {
   false
 }
 
-// Data costs money, so this drops each download that the goal can do without, from the back.
+// Data costs money, so this drops the downloads that the goal can do without, from the back. It
+// stops at one that's needed to fill the days, since she'd rather have those ahead of it. One that
+// she has just downloaded stops it too, or ticking that off would change the rest of the list.
 fn Search.trim(self, edit chosen: List<Bool>) {
   reached = @score(chosen)
   for at, item in reverse @items {
-    if not chosen[at] or item.cost == 0 { continue }
+    if not chosen[at] or (item.cost == 0 and not @goal.downloaded.has(item.id)) { continue }
     chosen[at] = false
-    if @score(chosen) < reached { chosen[at] = true }
+    without = @score(chosen)
+    chosen[at] = without < reached or item.cost == 0
+    if without.minutes < reached.minutes { return }
   }
 }
 

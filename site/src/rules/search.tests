@@ -17,6 +17,11 @@ test "it follows her order, adds a second subject, and stops at enough" {
   expect proposed(lessons, 50, 180, uses_spare_data: true) == "M1 M2 M3 M4 E1"
 }
 
+test "her first choice isn't dropped just because later ones would be enough without it" {
+  lessons = [sample("M1", minutes: 20), sample("M2", minutes: 200), sample("M3")]
+  expect proposed(lessons, 1000, 180) == "M1 M2"
+}
+
 test "it passes over a large lesson if smaller ones fill the days and that one can't" {
   lessons = [sample("M1", size: 25), sample("M2"), sample("M3"), sample("M4")]
   expect proposed(lessons, 30, 180) == "M2 M3 M4"

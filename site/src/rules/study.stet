@@ -38,7 +38,7 @@ table urgency(stage: Stage) -> Int {
 }
 
 // What she has begun comes first, then the rest of what's on the phone, and then what she wants.
-pub fn unfinished(course: Course) -> List<Lesson> {
+fn unfinished(course: Course) -> List<Lesson> {
   left = course.lessons.filter(lesson => not lesson.is_learned())
   prerequisites_first(left.sorted_by(lesson => urgency(lesson.status.stage)))
 }
