@@ -7,6 +7,7 @@ import widgets/toasts
 import ./navigation { Screen }
 import ./rules/cleanup
 import ./state
+import ./views/board_menu { BoardMenu, Notices }
 import ./views/board_screen { BoardScreen }
 import ./views/downloads_screen { DownloadsScreen }
 import ./views/editor { Editor }
@@ -36,8 +37,10 @@ view Page() {
     >
       <Icon name={icons.undo_2}/>
     </button>
+    <BoardMenu/>
   </header>
   <main>
+    <Notices/>
     <tabs.Tabs
       id="screens"
       class="screens"

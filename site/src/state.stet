@@ -25,6 +25,7 @@ live saved =
 pub live board = caught_up(@saved.value, @today)
 pub live course = @board.course
 pub live plan = Plan(@board, @today)
+pub live is_unreadable = @saved.is_unreadable
 pub live can_undo = @history.can_undo()
 pub live subjects = @course.subjects()
 

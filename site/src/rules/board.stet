@@ -18,6 +18,7 @@ pub type Board {
   pub daily_minutes: DailyMinutes,
   // Whether the list goes on past the work that she needs, as suits data that expires.
   pub uses_spare_data: Bool = false,
+  // The example becomes her own board as soon as she adds a lesson to it.
   pub is_example: Bool = false,
 }
 
@@ -46,7 +47,10 @@ pub fn Board.budget(self) -> Megabytes {
 fn Board.lesson(self, id: LessonId) -> Lesson { @course.find(id) else fail Refusal.no_such_lesson }
 
 // Listing a lesson moves no file, even if it's one that she already has.
-pub fn Board.add(edit self, lesson: Lesson) { @course.add(lesson) }
+pub fn Board.add(edit self, lesson: Lesson) {
+  @course.add(lesson)
+  @is_example = false
+}
 
 // If a stored lesson turns out to be larger, there's less room. The reverse doesn't hold, since she
 // may have read the free space off her phone since she stored it.

@@ -8,6 +8,8 @@ import ../words
 table Say            | text: Literal? {
   delete(time: Text) | `Deleting what you've learned would make room for {time} more.`
   see                | `See what can go`
+  no_limits          | `Nothing can be downloaded until you say how much data you have.`
+  set_limits         | `Set your limits`
   more_data          | `More data or smaller lessons would fill the gap.`
   more_space         | `More free space or smaller lessons would fill the gap.`
   more_lessons       | `Add more lessons to fill the gap.`
@@ -22,7 +24,12 @@ pub view Advice() {
   <p class="advice">
     <Icon name={icons.lightbulb}/>
     <span>
-      if @gain > 0 {
+      if state.board.trip.allowance == 0 {
+        "{say(:no_limits)} "
+        if navigation.screen != :downloads {
+          <button class="link" on.click={navigation.go_to(:downloads)}>{say(:set_limits)}</button>
+        }
+      } else if @gain > 0 {
         "{say(:delete(words.duration(@gain)))} "
         <button class="link" on.click={navigation.go_to(:room)}>{say(:see)}</button>
       } else {

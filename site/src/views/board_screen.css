@@ -1,1 +1,4 @@
 .overview { align-items: stretch }
+.setup { display: grid; grid-template-columns: repeat(auto-fit, minmax(min(100%, 19rem), 1fr)); gap: 1rem }
+ol { display: grid; gap: 0.75rem; margin: 0; padding-inline-start: 1.4rem; font-size: 1rem }
+li::marker { color: var(--primary-text); font-weight: 700 }

@@ -1,4 +1,4 @@
-import test_tabs { browser_only, css, open_tab }
+import test_tabs { css, open_tab }
 import ../pages { choose, column, on_card }
 
 with test_tabs
@@ -54,8 +54,9 @@ test "removing a prerequisite asks first, and Undo brings back what needed it" {
 }
 
 test "a double tap moves one lesson, and not the next as well" {
-  browser_only()
   tab = open_tab("/")
+  pressed = tab.bounding_box("Start: Past simple")
   tab.double_click("Start: Past simple")
+  expect tab.bounding_box("Start: Photosynthesis").overlaps(pressed)
   expect column(tab, "on_phone") == ["Photosynthesis"]
 }
