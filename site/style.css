@@ -85,4 +85,10 @@ h1, h2 { font-family: var(--font-heading) }
 
 @media (max-width: 52rem) {
   .sides { grid-template-columns: minmax(0, 1fr) }
+  .side { display: contents }
+  .left-out { order: 1 }
+}
+
+@media (pointer: coarse) {
+  button.small, a.button.small { min-width: 2.25rem; min-height: 2.25rem }
 }

@@ -26,7 +26,7 @@ table Say   | text: Literal? {
 Say is translated
 
 view Page() {
-  <header class="masthead">
+  <header class="masthead" id="top">
     <hgroup><h1>{say(:name)}</h1><p>{say(:motto)}</p></hgroup>
     <button
       class="ghost icon"

@@ -10,8 +10,8 @@ table Say            | text: Literal? {
   see                | `See what can go`
   no_limits          | `Nothing can be downloaded until you say how much data you have.`
   set_limits         | `Set your limits`
-  more_data          | `More data or smaller lessons would fill the gap.`
-  more_space         | `More free space or smaller lessons would fill the gap.`
+  more_data          | `More data or smaller lessons would help.`
+  more_space         | `More free space or smaller lessons would help.`
   more_lessons       | `Add more lessons to fill the gap.`
 }
 

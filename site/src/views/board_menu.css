@@ -1,4 +1,5 @@
 .stack { --gap: 0.5rem }
+.stack :global(button) { width: 100%; justify-content: start }
 
 .example {
   display: flex;

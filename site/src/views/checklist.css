@@ -4,3 +4,4 @@ input { flex: none; width: 1.4rem; height: 1.4rem; margin: 0 }
 .needs { color: var(--muted-foreground); font-size: 0.8125rem }
 li { counter-increment: step }
 strong::before { content: counter(step) ". " }
+.total { margin-top: -0.75rem; color: var(--muted-foreground) }

@@ -31,13 +31,14 @@ pub view Checklist() {
 
   <section class="panel checklist">
     <header>
-      <hgroup><h2>{say(:heading)}</h2><p class="total">{summary(@steps)}</p></hgroup>
+      <h2>{say(:heading)}</h2>
       if not state.plan.list.is_empty() {
         <button class="small" on.click={copy_list()}>
           <Icon name={icons.clipboard_copy}/>{say(:copy_list)}
         </button>
       }
     </header>
+    <p class="total">{summary(@steps)}</p>
     if not @steps.is_empty() {
       <ol class="rows">
         for step in @steps key step.lesson.id { <Row step={step}/> }

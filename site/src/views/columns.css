@@ -1,11 +1,5 @@
-.stages {
-  display: grid;
-  grid-template-columns: repeat(4, minmax(16rem, 1fr));
-  gap: 0.75rem;
-  overflow-x: auto;
-  /* This keeps the text that's only for screen readers from widening the page. */
-  position: relative;
-}
+.stages { display: grid; grid-template-columns: repeat(4, minmax(0, 1fr)); gap: 0.75rem }
+.switcher { display: none }
 
 .stage {
   display: flex;
@@ -37,3 +31,26 @@ header small { margin-inline-start: auto; color: var(--muted-foreground); white-
 }
 
 .stage :global(.sortable-row) { align-items: start; gap: 0; padding: 0.25rem 0.25rem 0.5rem 0 }
+
+@media (max-width: 64rem) {
+  .stages { grid-template-columns: repeat(2, minmax(0, 1fr)) }
+}
+
+@media (max-width: 40rem) {
+  .stages { grid-template-columns: minmax(0, 1fr) }
+  .stage:not(.shown) { display: none }
+  .switcher { display: grid; grid-template-columns: repeat(4, auto); gap: 0.25rem; margin-bottom: -0.5rem }
+
+  .switcher button {
+    display: grid;
+    justify-items: center;
+    gap: 0;
+    padding: 0.35rem 0.2rem;
+    border-radius: var(--radius);
+    background: var(--wool-deep);
+    font-size: 0.8125rem;
+  }
+
+  .switcher b { font-size: 1.1rem; line-height: 1.2 }
+  .switcher [aria-pressed=true] { background: var(--foreground); color: var(--wool) }
+}

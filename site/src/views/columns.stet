@@ -28,6 +28,9 @@ table empty_words(stage: Stage) -> Say {
 }
 
 pub view Columns() {
+  // A phone has room for only one column at a time.
+  var shown = Stage.wanted
+
   live lists = Stage.all.map(stage => state.course.lessons.filter(it => it.status.stage == stage))
   live board = sortable.board(
     @lists,
@@ -36,9 +39,16 @@ pub view Columns() {
     on.move: moves.drop(value.id, Stage.all[value.to.list], value.before),
   )
 
+  <div class="switcher">
+    for at, stage in Stage.all key stage {
+      <button class="plain" aria-pressed={stage == @shown} on.click={@shown = stage}>
+        <b>{@lists[at].size}</b><span>{words.stage_name(stage)}</span>
+      </button>
+    }
+  </div>
   <div class="stages">
     for at, stage in Stage.all key stage {
-      <section class="stage" data-stage={stage.name}>
+      <section class="stage" class.shown={stage == @shown} data-stage={stage.name}>
         <Heading stage={stage} lessons={@lists[at]}/>
         if stage == :wanted {
           <button class="primary" on.click={editor.add_lesson()}>

@@ -33,5 +33,5 @@ test "getting stuck takes what follows out of the list" {
   go_to(tab, "Download list")
   expect not to_download(tab).has("Graphing lines")
   expect tab.texts(css(".left-out .hint"))[0] == "It has to wait for “Linear equations”."
-  expect tab.texts(css(".advice")) == ["More free space or smaller lessons would fill the gap."]
+  expect tab.texts(css(".advice")) == ["More free space or smaller lessons would help."]
 }

@@ -1,4 +1,4 @@
-h2 { display: flex; gap: 0.5rem }
+h2 { display: flex; gap: 0.5rem; margin-bottom: 0.2rem; text-wrap: wrap }
 h2 :global(svg) { flex: none; width: 1.15em; height: 1.15em; margin-top: 0.05em }
 .enough { color: var(--good) }
 .short { color: var(--caution) }
@@ -6,7 +6,7 @@ h2 :global(svg) { flex: none; width: 1.15em; height: 1.15em; margin-top: 0.05em 
 .calendar {
   display: grid;
   grid-auto-flow: column;
-  grid-auto-columns: minmax(1.7rem, 1fr);
+  grid-auto-columns: minmax(1.55rem, 1fr);
   gap: clamp(3px, 0.6vw, 8px);
   margin: 0;
   padding: 0;

@@ -69,8 +69,10 @@ view DeletableRow(lesson: Lesson) {
         <span class="hint">{say(:builds_on(words.titles(later)))}</span>
       }
     </div>
-    <Step label={say(:keep)} lesson={lesson} on.press={moves.set_reference(lesson.id, true)}/>
-    <Step label={say(:deleted)} lesson={lesson} on.press={delete(lesson)}/>
+    <div class="row">
+      <Step label={say(:keep)} lesson={lesson} on.press={moves.set_reference(lesson.id, true)}/>
+      <Step label={say(:deleted)} lesson={lesson} on.press={delete(lesson)}/>
+    </div>
   </li>
 }
 

@@ -1,0 +1,39 @@
+import test_tabs { BrowserTab, css, open_blank_tab, open_tab, role }
+import ./pages { choose, column, fill_in, go_to }
+
+with test_tabs
+
+fn open_phone() -> BrowserTab {
+  tab = open_blank_tab()
+  tab.add_touch_screen()
+  tab.resize(320, 640)
+  tab.visit("/")
+  tab
+}
+
+test "every tab fits a small phone, even with a title that can't be broken" {
+  tab = open_phone()
+  choose(tab, "Systems of equations", "Edit")
+  fill_in(tab, "W".repeat(60), "M".repeat(40), "1", "60")
+  tab.click("Save")
+  for name in ["Download list", "Make room", "Board"] {
+    go_to(tab, name)
+    expect not tab.overflows_horizontally(css("html"))
+    expect tab.bounding_box(css("h1")).y >= 0.0
+  }
+}
+
+test "a phone shows one column at a time, which can still be put in order by dragging" {
+  tab = open_phone()
+  expect column(tab, "wanted").size == 9 and column(tab, "on_phone").is_empty()
+  tab.click(css(".switcher span", text: "On my phone"))
+  expect column(tab, "wanted").is_empty()
+  tab.drag("Move Photosynthesis", "Move Past simple")
+  expect column(tab, "on_phone") == ["Photosynthesis", "Past simple"]
+  expect tab.texts(css(".switcher b")) == ["9", "2", "1", "4"]
+}
+
+test "no run of presses and typing breaks the page" {
+  set_time_limit(120s)
+  open_tab("/").run_random_steps(150)
+}
