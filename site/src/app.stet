@@ -1,6 +1,7 @@
 // Market Day: a study board for someone who's only online on trips to town.
 import icons { Icon }
 import messages
+import site
 import widgets/dialog
 import widgets/tabs
 import widgets/toasts
@@ -12,6 +13,8 @@ import ./views/board_screen { BoardScreen }
 import ./views/downloads_screen { DownloadsScreen }
 import ./views/editor { Editor }
 import ./views/room_screen { RoomScreen }
+
+const config = site.Config { base: "./" }
 
 table Say   | text: Literal? {
   name      | `Market Day`

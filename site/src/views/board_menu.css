@@ -1,5 +1,5 @@
 .stack { --gap: 0.5rem }
-.stack :global(button) { width: 100%; justify-content: start }
+.stack :global(:is(button, .button)) { width: 100%; justify-content: start }
 
 .example {
   display: flex;

@@ -12,6 +12,7 @@ import ../rules/copies
 import ../rules/course { Course }
 import ../rules/trip { Trip }
 import ../state
+import ./language { LanguageLink }
 
 // A browser keeps about this much for a site, so a larger file couldn't have been a board.
 const max_file_bytes = 5_000_000
@@ -50,6 +51,7 @@ pub view BoardMenu() {
         <Icon name={icons.folder_open}/>{say(:open_copy)}
       </uploads.FileButton>
       <button on.click={start_again()}><Icon name={icons.file_plus}/>{say(:start_again)}</button>
+      <LanguageLink/>
     </div>
   </menus.Popover>
 }
