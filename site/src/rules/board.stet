@@ -7,7 +7,7 @@ import ./trip { Amount, Download, Trip }
 
 pub const max_daily_minutes = 720
 
-pub type DailyMinutes = Int where 1 <= it <= max_daily_minutes, "Enter from 1 to 720 minutes."
+pub type DailyMinutes = Int where 1 <= it <= max_daily_minutes
 
 pub type Board {
   pub readonly course: Course,

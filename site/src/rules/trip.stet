@@ -6,8 +6,8 @@ import ./lesson { FileSize, LessonId, Megabytes }
 pub const max_days = 60
 pub const max_amount = 1_000_000
 
-pub type DaysApart = Int where 1 <= it <= max_days, "Enter from 1 to 60 days."
-pub type Amount = Megabytes where 0 <= it <= max_amount, "Enter from 0 to 1,000,000 MB."
+pub type DaysApart = Int where 1 <= it <= max_days
+pub type Amount = Megabytes where 0 <= it <= max_amount
 
 // A download keeps its own size, since the data stays spent if its lesson is removed.
 pub data Download { lesson: LessonId, size: FileSize }

@@ -1,28 +1,31 @@
 // The trip's limits, and how much of each the list takes.
 import messages
+import widgets/toasts
+import ../rules/board { max_daily_minutes }
 import ../rules/lesson { Megabytes }
 import ../rules/trip { Amount, days_after, max_amount, max_days }
 import ../state
 import ../words
 
-table Say               | text: Literal? {
-  limits                | `Your limits`
-  allowance             | `Data for each trip, in MB`
-  free_space            | `Free space on your phone now, in MB`
-  used(size: Text)      | `{size} used`
-  listed(size: Text)    | `{size} in the list`
-  spare(size: Text)     | `{size} to spare`
-  over_data(size: Text) | `You've downloaded {size} more than your data allows.`
-  over_space            | `You've stored more than would have fit. Look up the free space in your phone's settings.`
-  count_again           | `Start the data count again`
-  counting_again        | `The data count is back at zero.`
-  use_spare             | `Use spare data to get ahead`
-  days                  | `Your days`
-  trip_day              | `Next day in town`
-  today                 | `Today`
-  tomorrow              | `Tomorrow`
-  days_apart            | `Days between trips`
-  daily_minutes         | `Minutes of study a day`
+table Say                              | text: Literal? {
+  limits                               | `Your limits`
+  allowance                            | `Data for each trip, in MB`
+  free_space                           | `Free space on your phone now, in MB`
+  used(size: Text)                     | `{size} used`
+  listed(size: Text)                   | `{size} in the list`
+  spare(size: Text)                    | `{size} to spare`
+  over_data(size: Text)                | `You've downloaded {size} more than your data allows.`
+  over_space                           | `You've stored more than would have fit. Look up the free space in your phone's settings.`
+  count_again                          | `Start the data count again`
+  counting_again                       | `The data count is back at zero.`
+  use_spare                            | `Use spare data to get ahead`
+  days                                 | `Your days`
+  trip_day                             | `Next day in town`
+  today                                | `Today`
+  tomorrow                             | `Tomorrow`
+  days_apart                           | `Days between trips`
+  daily_minutes                        | `Minutes of study a day`
+  out_of_range(field: Text, most: Int) | `{field}: enter a number from 1 to {most}.`
 }
 
 Say is translated
@@ -113,24 +116,32 @@ pub view Days() {
       </select>
     </label>
     <div class="pair">
-      <label>
-        {say(:days_apart)}
-        <input
-          inputmode="numeric"
-          value={state.board.trip.days_apart}
-          on.change={state.change(it => it.trip.days_apart = value)}
-        />
-      </label>
-      <label>
-        {say(:daily_minutes)}
-        <input
-          inputmode="numeric"
-          value={state.board.daily_minutes}
-          on.change={state.change(it => it.daily_minutes = value)}
-        />
-      </label>
+      <CountField
+        label={say(:days_apart)}
+        count={state.board.trip.days_apart}
+        most={max_days}
+        on.set={state.change(it => it.trip.days_apart = value)}
+      />
+      <CountField
+        label={say(:daily_minutes)}
+        count={state.board.daily_minutes}
+        most={max_daily_minutes}
+        on.set={state.change(it => it.daily_minutes = value)}
+      />
     </div>
   </section>
+}
+
+view CountField(label: Str, count: Int, most: Int, on.set: Int) {
+  fn enter(typed: Int) {
+    if 1 <= typed <= most {
+      on.set(typed)
+    } else {
+      toasts.show(say(:out_of_range(label, most)), kind: :warning)
+    }
+  }
+
+  <label>{label} <input inputmode="numeric" value={count} on.change={enter(value)}/></label>
 }
 
 fn day_name(days_from_now: Int) -> Text {

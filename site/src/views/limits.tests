@@ -24,6 +24,7 @@ test "a limit that makes no sense changes nothing" {
     expect tab.texts(css(".total")) == ["6 lessons to get · 79.9 MB · 5 h 40 min"]
   }
 
+  expect tab.is_visible("Days between trips: enter a number from 1 to 60.")
   expect tab.is_disabled("Undo the last change")
 }
 
