@@ -14,7 +14,12 @@ import ./views/downloads_screen { DownloadsScreen }
 import ./views/editor { Editor }
 import ./views/room_screen { RoomScreen }
 
-const config = site.Config { base: "./" }
+// She has no connection at home, so one visit has to save the whole page on her phone.
+const config = site.Config {
+  base: "./",
+  offline: site.Offline { routes: ["", "index.html", "index.es.html"], files: ["icon.png"] },
+  install: site.Install { name: "Día de Feria", icon: "icon.png", theme_color: "#6f1233" },
+}
 
 table Say   | text: Literal? {
   name      | `Market Day`

@@ -1,4 +1,4 @@
-import test_tabs { BrowserTab, css, open_blank_tab, open_tab, role }
+import test_tabs { BrowserTab, css, open_blank_tab, open_tab, role, wait }
 import ./pages { choose, column, fill_in, go_to }
 
 with test_tabs
@@ -36,4 +36,16 @@ test "a phone shows one column at a time, which can still be put in order by dra
 test "no run of presses and typing breaks the page" {
   set_time_limit(120s)
   open_tab("/").run_random_steps(150)
+}
+
+test "after one visit it opens with no connection, in either language" {
+  tab = open_tab("/")
+  tab.click("Start: Past simple")
+  wait(10s)
+  tab.set_network(:offline)
+  tab.reload()
+  expect column(tab, "studying") == ["Linear equations", "Past simple"]
+  tab.click(role(:button, "Your board"))
+  tab.click("Español")
+  expect tab.texts(css("h1")) == ["Día de Feria"]
 }

@@ -1,4 +1,5 @@
 // The saved board. Other files can read it, and can change it only through the functions here.
+import browser
 import locale
 import messages
 import storage
@@ -45,6 +46,15 @@ task follow_the_date {
     await sleep(1m)
     @today = local_today()
   }
+}
+
+// A phone that's short of space clears sites' data to make room, unless it agrees not to. A refusal
+// leaves nothing else to try.
+task ask_to_be_kept {
+  run while not @board.is_example
+
+  if not window.is_secure_context { return }
+  _ = await navigator.storage.persist() catch _ { false }
 }
 
 // Makes a change as one step that can be undone. If it fails, nothing is saved.
