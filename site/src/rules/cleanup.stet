@@ -36,7 +36,13 @@ pub fn kept(course: Course) -> List<Lesson> {
 
 // Records that she has deleted all that was suggested.
 pub fn delete_all(edit board: Board) {
+  // No lesson that she still has a use for is touched.
+  spec in_use = old board.course.lessons.filter(it => not it.is_learned() or it.is_reference)
+  claim every lesson in in_use { board.course.lessons.has(lesson) }
+
   for lesson in deletable(board.course) {
+    invariant every it in in_use { board.course.lessons.has(it) }
+
     board.set_status(lesson.id, :deleted) catch _ { panic("a suggested lesson is on the board") }
   }
 }

@@ -106,6 +106,7 @@ test "no choice of lessons is better than the list, which ends once it has enoug
   board = board_from(sketches, limits)
   list = download_list(board, january(10))
   expect worth(board, list) == best_worth(board)
+  expect list.all(lesson => study.usable(board.course, list).has(lesson))
   expect has_backup(board.course, list) == worth(board, list).0
   expect study.minutes_in(study.usable(board.course, list)) == minutes_studied(board, list)
 
