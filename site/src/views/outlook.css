@@ -8,8 +8,8 @@ h2 :global(svg) { flex: none; width: 1.15em; height: 1.15em; margin-top: 0.05em 
   grid-auto-flow: column;
   grid-auto-columns: minmax(1.55rem, 1fr);
   gap: clamp(3px, 0.6vw, 8px);
-  margin: 0;
-  padding: 0;
+  margin: 0 -4px;
+  padding: 0 4px;
   overflow-x: auto;
   list-style: none;
 }

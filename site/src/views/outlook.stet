@@ -77,7 +77,7 @@ fn situation(wait: Int) -> Text {
 
 // The last column only marks the trip that ends the plan.
 view DayColumn(day: Day, is_in_town: Bool, is_beyond: Bool = false) {
-  <li class.town={is_in_town} class.beyond={is_beyond} class.today={day.date == state.today}>
+  <li class.town={is_in_town} class.beyond={is_beyond}>
     <div
       class="sittings"
       role="img"

@@ -1,1 +1,2 @@
-.field { display: grid; gap: 0.375rem }
+.field { display: grid }
+label { margin-bottom: 0.375rem }
