@@ -23,6 +23,12 @@ test "what's stored only counts toward the days after the trip if it'll last unt
   expect listed(board, today: 1) == "M2 M3"
 }
 
+test "fetching a long lesson out of turn doesn't drop the short one ahead of it" {
+  var board = board_of([sample("M1", minutes: 20), sample("M2", minutes: 200)], days: 3)
+  board.move(2, :on_phone)
+  expect listed(board) == "M1"
+}
+
 test "a proposal that breaks the rules is cut down to one that doesn't" {
   board = board_of(
     [

@@ -40,3 +40,10 @@ test "deleting only helps when it's space that's short" {
     expect plan.minutes_short == 360 and plan.gain_from_deleting(board, january(10)) == gain
   }
 }
+
+test "a download that's moved back to wanted is in the checklist once, and isn't ticked" {
+  var board = board_of([sample("M1")])
+  board.move(1, :on_phone)
+  board.move(1, :wanted)
+  expect Plan(board, january(10)).checklist(board).map(step => step.is_downloaded) == [false]
+}

@@ -12,6 +12,7 @@ const example_list: List<Text> = [
 test "the list and its totals are those worked out by hand, and the board marks its lessons" {
   tab = open_tab("/")
   expect tab.texts(css(".lesson:has(.badge.primary) h3")) == example_list
+  expect tab.texts(css("[role=tab] .count")) == ["6", "2"]
   go_to(tab, "Download list")
   expect to_download(tab) == example_list
   expect tab.texts(css(".total")) == ["6 lessons to get · 79.9 MB · 5 h 40 min"]

@@ -85,3 +85,12 @@ test "a form whose lesson another tab has removed says so" {
   tab.click("Save")
   expect tab.texts(css("form .alert")) == ["This lesson has been removed in another tab."]
 }
+
+test "saving a lesson as it was changes nothing" {
+  tab = open_tab("/")
+  for title in ["Algebra formula sheet", "Linear equations"] {
+    choose(tab, title, "Edit")
+    tab.click("Save")
+    expect tab.count(css("dialog")) == 0 and tab.is_disabled("Undo the last change")
+  }
+}

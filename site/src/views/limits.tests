@@ -1,4 +1,4 @@
-import test_tabs { css, role, wait }
+import test_tabs { becomes_true, css, role, wait }
 import ../pages { data_field, enter, open_at, space_field, to_download }
 
 with test_tabs
@@ -48,4 +48,18 @@ test "the day after a trip, the next one is a week on, with all its data" {
   wait(2h)
   expect tab.count(css("#data .key .used")) == 0 and tab.value("Next day in town") == "6"
   expect tab.value(space_field).to_float() == 69.0
+  tab.click(role(:checkbox, "Telling a story"))
+  expect tab.texts(css("#data .key .used")) == ["6.5 MB used"]
+}
+
+test "the data gauge is drawn to scale" {
+  tab = open_at("Download list")
+  tab.click(role(:checkbox, "Graphing lines"))
+  whole = tab.bounding_box(css("#data .gauge")).width
+
+  // The bars slide to their new widths.
+  expect becomes_true(5s, () => {
+    bars = tab.bounding_boxes(css("#data .gauge span"))
+    bars.map(bar => (150.0 * bar.width / whole).round()) == [21.0, 59.0, 70.0]
+  })
 }

@@ -44,3 +44,11 @@ test "following the advice to delete fills the gap, as it said" {
   go_to(tab, "Download list")
   expect tab.count(css(".outlook .enough")) == 1 and tab.count(css(".advice")) == 0
 }
+
+test "the picture of the phone is drawn to scale" {
+  tab = open_at("Make room")
+
+  // Each has 2px extra.
+  heights = tab.bounding_boxes(css(".phone span")).map(share => share.height - 2.0)
+  expect heights.map(height => (90.0 * height / heights[0]).round()) == [90.0, 40.0, 1.0, 45.0]
+}
