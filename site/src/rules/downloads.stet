@@ -38,6 +38,15 @@ spec fn keeps_rules(board: Board, list: [Lesson]) -> Bool {
     and is_within_limits(board, list)
 }
 
+// With two such lessons, she has somewhere to turn whichever subject she gets stuck in.
+spec fn are_starters(course: Course, first: Lesson, second: Lesson) -> Bool {
+  first.subject != second.subject and can_start(course, first) and can_start(course, second)
+}
+
+spec fn can_afford(board: Board, first: Lesson, second: Lesson) -> Bool {
+  is_within_limits(board, [first, second].filter(lesson => lesson.status == :wanted))
+}
+
 // The lessons to download on the coming trip, in order.
 pub fn download_list(board: Board, today: time.Date) -> List<Lesson> {
   claim keeps_rules(board, result)
@@ -45,8 +54,7 @@ pub fn download_list(board: Board, today: time.Date) -> List<Lesson> {
   // If she could afford to have two subjects ready to start, then she'll have two.
   claim every first in board.course.lessons {
     every second in board.course.lessons {
-      if are_starters(board.course, first, second)
-          and cost(first) + cost(second) <= board.budget() {
+      if are_starters(board.course, first, second) and can_afford(board, first, second) {
         has_backup(board.course, result)
       }
     }
@@ -110,11 +118,6 @@ pub fn is_at_hand(course: Course, list: [Lesson], id: LessonId) -> Bool {
 
 fn cost(lesson: Lesson) -> Megabytes {
   if lesson.has_file() { 0 } else { lesson.size }
-}
-
-// With two such lessons, she has somewhere to turn whichever subject she gets stuck in.
-fn are_starters(course: Course, first: Lesson, second: Lesson) -> Bool {
-  first.subject != second.subject and can_start(course, first) and can_start(course, second)
 }
 
 // Whether she'll have lessons that she can start in two subjects, once the list is downloaded.
