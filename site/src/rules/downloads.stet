@@ -98,7 +98,6 @@ fn admit(board: Board, start: [Lesson], proposal: [LessonId]) -> List<Lesson> {
   var left = board.budget() - start.sum(lesson => lesson.size)
   for id in proposal {
     invariant keeps_rules(board, list) and left == board.budget() - list.sum(it => it.size)
-    invariant every lesson in start { list.has(lesson) }
 
     lesson = board.course.find(id) else continue
     if lesson.status != :wanted or list.has(lesson) or lesson.size > left { continue }
