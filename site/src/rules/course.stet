@@ -19,6 +19,11 @@ pub Course is Json
 pub fn Course.new() -> Course { Course {} }
 
 pub fn Course.find(self, id: LessonId) -> Lesson? {
+  claim if result is some(lesson) { @lessons.has(lesson) and lesson.id == id }
+  claim if result is none {
+    every lesson in @lessons { lesson.id != id }
+  }
+
   @lessons.first_where(lesson => lesson.id == id)
 }
 
