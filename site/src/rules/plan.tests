@@ -1,4 +1,6 @@
-import ./samples { board_of, january, sample, titles }
+import ./lesson { StudyMinutes }
+import ./samples { board_of, english_and_math, january, sample, titles }
+import ./trip { Amount }
 
 fn reasons(board: Board) -> List<Reason> {
   Plan(board, january(10)).left_out(board).map(left => left.reason)
@@ -46,4 +48,51 @@ test "a download that's moved back to wanted is in the checklist once, and isn't
   board.move(1, :on_phone)
   board.move(1, :wanted)
   expect Plan(board, january(10)).checklist(board).map(step => step.is_downloaded) == [false]
+}
+
+fn two_subjects(greetings_minutes: StudyMinutes = 60, data: Amount = 100) -> Board {
+  board_of(english_and_math(greetings_minutes: greetings_minutes), data: data, space: 100, days: 3)
+}
+
+// The list, and then where to turn from each subject. The trip is tomorrow, unless today is given.
+fn advice(board: Board, today: Int = 9) -> List<Text> {
+  plan = Plan(board, january(today))
+  rows = plan.backups(board)
+  [titles(plan.list)]
+    + rows.map(it => "{it.subject}: {it.lesson?.title else "nothing"} {it.minutes}")
+}
+
+test "a lesson that's finished before the trip is no second subject, and what rests on it is" {
+  expect advice(two_subjects())
+    == ["Fractions Decimals Numbers", "English: Fractions 120", "Math: Numbers 60"]
+}
+
+test "on the trip's day, all that's on the phone counts" {
+  expect advice(two_subjects(), today: 10)
+    == ["Fractions Decimals", "English: Fractions 120", "Math: Greetings 60"]
+}
+
+test "a lesson that's partly done by the trip counts for the minutes that are left" {
+  expect advice(two_subjects(greetings_minutes: 120))
+    == ["Fractions Decimals", "English: Fractions 120", "Math: Greetings 60"]
+  expect advice(two_subjects(greetings_minutes: 90))
+    == ["Fractions Decimals Numbers", "English: Fractions 120", "Math: Greetings 90"]
+}
+
+test "a subject with nothing left after the trip has no row, and isn't offered" {
+  var board = two_subjects()
+  board.remove(5)
+  expect advice(board) == ["Fractions Decimals Percentages", "Math: nothing 0"]
+}
+
+test "a second subject after the trip comes before filling the days" {
+  board = two_subjects(data: 20)
+  expect advice(board) == ["Fractions Numbers", "English: Fractions 60", "Math: Numbers 60"]
+  expect Plan(board, january(9)).minutes_short == 60
+}
+
+test "two subjects that are ready to start today come before her own order" {
+  var board = two_subjects(data: 10)
+  board.place(5, 2)
+  expect advice(board) == ["Fractions", "Math: nothing 0"]
 }

@@ -37,3 +37,15 @@ pub fn board_of(
 ) -> Board {
   Board(course_of(lessons), Trip { day: january(10), days_apart: days, allowance: data }, space, 60)
 }
+
+// One lesson is on the phone, and the only other one in its subject is last in Wanted.
+pub fn english_and_math(greetings_minutes: StudyMinutes = 60) -> List<Lesson> {
+  (english, math) = (Lesson { ..sample(""), subject: "English" }, Lesson { ..sample(""), subject: "Math" })
+  [
+    Lesson { ..english, title: "Greetings", minutes: greetings_minutes, status: :on_phone },
+    Lesson { ..math, title: "Fractions" },
+    Lesson { ..math, title: "Decimals", needs: [2] },
+    Lesson { ..math, title: "Percentages", needs: [3] },
+    Lesson { ..english, title: "Numbers", size: 5, needs: [1] },
+  ]
+}
