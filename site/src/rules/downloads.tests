@@ -1,4 +1,7 @@
-import ./lesson { Status }
+import random
+import ./calendar
+import ./lesson { QuartersDone, Status }
+import ./plan { Plan }
 import ./samples { board_of, january, sample, titles }
 
 fn listed(board: Board, today: Int = 10) -> Text { titles(download_list(board, january(today))) }
@@ -44,11 +47,20 @@ test "a proposal that breaks the rules is cut down to one that doesn't" {
   expect titles(admit(board, [], [2, 99, 3, 1, 1, 4, 5, 2])) == "M1 E3"
 }
 
-// The rest of this file compares the list with a slow model, on small boards of every shape.
+// The rest of this file compares the list with a slow model, on boards of every shape.
 
 type Small = Int where 0 <= it <= 7
 type Subject = math | english | science
-data Sketch { subject: Subject, size: Small, length: Small, needs: (Small, Small), status: Status? }
+
+data Sketch {
+  subject: Subject,
+  size: Small,
+  length: Small,
+  needs: (Small, Small),
+  status: Status?,
+  quarters_done: QuartersDone,
+}
+
 data Limits { data: Small, space: Small, days: Small }
 
 // A lesson is wanted more often than not, and may need up to two of those before it.
@@ -60,25 +72,78 @@ fn board_from(sketches: [Sketch], limits: Limits) -> Board {
     minutes: 25 * (sketch.length + 1),
     needs: [sketch.needs.0, sketch.needs.1],
     status: sketch.status else :wanted,
+    quarters_done: sketch.quarters_done,
   })
 
   (data, space) = (Megabytes.units(300 * limits.data), Megabytes.units(500 * limits.space))
   board_of(lessons, data: data, space: space, days: limits.days + 1)
 }
 
+// Each subject is mostly a chain of lessons, and the first few of those may be on the phone.
+fn drawn_board(seed: Int, lesson_count: Int) -> Board {
+  var rng = random.new(seed), lessons = List<Lesson>()
+  for subject in Subject.all {
+    stored = rng.below(3)
+    for step in 0..lesson_count / 3 + rng.below(2) {
+      needs: List<LessonId> = match rng.below(8) {
+        0 => []
+        1 => [rng.below(lessons.size + 1)]
+        else => if step == 0 { [] } else { [lessons.size] }
+      }
+
+      lessons.push(Lesson {
+        title: "",
+        subject: subject.name,
+        size: Megabytes.units(100 * (1 + rng.below(40))),
+        minutes: 15 * (2 + rng.below(5)),
+        needs,
+        status: if step < stored { :on_phone } else { :wanted },
+      })
+    }
+  }
+
+  board_of(
+    lessons,
+    data: Megabytes.units(100 * rng.below(8 * lesson_count)),
+    days: 1 + rng.below(7),
+  )
+}
+
+// The minutes that each lesson still takes, once she has followed the calendar for `wait` days.
+type Left = Map<LessonId, Int>
+
+fn left_after(board: Board, wait: Int) -> Left {
+  var left = Map.of(board.course.lessons, it => (it.id, it.minutes_left()))
+  today = january(10 - wait)
+  for day in calendar.lay_out(board, study.usable(board.course, board.course.lessons), today) {
+    if day.date >= board.trip.day { break }
+    for sitting in day.sittings { left[sitting.lesson.id] -= sitting.minutes }
+  }
+
+  left
+}
+
+fn is_open(lesson: Lesson, downloads: [Lesson]) -> Bool {
+  lesson.status is :on_phone | :studying or downloads.has(lesson)
+}
+
+fn is_ready(lesson: Lesson, left: Left) -> Bool {
+  left[lesson.id] > 0 and lesson.needs.all(id => left[id] == 0)
+}
+
+fn has_two_ready(board: Board, left: Left, downloads: [Lesson]) -> Bool {
+  ready = board.course.lessons.filter(it => is_open(it, downloads) and is_ready(it, left))
+  Set.of(ready.map(it => it.subject)).size >= 2
+}
+
 // Plays out her week: she studies whatever she can, until there's nothing left.
-fn minutes_studied(board: Board, downloads: [Lesson], avoided: Str = "") -> Int {
-  var done = board.course.lessons.filter(it => it.status is :learned | :deleted).map(it => it.id)
+fn minutes_studied(board: Board, take left: Left, downloads: [Lesson], avoided: Str = "") -> Int {
   var minutes = 0
   for _ in board.course.lessons {
     for it in board.course.lessons {
-      is_open = it.status is :on_phone | :studying or downloads.has(it)
-      if is_open
-          and it.subject != avoided
-          and not done.has(it.id)
-          and it.needs.all(id => done.has(id)) {
-        done.push(it.id)
-        minutes += it.minutes
+      if is_open(it, downloads) and it.subject != avoided and is_ready(it, left) {
+        minutes += left[it.id]
+        left[it.id] = 0
       }
     }
   }
@@ -86,41 +151,99 @@ fn minutes_studied(board: Board, downloads: [Lesson], avoided: Str = "") -> Int 
   minutes
 }
 
-fn worth(board: Board, downloads: [Lesson]) -> (Bool, Int, Int) {
+// What makes a list best, in order. All but the first are about the days after the trip.
+data Worth { has_two_today: Bool, has_backup: Bool, minutes: Int, backup_minutes: Int }
+Worth is Ordered
+
+fn worth(board: Board, now: Left, later: Left, downloads: [Lesson]) -> Worth {
   backup = Subject.all
-      .map(subject => minutes_studied(board, downloads, avoided: subject.name))
+      .map(subject => minutes_studied(board, later, downloads, avoided: subject.name))
       .min()
     else 0
-  (backup > 0, min(minutes_studied(board, downloads), 60 * board.trip.days_apart), min(backup, 60))
+  Worth {
+    has_two_today: has_two_ready(board, now, downloads),
+    has_backup: backup > 0,
+    minutes: min(minutes_studied(board, later, downloads), 60 * board.trip.days_apart),
+    backup_minutes: min(backup, 60),
+  }
 }
 
-fn best_worth(board: Board) -> (Bool, Int, Int) {
-  var choices: List<List<Lesson>> = [[]]
-  for lesson in board.course.lessons.filter(it => it.status == :wanted) {
-    choices = choices + choices.map(choice => choice + [lesson])
+// Every way to choose up to `most` of these lessons that she can afford.
+fn choices(board: Board, lessons: [Lesson], most: Int) -> List<List<Lesson>> {
+  var all: List<List<Lesson>> = [[]]
+  for lesson in lessons.filter(it => it.status == :wanted) {
+    all = all + all.filter(choice => choice.size < most).map(choice => choice + [lesson])
   }
 
-  affordable =
-    choices.filter(choice => choice.sum(it => it.size) <= min(board.trip.allowance, board.space))
-  affordable.map(choice => worth(board, choice)).max() else panic("she can always fetch nothing")
+  all.filter(choice => choice.sum(it => it.size) <= min(board.trip.allowance, board.space))
+}
+
+fn expect_best_list(board: Board, wait: Int) {
+  (now, later) = (left_after(board, 0), left_after(board, wait))
+  list = download_list(board, january(10 - wait))
+  reached = worth(board, now, later, list)
+  every_choice = choices(board, board.course.lessons, board.course.lessons.size)
+  expect reached == every_choice.map(choice => worth(board, now, later, choice)).max()
+  expect list.all(lesson => study.usable(board.course, list).has(lesson))
+  expect has_backup(board.course, list) == reached.has_two_today
+  expect study.minutes_in(study.usable(board.course, list)) == minutes_studied(board, now, list)
+
+  // A lesson can only be spare if it's ahead of one that's needed to fill the days.
+  for lesson in reverse list {
+    without = worth(board, now, later, list.filter(it => it != lesson))
+    expect without < reached
+    if without.minutes < reached.minutes { break }
+  }
 }
 
 test "no choice of lessons is better than the list, which ends once it has enough" (
   sketches: List<Sketch>,
   limits: Limits,
 ) {
-  board = board_from(sketches, limits)
-  list = download_list(board, january(10))
-  expect worth(board, list) == best_worth(board)
-  expect list.all(lesson => study.usable(board.course, list).has(lesson))
-  expect has_backup(board.course, list) == worth(board, list).0
-  expect study.minutes_in(study.usable(board.course, list)) == minutes_studied(board, list)
+  for wait in 0..=4 { expect_best_list(board_from(sketches, limits), wait) }
+}
 
-  // A lesson can only be spare if it's ahead of one that's needed to fill the days.
-  for lesson in reverse list {
-    without = worth(board, list.filter(it => it != lesson))
-    expect without < worth(board, list)
-    if without.1 < worth(board, list).1 { break }
+test "the list is the best one too when she'll use up a subject before the trip" (seed: u32) {
+  for wait in 0..=4 { expect_best_list(drawn_board(seed, 6), wait) }
+}
+
+// The search is cut short on these boards. Two downloads are the most that two subjects can take.
+test "on a term's board, she has two subjects today and after the trip, if she can afford to" (
+  seed: u32,
+) {
+  set_time_limit(120s)
+  (board, wait) = (drawn_board(seed, 60), 1 + Int(seed) % 4)
+  (now, later) = (left_after(board, 0), left_after(board, wait))
+  list = download_list(board, january(10 - wait))
+  pairs = choices(board, board.course.lessons.filter(it => is_ready(it, later)), 2)
+  expect (has_two_ready(board, now, list), has_two_ready(board, later, list))
+    == pairs.map(it => (has_two_ready(board, now, it), has_two_ready(board, later, it))).max()
+}
+
+fn expect_true_backups(board: Board, wait: Int) {
+  later = left_after(board, wait)
+  plan = Plan(board, january(10 - wait))
+  backups = plan.backups(board)
+  with_work = plan.work.filter(it => later[it.id] > 0).map(it => it.subject)
+  expect backups.map(it => it.subject) == board.course.subjects().filter(it => with_work.has(it))
+  for backup in backups {
+    expect backup.minutes == minutes_studied(board, later, plan.list, avoided: backup.subject)
+    expect (backup.lesson is none) == (backup.minutes == 0)
+    if backup.lesson is some(lesson) {
+      expect is_open(lesson, plan.list) and is_ready(lesson, later)
+      expect lesson.subject != backup.subject
+    }
+  }
+}
+
+test "what she's told to turn to is just the work that the calendar leaves for after the trip" (
+  sketches: List<Sketch>,
+  limits: Limits,
+  seed: u32,
+) {
+  for wait in 0..=4 {
+    expect_true_backups(board_from(sketches, limits), wait)
+    expect_true_backups(drawn_board(seed, 6), wait)
   }
 }
 
