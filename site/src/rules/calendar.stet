@@ -1,7 +1,8 @@
 // Lays the work out over the days from today until the trip after the coming one.
 import time
 import ./board { Board }
-import ./lesson { Lesson }
+import ./course { Course }
+import ./lesson { Lesson, LessonId }
 import ./study
 import ./trip { days_after }
 
@@ -27,6 +28,19 @@ pub fn lay_out(board: Board, work: [Lesson], today: time.Date) -> List<Day> {
   }
 
   days
+}
+
+// The course as it'll be when she reaches town, if she follows the calendar. It's only for planning
+// the days from then on, and is never saved.
+pub fn course_at_trip(board: Board, today: time.Date) -> Course {
+  var studied = Map<LessonId, Int>()
+  for day in lay_out(board, [], today)[..board.trip.days_to_go(today)] {
+    for sitting in day.sittings {
+      studied.get_or_insert(sitting.lesson.id, 0) += sitting.minutes
+    }
+  }
+
+  board.course.after_studying(studied)
 }
 
 fn line_up(edit queue: Deque<Sitting>, lessons: [Lesson]) {

@@ -40,3 +40,18 @@ test "the gaps after the trip add up to the time that the plan says is missing" 
   expect lay_out(board, plan.work, today)[wait..].sum(day => 60 - day.minutes())
     == plan.minutes_short
 }
+
+test "the course at the trip has the minutes that the calendar leaves" {
+  board = board_of([
+    Lesson { ..sample("E1", minutes: 100, status: :studying), quarters_done: 1 },
+    sample("M1"),
+    sample("M2", needs: [2], status: :on_phone),
+    sample("S1", status: :stuck),
+    sample("E2", needs: [1], status: :on_phone),
+  ])
+
+  left =
+    [9, 8, 1].map(day => course_at_trip(board, january(day)).lessons.map(it => it.minutes_left()))
+  expect left == [[15, 60, 60, 60, 60], [0, 60, 60, 60, 15], [0, 60, 60, 60, 0]]
+  expect course_at_trip(board, january(10)) == board.course
+}

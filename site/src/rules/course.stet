@@ -63,6 +63,14 @@ pub fn Course.resting_on(self, id: LessonId) -> Set<LessonId> {
   found
 }
 
+// The course as it would be if she gave each lesson on her phone these minutes.
+pub fn Course.after_studying(self, minutes: Map<LessonId, Int>) -> Course {
+  lessons = @lessons.map(
+    lesson => if lesson.has_file() { lesson.after_studying(minutes.get(lesson.id) else 0) } else { lesson }
+  )
+  Course { ..self, lessons }
+}
+
 // Spells a lesson's subject as the other lessons do. Otherwise "Matemática" could pass for a second
 // subject beside "matematica".
 fn Course.usual_spelling(self, lesson: Lesson) -> Text {

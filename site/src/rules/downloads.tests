@@ -223,7 +223,7 @@ test "on a term's board, she has two subjects today and after the trip, if she c
 fn expect_true_backups(board: Board, wait: Int) {
   later = left_after(board, wait)
   plan = Plan(board, january(10 - wait))
-  backups = plan.backups(board)
+  backups = plan.backups(board, january(10 - wait))
   with_work = plan.work.filter(it => later[it.id] > 0).map(it => it.subject)
   expect backups.map(it => it.subject) == board.course.subjects().filter(it => with_work.has(it))
   for backup in backups {

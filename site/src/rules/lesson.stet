@@ -59,6 +59,16 @@ pub fn Lesson.minutes_left(self) -> Int {
   if @is_learned() { 0 } else { (@minutes * (4 - @quarters_done)).ceil_div(4) }
 }
 
+// The lesson as it would be after this much more study. The rest of one that's partly done becomes
+// its whole length, since quarters are too coarse to say what's left.
+pub fn Lesson.after_studying(self, minutes: Int) -> Lesson {
+  claim result.minutes_left() == max(0, @minutes_left() - max(0, minutes))
+
+  if minutes <= 0 { return self }
+  if minutes >= @minutes_left() { return Lesson { ..self, status: :learned } }
+  Lesson { ..self, minutes: @minutes_left() - minutes, quarters_done: 0 }
+}
+
 test "the time that's left follows the progress" {
   lesson = Lesson { title: "Fractions", subject: "Math", size: 1, minutes: 50 }
   expect lesson.minutes_left() == 50

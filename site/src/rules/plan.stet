@@ -1,6 +1,7 @@
 // The download list, with all that the page says about it.
 import time
 import ./board { Board }
+import ./calendar
 import ./cleanup
 import ./downloads
 import ./lesson { Lesson, LessonId, Megabytes }
@@ -77,10 +78,13 @@ fn Plan.reason_against(self, board: Board, lesson: Lesson) -> Reason {
   }
 }
 
-pub fn Plan.backups(self, board: Board) -> List<Backup> {
-  subjects = board.course.subjects().filter(subject => @work.any(it => it.subject == subject))
+// These are for the days after the trip, so they leave out what she'll have studied by then.
+pub fn Plan.backups(self, board: Board, today: time.Date) -> List<Backup> {
+  later = calendar.course_at_trip(board, today)
+  work = study.usable(later, @list)
+  subjects = later.subjects().filter(subject => work.any(it => it.subject == subject))
   subjects.map(subject => {
-    rest = study.usable(board.course, @list, without_subject: subject)
+    rest = study.usable(later, @list, without_subject: subject)
     Backup { subject, lesson: rest.first(), minutes: study.minutes_in(rest) }
   })
 }

@@ -29,7 +29,7 @@ test "a ticked lesson keeps its place in the checklist" {
 
 test "each subject's backup leaves out all that rests on that subject" {
   board = board_of([sample("M1"), sample("P1", needs: [1]), sample("E1", minutes: 20)])
-  backups = Plan(board, january(10)).backups(board)
+  backups = Plan(board, january(10)).backups(board, january(10))
   expect backups.map(it => "{it.subject} {it.lesson?.title else ""} {it.minutes}")
     == ["M E1 20", "P M1 80", "E M1 120"]
 }
@@ -57,7 +57,7 @@ fn two_subjects(greetings_minutes: StudyMinutes = 60, data: Amount = 100) -> Boa
 // The list, and then where to turn from each subject. The trip is tomorrow, unless today is given.
 fn advice(board: Board, today: Int = 9) -> List<Text> {
   plan = Plan(board, january(today))
-  rows = plan.backups(board)
+  rows = plan.backups(board, january(today))
   [titles(plan.list)]
     + rows.map(it => "{it.subject}: {it.lesson?.title else "nothing"} {it.minutes}")
 }

@@ -1,12 +1,14 @@
 // The two panels that explain the list: where to turn when stuck, and what was left out.
 import messages
 import ../rules/plan { Reason }
+import ../rules/trip { days_after }
 import ../state
 import ../words
 import ./subject { Facts, SubjectTag }
 
 table Say                          | text: Literal? {
   backups                          | `If you get stuck`
+  after_trip(day: Text)            | `After your trip on {day}. What the calendar has you study before then isn't counted.`
   stuck_in                         | `Stuck in`
   turn_to(title: Text, time: Text) | `Turn to “{title}”. You'll have {time} of other work.`
   nowhere                          | `You'll have nothing else to turn to. Add a small lesson in another subject, one that you could start straight away.`
@@ -20,11 +22,17 @@ table Say                          | text: Literal? {
 Say is translated
 
 pub view Backups() {
-  live backups = state.plan.backups(state.board)
+  live backups = state.plan.backups(state.board, state.today)
+  live wait = state.board.trip.days_to_go(state.today)
 
   if @backups.is_empty() { return }
   <section class="panel backups">
-    <h2>{say(:backups)}</h2>
+    <hgroup>
+      <h2>{say(:backups)}</h2>
+      if @wait > 0 {
+        <p>{say(:after_trip(words.day(days_after(state.today, @wait))))}</p>
+      }
+    </hgroup>
     <ul class="rows">
       for backup in @backups {
         <li>

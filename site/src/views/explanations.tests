@@ -21,8 +21,21 @@ test "each lesson that's left out says why" {
 test "each subject has another to turn to, without the work that rests on it" {
   tab = open_at("Download list")
   expect tab.texts(css(".backups .subject")) == ["Math", "English", "Science", "Humanities"]
+  expect tab.texts(css(".backups hgroup p")) == [
+    "After your trip on Wednesday, Mar 3. What the calendar has you study before then isn't counted.",
+  ]
+
+  // The three lessons on her phone are finished by then, so only the list's 5 h 40 min are left.
   expect tab.texts(css(".backups .hint"))[..2] == [
-    "Turn to “Past simple”. You'll have 4 h 50 min of other work.",
+    "Turn to “Telling a story”. You'll have 3 h 25 min of other work.",
+    "Turn to “Systems of equations”. You'll have 4 h 10 min of other work.",
+  ]
+
+  // Today they count, and the list does without its last 40 minutes of English.
+  tab.type("Next day in town", "Today")
+  expect tab.count(css(".backups hgroup p")) == 0
+  expect tab.texts(css(".backups .hint"))[..2] == [
+    "Turn to “Past simple”. You'll have 4 h 10 min of other work.",
     "Turn to “Linear equations”. You'll have 5 h 25 min of other work.",
   ]
 }
