@@ -65,9 +65,12 @@ pub fn Course.resting_on(self, id: LessonId) -> Set<LessonId> {
 
 // The course as it would be if she gave each lesson on her phone these minutes.
 pub fn Course.after_studying(self, minutes: Map<LessonId, Int>) -> Course {
-  lessons = @lessons.map(
-    lesson => if lesson.has_file() { lesson.after_studying(minutes.get(lesson.id) else 0) } else { lesson }
-  )
+  lessons = @lessons.map(lesson => if lesson.has_file() {
+    lesson.after_studying(minutes.get(lesson.id) else 0)
+  } else {
+    lesson
+  })
+
   Course { ..self, lessons }
 }
 

@@ -1,6 +1,7 @@
 // The download list, and the rules that it always keeps.
 import time
 import ./board { Board }
+import ./calendar
 import ./course { Course }
 import ./lesson { Lesson, LessonId, Megabytes }
 import ./search
@@ -60,11 +61,12 @@ pub fn download_list(board: Board, today: time.Date) -> List<Lesson> {
     }
   }
 
-  starters = cheapest_starters(board)
+  later = calendar.course_at_trip(board, today)
+  starters = cheapest_starters(board, later)
   ranks = study.list_ranks(board.course)
-  proposal = search.propose(board.course, goal(board, today), starters).sorted_by(id => ranks[id])
+  proposal = search.propose(later, goal(board), starters).sorted_by(id => ranks[id])
   list = admit(board, [], proposal)
-  if has_backup(board.course, list) { return list }
+  if backups(board, later, list) >= backups(board, later, starters) { return list }
 
   // The search begins with the starters if it has to, but this doesn't take its word for that.
   admit(board, starters.filter(lesson => not lesson.has_file()), proposal)
@@ -78,10 +80,11 @@ pub fn minutes_needed(board: Board, today: time.Date) -> Int {
   min(stored, before_trip) + board.trip.days_apart * board.daily_minutes
 }
 
-fn goal(board: Board, today: time.Date) -> search.Goal {
+fn goal(board: Board) -> search.Goal {
   search.Goal {
     budget: board.budget(),
-    minutes: minutes_needed(board, today),
+    second_starters: second_starters(board).map(lesson => lesson.id),
+    minutes: board.trip.days_apart * board.daily_minutes,
     backup_minutes: board.daily_minutes,
     uses_spare_data: board.uses_spare_data,
     downloaded: board.trip.downloads.map(download => download.lesson),
@@ -136,10 +139,52 @@ pub fn has_backup(course: Course, list: [Lesson]) -> Bool {
   ready.any(lesson => lesson.subject != first.subject)
 }
 
-// The cheapest two lessons that she could start in different subjects, if she can afford them.
-fn cheapest_starters(board: Board) -> List<Lesson> {
-  ready = board.course.lessons.filter(lesson => can_start(board.course, lesson))
-  first = ready.min_by(cost) else return []
-  second = ready.filter(lesson => lesson.subject != first.subject).min_by(cost) else return []
-  if cost(first) + cost(second) <= board.budget() { [first, second] } else { [] }
+// Whether she'll have two subjects ready to start today, which matters more, and on the trip's day.
+fn backups(board: Board, later: Course, list: [Lesson]) -> (Bool, Bool) {
+  (has_backup(board.course, list), has_backup(later, list))
+}
+
+fn ready_in(course: Course) -> List<Lesson> {
+  course.lessons.filter(lesson => can_start(course, lesson))
+}
+
+// If just one subject on her phone is ready to start today, any of these downloads would make two.
+fn second_starters(board: Board) -> List<Lesson> {
+  course = board.course
+  if has_backup(course, []) { return [] }
+  stored = course.lessons.first_where(it => it.has_file() and can_start(course, it)) else return []
+  budget = board.budget()
+  course.lessons.filter(
+    it => it.subject != stored.subject and it.size <= budget and can_start(course, it)
+  )
+}
+
+// The cheapest way to have two subjects ready to start, both today and on the trip's day. If she
+// can only afford one or the other, today comes first.
+fn cheapest_starters(board: Board, later: Course) -> List<Lesson> {
+  (ready_later, seconds) = (ready_in(later), second_starters(board))
+  for_trip =
+    cheapest_pair(board, ready_later, if seconds.is_empty() { ready_later } else { seconds })
+  if has_backup(board.course, for_trip) { return for_trip }
+
+  ready_today = ready_in(board.course)
+  for_today = cheapest_pair(board, ready_today, ready_today).filter(lesson => not lesson.has_file())
+  if for_today.is_empty() { for_trip } else { for_today }
+}
+
+// The cheapest two lessons in different subjects, one from each list, if she can afford them.
+fn cheapest_pair(board: Board, firsts: [Lesson], seconds: [Lesson]) -> List<Lesson> {
+  first = firsts.min_by(cost) else return []
+  second = seconds.min_by(cost) else return []
+  var pairs = List<(Lesson, Lesson)>()
+  if seconds.filter(it => it.subject != first.subject).min_by(cost) is some(other) {
+    pairs.push((first, other))
+  }
+
+  if firsts.filter(it => it.subject != second.subject).min_by(cost) is some(other) {
+    pairs.push((other, second))
+  }
+
+  (one, another) = pairs.min_by(pair => cost(pair.0) + cost(pair.1)) else return []
+  if cost(one) + cost(another) <= board.budget() { [one, another] } else { [] }
 }

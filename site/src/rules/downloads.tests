@@ -47,6 +47,28 @@ test "a proposal that breaks the rules is cut down to one that doesn't" {
   expect titles(admit(board, [], [2, 99, 3, 1, 1, 4, 5, 2])) == "M1 E3"
 }
 
+test "two subjects today come before two after the trip, unless today's can't be afforded" {
+  lessons = [
+    sample("E1", status: :on_phone),
+    sample("E2", size: 4, needs: [1]),
+    sample("S1", size: 4, needs: [1]),
+    sample("M1"),
+  ]
+
+  expect listed(board_of(lessons, data: 14), today: 9) == "E2 M1"
+  expect listed(board_of(lessons, data: 13), today: 9) == "M1"
+  expect listed(board_of(lessons, data: 9), today: 9) == "E2 S1"
+}
+
+test "a board that's too large to search gets two subjects from the only pair that gives both" {
+  chain = List.filled_by(200, n => sample("M{n}", size: 1, needs: [n + 1]))
+  lessons = [sample("E1", status: :on_phone)]
+    + chain
+    + [sample("M", size: 39.5), sample("E2", size: 40, needs: [1]), sample("S1", size: 39.6)]
+
+  expect listed(board_of(lessons, data: 40.6), today: 9) == "M0 S1"
+}
+
 // The rest of this file compares the list with a slow model, on boards of every shape.
 
 type Small = Int where 0 <= it <= 7

@@ -40,7 +40,8 @@ pub fn board_of(
 
 // One lesson is on the phone, and the only other one in its subject is last in Wanted.
 pub fn english_and_math(greetings_minutes: StudyMinutes = 60) -> List<Lesson> {
-  (english, math) = (Lesson { ..sample(""), subject: "English" }, Lesson { ..sample(""), subject: "Math" })
+  (english, math) =
+    (Lesson { ..sample(""), subject: "English" }, Lesson { ..sample(""), subject: "Math" })
   [
     Lesson { ..english, title: "Greetings", minutes: greetings_minutes, status: :on_phone },
     Lesson { ..math, title: "Fractions" },

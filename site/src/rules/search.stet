@@ -10,6 +10,8 @@ const max_steps = 100_000
 
 pub data Goal {
   budget: Megabytes,
+  // Having any one of these lessons comes before all else.
+  second_starters: List<LessonId> = [],
   minutes: Int,
   // How much work she'd like to have left, whichever subject she gets stuck in.
   backup_minutes: Int,
@@ -27,17 +29,19 @@ data Item {
   needs: List<Size>,
   // Each subject that could hold it up, which includes those of its prerequisites.
   subjects: List<Size>,
+  is_second_starter: Bool,
 }
 
 // Scores are compared field by field, and nothing beyond the goal counts.
-data Score { has_backup: Bool, minutes: Int, backup_minutes: Int }
+data Score { has_second_starter: Bool, has_backup: Bool, minutes: Int, backup_minutes: Int }
 Score is Ordered
 
 data Search { items: List<Item>, subject_count: Size, goal: Goal }
 data Outcome { ids: List<LessonId>, score: Score, is_best: Bool }
 
-// Returns the ids of the lessons to download. If the search in her own order is cut short, a second
-// one begins with `starters`, which are the cheapest way to a backup, and goes on by price.
+// Returns the ids of the lessons to download, given the course as it'll be on the trip's day. If
+// the search in her own order is cut short, a second one begins with `starters`, which are the
+// cheapest way to a backup, and goes on by price.
 pub fn propose(course: Course, goal: Goal, starters: [Lesson]) -> List<LessonId> {
   lessons = study.prerequisites_first(course.lessons).filter(lesson => not lesson.is_learned())
   by_priority = Search(course, lessons, goal)
@@ -71,6 +75,7 @@ fn Search.new(course: Course, lessons: [Lesson], goal: Goal) -> Search {
       minutes: lesson.minutes_left(),
       needs,
       subjects: held_up_by,
+      is_second_starter: goal.second_starters.has(lesson.id),
     })
   }
 
@@ -140,16 +145,18 @@ fn Search.trim(self, edit chosen: List<Bool>) {
 
 fn Search.score(self, chosen: [Bool]) -> Score {
   var is_usable = List.filled(@items.size, false), at_stake = List.filled(@subject_count, 0)
-  var minutes = 0
+  var minutes = 0, has_second_starter = false
   for at, item in @items {
     if not chosen[at] or not item.needs.all(need => is_usable[need]) { continue }
     is_usable[at] = true
     minutes += item.minutes
+    if item.is_second_starter { has_second_starter = true }
     for subject in item.subjects { at_stake[subject] += item.minutes }
   }
 
   backup = minutes - (at_stake.max() else 0)
   Score {
+    has_second_starter,
     has_backup: backup > 0,
     minutes: min(minutes, @goal.minutes),
     backup_minutes: min(backup, @goal.backup_minutes),
