@@ -1,7 +1,7 @@
 // Lays the work out over the days from today until the trip after the coming one.
 import time
 import ./board { Board }
-import ./course { Course }
+import ./course { Course, is_further_on }
 import ./lesson { Lesson, LessonId }
 import ./study
 import ./trip { days_after }
@@ -33,6 +33,8 @@ pub fn lay_out(board: Board, work: [Lesson], today: time.Date) -> List<Day> {
 // The course as it'll be when she reaches town, if she follows the calendar. It's only for planning
 // the days from then on, and is never saved.
 pub fn course_at_trip(board: Board, today: time.Date) -> Course {
+  claim is_further_on(board.course, result)
+
   var studied = Map<LessonId, Int>()
   for day in lay_out(board, [], today)[..board.trip.days_to_go(today)] {
     for sitting in day.sittings {

@@ -63,8 +63,29 @@ pub fn Course.resting_on(self, id: LessonId) -> Set<LessonId> {
   found
 }
 
+// Only the lessons on the phone have changed, and only by being studied.
+pub spec fn is_further_on(course: Course, later: Course) -> Bool {
+  later.lessons.size == course.lessons.size and every at, lesson in course.lessons {
+    after = later.lessons[at]
+    after == lesson
+      or (lesson.has_file()
+        and after.has_file()
+        and not lesson.is_learned()
+        and after.id == lesson.id
+        and after.subject == lesson.subject)
+  }
+}
+
 // The course as it would be if she gave each lesson on her phone these minutes.
 pub fn Course.after_studying(self, minutes: Map<LessonId, Int>) -> Course {
+  claim is_further_on(self, result)
+  claim every at, lesson in @lessons {
+    if lesson.has_file() {
+      result.lessons[at].minutes_left()
+        == max(0, lesson.minutes_left() - max(0, minutes.get(lesson.id) else 0))
+    }
+  }
+
   lessons = @lessons.map(lesson => if lesson.has_file() {
     lesson.after_studying(minutes.get(lesson.id) else 0)
   } else {

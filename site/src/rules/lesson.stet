@@ -64,7 +64,7 @@ pub fn Lesson.minutes_left(self) -> Int {
 pub fn Lesson.after_studying(self, minutes: Int) -> Lesson {
   claim result.minutes_left() == max(0, @minutes_left() - max(0, minutes))
 
-  if minutes <= 0 { return self }
+  if minutes <= 0 or @is_learned() { return self }
   if minutes >= @minutes_left() { return Lesson { ..self, status: :learned } }
   Lesson { ..self, minutes: @minutes_left() - minutes, quarters_done: 0 }
 }
