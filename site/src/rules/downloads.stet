@@ -84,15 +84,11 @@ pub fn download_list(board: Board, today: time.Date) -> List<Lesson> {
   claim keeps_backups(board, calendar.course_at_trip(board, today), result)
 
   later = calendar.course_at_trip(board, today)
-  prove identical(later, calendar.course_at_trip(board, today))
   starters = cheapest_starters(board, later)
   ranks = study.list_ranks(board.course)
   proposal = search.propose(later, goal(board), starters).sorted_by(id => ranks[id])
   list = admit(board, [], proposal)
-  if backups(board, later, list) >= backups(board, later, starters) {
-    prove keeps_backups(board, later, list)
-    return list
-  }
+  if backups(board, later, list) >= backups(board, later, starters) { return list }
 
   // The search begins with the starters if it has to, but this doesn't take its word for that.
   safe = admit(board, starters.filter(lesson => not lesson.has_file()), proposal)
