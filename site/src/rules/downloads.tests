@@ -1,6 +1,6 @@
 import random
 import ./calendar
-import ./lesson { QuartersDone, Status }
+import ./lesson { Megabytes, QuartersDone, Status }
 import ./plan { Plan }
 import ./samples { board_of, january, sample, titles }
 
