@@ -27,6 +27,12 @@ pub fn pick_need(tab: BrowserTab, title: Str) {
   tab.click(role(:option, title))
 }
 
+pub fn choose_file(tab: BrowserTab, contents: [u8]) {
+  tab.add_file("board.json", "application/json", contents)
+  tab.click(role(:button, "Your board"))
+  tab.type(css("input[type=file]"), "board.json")
+}
+
 pub fn go_to(tab: BrowserTab, name: Str) { tab.click(css("[role=tab] span", text: name)) }
 
 pub fn open_at(name: Str) -> BrowserTab {

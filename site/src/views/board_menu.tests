@@ -1,13 +1,7 @@
-import test_tabs { BrowserTab, css, open_blank_tab, open_tab, role }
-import ../pages { column, data_field, enter, fill_in, go_to, pick_need, space_field, to_download }
+import test_tabs { css, open_blank_tab, open_tab, role }
+import ../pages { choose_file, column, data_field, enter, fill_in, go_to, pick_need, space_field, to_download }
 
 with test_tabs
-
-fn choose_file(tab: BrowserTab, contents: [u8]) {
-  tab.add_file("board.json", "application/json", contents)
-  tab.click(role(:button, "Your board"))
-  tab.type(css("input[type=file]"), "board.json")
-}
 
 test "she can start her own board, and get a first list from it" {
   tab = open_tab("/")

@@ -1,5 +1,8 @@
 import test_tabs { css, open_tab }
-import ../pages { data_field, enter, go_to, open_at, space_field, to_download }
+import time
+import ../pages { choose_file, column, data_field, enter, go_to, open_at, space_field, to_download }
+import ../rules/copies
+import ../rules/samples { board_of, english_and_math }
 
 with test_tabs
 
@@ -38,6 +41,31 @@ test "each subject has another to turn to, without the work that rests on it" {
     "Turn to “Past simple”. You'll have 4 h 10 min of other work.",
     "Turn to “Linear equations”. You'll have 5 h 25 min of other work.",
   ]
+}
+
+test "a lesson that she'll finish before the trip is for today, and stays on her phone" {
+  var board = board_of(english_and_math(), data: 100, space: 100, days: 3)
+  board.trip.day = time.Date.of(2027, 3, 2) else panic("no such day")
+  tab = open_tab("/")
+  choose_file(tab, copies.write(board))
+  expect tab.texts(css(".today-panel strong")) == ["Greetings"]
+  expect column(tab, "on_phone") == ["Greetings"] and column(tab, "learned").is_empty()
+
+  go_to(tab, "Download list")
+  expect to_download(tab) == ["Fractions", "Decimals", "Numbers"]
+  expect tab.texts(css(".backups .subject")) == ["English", "Math"]
+  expect tab.texts(css(".backups .hint")) == [
+    "Turn to “Fractions”. You'll have 2 h of other work.",
+    "Turn to “Numbers”. You'll have 1 h of other work.",
+  ]
+  expect tab.value(space_field).to_float() == 100.0
+
+  enter(tab, data_field, "10")
+  expect to_download(tab) == ["Fractions"] and tab.texts(css(".backups .subject")) == ["Math"]
+  expect tab.has_text(css(".backups"), "You'll have nothing else to turn to.")
+
+  go_to(tab, "Make room")
+  expect tab.has_text(css(".deletable"), "Nothing can go yet.")
 }
 
 test "getting stuck takes what follows out of the list" {
