@@ -127,7 +127,7 @@
   "site/src/views/editor.Say.circular: It can't need a lesson that comes after it.": "No puede necesitar una lección que va después de ella.",
   "site/src/views/editor.Say.gone: This lesson has been removed in another tab.": "Esta lección se quitó en otra pestaña.",
   "site/src/views/explanations.Say.backups: If you get stuck": "Si te trabas",
-  "site/src/views/explanations.Say.after_trip: After your trip on {day}. What the calendar has you study before then isn't counted.": "Después de tu viaje del {day}. No cuenta lo que estudiarás antes, según el calendario.",
+  "site/src/views/explanations.Say.after_trip: After your trip on {day}. What the calendar has you study before then isn't counted.": "Después de tu viaje del {day}, sin contar lo que estudiarás antes según el calendario.",
   "site/src/views/explanations.Say.stuck_in: Stuck in": "Si te trabas en",
   "site/src/views/explanations.Say.turn_to: Turn to “{title}”. You'll have {time} of other work.": "Pasa a “{title}”. Tendrás {time} de otros cursos.",
   "site/src/views/explanations.Say.nowhere: You'll have nothing else to turn to. Add a small lesson in another subject, one that you could start straight away.": "No tendrás otra cosa que estudiar. Agrega una lección liviana de otro curso, que puedas empezar de inmediato.",
