@@ -1,5 +1,7 @@
 import test_tabs { css, open_blank_tab, open_tab, role }
-import ../pages { choose_file, column, data_field, enter, fill_in, go_to, pick_need, space_field, to_download }
+import ../pages {
+  choose_file, column, data_field, enter, fill_in, go_to, pick_need, space_field, to_download,
+}
 
 with test_tabs
 
