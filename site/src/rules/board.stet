@@ -1,7 +1,7 @@
 // Everything that the page saves. Each change to a lesson goes through here, so that the free space
 // and the data follow the files that come and go.
 import json { Json }
-import ./course { Course, Refusal }
+import ./course { Course, Refusal, has_new_status }
 import ./lesson { Lesson, LessonId, Megabytes, QuartersDone, Stage, Status }
 import ./trip { Amount, Download, Trip }
 
@@ -68,17 +68,42 @@ pub fn Board.revise(edit self, lesson: Lesson) {
 // The page can't tell whether the file went too, so this frees nothing.
 pub fn Board.remove(edit self, id: LessonId) { @course.remove(id) }
 
-// A file that arrives takes both data and space, and one that goes gives back only the space.
-pub fn Board.set_status(edit self, id: LessonId, status: Status) {
-  claim if old @course.find(id) is some(lesson) {
-    if status.has_file and not lesson.has_file() {
-      @trip.data_used() == old @trip.data_used() + lesson.size
-        and @space == old @space - lesson.size
+// Only the lessons, the trip's downloads and the space may differ.
+pub spec fn has_same_settings(board: Board, after: Board) -> Bool {
+  after.trip.day == board.trip.day
+    and after.trip.days_apart == board.trip.days_apart
+    and after.trip.allowance == board.trip.allowance
+    and after.daily_minutes == board.daily_minutes
+    and after.uses_spare_data == board.uses_spare_data
+    and after.is_example == board.is_example
+}
+
+// The lesson has this status, and no other is touched. A file that arrives takes both data and
+// space, and one that goes gives back only the space.
+pub spec fn is_status_change(board: Board, lesson: Lesson, status: Status, after: Board) -> Bool {
+  board.course.lessons.has(lesson)
+    and has_new_status(board.course, lesson.id, status, after.course)
+    and has_same_settings(board, after)
+    and if status.has_file and not lesson.has_file() {
+      after.trip.downloads
+          == board.trip.downloads + [Download { lesson: lesson.id, size: lesson.size }]
+        and after.space == board.space - lesson.size
     } else if lesson.has_file() and not status.has_file {
-      @trip == old @trip and @space == old @space + lesson.size
+      after.trip == board.trip and after.space == board.space + lesson.size
     } else {
-      @trip == old @trip and @space == old @space
+      after.trip == board.trip and after.space == board.space
     }
+}
+
+pub fn Board.set_status(edit self, id: LessonId, status: Status) {
+  claim match old @course.find(id) {
+    some(lesson) => succeeds and is_status_change(old self, lesson, status, self)
+    none => fails and identical(self, old self)
+  }
+
+  // The data that's counted as used grows by the size of a file that arrives.
+  claim if old @course.find(id) is some(lesson) and status.has_file and not lesson.has_file() {
+    @trip.data_used() == old @trip.data_used() + lesson.size
   }
 
   lesson = @lesson(id)
@@ -103,6 +128,19 @@ table status_after_move(stage: Stage, has_file: Bool) -> Status {
 }
 
 pub fn Board.move(edit self, id: LessonId, stage: Stage) {
+  claim match old @course.find(id) {
+    some(lesson) if lesson.status.stage == stage => succeeds and identical(self, old self)
+    some(lesson) => succeeds
+      and is_status_change(old self, lesson, status_after_move(stage, lesson.has_file()), self)
+    none => fails and identical(self, old self)
+  }
+
+  // It ends up in the column that she chose.
+  claim every lesson in @course.lessons { lesson.id != id or lesson.status.stage == stage }
+
+  // Finishing a lesson neither fetches its file nor deletes it.
+  claim if stage == :learned { @trip == old @trip and @space == old @space }
+
   lesson = @lesson(id)
   if lesson.status.stage != stage { @set_status(id, status_after_move(stage, lesson.has_file())) }
 }

@@ -1,7 +1,16 @@
 // What can be deleted from the phone to make room.
-import ./board { Board }
+import ./board { Board, has_same_settings }
 import ./course { Course }
 import ./lesson { Lesson, Megabytes }
+
+spec fn is_spare(lesson: Lesson) -> Bool { lesson.status == :learned and not lesson.is_reference }
+
+// The lessons in `gone` are marked as deleted, and all else is as it was.
+spec fn is_cleared(lessons: [Lesson], gone: [Lesson], after: [Lesson]) -> Bool {
+  after.size == lessons.size and every at, lesson in lessons {
+    after[at] == if gone.has(lesson) { Lesson { ..lesson, status: :deleted } } else { lesson }
+  }
+}
 
 pub fn total_size(lessons: [Lesson]) -> Megabytes { lessons.sum(lesson => lesson.size) }
 
@@ -22,6 +31,10 @@ pub fn deletable(course: Course) -> List<Lesson> {
     if lesson.status == :learned and not lesson.is_reference { result.has(lesson) }
   }
 
+  // None is suggested twice, which would count its space twice.
+  claim is_permutation(result, course.lessons.filter(is_spare))
+  claim every at, lesson in result { not result[..at].has(lesson) }
+
   var found = course.lessons.filter(
     lesson => lesson.is_learned() and lesson.has_file() and not lesson.is_reference
   )
@@ -37,11 +50,20 @@ pub fn kept(course: Course) -> List<Lesson> {
 // Records that she has deleted all that was suggested.
 pub fn delete_all(edit board: Board) {
   // No lesson that she still has a use for is touched.
-  spec in_use = old board.course.lessons.filter(it => not it.is_learned() or it.is_reference)
+  spec before = old board.course.lessons
+  spec in_use = before.filter(it => not it.is_learned() or it.is_reference)
   claim every lesson in in_use { board.course.lessons.has(lesson) }
 
-  for lesson in deletable(board.course) {
-    invariant every it in in_use { board.course.lessons.has(it) }
+  // Each of the others is marked as deleted, and gives back its space but no data.
+  claim is_cleared(before, before.filter(is_spare), board.course.lessons)
+  claim board.space == old board.space + before.filter(is_spare).sum(it => it.size)
+  claim board.trip == old board.trip and has_same_settings(old board, board)
+
+  spare = deletable(board.course)
+  for at, lesson in spare {
+    invariant is_cleared(before, spare[..at], board.course.lessons)
+    invariant board.space == old board.space + spare[..at].sum(it => it.size)
+    invariant board.trip == old board.trip and has_same_settings(old board, board)
 
     board.set_status(lesson.id, :deleted) catch _ { panic("a suggested lesson is on the board") }
   }

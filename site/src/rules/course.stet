@@ -149,7 +149,19 @@ pub fn Course.place(edit self, id: LessonId, before: LessonId?) {
   @lessons.insert(at, moved)
 }
 
+// The lesson with this id has this status, and all else is as it was.
+pub spec fn has_new_status(course: Course, id: LessonId, status: Status, after: Course) -> Bool {
+  after.next_id == course.next_id
+    and after.lessons.size == course.lessons.size
+    and every at, lesson in course.lessons {
+      after.lessons[at] == if lesson.id == id { Lesson { ..lesson, status } } else { lesson }
+    }
+}
+
 pub fn Course.set_status(edit self, id: LessonId, status: Status) {
+  claim fails == (old @find(id) is none)
+  claim if fails { identical(self, old self) } else { has_new_status(old self, id, status, self) }
+
   @lessons[@position(id)].status = status
 }
 
