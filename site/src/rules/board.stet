@@ -52,10 +52,31 @@ pub fn Board.add(edit self, lesson: Lesson) {
   @is_example = false
 }
 
+spec fn resized(download: Download, lesson: Lesson) -> Download {
+  if download.lesson == lesson.id { Download { ..download, size: lesson.size } } else { download }
+}
+
 // If a stored lesson turns out to be larger, there's less room. The reverse doesn't hold, since she
 // may have read the free space off her phone since she stored it.
 pub fn Board.revise(edit self, lesson: Lesson) {
   claim @space <= old @space
+  claim if fails { identical(self, old self) }
+  claim has_same_settings(old self, self)
+  claim if succeeds { @course.find(lesson.id)?.size == lesson.size }
+  claim if succeeds and old @course.find(lesson.id) is some(before) {
+    @space == old @space - if before.has_file() { max(0, lesson.size - before.size) } else { 0 }
+  }
+
+  // Each time that she fetched it on this trip now counts at the new size, and the rest as before.
+  claim if succeeds {
+    @trip.downloads == old @trip.downloads.map(it => resized(it, lesson))
+  }
+
+  // So a larger size takes more data.
+  claim if succeeds
+      and every it in old @trip.downloads { it.lesson != lesson.id or it.size < lesson.size } {
+    (@trip.data_used() > old @trip.data_used()) == old @trip.has_downloaded(lesson.id)
+  }
 
   before = @lesson(lesson.id)
   @course.revise(lesson)
@@ -145,12 +166,40 @@ pub fn Board.move(edit self, id: LessonId, stage: Stage) {
   if lesson.status.stage != stage { @set_status(id, status_after_move(stage, lesson.has_file())) }
 }
 
+// The lesson is wanted again, its space is free, and its latest download no longer counts.
+pub spec fn is_untick(board: Board, lesson: Lesson, after: Board) -> Bool {
+  downloads = board.trip.downloads
+  has_new_status(board.course, lesson.id, :wanted, after.course)
+    and has_same_settings(board, after)
+    and after.space == board.space + lesson.size
+    and downloads.find_last_where(download => download.lesson == lesson.id) is some(at)
+    and after.trip.downloads == downloads.without(at)
+}
+
 // Takes back a tick that was a mistake. Unlike a move back to wanted, this returns the data too.
 pub fn Board.cancel_download(edit self, id: LessonId) {
+  claim match old @course.find(id) {
+    some(lesson) if lesson.status == :on_phone and old @trip.has_downloaded(id) =>
+      succeeds and is_untick(old self, lesson, self)
+    else => identical(self, old self)
+  }
+
   at = @trip.downloads.find_last_where(download => download.lesson == id) else return
   if @lesson(id).status != :on_phone { return }
   @trip.downloads.remove(at)
   @set_status(id, :wanted)
+}
+
+// Ticking a wanted lesson and unticking it leaves the board just as it was. Only the proof calls
+// this.
+pub fn unticking_undoes_a_tick(board: Board, id: LessonId) -> Bool {
+  claim succeeds and result
+
+  if board.course.find(id)?.status != :wanted { return true }
+  var after = board
+  after.move(id, :on_phone)
+  after.cancel_download(id)
+  after == board
 }
 
 pub fn Board.place(edit self, id: LessonId, before: LessonId?) { @course.place(id, before) }

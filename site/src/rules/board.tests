@@ -1,4 +1,4 @@
-import ./samples { board_of, sample }
+import ./samples { board_of, january, sample }
 
 fn Board.amounts(self) -> (Megabytes, Megabytes) { (@trip.data_left(), @free_space()) }
 
@@ -33,6 +33,25 @@ test "moving a lesson back frees its space, but only canceling its download retu
     board.cancel_download(1)
     expect board.amounts() == (37.5, 80)
   }
+}
+
+test "unticking takes back that lesson's download alone, and only until she begins it" {
+  var board = board_of([sample("M1", size: 1), sample("M2", size: 2), sample("M3", size: 4)])
+  for id in 1..=3 { board.move(id, :on_phone) }
+
+  board.move(3, :studying)
+  for id in [1, 3] { board.cancel_download(id) }
+
+  expect board.amounts() == (994, 994)
+  expect board.course.lessons.map(it => it.status) == [:wanted, :on_phone, :studying]
+}
+
+test "a lesson from the last trip can't be unticked for more data on this one" {
+  var board = one_lesson()
+  board.move(1, :on_phone)
+  board.trip.catch_up(january(11))
+  board.cancel_download(1)
+  expect board.amounts() == (50, 67.5) and board.course.lessons[0].status == :on_phone
 }
 
 test "removing a lesson returns neither data nor space" {

@@ -41,6 +41,17 @@ pub fn Trip.days_to_go(self, today: time.Date) -> Int {
 // Once a trip's day has passed, the next one takes its place, with a fresh allowance.
 pub fn Trip.catch_up(edit self, today: time.Date) {
   claim if old @day >= today { identical(self, old self) }
+  claim @allowance == old @allowance and @days_apart == old @days_apart
+  claim if old @day < today { @downloads.is_empty() and @data_left() == @allowance }
+
+  // The next one is the first that hasn't passed, in her usual rhythm.
+  claim if old @day < today {
+    0 <= time.days_between(today, @day) < @days_apart
+      and time.days_between(old @day, @day) % @days_apart == 0
+  }
+
+  // So the allowance isn't renewed a second time on the same day.
+  claim @day >= today
 
   if @day >= today { return }
   wait = time.days_between(today, @day).floor_mod(@days_apart)
