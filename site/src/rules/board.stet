@@ -48,6 +48,8 @@ fn Board.lesson(self, id: LessonId) -> Lesson { @course.find(id) else fail Refus
 
 // Listing a lesson moves no file, even if it's one that she already has.
 pub fn Board.add(edit self, lesson: Lesson) {
+  claim @trip == old @trip and @space == old @space
+
   @course.add(lesson)
   @is_example = false
 }
@@ -87,7 +89,11 @@ pub fn Board.revise(edit self, lesson: Lesson) {
 }
 
 // The page can't tell whether the file went too, so this frees nothing.
-pub fn Board.remove(edit self, id: LessonId) { @course.remove(id) }
+pub fn Board.remove(edit self, id: LessonId) {
+  claim @trip == old @trip and @space == old @space
+
+  @course.remove(id)
+}
 
 // Only the lessons, the trip's downloads and the space may differ.
 pub spec fn has_same_settings(board: Board, after: Board) -> Bool {

@@ -106,6 +106,11 @@ fn Course.usual_spelling(self, lesson: Lesson) -> Text {
   lesson.subject
 }
 
+// The saved lesson needs all that she said it does, apart from what isn't on the board.
+spec fn keeps_needs(course: Course, written: Lesson, saved: Lesson) -> Bool {
+  saved.needs == written.needs.filter(need => course.lessons.any(other => other.id == need))
+}
+
 // A prerequisite may have been removed, in another tab, while the lesson was being written.
 fn Course.tidied(self, lesson: Lesson) -> Lesson {
   needs = lesson.needs.filter(need => @lessons.any(other => other.id == need))
@@ -114,6 +119,11 @@ fn Course.tidied(self, lesson: Lesson) -> Lesson {
 
 // Adds a lesson at the end, under a new id.
 pub fn Course.add(edit self, lesson: Lesson) -> ignorable LessonId {
+  claim @lessons.size == old @lessons.size + 1 and @lessons[..old @lessons.size] == old @lessons
+  claim @lessons.last() is some(added)
+    and added == Lesson { ..lesson, id: result, subject: added.subject, needs: added.needs }
+    and keeps_needs(old self, lesson, added)
+
   id = @next_id
   added = @tidied(Lesson { ..lesson, id })
   @lessons.push(added)
@@ -124,6 +134,22 @@ pub fn Course.add(edit self, lesson: Lesson) -> ignorable LessonId {
 // Replaces the details of the lesson that has this one's id, and keeps its status and progress.
 pub fn Course.revise(edit self, lesson: Lesson) {
   claim if fails { identical(self, old self) }
+  claim @lessons.size == old @lessons.size
+  claim every at, before in old @lessons {
+    after = @lessons[at]
+    if succeeds and before.id == lesson.id {
+      keeps_needs(old self, lesson, after)
+        and after == Lesson {
+          ..lesson,
+          subject: after.subject,
+          needs: after.needs,
+          status: before.status,
+          quarters_done: before.quarters_done,
+        }
+    } else {
+      after == before
+    }
+  }
 
   at = @position(lesson.id)
   later = @resting_on(lesson.id)
@@ -137,6 +163,14 @@ pub fn Course.revise(edit self, lesson: Lesson) {
 
 // Takes a lesson off the board. The lessons that needed it no longer do.
 pub fn Course.remove(edit self, id: LessonId) {
+  claim fails == (old @find(id) is none)
+  claim if succeeds { @find(id) is none and @lessons.size == old @lessons.size - 1 }
+  claim every it in old @lessons {
+    if succeeds and it.id != id {
+      @lessons.has(Lesson { ..it, needs: it.needs.filter(need => need != id) })
+    }
+  }
+
   @lessons.remove(@position(id))
   @lessons =
     @lessons.map(lesson => Lesson { ..lesson, needs: lesson.needs.filter(need => need != id) })
@@ -144,6 +178,8 @@ pub fn Course.remove(edit self, id: LessonId) {
 
 // Puts a lesson just ahead of another, or at the end if there's no such lesson.
 pub fn Course.place(edit self, id: LessonId, before: LessonId?) {
+  claim is_permutation(@lessons, old @lessons)
+
   moved = @lessons.remove(@position(id))
   at = @lessons.find_where(lesson => lesson.id == before) else @lessons.size
   @lessons.insert(at, moved)
@@ -166,9 +202,15 @@ pub fn Course.set_status(edit self, id: LessonId, status: Status) {
 }
 
 pub fn Course.set_progress(edit self, id: LessonId, quarters_done: QuartersDone) {
+  claim @lessons
+    == old @lessons.map(it => if it.id == id { Lesson { ..it, quarters_done } } else { it })
+
   @lessons[@position(id)].quarters_done = quarters_done
 }
 
 pub fn Course.set_reference(edit self, id: LessonId, is_reference: Bool) {
+  claim @lessons
+    == old @lessons.map(it => if it.id == id { Lesson { ..it, is_reference } } else { it })
+
   @lessons[@position(id)].is_reference = is_reference
 }
