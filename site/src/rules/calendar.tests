@@ -1,3 +1,5 @@
+import ./drawn { Limits, Sketch, board_from, drawn_board }
+import ./model
 import ./plan { Plan }
 import ./samples { board_of, january, sample }
 
@@ -54,4 +56,34 @@ test "the course at the trip has the minutes that the calendar leaves" {
     [9, 8, 1].map(day => course_at_trip(board, january(day)).lessons.map(it => it.minutes_left()))
   expect left == [[15, 60, 60, 60, 60], [0, 60, 60, 60, 15], [0, 60, 60, 60, 0]]
   expect course_at_trip(board, january(10)) == board.course
+}
+
+fn expect_same_days(board: Board, wait: Int) {
+  today = january(10 - wait)
+  plan = Plan(board, today)
+  days = lay_out(board, plan.work, today)
+  expect days.map(day => day.date)
+    == List.filled_by(wait + board.trip.days_apart, n => january(10 - wait + n))
+
+  var left = model.left_today(board)
+  for offset, day in days {
+    if offset == wait {
+      expect Map.of(course_at_trip(board, today).lessons, it => (it.id, it.minutes_left())) == left
+    }
+
+    downloads = if offset < wait { plan.list[..0] } else { plan.list[..] }
+    expect day.sittings.map(it => (it.lesson.id, it.minutes))
+      == model.study_a_day(board, edit left, downloads)
+  }
+}
+
+test "each day of the calendar, and what it leaves for the trip, are as a slow model has them" (
+  sketches: List<Sketch>,
+  limits: Limits,
+  seed: u32,
+) {
+  for wait in 0..=4 {
+    expect_same_days(board_from(sketches, limits), wait)
+    expect_same_days(drawn_board(seed, 9), wait)
+  }
 }

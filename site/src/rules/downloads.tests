@@ -1,6 +1,5 @@
-import random
-import ./calendar
-import ./lesson { Megabytes, QuartersDone, Status }
+import ./drawn { Limits, Sketch, Small, Subject, board_from, drawn_board }
+import ./model { Left, has_two_ready, is_open, is_ready, left_after, minutes_studied }
 import ./plan { Plan }
 import ./samples { board_of, january, sample, titles }
 
@@ -70,108 +69,6 @@ test "a board that's too large to search gets two subjects from the only pair th
 }
 
 // The rest of this file compares the list with a slow model, on boards of every shape.
-
-type Small = Int where 0 <= it <= 7
-type Subject = math | english | science
-
-data Sketch {
-  subject: Subject,
-  size: Small,
-  length: Small,
-  needs: (Small, Small),
-  status: Status?,
-  quarters_done: QuartersDone,
-}
-
-data Limits { data: Small, space: Small, days: Small }
-
-// A lesson is wanted more often than not, and may need up to two of those before it.
-fn board_from(sketches: [Sketch], limits: Limits) -> Board {
-  lessons = sketches[..min(sketches.size, 8)].map(sketch => Lesson {
-    title: "",
-    subject: sketch.subject.name,
-    size: Megabytes.units(100 * (sketch.size + 1)),
-    minutes: 25 * (sketch.length + 1),
-    needs: [sketch.needs.0, sketch.needs.1],
-    status: sketch.status else :wanted,
-    quarters_done: sketch.quarters_done,
-  })
-
-  (data, space) = (Megabytes.units(300 * limits.data), Megabytes.units(500 * limits.space))
-  board_of(lessons, data: data, space: space, days: limits.days + 1)
-}
-
-// Each subject is mostly a chain of lessons, and the first few of those may be on the phone.
-fn drawn_board(seed: Int, lesson_count: Int) -> Board {
-  var rng = random.new(seed), lessons = List<Lesson>()
-  for subject in Subject.all {
-    stored = rng.below(3)
-    for step in 0..lesson_count / 3 + rng.below(2) {
-      needs: List<LessonId> = match rng.below(8) {
-        0 => []
-        1 => [rng.below(lessons.size + 1)]
-        else => if step == 0 { [] } else { [lessons.size] }
-      }
-
-      lessons.push(Lesson {
-        title: "",
-        subject: subject.name,
-        size: Megabytes.units(100 * (1 + rng.below(40))),
-        minutes: 15 * (2 + rng.below(5)),
-        needs,
-        status: if step < stored { :on_phone } else { :wanted },
-      })
-    }
-  }
-
-  board_of(
-    lessons,
-    data: Megabytes.units(100 * rng.below(8 * lesson_count)),
-    days: 1 + rng.below(7),
-  )
-}
-
-// The minutes that each lesson still takes, once she has followed the calendar for `wait` days.
-type Left = Map<LessonId, Int>
-
-fn left_after(board: Board, wait: Int) -> Left {
-  var left = Map.of(board.course.lessons, it => (it.id, it.minutes_left()))
-  today = january(10 - wait)
-  for day in calendar.lay_out(board, study.usable(board.course, board.course.lessons), today) {
-    if day.date >= board.trip.day { break }
-    for sitting in day.sittings { left[sitting.lesson.id] -= sitting.minutes }
-  }
-
-  left
-}
-
-fn is_open(lesson: Lesson, downloads: [Lesson]) -> Bool {
-  lesson.status is :on_phone | :studying or downloads.has(lesson)
-}
-
-fn is_ready(lesson: Lesson, left: Left) -> Bool {
-  left[lesson.id] > 0 and lesson.needs.all(id => left[id] == 0)
-}
-
-fn has_two_ready(board: Board, left: Left, downloads: [Lesson]) -> Bool {
-  ready = board.course.lessons.filter(it => is_open(it, downloads) and is_ready(it, left))
-  Set.of(ready.map(it => it.subject)).size >= 2
-}
-
-// Plays out her week: she studies whatever she can, until there's nothing left.
-fn minutes_studied(board: Board, take left: Left, downloads: [Lesson], avoided: Str = "") -> Int {
-  var minutes = 0
-  for _ in board.course.lessons {
-    for it in board.course.lessons {
-      if is_open(it, downloads) and it.subject != avoided and is_ready(it, left) {
-        minutes += left[it.id]
-        left[it.id] = 0
-      }
-    }
-  }
-
-  minutes
-}
 
 // What makes a list best, in order. All but the first are about the days after the trip.
 data Worth { has_two_today: Bool, has_backup: Bool, minutes: Int, backup_minutes: Int }

@@ -1,0 +1,103 @@
+// A slow, plain model of her days, written from README.md. It calls none of the code that it checks,
+// so that one slip can't change both.
+import ./board { Board }
+import ./lesson { Lesson, LessonId }
+
+// The minutes that each lesson still takes.
+pub type Left = Map<LessonId, Int>
+
+// Her own order, except that each lesson's prerequisites are pulled ahead of it.
+pub fn in_order(lessons: [Lesson]) -> List<Lesson> {
+  var ordered = List<Lesson>()
+  for lesson in lessons { put_after_needs(edit ordered, lesson, lessons) }
+
+  ordered
+}
+
+fn put_after_needs(edit ordered: List<Lesson>, lesson: Lesson, lessons: [Lesson]) {
+  if ordered.any(it => it.id == lesson.id) { return }
+  for need in lesson.needs {
+    if lessons.first_where(it => it.id == need) is some(earlier) {
+      put_after_needs(edit ordered, earlier, lessons)
+    }
+  }
+
+  ordered.push(lesson)
+}
+
+// What she has begun comes first, then the rest of what's on the phone, and then what she wants.
+fn study_order(board: Board) -> List<Lesson> {
+  lessons = board.course.lessons
+  in_order(
+    lessons.filter(it => it.status is :studying | :stuck)
+      + lessons.filter(it => it.status == :on_phone)
+      + lessons.filter(it => it.status == :wanted)
+  )
+}
+
+pub fn left_today(board: Board) -> Left {
+  Map.of(board.course.lessons, it => {
+    is_learned = it.status is :learned | :deleted
+    (it.id, if is_learned { 0 } else { it.minutes - it.minutes * it.quarters_done / 4 })
+  })
+}
+
+pub fn is_open(lesson: Lesson, downloads: [Lesson]) -> Bool {
+  lesson.status is :on_phone | :studying or downloads.has(lesson)
+}
+
+pub fn is_ready(lesson: Lesson, left: Left) -> Bool {
+  left[lesson.id] > 0 and lesson.needs.all(id => left[id] == 0)
+}
+
+// All that she can get through, in turn. What needs none of the downloads comes first.
+fn line_of_work(board: Board, downloads: [Lesson]) -> List<Lesson> {
+  var left = left_today(board), line = List<Lesson>()
+  for at_hand in [downloads[..0], downloads] {
+    for lesson in study_order(board) {
+      if not is_open(lesson, at_hand) or not is_ready(lesson, left) { continue }
+      line.push(lesson)
+      left[lesson.id] = 0
+    }
+  }
+
+  line
+}
+
+// Studies for one day, and returns the minutes that went to each lesson.
+pub fn study_a_day(board: Board, edit left: Left, downloads: [Lesson]) -> List<(LessonId, Int)> {
+  var sittings = List<(LessonId, Int)>(), free = board.daily_minutes
+  for lesson in line_of_work(board, downloads) {
+    spent = min(free, left[lesson.id])
+    if spent > 0 { sittings.push((lesson.id, spent)) }
+    left[lesson.id] -= spent
+    free -= spent
+  }
+
+  sittings
+}
+
+// What's left once she has studied what's on her phone for `wait` days.
+pub fn left_after(board: Board, wait: Int) -> Left {
+  var left = left_today(board)
+  for _ in 0..wait { _ = study_a_day(board, edit left, []) }
+
+  left
+}
+
+pub fn has_two_ready(board: Board, left: Left, downloads: [Lesson]) -> Bool {
+  ready = board.course.lessons.filter(it => is_open(it, downloads) and is_ready(it, left))
+  Set.of(ready.map(it => it.subject)).size >= 2
+}
+
+// Plays out her week: she studies whatever she can, until there's nothing left.
+pub fn minutes_studied(board: Board, take left: Left, downloads: [Lesson], avoided: Str = "") -> Int {
+  var minutes = 0
+  loop {
+    next = board.course.lessons.first_where(
+      it => it.subject != avoided and is_open(it, downloads) and is_ready(it, left)
+    ) else return minutes
+    minutes += left[next.id]
+    left[next.id] = 0
+  }
+}
