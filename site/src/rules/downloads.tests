@@ -1,5 +1,5 @@
 import ./drawn { Limits, Sketch, Small, Subject, board_from, drawn_board }
-import ./model { Left, has_two_ready, is_open, is_ready, left_after, minutes_studied }
+import ./model { Left, has_two_ready, in_order, is_open, is_ready, left_after, minutes_studied }
 import ./plan { Plan }
 import ./samples { board_of, january, sample, titles }
 
@@ -82,8 +82,11 @@ fn worth(board: Board, now: Left, later: Left, downloads: [Lesson]) -> Worth {
   Worth {
     has_two_today: has_two_ready(board, now, downloads),
     has_backup: backup > 0,
-    minutes: min(minutes_studied(board, later, downloads), 60 * board.trip.days_apart),
-    backup_minutes: min(backup, 60),
+    minutes: min(
+      minutes_studied(board, later, downloads),
+      board.daily_minutes * board.trip.days_apart,
+    ),
+    backup_minutes: min(backup, board.daily_minutes),
   }
 }
 
@@ -94,23 +97,48 @@ fn choices(board: Board, lessons: [Lesson], most: Int) -> List<List<Lesson>> {
     all = all + all.filter(choice => choice.size < most).map(choice => choice + [lesson])
   }
 
-  all.filter(choice => choice.sum(it => it.size) <= min(board.trip.allowance, board.space))
+  limit = min(board.trip.allowance - board.trip.downloads.sum(it => it.size), board.space)
+  all.filter(choice => choice.is_empty() or choice.sum(it => it.size) <= limit)
+}
+
+// Whether she could get through every one of these downloads.
+fn is_all_usable(board: Board, now: Left, downloads: [Lesson]) -> Bool {
+  minutes = minutes_studied(board, now, downloads)
+  downloads.all(
+    lesson => minutes_studied(board, now, downloads.filter(it => it != lesson)) < minutes
+  )
 }
 
 fn expect_best_list(board: Board, wait: Int) {
   (now, later) = (left_after(board, 0), left_after(board, wait))
   list = download_list(board, january(10 - wait))
   reached = worth(board, now, later, list)
-  every_choice = choices(board, board.course.lessons, board.course.lessons.size)
+  order = in_order(board.course.lessons)
+  every_choice = choices(board, order, order.size)
   expect reached == every_choice.map(choice => worth(board, now, later, choice)).max()
-  expect list.all(lesson => study.usable(board.course, list).has(lesson))
+  expect is_all_usable(board, now, list)
   expect has_backup(board.course, list) == reached.has_two_today
   expect study.minutes_in(study.usable(board.course, list)) == minutes_studied(board, now, list)
 
-  // A lesson can only be spare if it's ahead of one that's needed to fill the days.
-  for lesson in reverse list {
-    without = worth(board, now, later, list.filter(it => it != lesson))
-    expect without < reached
+  // Of the choices that are as good, it follows the one that favors the front of her order.
+  as_good = every_choice.filter(
+    choice => worth(board, now, later, choice) == reached and is_all_usable(board, now, choice)
+  )
+  favorite = as_good.max_by(choice => order.map(it => choice.has(it))) else []
+  expect list == favorite.filter(it => board.uses_spare_data or list.has(it))
+  if not board.uses_spare_data { expect_nothing_spare(board, now, later, list) }
+}
+
+// A lesson can only be spare if it's ahead of one that's needed to fill the days, which may be one
+// that she has already fetched on this trip.
+fn expect_nothing_spare(board: Board, now: Left, later: Left, list: [Lesson]) {
+  reached = worth(board, now, later, list)
+  for lesson in reverse in_order(board.course.lessons) {
+    if not list.has(lesson) and not board.trip.has_downloaded(lesson.id) { continue }
+    var unfetched = copy board
+    unfetched.move(lesson.id, :wanted)
+    without = worth(unfetched, now, later, list.filter(it => it != lesson))
+    if list.has(lesson) { expect without < reached }
     if without.minutes < reached.minutes { break }
   }
 }
@@ -170,10 +198,8 @@ test "the rest of the list stays put as she downloads it, in any order" (
   sketches: List<Sketch>,
   limits: Limits,
   picks: List<Small>,
-  uses_spare_data: Bool,
 ) {
   var board = board_from(sketches, limits)
-  board.uses_spare_data = uses_spare_data
   var left = download_list(board, january(10))
   for pick in picks {
     if left.is_empty() { break }

@@ -1,7 +1,7 @@
 // Generated boards, for comparing the rules with a slow model.
 import random
-import ./board { Board }
-import ./lesson { Lesson, LessonId, Megabytes, QuartersDone, Status }
+import ./board { Board, DailyMinutes }
+import ./lesson { Lesson, LessonId, Megabytes, QuartersDone, Stage, Status }
 import ./samples { board_of }
 
 pub type Small = Int where 0 <= it <= 7
@@ -16,7 +16,17 @@ pub data Sketch {
   quarters_done: QuartersDone,
 }
 
-pub data Limits { data: Small, space: Small, days: Small }
+pub data Limits {
+  data: Small,
+  space: Small,
+  days: Small,
+  daily_minutes: DailyMinutes?,
+  uses_spare_data: Bool,
+  // These are drags within a column, which may put a lesson ahead of its prerequisites.
+  drags: List<(Small, Small)>,
+  // These are fetched on this trip, on the list or off it, and then moved on.
+  fetched: List<(Small, Stage?)>,
+}
 
 // A lesson is wanted more often than not, and may need up to two of those before it.
 pub fn board_from(sketches: [Sketch], limits: Limits) -> Board {
@@ -31,7 +41,18 @@ pub fn board_from(sketches: [Sketch], limits: Limits) -> Board {
   })
 
   (data, space) = (Megabytes.units(300 * limits.data), Megabytes.units(500 * limits.space))
-  board_of(lessons, data: data, space: space, days: limits.days + 1)
+  var board = board_of(lessons, data: data, space: space, days: limits.days + 1)
+  board.daily_minutes = limits.daily_minutes else 60
+  board.uses_spare_data = limits.uses_spare_data
+  if lessons.is_empty() { return board }
+  for (moved, before) in limits.drags { board.place(moved % lessons.size + 1, before + 1) }
+
+  for (pick, stage) in limits.fetched[..min(limits.fetched.size, 3)] {
+    board.move(pick % lessons.size + 1, :on_phone)
+    board.move(pick % lessons.size + 1, stage else :on_phone)
+  }
+
+  board
 }
 
 // Each subject is mostly a chain of lessons, and the first few of those may be on the phone.
@@ -57,9 +78,21 @@ pub fn drawn_board(seed: Int, lesson_count: Int) -> Board {
     }
   }
 
-  board_of(
+  var board = board_of(
     lessons,
     data: Megabytes.units(100 * rng.below(8 * lesson_count)),
     days: 1 + rng.below(7),
   )
+  if rng.below(3) == 0 { return board }
+
+  // The others have another length of day, another order, and some downloads made already.
+  board.daily_minutes = 10 + rng.below(171)
+  board.uses_spare_data = rng.below(4) == 0
+  for _ in 0..rng.below(lessons.size + 1) {
+    board.place(1 + rng.below(lessons.size), 1 + rng.below(lessons.size))
+  }
+
+  for _ in 0..rng.below(3) { board.move(1 + rng.below(lessons.size), :on_phone) }
+
+  board
 }
