@@ -3,7 +3,7 @@ import time
 import ./board { Board }
 import ./course { Course, is_further_on }
 import ./lesson { Lesson, LessonId }
-import ./study
+import ./study { minutes_in }
 import ./trip { days_after }
 
 // The part of a lesson that falls on one day.
@@ -30,19 +30,95 @@ pub fn lay_out(board: Board, work: [Lesson], today: time.Date) -> List<Day> {
   days
 }
 
+// She gives these minutes to the lessons in `line`, one after another, and touches no others.
+spec fn is_studied_in_turn(course: Course, line: [Lesson], minutes: Int, later: Course) -> Bool {
+  every at, lesson in course.lessons {
+    (line.has(lesson) or later.lessons[at] == lesson) and every turn, it in line {
+      it != lesson or later.lessons[at] == lesson.after_studying(minutes - minutes_in(line[..turn]))
+    }
+  }
+}
+
+// This never counts on her to study a lesson that she's stuck on, or to begin one before she has
+// finished its prerequisites.
+spec fn is_honest_progress(course: Course, later: Course) -> Bool {
+  every at, lesson in course.lessons {
+    if later.lessons[at] != lesson {
+      lesson.status is :on_phone | :studying and every need in lesson.needs {
+        later.lessons.any(other => other.id == need and other.is_learned())
+      }
+    }
+  }
+}
+
 // The course as it'll be when she reaches town, if she follows the calendar. It's only for planning
 // the days from then on, and is never saved.
 pub fn course_at_trip(board: Board, today: time.Date) -> Course {
-  claim is_further_on(board.course, result)
+  spec course = board.course
+  spec wait = board.trip.days_to_go(today)
+  claim is_further_on(course, result)
+  claim is_studied_in_turn(course, study.usable(course), wait * board.daily_minutes, result)
+  claim if wait == 0 { result == course }
+  claim is_honest_progress(course, result)
 
-  var studied = Map<LessonId, Int>()
-  for day in lay_out(board, [], today)[..board.trip.days_to_go(today)] {
-    for sitting in day.sittings {
-      studied.get_or_insert(sitting.lesson.id, 0) += sitting.minutes
+  line = study.usable(board.course)
+  minutes = board.trip.days_to_go(today) * board.daily_minutes
+  var studied = Map<LessonId, Int>(), left = minutes
+  for turn, lesson in line {
+    invariant left == minutes - minutes_in(line[..turn])
+    invariant every at, it in line[..turn] {
+      studied.get(it.id) == minutes - minutes_in(line[..at])
+    }
+
+    invariant every id, _ in studied { line[..turn].any(it => it.id == id) }
+
+    studied[lesson.id] = left
+    left -= lesson.minutes_left()
+  }
+
+  later = board.course.after_studying(studied)
+  proof turns_are_honest(course, line, minutes, later)
+  later
+}
+
+// A lesson only gets time once all those ahead of it in the line are finished.
+proof fn turns_are_honest(course: Course, line: [Lesson], minutes: Int, later: Course) {
+  require study.is_doable(course, [], line) and is_further_on(course, later)
+  require minutes >= 0
+  require is_studied_in_turn(course, line, minutes, later)
+  claim is_honest_progress(course, later)
+
+  prove every turn in 0..line.size {
+    every earlier in 0..turn {
+      minutes_in(line[..earlier]) + line[earlier].minutes_left() <= minutes_in(line[..turn])
     }
   }
 
-  board.course.after_studying(studied)
+  prove every turn in 0..line.size {
+    if minutes > minutes_in(line[..turn]) {
+      every it in line[..turn] {
+        later.lessons.any(other => other.id == it.id and other.is_learned())
+      }
+    }
+  }
+
+  prove every it in course.lessons {
+    if it.is_learned() { later.lessons.has(it) }
+  }
+
+  prove every at, lesson in course.lessons {
+    if later.lessons[at] != lesson {
+      any turn, it in line { it == lesson and minutes > minutes_in(line[..turn]) }
+    }
+  }
+
+  prove every turn, lesson in line {
+    if minutes > minutes_in(line[..turn]) {
+      every need in lesson.needs {
+        later.lessons.any(other => other.id == need and other.is_learned())
+      }
+    }
+  }
 }
 
 fn line_up(edit queue: Deque<Sitting>, lessons: [Lesson]) {

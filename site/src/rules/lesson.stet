@@ -55,6 +55,7 @@ pub fn Lesson.has_file(self) -> Bool {
 pub fn Lesson.minutes_left(self) -> Int {
   claim (result == 0) == @is_learned()
   claim 0 <= result <= @minutes
+  claim @is_learned() or 0 <= 4 * result - @minutes * (4 - @quarters_done) < 4
 
   if @is_learned() { 0 } else { (@minutes * (4 - @quarters_done)).ceil_div(4) }
 }
@@ -63,6 +64,7 @@ pub fn Lesson.minutes_left(self) -> Int {
 // its whole length, since quarters are too coarse to say what's left.
 pub fn Lesson.after_studying(self, minutes: Int) -> Lesson {
   claim result.minutes_left() == max(0, @minutes_left() - max(0, minutes))
+  claim minutes > 0 or result == self
 
   if minutes <= 0 or @is_learned() { return self }
   if minutes >= @minutes_left() { return Lesson { ..self, status: :learned } }

@@ -1,5 +1,5 @@
-// A slow, plain model of her days, written from README.md. It calls none of the code that it checks,
-// so that one slip can't change both.
+// A slow, plain model of her days, written from README.md. It calls none of the code that it
+// checks, so that one slip can't change both.
 import ./board { Board }
 import ./lesson { Lesson, LessonId }
 
@@ -91,7 +91,12 @@ pub fn has_two_ready(board: Board, left: Left, downloads: [Lesson]) -> Bool {
 }
 
 // Plays out her week: she studies whatever she can, until there's nothing left.
-pub fn minutes_studied(board: Board, take left: Left, downloads: [Lesson], avoided: Str = "") -> Int {
+pub fn minutes_studied(
+  board: Board,
+  take left: Left,
+  downloads: [Lesson],
+  avoided: Str = "",
+) -> Int {
   var minutes = 0
   loop {
     next = board.course.lessons.first_where(

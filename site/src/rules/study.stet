@@ -4,11 +4,24 @@ import ./lesson { Lesson, LessonId, Stage }
 
 // Keeps the lessons' order, except that a prerequisite is pulled ahead of the first that needs it.
 pub fn prerequisites_first(lessons: [Lesson]) -> List<Lesson> {
+  claim every lesson in result { lessons.has(lesson) }
+  claim every lesson in lessons { result.any(it => it.id == lesson.id) }
+
   by_id = Map.of(lessons, lesson => (lesson.id, lesson))
   var ordered = List<Lesson>(), seen = Set<LessonId>(), waiting = List<Lesson>()
-  for lesson in lessons {
+  for at, lesson in lessons {
+    invariant every it in ordered + waiting { lessons.has(it) }
+    invariant waiting.is_empty() and every it in lessons[..at] { seen.has(it.id) }
+    invariant every id in seen { ordered.any(it => it.id == id) }
+
     if seen.add(lesson.id) { waiting.push(lesson) }
     while waiting.pop() is some(latest) {
+      invariant every it in ordered + waiting { lessons.has(it) }
+      invariant every it in lessons[..=at] { seen.has(it.id) }
+      invariant every id in seen {
+        ordered.any(it => it.id == id) or waiting.any(it => it.id == id)
+      }
+
       unseen = latest.needs.first_where(need => by_id.has(need) and not seen.has(need))
       if unseen is some(need) {
         seen.add(need)
@@ -39,12 +52,30 @@ table urgency(stage: Stage) -> Int {
 
 // What she has begun comes first, then the rest of what's on the phone, and then what she wants.
 fn unfinished(course: Course) -> List<Lesson> {
+  claim every lesson in result { course.lessons.has(lesson) and not lesson.is_learned() }
+  claim every lesson in course.lessons { lesson.is_learned() or result.has(lesson) }
+
   left = course.lessons.filter(lesson => not lesson.is_learned())
   prerequisites_first(left.sorted_by(lesson => urgency(lesson.status.stage)))
 }
 
 pub fn learned_ids(course: Course) -> Set<LessonId> {
   Set.of(course.lessons.filter(lesson => lesson.is_learned()).map(lesson => lesson.id))
+}
+
+// She'll have each of these lessons, isn't stuck on it, and will have learned all that it needs by
+// its turn. None is there twice.
+pub spec fn is_doable(course: Course, downloads: [Lesson], work: [Lesson]) -> Bool {
+  every at, lesson in work {
+    course.lessons.has(lesson)
+      and (lesson.status is :on_phone | :studying
+        or (lesson.status == :wanted and downloads.any(it => it.id == lesson.id)))
+      and not work[..at].any(it => it.id == lesson.id)
+      and every need in lesson.needs {
+        course.lessons.any(it => it.id == need and it.is_learned())
+          or work[..at].any(it => it.id == need)
+      }
+  }
 }
 
 // The work that she could get through with what's on the phone and these downloads, in order. A
@@ -54,15 +85,37 @@ pub fn usable(
   downloads: [Lesson] = [],
   without_subject: Str? = none,
 ) -> List<Lesson> {
+  claim is_doable(course, downloads, result)
+  claim every lesson in result { lesson.subject != without_subject }
+
+  // That it also finds all that follows on from these is only tested.
+  claim every lesson in course.lessons {
+    if (lesson.has_file() or downloads.has(lesson)) and can_start(course, lesson) {
+      result.has(lesson) or lesson.subject == without_subject
+    }
+  }
+
   coming = Set.of(downloads.map(lesson => lesson.id))
   var known = learned_ids(course), work = List<Lesson>()
-  for lesson in unfinished(course) {
+  order = unfinished(course)
+  for at, lesson in order {
+    invariant every it in course.lessons { not it.is_learned() or known.has(it.id) }
+    invariant every it in order[..at] {
+      if (it.has_file() or downloads.has(it)) and can_start(course, it) {
+        work.has(it) or it.subject == without_subject
+      }
+    }
+
+    invariant is_doable(course, downloads, work)
+    invariant every it in work { known.has(it.id) }
+    invariant every id in known {
+      course.lessons.any(it => it.id == id and it.is_learned()) or work.any(it => it.id == id)
+    }
+
     is_at_hand = lesson.has_file() or coming.has(lesson.id)
     is_blocked = lesson.status == :stuck or lesson.subject == without_subject
-    if is_at_hand and not is_blocked and lesson.needs.all(need => known.has(need)) {
-      known.add(lesson.id)
-      work.push(lesson)
-    }
+    if not is_at_hand or is_blocked or not lesson.needs.all(need => known.has(need)) { continue }
+    if known.add(lesson.id) { work.push(lesson) }
   }
 
   work

@@ -35,6 +35,9 @@ pub fn Trip.has_downloaded(self, id: LessonId) -> Bool {
 
 // The limit matters on a phone whose clock has gone back to 1970 after its battery ran out.
 pub fn Trip.days_to_go(self, today: time.Date) -> Int {
+  claim (result == 0) == (@day <= today)
+  claim if 0 < result < max_days { today.plus_days(result) == @day }
+
   time.days_between(today, @day).clamp(0, max_days)
 }
 
