@@ -196,6 +196,24 @@ pub fn Board.cancel_download(edit self, id: LessonId) {
   @set_status(id, :wanted)
 }
 
+// All that happened between these two boards is that she ticked off this lesson.
+pub spec fn is_tick(board: Board, lesson: Lesson, after: Board) -> Bool {
+  lesson.status == :wanted and is_status_change(board, lesson, :on_phone, after)
+}
+
+// The board without her latest download, and that lesson as it was. There's none once she has begun
+// the lesson, or moved it elsewhere.
+pub fn Board.before_last_tick(self) -> (Board, Lesson)? {
+  claim if result is some((before, lesson)) { is_tick(before, lesson, self) }
+
+  download = try @trip.downloads.last()
+  lesson = try @course.find(download.lesson)
+  if lesson.status != :on_phone or lesson.size != download.size { return none }
+  var before = self
+  before.cancel_download(lesson.id) catch _ { panic("the lesson is on the board") }
+  (before, Lesson { ..lesson, status: :wanted })
+}
+
 // Ticking a wanted lesson and unticking it leaves the board just as it was. Only the proof calls
 // this.
 pub fn unticking_undoes_a_tick(board: Board, id: LessonId) -> Bool {

@@ -84,6 +84,20 @@ pub fn download_list(board: Board, today: time.Date) -> List<Lesson> {
   claim keeps_rules(board, result)
   claim keeps_backups(board, calendar.course_at_trip(board, today), result)
 
+  // A search that's cut short may end elsewhere once a lesson is ticked off. So on the trip's day,
+  // a tick only shortens the list that she was shown.
+  if board.trip.day <= today and board.before_last_tick() is some((before, ticked)) {
+    shown = download_list(before, today)
+    if shown.find(ticked) is some(at) { return shown[..at] + shown[at + 1..] }
+  }
+
+  new_list(board, today)
+}
+
+fn new_list(board: Board, today: time.Date) -> List<Lesson> {
+  claim keeps_rules(board, result)
+  claim keeps_backups(board, calendar.course_at_trip(board, today), result)
+
   later = calendar.course_at_trip(board, today)
   starters = cheapest_starters(board, later)
   ranks = study.list_ranks(board.course)

@@ -1,4 +1,5 @@
-import ./drawn { Limits, Sketch, Small, Subject, board_from, drawn_board }
+import random
+import ./drawn { Limits, Sketch, Small, Subject, board_from, drawn_board, years_board }
 import ./model { Left, has_two_ready, in_order, is_open, is_ready, left_after, minutes_studied }
 import ./plan { Plan }
 import ./samples { board_of, january, sample, titles }
@@ -207,4 +208,48 @@ test "the rest of the list stays put as she downloads it, in any order" (
     expect download_list(board, january(10)) == left
     expect board.trip.data_used() <= board.trip.allowance and board.space >= 0
   }
+}
+
+fn checklist_ids(board: Board) -> List<LessonId> {
+  Plan(board, january(10)).checklist(board).map(step => step.lesson.id)
+}
+
+// Ticks off the whole list in a drawn order, and now and then takes an earlier tick back.
+fn expect_to_stay_put(take board: Board, seed: Int) {
+  (list, lines) = (download_list(board, january(10)), checklist_ids(board))
+  var rng = random.new(seed), left = copy list
+  while not left.is_empty() {
+    pick = list[rng.below(list.size)]
+    if not left.has(pick) and rng.below(4) == 0 {
+      board.cancel_download(pick.id)
+      left = list.filter(it => it == pick or left.has(it))
+    } else {
+      board.move(left.remove(rng.below(left.size)).id, :on_phone)
+    }
+
+    expect download_list(board, january(10)) == left
+    expect checklist_ids(board) == lines
+  }
+}
+
+test "a year's list stays put as she ticks and unticks it" {
+  set_time_limit(120s)
+  for seed in 0..20 { expect_to_stay_put(years_board(seed), seed) }
+}
+
+test "a year's list stays put too once she has fetched other lessons, or changed a limit" (
+  seed: u32,
+) {
+  set_time_limit(120s)
+  var board = years_board(seed), rng = random.new(seed)
+  for _ in 0..rng.below(3) {
+    board.move(download_list(board, january(10))[0].id, :on_phone)
+    match rng.below(3) {
+      0 => board.move(1 + rng.below(72), :on_phone)
+      1 => board.daily_minutes = 60 + rng.below(120)
+      else => board.uses_spare_data = true
+    }
+  }
+
+  expect_to_stay_put(board, seed)
 }

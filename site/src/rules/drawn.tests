@@ -96,3 +96,25 @@ pub fn drawn_board(seed: Int, lesson_count: Int) -> Board {
 
   board
 }
+
+// A year's lessons: 72 to 120 of them, in four to six subjects that are each one chain. Sizes are
+// whole megabytes. The search can't try every choice on such a board.
+pub fn years_board(seed: Int) -> Board {
+  var rng = random.new(seed), lessons = List<Lesson>()
+  (subjects, lesson_count) = (4 + rng.below(3), 75 + rng.below(46))
+  for subject in 0..subjects {
+    for step in 0..lesson_count / subjects {
+      lessons.push(Lesson {
+        title: "{subject}.{step}",
+        subject: "{subject}",
+        size: Megabytes.units(100 * (1 + rng.below(40))),
+        minutes: 15 * (2 + rng.below(5)),
+        needs: if step == 0 { [] } else { [lessons.size] },
+      })
+    }
+  }
+
+  var board = board_of(lessons, data: Megabytes.units(100 * 150 * (1 + rng.below(2))))
+  board.daily_minutes = 120 + 60 * rng.below(2)
+  board
+}
