@@ -13,16 +13,17 @@ table Say                             | text: Literal? {
 Say is translated
 
 pub fn move(lesson: Lesson, stage: Stage) {
-  id = lesson.id
-  state.change(board => board.move(id, stage))
+  (id, is_extra) = (lesson.id, not state.plan.has(lesson.id))
+  state.change(board => board.move(id, stage, is_extra: is_extra))
   announce_move(lesson, stage)
 }
 
 // A drag also chooses the lesson's place in its column.
 pub fn drop(id: LessonId, stage: Stage, before: LessonId?) {
   lesson = state.course.find(id) else return
+  is_extra = not state.plan.has(id)
   state.change(board => {
-    board.move(id, stage)
+    board.move(id, stage, is_extra: is_extra)
     board.place(id, before)
   })
 

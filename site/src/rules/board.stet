@@ -107,13 +107,19 @@ pub spec fn has_same_settings(board: Board, after: Board) -> Bool {
 
 // The lesson has this status, and no other is touched. A file that arrives takes both data and
 // space, and one that goes gives back only the space.
-pub spec fn is_status_change(board: Board, lesson: Lesson, status: Status, after: Board) -> Bool {
+pub spec fn is_status_change(
+  board: Board,
+  lesson: Lesson,
+  status: Status,
+  is_extra: Bool,
+  after: Board,
+) -> Bool {
   board.course.lessons.has(lesson)
     and has_new_status(board.course, lesson.id, status, after.course)
     and has_same_settings(board, after)
     and if status.has_file and not lesson.has_file() {
       after.trip.downloads
-          == board.trip.downloads + [Download { lesson: lesson.id, size: lesson.size }]
+          == board.trip.downloads + [Download { lesson: lesson.id, size: lesson.size, is_extra }]
         and after.space == board.space - lesson.size
     } else if lesson.has_file() and not status.has_file {
       after.trip == board.trip and after.space == board.space + lesson.size
@@ -122,9 +128,9 @@ pub spec fn is_status_change(board: Board, lesson: Lesson, status: Status, after
     }
 }
 
-pub fn Board.set_status(edit self, id: LessonId, status: Status) {
+pub fn Board.set_status(edit self, id: LessonId, status: Status, is_extra: Bool = false) {
   claim match old @course.find(id) {
-    some(lesson) => succeeds and is_status_change(old self, lesson, status, self)
+    some(lesson) => succeeds and is_status_change(old self, lesson, status, is_extra, self)
     none => fails and identical(self, old self)
   }
 
@@ -135,7 +141,7 @@ pub fn Board.set_status(edit self, id: LessonId, status: Status) {
 
   lesson = @lesson(id)
   if status.has_file and not lesson.has_file() {
-    @trip.downloads.push(Download { lesson: id, size: lesson.size })
+    @trip.downloads.push(Download { lesson: id, size: lesson.size, is_extra })
     @space -= lesson.size
   } else if lesson.has_file() and not status.has_file {
     @space += lesson.size
@@ -154,11 +160,17 @@ table status_after_move(stage: Stage, has_file: Bool) -> Status {
   :learned  | false => :deleted
 }
 
-pub fn Board.move(edit self, id: LessonId, stage: Stage) {
+pub fn Board.move(edit self, id: LessonId, stage: Stage, is_extra: Bool = false) {
   claim match old @course.find(id) {
     some(lesson) if lesson.status.stage == stage => succeeds and identical(self, old self)
     some(lesson) => succeeds
-      and is_status_change(old self, lesson, status_after_move(stage, lesson.has_file()), self)
+      and is_status_change(
+        old self,
+        lesson,
+        status_after_move(stage, lesson.has_file()),
+        is_extra,
+        self,
+      )
     none => fails and identical(self, old self)
   }
 
@@ -169,7 +181,8 @@ pub fn Board.move(edit self, id: LessonId, stage: Stage) {
   claim if stage == :learned { @trip == old @trip and @space == old @space }
 
   lesson = @lesson(id)
-  if lesson.status.stage != stage { @set_status(id, status_after_move(stage, lesson.has_file())) }
+  if lesson.status.stage == stage { return }
+  @set_status(id, status_after_move(stage, lesson.has_file()), is_extra: is_extra)
 }
 
 // The lesson is wanted again, its space is free, and its latest download no longer counts.
@@ -198,17 +211,17 @@ pub fn Board.cancel_download(edit self, id: LessonId) {
 
 // All that happened between these two boards is that she ticked off this lesson.
 pub spec fn is_tick(board: Board, lesson: Lesson, after: Board) -> Bool {
-  lesson.status == :wanted and is_status_change(board, lesson, :on_phone, after)
+  lesson.status == :wanted and is_status_change(board, lesson, :on_phone, false, after)
 }
 
-// The board without her latest download, and that lesson as it was. There's none once she has begun
-// the lesson, or moved it elsewhere.
+// The board without her latest download, and that lesson as it was. There's none if it wasn't in
+// the list, or once she has moved it on.
 pub fn Board.before_last_tick(self) -> (Board, Lesson)? {
   claim if result is some((before, lesson)) { is_tick(before, lesson, self) }
 
   download = try @trip.downloads.last()
   lesson = try @course.find(download.lesson)
-  if lesson.status != :on_phone or lesson.size != download.size { return none }
+  if download.is_extra or lesson.status != :on_phone or lesson.size != download.size { return none }
   var before = self
   before.cancel_download(lesson.id) catch _ { panic("the lesson is on the board") }
   (before, Lesson { ..lesson, status: :wanted })

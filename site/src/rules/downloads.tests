@@ -245,11 +245,23 @@ test "a year's list stays put too once she has fetched other lessons, or changed
   for _ in 0..rng.below(3) {
     board.move(download_list(board, january(10))[0].id, :on_phone)
     match rng.below(3) {
-      0 => board.move(1 + rng.below(72), :on_phone)
+      0 => board.move(1 + rng.below(72), :on_phone, is_extra: rng.below(2) == 0)
       1 => board.daily_minutes = 60 + rng.below(120)
       else => board.uses_spare_data = true
     }
   }
 
   expect_to_stay_put(board, seed)
+}
+
+test "marking the downloads that weren't in the list doesn't change any list" (seed: u32) {
+  var plain = years_board(seed), rng = random.new(seed)
+  var marked = copy plain
+  for _ in 0..4 {
+    list = download_list(plain, january(10))
+    id = if rng.below(2) == 0 { list[0].id } else { 1 + rng.below(72) }
+    plain.move(id, :on_phone)
+    marked.move(id, :on_phone, is_extra: not list.any(it => it.id == id))
+    expect download_list(marked, january(10)) == download_list(plain, january(10))
+  }
 }

@@ -10,7 +10,12 @@ pub type DaysApart = Int where 1 <= it <= max_days
 pub type Amount = Megabytes where 0 <= it <= max_amount
 
 // A download keeps its own size, since the data stays spent if its lesson is removed.
-pub data Download { lesson: LessonId, size: FileSize }
+pub data Download {
+  lesson: LessonId,
+  size: FileSize,
+  // It's known not to have been in the list, which saves working that list out again to see.
+  is_extra: Bool = false,
+}
 
 pub data Trip {
   day: time.Date,
