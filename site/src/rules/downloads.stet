@@ -2,11 +2,12 @@
 import time
 import ./board { Board }
 import ./calendar
-import ./course { Course }
+import ./course { Course, is_further_on }
 import ./lesson { Lesson, LessonId }
 import ./search
 import ./starters { cheapest_starters, second_starters }
 import ./study { can_start }
+import ./ticks
 
 // The list has only lessons that she wants, and none twice.
 spec fn is_wanted(course: Course, list: [Lesson]) -> Bool {
@@ -83,22 +84,47 @@ pub spec fn keeps_backups(board: Board, later: Course, list: [Lesson]) -> Bool {
 pub fn download_list(board: Board, today: time.Date) -> List<Lesson> {
   claim keeps_rules(board, result)
   claim keeps_backups(board, calendar.course_at_trip(board, today), result)
-
-  // A search that's cut short may end elsewhere once a lesson is ticked off. So on the trip's day,
-  // a tick only shortens the list that she was shown.
-  if board.trip.day <= today and board.before_last_tick() is some((before, ticked)) {
-    shown = download_list(before, today)
-    if shown.find(ticked) is some(at) { return shown[..at] + shown[at + 1..] }
-  }
-
-  new_list(board, today)
-}
-
-fn new_list(board: Board, today: time.Date) -> List<Lesson> {
-  claim keeps_rules(board, result)
-  claim keeps_backups(board, calendar.course_at_trip(board, today), result)
+  claim if board.trip.day <= today { result == shown_in_town(board) }
 
   later = calendar.course_at_trip(board, today)
+  if board.trip.day <= today { list_in_town(board) } else { new_list(board, later) }
+}
+
+// This is list_in_town again, in a form that a proof can look inside.
+pub spec fn shown_in_town(board: Board) -> [Lesson] {
+  decreases board.trip.downloads.size
+
+  if board.before_last_tick() returns some((before, ticked)) {
+    shown = shown_in_town(before)
+    if shown.find(ticked) is some(at) { return shown.without(at) }
+  }
+
+  if new_list(board, board.course) returns list { return list }
+  []
+}
+
+// A search that's cut short may end elsewhere once a lesson is ticked off. So on the trip's day, a
+// tick only shortens the list that she was shown.
+fn list_in_town(board: Board) -> List<Lesson> {
+  claim keeps_rules(board, result) and keeps_backups(board, board.course, result)
+  claim result == shown_in_town(board)
+
+  if board.before_last_tick() is some((before, ticked)) {
+    shown = list_in_town(before)
+    if shown.find(ticked) is some(at) {
+      proof ticks.tick_keeps_backup(before, shown, at, board)
+      return shown[..at] + shown[at + 1..]
+    }
+  }
+
+  new_list(board, board.course)
+}
+
+fn new_list(board: Board, later: Course) -> List<Lesson> {
+  proved require is_further_on(board.course, later)
+  claim keeps_rules(board, result)
+  claim keeps_backups(board, later, result)
+
   starters = cheapest_starters(board, later)
   ranks = study.list_ranks(board.course)
   proposal = search.propose(later, goal(board), starters).sorted_by(id => ranks[id])
