@@ -95,6 +95,17 @@ pub fn Course.after_studying(self, minutes: Map<LessonId, Int>) -> Course {
   Course { ..self, lessons }
 }
 
+// The course as it would be with these lessons on her phone.
+pub fn Course.after_downloading(self, list: [Lesson]) -> Course {
+  claim result.lessons.size == @lessons.size and every at, lesson in @lessons {
+    result.lessons[at]
+      == if list.has(lesson) { Lesson { ..lesson, status: :on_phone } } else { lesson }
+  }
+
+  lessons = @lessons.map(it => if list.has(it) { Lesson { ..it, status: :on_phone } } else { it })
+  Course { ..self, lessons }
+}
+
 // Spells a lesson's subject as the other lessons do. Otherwise "Matemática" could pass for a second
 // subject beside "matematica".
 fn Course.usual_spelling(self, lesson: Lesson) -> Text {

@@ -3,6 +3,7 @@ import time
 import ./board { Board }
 import ./calendar
 import ./course { Course, is_further_on }
+import ./filling { fills_days, top_up }
 import ./lesson { Lesson, LessonId }
 import ./search
 import ./starters { cheapest_starters, second_starters }
@@ -84,6 +85,7 @@ pub spec fn keeps_backups(board: Board, later: Course, list: [Lesson]) -> Bool {
 pub fn download_list(board: Board, today: time.Date) -> List<Lesson> {
   claim keeps_rules(board, result)
   claim keeps_backups(board, calendar.course_at_trip(board, today), result)
+  claim fills_days(board, calendar.course_at_trip(board, today), result)
   claim if board.trip.day <= today { result == shown_in_town(board) }
 
   later = calendar.course_at_trip(board, today)
@@ -107,12 +109,14 @@ pub spec fn shown_in_town(board: Board) -> [Lesson] {
 // tick only shortens the list that she was shown.
 fn list_in_town(board: Board) -> List<Lesson> {
   claim keeps_rules(board, result) and keeps_backups(board, board.course, result)
+  claim fills_days(board, board.course, result)
   claim result == shown_in_town(board)
 
   if board.before_last_tick() is some((before, ticked)) {
     shown = list_in_town(before)
     if shown.find(ticked) is some(at) {
       proof ticks.tick_keeps_backup(before, shown, at, board)
+      proof ticks.tick_keeps_days_filled(before, shown, at, board)
       return shown[..at] + shown[at + 1..]
     }
   }
@@ -121,6 +125,19 @@ fn list_in_town(board: Board) -> List<Lesson> {
 }
 
 fn new_list(board: Board, later: Course) -> List<Lesson> {
+  proved require is_further_on(board.course, later)
+  claim keeps_rules(board, result)
+  claim keeps_backups(board, later, result)
+  claim fills_days(board, later, result)
+
+  checked = checked_proposal(board, later)
+  list = top_up(board, later, checked)
+  prove if has_backup(board.course, checked) { has_backup(board.course, list) }
+  prove if has_backup(later, checked) { has_backup(later, list) }
+  list
+}
+
+fn checked_proposal(board: Board, later: Course) -> List<Lesson> {
   proved require is_further_on(board.course, later)
   claim keeps_rules(board, result)
   claim keeps_backups(board, later, result)

@@ -4,6 +4,7 @@ import ./board { Board, is_tick }
 import ./downloads {
   are_starters, can_afford, can_afford_two, download_list, has_backup, keeps_rules,
 }
+import ./filling { fills_days }
 import ./lesson { Lesson }
 import ./study { can_start }
 
@@ -45,4 +46,13 @@ pub proof fn tick_keeps_backup(board: Board, list: [Lesson], at: Size, after: Bo
       }
     }
   }
+}
+
+// She leaves town with the same lessons, and the same amount to spare, whichever are ticked so far.
+pub proof fn tick_keeps_days_filled(board: Board, list: [Lesson], at: Size, after: Board) {
+  require at < list.size and keeps_rules(board, list) and is_tick(board, list[at], after)
+  require fills_days(board, board.course, list)
+  claim fills_days(after, after.course, list.without(at))
+
+  prove after.course.after_downloading(list.without(at)) == board.course.after_downloading(list)
 }
