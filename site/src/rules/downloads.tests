@@ -265,3 +265,56 @@ test "marking the downloads that weren't in the list doesn't change any list" (s
     expect download_list(marked, january(10)) == download_list(plain, january(10))
   }
 }
+
+// The most work that the budget can buy in these subjects, on a year's board. For each whole number
+// of megabytes, it tries every length of every subject's chain.
+fn most_minutes(board: Board, later: Left, subjects: [Text]) -> Int {
+  budget = max(0, board.trip.allowance.units - board.trip.downloads.sum(it => it.size.units)) / 100
+  var most = List.filled(budget + 1, 0)
+  for subject in subjects {
+    without = copy most
+    var cost = 0, minutes = 0
+    for lesson in board.course.lessons.filter(it => it.subject == subject) {
+      if lesson.status == :wanted { cost += lesson.size.units / 100 }
+      minutes += later[lesson.id]
+      for spent in cost..=budget {
+        most[spent] = max(most[spent], without[spent - cost] + minutes)
+      }
+    }
+  }
+
+  min(most[budget], board.daily_minutes * board.trip.days_apart)
+}
+
+fn expect_fullest_list(board: Board, wait: Int) {
+  (now, later) = (left_after(board, 0), left_after(board, wait))
+  list = download_list(board, january(10 - wait))
+  (minutes, needed) =
+    (minutes_studied(board, later, list), board.daily_minutes * board.trip.days_apart)
+  expect Plan(board, january(10 - wait)).minutes_short == max(0, needed - minutes)
+  expect is_all_usable(board, now, list) and minutes < needed + 2 * board.daily_minutes
+
+  // Two subjects come first, so she may get less than one subject alone would give.
+  subjects = board.course.subjects()
+  most = most_minutes(board, later, subjects)
+  if subjects.all(it => most_minutes(board, later, [it]) < most) {
+    expect min(minutes, needed) == most
+  }
+}
+
+test "a year's list has as much work as any choice could, until the days are full" {
+  set_time_limit(120s)
+  for seed in 0..300 { expect_fullest_list(years_board(seed), 0) }
+}
+
+test "a year's list is as full when she has lessons stored, and the trip is some days off" (
+  seed: u32,
+) {
+  var board = years_board(seed), rng = random.new(seed)
+  for lesson in board.course.lessons.filter(it => it.needs.is_empty()) {
+    for id in lesson.id..lesson.id + rng.below(3) { board.move(id, :on_phone) }
+  }
+
+  board.trip.downloads.clear()
+  expect_fullest_list(board, rng.below(5))
+}

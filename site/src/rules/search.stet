@@ -2,6 +2,7 @@
 // with prerequisites, so the search is cut short on a large board. Nothing here is trusted: it only
 // proposes, and downloads.stet decides.
 import ./course { Course }
+import ./fullest { Option }
 import ./lesson { Lesson, LessonId, Megabytes }
 import ./study
 
@@ -41,16 +42,22 @@ data Outcome { ids: List<LessonId>, score: Score, is_best: Bool }
 
 // Returns the ids of the lessons to download, given the course as it'll be on the trip's day. If
 // the search in her own order is cut short, a second one begins with `starters`, which are the
-// cheapest way to a backup, and goes on by price.
+// cheapest way to a backup, and goes on by price. If she's still short, the fullest choice is tried
+// too.
 pub fn propose(course: Course, goal: Goal, starters: [Lesson]) -> List<LessonId> {
   lessons = study.prerequisites_first(course.lessons).filter(lesson => not lesson.is_learned())
   by_priority = Search(course, lessons, goal)
-  first = by_priority.run()
+  first = by_priority.run(max_steps)
   if first.is_best { return first.ids }
 
   by_price = study.prerequisites_first(starters + by_priority.thriftiest_first(lessons))
-  second = Search(course, by_price, goal).run()
-  if second.score > first.score { second.ids } else { first.ids }
+  second = Search(course, by_price, goal).run(max_steps)
+  best = if second.score > first.score { second } else { first }
+  if second.is_best or best.score.minutes == goal.minutes { return best.ids }
+
+  by_fullness = study.prerequisites_first(by_priority.fullest_first(lessons))
+  third = Search(course, by_fullness, goal).run(0)
+  if third.score > best.score { third.ids } else { best.ids }
 }
 
 // Each of `lessons` has to come after its prerequisites.
@@ -84,12 +91,12 @@ fn Search.new(course: Course, lessons: [Lesson], goal: Goal) -> Search {
 
 // Tries the choices in order of priority, so that of those that are equally good, it finds the one
 // that favors the lessons at the front.
-fn Search.run(self) -> Outcome {
+fn Search.run(self, step_limit: Int) -> Outcome {
   ceiling = @score(List.filled(@items.size, true))
   var chosen = List.filled(@items.size, false)
   @fill(edit chosen, 0)
   var best = copy chosen, best_score = @score(chosen), steps = 0
-  while best_score < ceiling and steps < max_steps and @advance(edit chosen) {
+  while best_score < ceiling and steps < step_limit and @advance(edit chosen) {
     steps += @items.size
     score = @score(chosen)
     if score > best_score { (best, best_score) = (copy chosen, score) }
@@ -101,7 +108,7 @@ fn Search.run(self) -> Outcome {
     if best[at] and item.cost > 0 { ids.push(item.id) }
   }
 
-  Outcome { ids, score: best_score, is_best: best_score == ceiling or steps < max_steps }
+  Outcome { ids, score: best_score, is_best: best_score == ceiling or steps < step_limit }
 }
 
 // Keeps the choices before `from`, and after that takes each item that's ready and affordable.
@@ -175,4 +182,14 @@ fn Search.thriftiest_first(self, lessons: [Lesson]) -> List<Lesson> {
   }
 
   lessons.sorted_by(lesson => prices.get(lesson.id) else Int.max_value())
+}
+
+// Puts the lessons that together give the most work at the front.
+fn Search.fullest_first(self, lessons: [Lesson]) -> List<Lesson> {
+  options =
+    @items.map(item => Option { cost: item.cost, minutes: item.minutes, after: item.needs.max() })
+  var ids = Set<LessonId>()
+  for at in fullest.pack(options, @goal.budget, @goal.minutes) { ids.add(@items[at].id) }
+
+  lessons.sorted_by(lesson => not ids.has(lesson.id))
 }
