@@ -1,4 +1,6 @@
+import ./drawn { Limits, Sketch, board_from, drawn_board }
 import ./lesson { StudyMinutes }
+import ./model
 import ./samples { board_of, english_and_math, january, sample, titles }
 import ./trip { Amount }
 
@@ -95,4 +97,53 @@ test "two subjects that are ready to start today come before her own order" {
   var board = two_subjects(data: 10)
   board.place(5, 2)
   expect advice(board) == ["Fractions", "Math: nothing 0"]
+}
+
+fn expect_true_reasons(board: Board, wait: Int) {
+  plan = Plan(board, january(10 - wait))
+  left_out = plan.left_out(board)
+  wanted = board.course.lessons.filter(it => it.status == :wanted)
+  expect (plan.list + left_out.map(it => it.lesson)).sorted_by(it => it.id)
+    == wanted.sorted_by(it => it.id)
+
+  now = model.left_today(board)
+  data = max(0, board.trip.allowance - board.trip.downloads.sum(it => it.size))
+  space = max(0, board.space)
+  for left in left_out {
+    with_it = plan.list + [left.lesson]
+    size = with_it.sum(it => it.size)
+    is_useful =
+      model.minutes_studied(board, now, with_it) > model.minutes_studied(board, now, plan.list)
+    expect is_useful == (left.reason is not :waits_for(_))
+    match left.reason {
+      :waits_for(needs) => expect needs.all(it => left.lesson.needs.has(it.id) and now[it.id] > 0)
+      :data_short(more) => expect more > 0 and more == size - data and data <= space
+      :space_short(more) => expect more > 0 and more == size - space and space < data
+      :not_needed => expect size <= min(data, space) and plan.minutes_short == 0
+    }
+  }
+}
+
+test "each wanted lesson is in the list, or is left out for a reason that's true" (
+  sketches: List<Sketch>,
+  limits: Limits,
+  seed: u32,
+) {
+  for wait in [0, 2] {
+    expect_true_reasons(board_from(sketches, limits), wait)
+    expect_true_reasons(drawn_board(seed, 30), wait)
+  }
+}
+
+test "the ticked lines are this trip's downloads that she still has, in the list's order" (
+  sketches: List<Sketch>,
+  limits: Limits,
+) {
+  board = board_from(sketches, limits)
+  plan = Plan(board, january(10))
+  fetched = board.trip.downloads.map(it => it.lesson)
+  lines = model.in_order(board.course.lessons)
+    .filter(it => plan.list.has(it) or (fetched.has(it.id) and it.status is not :wanted | :deleted))
+  expect plan.checklist(board)
+    == lines.map(it => Step { lesson: it, is_downloaded: it.status != :wanted })
 }
