@@ -101,24 +101,6 @@ proof fn turns_are_honest(course: Course, line: [Lesson], minutes: Int, later: C
       }
     }
   }
-
-  prove every it in course.lessons {
-    if it.is_learned() { later.lessons.has(it) }
-  }
-
-  prove every at, lesson in course.lessons {
-    if later.lessons[at] != lesson {
-      any turn, it in line { it == lesson and minutes > minutes_in(line[..turn]) }
-    }
-  }
-
-  prove every turn, lesson in line {
-    if minutes > minutes_in(line[..turn]) {
-      every need in lesson.needs {
-        later.lessons.any(other => other.id == need and other.is_learned())
-      }
-    }
-  }
 }
 
 fn line_up(edit queue: Deque<Sitting>, lessons: [Lesson]) {

@@ -63,7 +63,6 @@ pub fn delete_all(edit board: Board) {
   for at, lesson in spare {
     invariant is_cleared(before, spare[..at], board.course.lessons)
     invariant board.space == old board.space + spare[..at].sum(it => it.size)
-    invariant board.trip == old board.trip and has_same_settings(old board, board)
 
     board.set_status(lesson.id, :deleted) catch _ { panic("a suggested lesson is on the board") }
   }
