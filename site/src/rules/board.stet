@@ -35,7 +35,11 @@ pub fn Board.new(
 
 pub fn Board.free_space(self) -> Megabytes { max(0, @space) }
 
-pub fn Board.set_free_space(edit self, amount: Amount) { @space = amount }
+pub fn Board.set_free_space(edit self, amount: Amount) {
+  claim identical(self, Board { ..old self, space: amount })
+
+  @space = amount
+}
 
 // The most that can still be downloaded on this trip.
 pub fn Board.budget(self) -> Megabytes {
@@ -246,5 +250,7 @@ pub fn Board.set_progress(edit self, id: LessonId, quarters_done: QuartersDone) 
 }
 
 pub fn Board.set_reference(edit self, id: LessonId, is_reference: Bool) {
+  claim @course.find(id) == old @course.find(id).map(it => Lesson { ..it, is_reference })
+
   @course.set_reference(id, is_reference)
 }

@@ -32,6 +32,12 @@ test "fetching a long lesson out of turn doesn't drop the short one ahead of it"
   expect listed(board) == "M1"
 }
 
+test "nor does fetching it the day before the trip, when the list is chosen again" {
+  var board = board_of([sample("M1", minutes: 20), sample("M2", minutes: 260)], days: 3)
+  board.move(2, :on_phone)
+  expect listed(board, today: 9) == "M1"
+}
+
 test "a proposal that breaks the rules is cut down to one that doesn't" {
   board = board_of(
     [
@@ -317,4 +323,19 @@ test "a year's list is as full when she has lessons stored, and the trip is some
 
   board.trip.downloads.clear()
   expect_fullest_list(board, rng.below(5))
+}
+
+test "a year's list is as full when each lesson also names its subject's first" {
+  set_time_limit(120s)
+  for seed in 0..40 {
+    var board = years_board(seed)
+    for lesson in copy board.course.lessons {
+      first = board.course.lessons.first_where(it => it.subject == lesson.subject)?.id else 0
+      if lesson.id > first + 1 {
+        board.revise(Lesson { ..lesson, needs: [first] + lesson.needs })
+      }
+    }
+
+    expect_fullest_list(board, 0)
+  }
 }
