@@ -52,6 +52,15 @@ test "the day after a trip, the next one is a week on, with all its data" {
   expect tab.texts(css("#data .key .used")) == ["6.5 MB used"]
 }
 
+test "the next trip has all its data too if she chooses its day before leaving town" {
+  tab = open_at("Download list")
+  tab.type("Next day in town", "Today")
+  tab.click(role(:checkbox, "Graphing lines"))
+  tab.type("Next day in town", "Thursday, Mar 4")
+  wait(16h)
+  expect tab.count(css("#data .key .used")) == 0 and tab.value("Next day in town") == "2"
+}
+
 test "the data gauge is drawn to scale" {
   tab = open_at("Download list")
   tab.click(role(:checkbox, "Graphing lines"))
