@@ -68,7 +68,7 @@ fn example_course() -> Course {
 }
 
 pub fn example_board(today: time.Date) -> Board {
-  trip = Trip { day: days_after(today, 2), allowance: 150 }
+  trip = Trip(days_after(today, 2), 150)
   var board = Board(example_course(), trip, 90, 60)
   board.is_example = true
   board

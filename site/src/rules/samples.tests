@@ -35,7 +35,7 @@ pub fn board_of(
   space: Amount = 1000,
   days: DaysApart = 7,
 ) -> Board {
-  Board(course_of(lessons), Trip { day: january(10), days_apart: days, allowance: data }, space, 60)
+  Board(course_of(lessons), Trip(january(10), data, days_apart: days), space, 60)
 }
 
 // One lesson is on the phone, and the only other one in its subject is last in Wanted.

@@ -17,14 +17,18 @@ pub data Download {
   is_extra: Bool = false,
 }
 
-pub data Trip {
-  day: time.Date,
-  days_apart: DaysApart = 7,
-  allowance: Amount,
-  downloads: List<Download> = [],
+pub type Trip {
+  pub readonly day: time.Date,
+  pub days_apart: DaysApart = 7,
+  pub allowance: Amount,
+  pub downloads: List<Download> = [],
 }
 
 pub Trip is Json
+
+pub fn Trip.new(day: time.Date, allowance: Amount, days_apart: DaysApart = 7) -> Trip {
+  Trip { day, days_apart, allowance }
+}
 
 pub fn days_after(day: time.Date, count: Int) -> time.Date {
   day.plus_days(count) else panic("the date is beyond the calendar")
@@ -46,6 +50,14 @@ pub fn Trip.days_to_go(self, today: time.Date) -> Int {
   time.days_between(today, @day).clamp(0, max_days)
 }
 
+// Choosing a day gives no data back today, so choosing the old one again is safe.
+pub fn Trip.set_day(edit self, day: time.Date, today: time.Date) {
+  claim @day == day and @downloads == old @downloads
+  claim @allowance == old @allowance and @days_apart == old @days_apart
+
+  @day = day
+}
+
 // Once a trip's day has passed, the next one takes its place, with a fresh allowance.
 pub fn Trip.catch_up(edit self, today: time.Date) {
   claim if old @day >= today { identical(self, old self) }
@@ -65,4 +77,16 @@ pub fn Trip.catch_up(edit self, today: time.Date) {
   wait = time.days_between(today, @day).floor_mod(@days_apart)
   @day = days_after(today, wait)
   @downloads.clear()
+}
+
+// What she spends in town doesn't count against a later trip, even if she chooses its day before
+// this one is over. Only the proof calls this.
+pub fn later_trip_has_its_own_data(trip: Trip, chosen: time.Date, now: time.Date) -> Bool {
+  claim result
+
+  if time.days_between(trip.day, chosen) <= 1 or now <= trip.day { return true }
+  var later = trip
+  later.set_day(chosen, trip.day)
+  later.catch_up(now)
+  later.data_left() == trip.allowance
 }

@@ -94,7 +94,7 @@ action start_again() {
   skip if running
 
   menus.close_popover()
-  await replace_board(Board(Course(), Trip { day: state.today, allowance: 0 }, 0, 60), :started)
+  await replace_board(Board(Course(), Trip(state.today, 0), 0, 60), :started)
 }
 
 fn replace_board(next: Board, news: Say) {

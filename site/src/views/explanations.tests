@@ -3,6 +3,7 @@ import time
 import ../pages { choose_file, column, data_field, enter, go_to, open_at, space_field, to_download }
 import ../rules/copies
 import ../rules/samples { board_of, english_and_math }
+import ../rules/trip { days_after }
 
 with test_tabs
 
@@ -45,7 +46,8 @@ test "each subject has another to turn to, without the work that rests on it" {
 
 test "a lesson that she'll finish before the trip is for today, and stays on her phone" {
   var board = board_of(english_and_math(), data: 100, space: 100, days: 3)
-  board.trip.day = time.Date.of(2027, 3, 2) else panic("no such day")
+  today = time.Date.of(2027, 3, 1) else panic("no such day")
+  board.trip.set_day(days_after(today, 1), today)
   tab = open_tab("/")
   choose_file(tab, copies.write(board))
   expect tab.texts(css(".today-panel strong")) == ["Greetings"]

@@ -153,6 +153,6 @@ fn day_name(days_from_now: Int) -> Text {
 }
 
 fn set_trip_day(days_from_now: Int) {
-  day = days_after(state.today, days_from_now)
-  state.change(board => board.trip.day = day)
+  today = state.today
+  state.change(board => board.trip.set_day(days_after(today, days_from_now), today))
 }
