@@ -102,6 +102,7 @@ pub fn Board.remove(edit self, id: LessonId) {
 // Only the lessons, the trip's downloads and the space may differ.
 pub spec fn has_same_settings(board: Board, after: Board) -> Bool {
   after.trip.day == board.trip.day
+    and after.trip.in_town_on == board.trip.in_town_on
     and after.trip.days_apart == board.trip.days_apart
     and after.trip.allowance == board.trip.allowance
     and after.daily_minutes == board.daily_minutes

@@ -14,6 +14,20 @@ test "a file with a circle, a missing prerequisite or an impossible size is refu
   }
 }
 
+test "a copy that the first release saved still opens" {
+  board = read_board(
+    `{"course":{"lessons":[{"id":1,"title":"M1","subject":"M","size":12.5,"minutes":60,"needs":[],`
+      + `"link":"","is_reference":false,"status":"on_phone","quarters_done":0}],"next_id":2},`
+      + `"trip":{"day":"2027-01-10","days_apart":7,"allowance":50,`
+      + `"downloads":[{"lesson":1,"size":12.5}]},`
+      + `"space":67.5,"daily_minutes":60,"uses_spare_data":false,"is_example":false}`
+  )
+
+  var expected = board_of([sample("M1", size: 12.5)], data: 50, space: 80)
+  expected.move(1, :on_phone)
+  expect board == expected
+}
+
 type Id = LessonId where 1 <= it <= 4
 type Change = add(Id, Id) | revise(Id, Id, Id) | remove(Id) | place(Id, Id) | move(Id, Stage)
 

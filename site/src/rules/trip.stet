@@ -22,6 +22,8 @@ pub type Trip {
   pub days_apart: DaysApart = 7,
   pub allowance: Amount,
   pub downloads: List<Download> = [],
+  // If she chose `day` on a day that she was in town, this is that day, until it's over.
+  pub readonly in_town_on: time.Date? = none,
 }
 
 pub Trip is Json
@@ -54,15 +56,24 @@ pub fn Trip.days_to_go(self, today: time.Date) -> Int {
 pub fn Trip.set_day(edit self, day: time.Date, today: time.Date) {
   claim @day == day and @downloads == old @downloads
   claim @allowance == old @allowance and @days_apart == old @days_apart
+  claim @in_town_on == if old @day == today { some(today) } else { old @in_town_on }
 
+  if @day == today { @in_town_on = today }
   @day = day
+}
+
+// Whether she has been to town and come home. If she chose the very next day, she stayed the night.
+fn Trip.has_left_town(self, today: time.Date) -> Bool {
+  @day < today or (@in_town_on is some(day) and day < today and time.days_between(day, @day) > 1)
 }
 
 // Once a trip's day has passed, the next one takes its place, with a fresh allowance.
 pub fn Trip.catch_up(edit self, today: time.Date) {
-  claim if old @day >= today { identical(self, old self) }
+  claim if old @day >= today and (old @in_town_on else today) >= today { identical(self, old self) }
+  claim if old @day >= today { @day == old @day }
+  claim if not old @has_left_town(today) { @downloads == old @downloads }
   claim @allowance == old @allowance and @days_apart == old @days_apart
-  claim if old @day < today { @downloads.is_empty() and @data_left() == @allowance }
+  claim if old @has_left_town(today) { @downloads.is_empty() and @data_left() == @allowance }
 
   // The next one is the first that hasn't passed, in her usual rhythm.
   claim if old @day < today {
@@ -71,12 +82,13 @@ pub fn Trip.catch_up(edit self, today: time.Date) {
   }
 
   // So the allowance isn't renewed a second time on the same day.
-  claim @day >= today
+  claim not @has_left_town(today)
 
+  if @has_left_town(today) { @downloads.clear() }
+  if @in_town_on is some(day) and day < today { @in_town_on = none }
   if @day >= today { return }
   wait = time.days_between(today, @day).floor_mod(@days_apart)
   @day = days_after(today, wait)
-  @downloads.clear()
 }
 
 // What she spends in town doesn't count against a later trip, even if she chooses its day before
