@@ -1,5 +1,5 @@
-import test_tabs { open_tab }
-import ./pages { column }
+import test_tabs { css, open_tab, wait }
+import ./pages { column, go_to }
 
 with test_tabs
 
@@ -28,4 +28,15 @@ test "two tabs keep each other's changes, and one can't undo the other's" {
   second.click("Start: Photosynthesis")
   expect column(first, "studying").size == 3 and column(second, "studying").size == 3
   expect first.is_disabled("Undo the last change") and not first.is_visible("Undo")
+}
+
+// The tests' clock starts on Monday, March 1, at 9:00 in UTC.
+test "just after midnight, Today is the new day" {
+  tab = open_tab("/")
+  wait(50s)
+  tab.reload()
+  go_to(tab, "Download list")
+  wait(15h - 40s)
+  tab.type("Next day in town", "Today")
+  expect tab.has_text(css(".outlook"), "You're in town today.")
 }
