@@ -1,4 +1,4 @@
-import test_tabs { css, open_tab, wait }
+import test_tabs { css, open_blank_tab, open_tab, wait }
 import ./pages { column, go_to }
 
 with test_tabs
@@ -39,4 +39,18 @@ test "just after midnight, Today is the new day" {
   wait(15h - 40s)
   tab.type("Next day in town", "Today")
   expect tab.has_text(css(".outlook"), "You're in town today.")
+}
+
+test "the page's date turns at her own midnight, whenever it was opened" {
+  (zone, until_midnight) = each(("America/Lima", 20h), ("Asia/Kathmandu", 9h + 15m))
+  opened_before = each(7s, 61s, 10m + 30s)
+  tab = open_blank_tab()
+  tab.set_time_zone(zone)
+  tab.visit("/")
+  wait(until_midnight - opened_before)
+  tab.reload()
+  wait(opened_before - 2s)
+  expect tab.texts(css(".calendar .date b"))[0] == "1"
+  wait(3s)
+  expect tab.texts(css(".calendar .date b"))[0] == "2"
 }
