@@ -40,10 +40,18 @@ fn caught_up(take board: Board, day: time.Date) -> Board {
   board
 }
 
-// An installed page may stay open for weeks.
+// An installed page may stay open for weeks. Midnight is at the start of a minute in every zone.
 task follow_the_date {
   loop {
-    await sleep(1m)
+    await sleep(1m - Duration.from_ms(Clock.now().ms().floor_mod(1m.ms())))
+    @today = local_today()
+  }
+}
+
+// Timers stand still while a phone sleeps, which may be for days.
+task follow_waking {
+  loop {
+    await Window.wait_for(["visibilitychange", "pageshow"])
     @today = local_today()
   }
 }
