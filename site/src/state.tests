@@ -1,5 +1,5 @@
-import test_tabs { css, open_blank_tab, open_tab, wait }
-import ./pages { column, go_to }
+import test_tabs { css, open_blank_tab, open_tab, role, wait }
+import ./pages { choose, column, fill_in, go_to }
 
 with test_tabs
 
@@ -20,6 +20,16 @@ test "a notice's Undo goes once it would undo something else" {
   expect tab.is_visible("Undo")
   tab.click("I'm stuck: Linear equations")
   expect not tab.is_visible("Undo")
+}
+
+test "saving a lesson as it was doesn't offer to undo the change before" {
+  tab = open_tab("/")
+  tab.click(role(:button, "Add a lesson"))
+  fill_in(tab, "Clay", "Art", "1", "30")
+  tab.click("Save")
+  choose(tab, "Fractions", "Edit")
+  tab.click("Save")
+  expect tab.is_visible("Saved “Fractions”.") and not tab.is_visible("Undo")
 }
 
 test "two tabs keep each other's changes, and one can't undo the other's" {
