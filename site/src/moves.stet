@@ -14,29 +14,30 @@ Say is translated
 
 pub fn move(lesson: Lesson, stage: Stage) {
   (id, is_extra) = (lesson.id, not state.plan.has(lesson.id))
-  state.change(board => board.move(id, stage, is_extra: is_extra))
-  announce_move(lesson, stage)
+  state.change(board => board.move(id, stage, is_extra: is_extra), news: news_of(lesson, stage))
 }
 
 // A drag also chooses the lesson's place in its column.
 pub fn drop(id: LessonId, stage: Stage, before: LessonId?) {
   lesson = state.course.find(id) else return
   is_extra = not state.plan.has(id)
-  state.change(board => {
-    board.move(id, stage, is_extra: is_extra)
-    board.place(id, before)
-  })
-
-  if lesson.status.stage != stage { announce_move(lesson, stage) }
+  state.change(
+    board => {
+      board.move(id, stage, is_extra: is_extra)
+      board.place(id, before)
+    },
+    news: news_of(lesson, stage),
+  )
 }
 
-fn announce_move(lesson: Lesson, stage: Stage) {
-  state.announce(match stage {
+fn news_of(lesson: Lesson, stage: Stage) -> Text? {
+  if lesson.status.stage == stage { return none }
+  match stage {
     :learned => say(:learned(lesson.title))
     :on_phone | :studying if not lesson.has_file() =>
       say(:downloaded(lesson.title, words.size(lesson.size)))
     else => say(:moved(lesson.title, words.stage_name(stage)))
-  })
+  }
 }
 
 pub fn set_stuck(id: LessonId, is_stuck: Bool) {

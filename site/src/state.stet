@@ -65,8 +65,9 @@ task ask_to_be_kept {
   _ = await navigator.storage.persist() catch _ { false }
 }
 
-// Makes a change as one step that can be undone. If it fails, nothing is saved.
-pub fn change<E>(make_change: pure fn(edit Board) fails E) fails E {
+// Makes a change as one step that can be undone, and tells her the `news` of it. If it fails,
+// nothing is saved or said.
+pub fn change<E>(make_change: pure fn(edit Board) fails E, news: Text? = none) fails E {
   day = local_today()
   @today = day
   before = copy @board
@@ -79,10 +80,12 @@ pub fn change<E>(make_change: pure fn(edit Board) fails E) fails E {
     @history.record(before)
     announce.stop()
   }
+
+  if news is some(text) { announce(text) }
 }
 
 // Says what the last change did, and offers to undo it until there's another.
-pub action announce(news: Text) {
+action announce(news: Text) {
   restart if running
 
   if await toasts.show_with_button(news, say(:undo), duration: 6s) { step_back() }

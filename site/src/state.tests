@@ -1,5 +1,5 @@
-import test_tabs { css, open_blank_tab, open_tab, role, wait }
-import ./pages { choose, column, fill_in, go_to }
+import test_tabs { BrowserTab, css, open_blank_tab, open_tab, role, wait }
+import ./pages { choose, choose_file, column, fill_in, go_to }
 
 with test_tabs
 
@@ -30,6 +30,40 @@ test "saving a lesson as it was doesn't offer to undo the change before" {
   choose(tab, "Fractions", "Edit")
   tab.click("Save")
   expect tab.is_visible("Saved “Fractions”.") and not tab.is_visible("Undo")
+}
+
+// Some of these change nothing, or nothing the second time.
+type Deed = save_as_it_was | respell_subject | correct_time | open_same_copy | move_on
+
+fn saved_text(tab: BrowserTab) -> Text { tab.stored(:unsent, "board") else panic("it's saved") }
+
+fn carry_out(tab: BrowserTab, deed: Deed) {
+  match deed {
+    :save_as_it_was | :respell_subject | :correct_time => {
+      choose(tab, "Fractions", "Edit")
+      if deed == :respell_subject { tab.type("Subject", "MATH") }
+      if deed == :correct_time { tab.type("Minutes to study", "61") }
+      tab.press_in("Title", "enter")
+    }
+    :open_same_copy => {
+      choose_file(tab, saved_text(tab))
+      tab.click("Replace it")
+    }
+    :move_on => tab.click("Start: {column(tab, "on_phone")[0]}")
+  }
+}
+
+test "a notice offers Undo just when its deed changed the board, and takes back that alone" {
+  set_time_limit(120s)
+  (tab, deed) = (open_tab("/"), each(Deed.all))
+  tab.click("Keep this one")
+  carry_out(tab, deed)
+  wait(1s)
+  before = saved_text(tab)
+  carry_out(tab, deed)
+  expect tab.is_visible("Undo") == (saved_text(tab) != before)
+  if tab.is_visible("Undo") { tab.click("Undo") }
+  expect saved_text(tab) == before
 }
 
 test "two tabs keep each other's changes, and one can't undo the other's" {

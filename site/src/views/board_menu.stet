@@ -109,7 +109,6 @@ fn replace_board(next: Board, news: Say) {
     if not is_sure { return }
   }
 
-  state.change(board => board = next)
-  state.announce(say(news))
+  state.change(board => board = next, news: say(news))
   navigation.go_to(:board)
 }

@@ -68,7 +68,6 @@ action remove(lesson: Lesson) {
     if not is_sure { return }
   }
 
-  id = lesson.id
-  state.change(board => board.remove(id)) catch :no_such_lesson { return }
-  state.announce(say(:removed(lesson.title)))
+  (id, news) = (lesson.id, say(:removed(lesson.title)))
+  state.change(board => board.remove(id), news: news) catch :no_such_lesson { return }
 }

@@ -95,15 +95,12 @@ pub fn web_address(link: Str) -> Href? {
 fn save(draft: Draft) {
   lesson = draft.lesson()
   is_new = draft.id is none
-  state.change(board => if is_new {
-    board.add(lesson)
-  } else {
-    board.revise(lesson)
-  }) catch refusal {
+  state.change(
+    board => if is_new { board.add(lesson) } else { board.revise(lesson) },
+    news: say(:saved(lesson.title)),
+  ) catch refusal {
     fail if refusal == :circular { Say.circular } else { Say.gone }
   }
-
-  state.announce(say(:saved(lesson.title)))
 }
 
 pub view Editor() {

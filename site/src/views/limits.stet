@@ -87,8 +87,7 @@ view FreeSpaceField() {
 
 // This is for lessons that came from a friend's phone, and so cost no data.
 fn count_again() {
-  state.change(board => board.trip.downloads.clear())
-  state.announce(say(:counting_again))
+  state.change(board => board.trip.downloads.clear(), news: say(:counting_again))
 }
 
 view Gauge(used: Megabytes, listed: Megabytes, spare: Megabytes) {

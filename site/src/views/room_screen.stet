@@ -78,14 +78,12 @@ view DeletableRow(lesson: Lesson) {
 
 fn delete(lesson: Lesson) {
   id = lesson.id
-  state.change(board => board.set_status(id, :deleted))
-  state.announce(say(:freed(words.size(lesson.size))))
+  state.change(board => board.set_status(id, :deleted), news: say(:freed(words.size(lesson.size))))
 }
 
 fn delete_all() {
   size = cleanup.total_size(cleanup.deletable(state.course))
-  state.change(board => cleanup.delete_all(edit board))
-  state.announce(say(:freed(words.size(size))))
+  state.change(board => cleanup.delete_all(edit board), news: say(:freed(words.size(size))))
 }
 
 view Kept() {
