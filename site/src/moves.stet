@@ -21,13 +21,10 @@ pub fn move(lesson: Lesson, stage: Stage) {
 pub fn drop(id: LessonId, stage: Stage, before: LessonId?) {
   lesson = state.course.find(id) else return
   is_extra = not state.plan.has(id)
-  state.change(
-    board => {
-      board.move(id, stage, is_extra: is_extra)
-      board.place(id, before)
-    },
-    news: news_of(lesson, stage),
-  )
+  state.change(board => {
+    board.move(id, stage, is_extra: is_extra)
+    board.place(id, before)
+  }, news: news_of(lesson, stage))
 }
 
 fn news_of(lesson: Lesson, stage: Stage) -> Text? {

@@ -76,19 +76,25 @@ pub fn change<E>(make_change: pure fn(edit Board) fails E, news: Text? = none) f
     make_change(edit board)
   })
 
-  if @board != before {
+  has_changed = @board != before
+  if has_changed {
     @history.record(before)
     announce.stop()
   }
 
-  if news is some(text) { announce(text) }
+  if news is some(text) { announce(text, has_changed) }
 }
 
-// Says what the last change did, and offers to undo it until there's another.
-action announce(news: Text) {
+// Says what the last change did, and offers to undo it until there's another. If it left the board
+// as it was, an Undo would take back the one before.
+action announce(news: Text, has_changed: Bool) {
   restart if running
 
-  if await toasts.show_with_button(news, say(:undo), duration: 6s) { step_back() }
+  if not has_changed {
+    toasts.show(news)
+  } else if await toasts.show_with_button(news, say(:undo), duration: 6s) {
+    step_back()
+  }
 }
 
 pub fn undo_change() {
