@@ -15,6 +15,13 @@ test "the tighter of the two limits decides, and a lesson may fill it exactly" {
   expect listed(board_of([])) == ""
 }
 
+test "a lesson that she listed as stored by mistake leaves no space when it's moved to Wanted" {
+  var board = board_of([sample("M1", size: 15)], space: 10)
+  board.add(sample("E1", size: 30, status: :on_phone))
+  board.move(2, :wanted)
+  expect listed(board) == "" and board.free_space() == 10
+}
+
 test "what's stored only counts toward the days after the trip if it'll last until then" {
   board = board_of(
     [sample("M1", minutes: 120, status: :on_phone), sample("M2"), sample("M3"), sample("M4")],
