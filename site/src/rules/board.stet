@@ -139,6 +139,10 @@ pub fn Board.set_status(edit self, id: LessonId, status: Status, is_extra: Bool 
     none => fails and identical(self, old self)
   }
 
+  // No room is made up. It comes from a file that she says she has deleted, or from taking back
+  // what this trip's download took.
+  claim @space <= old @space or status == :deleted or old @trip.has_downloaded(id)
+
   // The data that's counted as used grows by the size of a file that arrives.
   claim if old @course.find(id) is some(lesson) and status.has_file and not lesson.has_file() {
     @trip.data_used() == old @trip.data_used() + lesson.size
@@ -181,6 +185,9 @@ pub fn Board.move(edit self, id: LessonId, stage: Stage, is_extra: Bool = false)
 
   // It ends up in the column that she chose.
   claim every lesson in @course.lessons { lesson.id != id or lesson.status.stage == stage }
+
+  // A move doesn't say that she has deleted anything.
+  claim @space <= old @space or old @trip.has_downloaded(id)
 
   // Finishing a lesson neither fetches its file nor deletes it.
   claim if stage == :learned { @trip == old @trip and @space == old @space }
