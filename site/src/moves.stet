@@ -7,6 +7,7 @@ import ./words
 table Say                             | text: Literal? {
   moved(title: Text, stage: Text)     | `“{title}” moved to {stage}.`
   downloaded(title: Text, size: Text) | `“{title}” is on your phone, and used {size} of this trip's data.`
+  unstored(title: Text)               | `“{title}” is wanted again. If you delete its file, look up your free space again.`
   learned(title: Text)                | `You've learned “{title}”!`
 }
 
@@ -33,6 +34,8 @@ fn news_of(lesson: Lesson, stage: Stage) -> Text? {
     :learned => say(:learned(lesson.title))
     :on_phone | :studying if not lesson.has_file() =>
       say(:downloaded(lesson.title, words.size(lesson.size)))
+    :wanted if lesson.has_file() and not state.board.trip.has_downloaded(lesson.id) =>
+      say(:unstored(lesson.title))
     else => say(:moved(lesson.title, words.stage_name(stage)))
   }
 }

@@ -1,5 +1,5 @@
 import test_tabs { BrowserTab, css, open_tab, role }
-import ./pages { choose_file, go_to, to_download }
+import ./pages { choose, choose_file, go_to, space_field, to_download }
 import ./rules/board { Board }
 import ./rules/copies
 import ./rules/drawn { years_board }
@@ -38,4 +38,14 @@ test "a year's list stays put on the page as it's ticked, and through a reload" 
   tab.reload()
   go_to(tab, "Download list")
   expect list.size > 5 and tab.texts(css(".checklist li.done strong")) == list
+}
+
+test "moving an older lesson back to Wanted frees nothing, and says what to do about that" {
+  tab = open_tab("/")
+  choose(tab, "Past simple", "Move to Wanted")
+  expect tab.is_visible(
+    "“Past simple” is wanted again. If you delete its file, look up your free space again."
+  )
+  go_to(tab, "Download list")
+  expect tab.value(space_field).to_float() == 90.0
 }

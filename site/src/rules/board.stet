@@ -111,7 +111,7 @@ pub spec fn has_same_settings(board: Board, after: Board) -> Bool {
 }
 
 // The lesson has this status, and no other is touched. A file that arrives takes both data and
-// space, and one that goes gives back only the space.
+// space. One that's deleted, or that was only fetched on this trip, gives back just the space.
 pub spec fn is_status_change(
   board: Board,
   lesson: Lesson,
@@ -126,11 +126,12 @@ pub spec fn is_status_change(
       after.trip.downloads
           == board.trip.downloads + [Download { lesson: lesson.id, size: lesson.size, is_extra }]
         and after.space == board.space - lesson.size
-    } else if lesson.has_file() and not status.has_file {
-      after.trip == board.trip and after.space == board.space + lesson.size
-    } else {
-      after.trip == board.trip and after.space == board.space
-    }
+    } else if lesson.has_file()
+        and (status == :deleted or (status == :wanted and board.trip.has_downloaded(lesson.id))) {
+          after.trip == board.trip and after.space == board.space + lesson.size
+        } else {
+          after.trip == board.trip and after.space == board.space
+        }
 }
 
 pub fn Board.set_status(edit self, id: LessonId, status: Status, is_extra: Bool = false) {
@@ -153,7 +154,8 @@ pub fn Board.set_status(edit self, id: LessonId, status: Status, is_extra: Bool 
     @trip.downloads.push(Download { lesson: id, size: lesson.size, is_extra })
     @space -= lesson.size
   } else if lesson.has_file() and not status.has_file {
-    @space += lesson.size
+    // An older file may still be there, or may have been listed by mistake.
+    if status == :deleted or @trip.has_downloaded(id) { @space += lesson.size }
   }
 
   @course.set_status(id, status)
@@ -217,8 +219,8 @@ pub fn Board.cancel_download(edit self, id: LessonId) {
 
   at = @trip.downloads.find_last_where(download => download.lesson == id) else return
   if @lesson(id).status != :on_phone { return }
-  @trip.downloads.remove(at)
   @set_status(id, :wanted)
+  @trip.downloads.remove(at)
 }
 
 // All that happened between these two boards is that she ticked off this lesson.
