@@ -42,6 +42,20 @@ test "each mistake gets its own sentence, and nothing is saved" {
   expect column(tab, "wanted").size == 9
 }
 
+test "a prerequisite that's typed but not picked isn't dropped without a word" {
+  tab = open_form()
+  fill_in(tab, "Parabolas", "Math", "1", "30")
+  tab.type("Earlier lessons that it needs", "Quadratic equations")
+  tab.press("tab")
+  tab.click("Save")
+  expect not column(tab, "wanted").has("Parabolas")
+  expect tab.texts(css("form .alert"))
+    == ["Pick the earlier lesson from the list, or clear what you've typed there."]
+  pick_need(tab, "Quadratic equations")
+  tab.click("Save")
+  expect on_card(tab, "Parabolas", ".needs") == ["After “Quadratic equations”"]
+}
+
 test "adding another keeps the subject, and a second press doesn't add the lesson twice" {
   tab = open_form()
   fill_in(tab, "Clay", "Art", "1", "30")
