@@ -80,6 +80,37 @@ test "a half-filled form isn't lost to a stray Escape" {
   expect tab.value("Title") == ""
 }
 
+const text_fields: List<Text> = [
+  "Title",
+  "Subject",
+  "Size in MB",
+  "Minutes to study",
+  "Earlier lessons that it needs",
+  "Link to download it (optional)",
+]
+
+test "what's typed in any field is kept, or she's told, whichever way she leaves the form" {
+  set_time_limit(120s)
+  for button in ["Save", "Cancel"] {
+    for field in text_fields {
+      tab = open_tab("/", browser: "{button} {field}")
+      choose(tab, "Fractions", "Edit")
+      expect tab.count(css("form input:not([type=checkbox], [type=hidden])")) == text_fields.size
+      tab.type(field, "77")
+      tab.press("tab")
+      tab.click(button)
+      if tab.count(css("dialog")) == 0 {
+        choose(tab, tab.texts(css("[data-stage=learned] h3"))[0], "Edit")
+        expect tab.value(field).to_float() == 77.0
+      } else {
+        expect tab.count(css("form .alert")) == 1 or tab.is_visible("Throw it away")
+      }
+
+      tab.close()
+    }
+  }
+}
+
 test "editing starts from the lesson, and doesn't offer prerequisites that would make a circle" {
   tab = open_tab("/")
   choose(tab, "Linear equations", "Edit")
