@@ -124,6 +124,7 @@
   "site/src/views/editor.Say.no_subject: Say which subject it's in.": "Indica de qué curso es.",
   "site/src/views/editor.Say.bad_size: The size has to be from 0.01 to {most, number} MB.": "El tamaño debe ser de 0.01 a {most, number} MB.",
   "site/src/views/editor.Say.bad_minutes: The time has to be from 1 to {most, number} minutes.": "El tiempo debe ser de 1 a {most, number} minutos.",
+  "site/src/views/editor.Say.unpicked_need: Pick the earlier lesson from the list, or clear what you've typed there.": "Elige de la lista la lección que necesita antes, o borra lo que escribiste ahí.",
   "site/src/views/editor.Say.bad_link: The link has to begin with https:// or http://.": "El enlace debe empezar con https:// o http://.",
   "site/src/views/editor.Say.circular: It can't need a lesson that comes after it.": "No puede necesitar una lección que va después de ella.",
   "site/src/views/editor.Say.gone: This lesson has been removed in another tab.": "Esta lección se quitó en otra pestaña.",

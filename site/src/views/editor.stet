@@ -32,6 +32,7 @@ table Say                | text: Literal? {
   no_subject             | `Say which subject it's in.`
   bad_size(most: Int)    | `The size has to be from 0.01 to {most, number} MB.`
   bad_minutes(most: Int) | `The time has to be from 1 to {most, number} minutes.`
+  unpicked_need          | `Pick the earlier lesson from the list, or clear what you've typed there.`
   bad_link               | `The link has to begin with https:// or http://.`
   circular               | `It can't need a lesson that comes after it.`
   gone                   | `This lesson has been removed in another tab.`
@@ -47,6 +48,8 @@ data Draft {
   size: Megabytes? = none,
   minutes: Int? = none,
   needs: List<LessonId> = [],
+  // What she has typed to find a prerequisite, until she picks one.
+  sought_need: Text = "",
   link: Text = "",
   is_reference: Bool = false,
   status: Status = :wanted,
@@ -70,6 +73,7 @@ fn Draft.lesson(self) -> Lesson {
   if subject.is_empty() { fail Say.no_subject }
   size = FileSize.of(@size else 0) else fail Say.bad_size(max_size)
   minutes = StudyMinutes.of(@minutes else 0) else fail Say.bad_minutes(max_minutes)
+  if not unicode.trim(@sought_need).is_empty() { fail Say.unpicked_need }
   if not link.is_empty() and web_address(link) is none { fail Say.bad_link }
   Lesson {
     id: @id else 0,
@@ -167,7 +171,7 @@ view Fields(edit draft: Draft) {
     <label>{say(:size)} <input inputmode="decimal" value={edit @draft.size}/></label>
     <label>{say(:minutes)} <input inputmode="numeric" value={edit @draft.minutes}/></label>
   </div>
-  <NeedsPicker id={@draft.id} needs={edit @draft.needs}/>
+  <NeedsPicker id={@draft.id} needs={edit @draft.needs} typed={edit @draft.sought_need}/>
   <label>{say(:link)} <input inputmode="url" autocomplete="off" value={edit @draft.link}/></label>
   if @draft.id is none {
     <label>

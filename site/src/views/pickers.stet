@@ -45,9 +45,7 @@ fn could_need(id: LessonId?, typed: Str) -> List<Lesson> {
   found.sorted_by(lesson => -lesson.id)
 }
 
-pub view NeedsPicker(id: LessonId?, edit needs: List<LessonId>) {
-  var typed = ""
-
+pub view NeedsPicker(id: LessonId?, edit needs: List<LessonId>, edit typed: Text) {
   <div class="field">
     <label for="lesson-needs">{say(:needs)}</label>
     <MultiSelect
