@@ -1,5 +1,5 @@
 import test_tabs { BrowserTab, css, open_tab, role }
-import ../pages { choose, column, fill_in, on_card, pick_need }
+import ../pages { choose, column, fill_in, go_to, on_card, pick_need }
 
 with test_tabs
 
@@ -129,6 +129,16 @@ test "a form whose lesson another tab has removed says so" {
   choose(other, "Speed and motion", "Remove from the board")
   tab.click("Save")
   expect tab.texts(css("form .alert")) == ["This lesson has been removed in another tab."]
+}
+
+test "saving a form doesn't take off a reference mark that another tab has put on" {
+  (tab, other) = (open_tab("/"), open_tab("/"))
+  choose(tab, "Fractions", "Edit")
+  choose(other, "Fractions", "Keep for reference")
+  tab.type("Minutes to study", "61")
+  tab.click("Save")
+  go_to(tab, "Make room")
+  expect tab.texts(css(".deletable strong")) == ["Present simple"]
 }
 
 test "saving a lesson as it was changes nothing" {
