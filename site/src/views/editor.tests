@@ -141,6 +141,40 @@ test "saving a form doesn't take off a reference mark that another tab has put o
   expect tab.texts(css(".deletable strong")) == ["Present simple"]
 }
 
+type Detail = title | subject | size | minutes | needs | link | is_reference
+
+fn change_detail(tab: BrowserTab, detail: Detail) {
+  match detail {
+    :title => tab.type("Title", "Ratios")
+    :subject => tab.type("Subject", "Art")
+    :size => tab.type("Size in MB", "3")
+    :minutes => tab.type("Minutes to study", "5")
+    :needs => pick_need(tab, "The cell")
+    :link => tab.type("Link to download it (optional)", "https://example.org")
+    :is_reference => tab.click("Keep it for reference, even once it's learned")
+  }
+}
+
+test "two forms that change different details of a lesson give what one form would" {
+  set_time_limit(120s)
+  for at, mine in Detail.all {
+    theirs = Detail.all[(at + 1) % Detail.all.size]
+    (tab, other) = (open_tab("/", browser: mine.name), open_tab("/", browser: mine.name))
+    alone = open_tab("/", browser: "{mine.name} alone")
+    for it in [tab, other, alone] { choose(it, "Fractions", "Edit") }
+
+    for (it, detail) in [(tab, mine), (other, theirs), (alone, mine), (alone, theirs)] {
+      change_detail(it, detail)
+    }
+
+    for it in [other, tab, alone] { it.press_in("Title", "enter") }
+
+    expect tab.count(css("dialog")) == 0
+    expect tab.stored(:unsent, "board") == alone.stored(:unsent, "board")
+    for it in [tab, other, alone] { it.close() }
+  }
+}
+
 test "saving a lesson as it was changes nothing" {
   tab = open_tab("/")
   for title in ["Algebra formula sheet", "Linear equations"] {
