@@ -59,12 +59,35 @@ var opened: Draft? = none
 
 pub fn add_lesson() { @opened = Draft {} }
 
-pub fn edit_lesson(lesson: Lesson) {
-  Lesson { id, title, subject, size, minutes, needs, link, is_reference, status, .. } = lesson
-  @opened = Draft { id, title, subject, size, minutes, needs, link, is_reference, status }
-}
+pub fn edit_lesson(lesson: Lesson) { @opened = draft_of(lesson) }
 
 fn close() { @opened = none }
+
+fn draft_of(lesson: Lesson) -> Draft {
+  Lesson { id, title, subject, size, minutes, needs, link, is_reference, status, .. } = lesson
+  Draft { id, title, subject, size, minutes, needs, link, is_reference, status }
+}
+
+// Another tab may have changed the lesson since the form opened, so what she has left alone here is
+// taken from the board.
+fn Draft.brought_up_to_date(self, start: Draft) -> Draft {
+  id = @id else return self
+  latest = draft_of(state.course.find(id) else fail Say.gone)
+  Draft {
+    ..self,
+    title: if @title == start.title { latest.title } else { @title },
+    subject: if @subject == start.subject { latest.subject } else { @subject },
+    size: if @size == start.size { latest.size } else { @size },
+    minutes: if @minutes == start.minutes { latest.minutes } else { @minutes },
+    needs: if @needs == start.needs { latest.needs } else { @needs },
+    link: if @link == start.link { latest.link } else { @link },
+    is_reference: if @is_reference == start.is_reference {
+      latest.is_reference
+    } else {
+      @is_reference
+    },
+  }
+}
 
 // Fails with what to tell her about the first field that's wrong.
 fn Draft.lesson(self) -> Lesson {
@@ -96,8 +119,8 @@ pub fn web_address(link: Str) -> Href? {
   }
 }
 
-fn save(draft: Draft) {
-  lesson = draft.lesson()
+fn save(draft: Draft, start: Draft) {
+  lesson = draft.brought_up_to_date(start).lesson()
   is_new = draft.id is none
   state.change(
     board => if is_new { board.add(lesson) } else { board.revise(lesson) },
@@ -120,7 +143,7 @@ view LessonDialog(start: Draft) {
 
   fn submit() -> Bool {
     @problem = none
-    save(@draft) catch reason { @problem = reason }
+    save(@draft, start) catch reason { @problem = reason }
     @problem is none
   }
 
