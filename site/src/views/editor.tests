@@ -80,6 +80,16 @@ test "a half-filled form isn't lost to a stray Escape" {
   expect tab.value("Title") == ""
 }
 
+test "nor is it lost to a reload without a question" {
+  tab = open_form()
+  tab.reload()
+  expect tab.browser_messages().is_empty()
+  tab.click(role(:button, "Add a lesson"))
+  tab.type("Title", "Clay")
+  tab.reload()
+  expect tab.browser_messages() == ["Leave site?"]
+}
+
 const text_fields: List<Text> = [
   "Title",
   "Subject",
