@@ -1,5 +1,6 @@
 // The dialog for adding a lesson, or changing one.
 import messages
+import router
 import unicode
 import widgets/dialog
 import ../rules/lesson {
@@ -158,6 +159,12 @@ view LessonDialog(start: Draft) {
     skip if running
 
     if @draft == @untouched or await confirm_discard() { close() }
+  }
+
+  task ask_before_reload {
+    run while @draft != @untouched
+
+    await router.ask_before_leaving(say(:discard_question))
   }
 
   <dialog.Dialog aria-label={@heading} on.close={leave()}>
