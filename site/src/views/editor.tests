@@ -133,6 +133,19 @@ test "editing starts from the lesson, and doesn't offer prerequisites that would
   expect tab.texts(css("[data-status=studying] .facts span")) == ["Math", "24 MB", "50 min left"]
 }
 
+test "lessons with one title can be told apart as prerequisites" {
+  tab = open_form()
+  for subject in ["Art", "Music"] {
+    fill_in(tab, "Week 1", subject, "1", "30")
+    tab.click("Save and add another")
+  }
+
+  tab.type("Earlier lessons that it needs", "Week")
+  expect tab.texts(css("[role=option]")) == ["Week 1 (Music)", "Week 1 (Art)"]
+  tab.click(role(:option, "Week 1 (Art)"))
+  expect tab.has_text(css("form"), "Week 1 (Art)")
+}
+
 test "a form whose lesson another tab has removed says so" {
   (tab, other) = (open_tab("/"), open_tab("/"))
   choose(tab, "Speed and motion", "Edit")
