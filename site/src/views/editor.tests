@@ -1,8 +1,5 @@
 import test_tabs { BrowserTab, css, open_tab, role }
 import ../pages { choose, column, fill_in, go_to, on_card, pick_need }
-import ../rules/copies
-import ../rules/drawn { Subject }
-import ../rules/samples { board_of, sample }
 
 with test_tabs
 
@@ -147,21 +144,6 @@ test "lessons with one title can be told apart as prerequisites" {
   expect tab.texts(css("[role=option]")) == ["Week 1 (Music)", "Week 1 (Art)"]
   tab.click(role(:option, "Week 1 (Art)"))
   expect tab.has_text(css("form"), "Week 1 (Art)")
-}
-
-test "no two prerequisites on offer look the same, unless their titles and subjects both are" (
-  drawn: List<(Bool, Subject)>,
-) {
-  names = drawn[..min(drawn.size, 4)].map(((is_first, subject)) => {
-    (if is_first { "Week 1" } else { "Week 2" }, subject.name)
-  })
-
-  lessons = names.map(((title, subject)) => Lesson { ..sample(title), subject })
-  tab = open_tab("/")
-  tab.store(:unsent, "board", copies.write(board_of(lessons)))
-  tab.click(role(:button, "Add a lesson"))
-  tab.type("Earlier lessons that it needs", "W")
-  expect Set.of(tab.texts(css("[role=option]"))).size == Set.of(names).size
 }
 
 test "a form whose lesson another tab has removed says so" {

@@ -2,6 +2,7 @@
 import messages
 import text_search
 import widgets/combobox { Combobox, MultiSelect, Option }
+import ../rules/course { Course }
 import ../rules/lesson { Lesson, LessonId }
 import ../state
 import ./subject { SubjectTag }
@@ -32,7 +33,12 @@ pub view SubjectPicker(edit subject: Text) {
   </div>
 }
 
-fn option_for(lesson: Lesson) -> Option { Option { value: "{lesson.id}", label: lesson.title } }
+// Each subject may have its own "Week 1".
+fn option_for(course: Course, lesson: Lesson) -> Option {
+  is_shared = course.lessons.any(it => it.title == lesson.title and it.id != lesson.id)
+  label = if is_shared { "{lesson.title} ({lesson.subject})" } else { lesson.title }
+  Option { value: "{lesson.id}", label }
+}
 
 // The lessons that this one could need without making a circle, with the newest first.
 fn could_need(id: LessonId?, typed: Str) -> List<Lesson> {
@@ -50,8 +56,10 @@ pub view NeedsPicker(id: LessonId?, edit needs: List<LessonId>, edit typed: Text
     <label for="lesson-needs">{say(:needs)}</label>
     <MultiSelect
       id="lesson-needs"
-      chosen={@needs.filter_map(need => state.course.find(need)).map(option_for)}
-      options={could_need(id, @typed).map(option_for)}
+      chosen={@needs
+        .filter_map(need => state.course.find(need))
+        .map(it => option_for(state.course, it))}
+      options={could_need(id, @typed).map(it => option_for(state.course, it))}
       no_options={say(:no_match)}
       on.search={@typed = value}
       on.change={@needs = value.filter_map(option => option.value.to_int())}
