@@ -180,10 +180,9 @@ fn change_detail(tab: BrowserTab, detail: Detail) {
 
 test "two forms that change different details of a lesson give what one form would" {
   set_time_limit(120s)
+  (tab, other, alone) = (open_tab("/"), open_tab("/"), open_tab("/", browser: "another phone"))
   for at, mine in Detail.all {
     theirs = Detail.all[(at + 1) % Detail.all.size]
-    (tab, other) = (open_tab("/", browser: mine.name), open_tab("/", browser: mine.name))
-    alone = open_tab("/", browser: "{mine.name} alone")
     for it in [tab, other, alone] { choose(it, "Fractions", "Edit") }
 
     for (it, detail) in [(tab, mine), (other, theirs), (alone, mine), (alone, theirs)] {
@@ -194,7 +193,9 @@ test "two forms that change different details of a lesson give what one form wou
 
     expect tab.count(css("dialog")) == 0
     expect tab.stored(:unsent, "board") == alone.stored(:unsent, "board")
-    for it in [tab, other, alone] { it.close() }
+
+    // This brings the example back.
+    for it in [tab, alone] { it.store(:unsent, "board", none) }
   }
 }
 
