@@ -1,6 +1,7 @@
 import test_tabs { css, open_blank_tab, open_tab, role }
 import ../pages {
-  choose_file, column, data_field, enter, fill_in, go_to, pick_need, space_field, to_download,
+  choose, choose_file, column, data_field, enter, fill_in, go_to, pick_need, space_field,
+  to_download,
 }
 
 with test_tabs
@@ -48,6 +49,16 @@ test "her own board is only replaced if she says so, and even that can be undone
 
   tab.click("Undo")
   expect tab.count(css(".lesson")) == 16
+}
+
+test "an example that she has written her own lesson over isn't replaced without a question" {
+  tab = open_tab("/")
+  choose(tab, "Fractions", "Edit")
+  fill_in(tab, "Clay", "Art", "1", "30")
+  tab.click("Save")
+  tab.click(role(:button, "Your board"))
+  tab.click("Start a new board")
+  expect tab.is_visible("Replace your board?") and column(tab, "learned").has("Clay")
 }
 
 test "a copy opens on another phone" {
