@@ -50,9 +50,15 @@ pub fn Board.budget(self) -> Megabytes {
 
 fn Board.lesson(self, id: LessonId) -> Lesson { @course.find(id) else fail Refusal.no_such_lesson }
 
+// An example is replaced without a question, so it mustn't hold a lesson that she has typed.
+spec fn is_hers_once_written_in(board: Board, after: Board) -> Bool {
+  after.is_example == (board.is_example and after.course == board.course)
+}
+
 // Listing a lesson moves no file, even if it's one that she already has.
 pub fn Board.add(edit self, lesson: Lesson) {
   claim @trip == old @trip and @space == old @space
+  claim is_hers_once_written_in(old self, self)
 
   @course.add(lesson)
   @is_example = false
@@ -68,6 +74,7 @@ pub fn Board.revise(edit self, lesson: Lesson) {
   claim @space <= old @space
   claim if fails { identical(self, old self) }
   claim has_same_settings(old self, self)
+  claim is_hers_once_written_in(old self, self)
   claim if succeeds { @course.find(lesson.id)?.size == lesson.size }
   claim if succeeds and old @course.find(lesson.id) is some(before) {
     @space == old @space - if before.has_file() { max(0, lesson.size - before.size) } else { 0 }
