@@ -18,7 +18,7 @@ pub type Board {
   pub daily_minutes: DailyMinutes,
   // Whether the list goes on past the work that she needs, as suits data that expires.
   pub uses_spare_data: Bool = false,
-  // The example becomes her own board as soon as she adds a lesson to it.
+  // The example becomes her own board as soon as she adds a lesson to it, or edits one.
   pub is_example: Bool = false,
 }
 
@@ -73,7 +73,7 @@ spec fn resized(download: Download, lesson: Lesson) -> Download {
 pub fn Board.revise(edit self, lesson: Lesson) {
   claim @space <= old @space
   claim if fails { identical(self, old self) }
-  claim has_same_settings(old self, self)
+  claim has_same_settings(Board { ..old self, is_example: @is_example }, self)
   claim is_hers_once_written_in(old self, self)
   claim if succeeds { @course.find(lesson.id)?.size == lesson.size }
   claim if succeeds and old @course.find(lesson.id) is some(before) {
@@ -91,8 +91,9 @@ pub fn Board.revise(edit self, lesson: Lesson) {
     (@trip.data_used() > old @trip.data_used()) == old @trip.has_downloaded(lesson.id)
   }
 
-  before = @lesson(lesson.id)
+  (before, course) = (@lesson(lesson.id), copy @course)
   @course.revise(lesson)
+  if @course != course { @is_example = false }
   if before.has_file() and lesson.size > before.size { @space -= lesson.size - before.size }
   for edit download in @trip.downloads {
     if download.lesson == lesson.id { download.size = lesson.size }
