@@ -22,6 +22,17 @@ test "a lesson that she listed as stored by mistake leaves no space when it's mo
   expect listed(board) == "" and board.free_space() == 10
 }
 
+test "a lesson that she skipped isn't first for the sake of one that she has learned" {
+  var board = board_of(
+    [sample("M1"), sample("M2", needs: [1], status: :deleted), sample("M3"), sample("M4")],
+    data: 10,
+  )
+  board.place(1, none)
+  expect listed(board) == "M3"
+  board.trip.allowance = 30
+  expect listed(board) == "M3 M4 M1"
+}
+
 test "what's stored only counts toward the days after the trip if it'll last until then" {
   board = board_of(
     [sample("M1", minutes: 120, status: :on_phone), sample("M2"), sample("M3"), sample("M4")],
