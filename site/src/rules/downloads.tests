@@ -179,6 +179,23 @@ test "the list is the best one too when she'll use up a subject before the trip"
   for wait in 0..=4 { expect_best_list(drawn_board(seed, 6), wait) }
 }
 
+test "a lesson that she has learned has no say in the list, by its place or by what it needed" (
+  sketches: List<Sketch>,
+  limits: Limits,
+) {
+  var board = board_from(sketches, limits)
+  board.trip.downloads.clear()
+  var other = copy board
+  for lesson in board.course.lessons.filter(it => it.is_learned()) {
+    other.revise(Lesson { ..lesson, needs: [] })
+    other.place(lesson.id, none)
+  }
+
+  for today in [8, 10] {
+    expect download_list(other, january(today)) == download_list(board, january(today))
+  }
+}
+
 // The search is cut short on these boards. Two downloads are the most that two subjects can take.
 test "on a term's board, she has two subjects today and after the trip, if she can afford to" (
   seed: u32,
