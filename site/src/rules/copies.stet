@@ -14,7 +14,7 @@ pub fn read_board(text: Str) -> Board? {
 
 // Whether every prerequisite is on the board, and none of them go round in a circle.
 fn can_be_finished(course: Course) -> Bool {
-  ranks = study.list_ranks(course)
+  ranks = study.ranks_of(course.lessons)
   course.lessons.all(
     lesson => lesson.needs.all(need => ranks.get(need) is some(rank) and rank < ranks[lesson.id])
   )

@@ -6,7 +6,7 @@ import ./lesson { Lesson, LessonId }
 // The minutes that each lesson still takes.
 pub type Left = Map<LessonId, Int>
 
-// Her own order, except that each lesson's prerequisites are pulled ahead of it.
+// Her own order, except that an unfinished lesson's prerequisites are pulled ahead of it.
 pub fn in_order(lessons: [Lesson]) -> List<Lesson> {
   var ordered = List<Lesson>()
   for lesson in lessons { put_after_needs(edit ordered, lesson, lessons) }
@@ -17,6 +17,7 @@ pub fn in_order(lessons: [Lesson]) -> List<Lesson> {
 fn put_after_needs(edit ordered: List<Lesson>, lesson: Lesson, lessons: [Lesson]) {
   if ordered.any(it => it.id == lesson.id) { return }
   for need in lesson.needs {
+    if lesson.status is :learned | :deleted { break }
     if lessons.first_where(it => it.id == need) is some(earlier) {
       put_after_needs(edit ordered, earlier, lessons)
     }

@@ -45,7 +45,7 @@ data Outcome { ids: List<LessonId>, score: Score, is_best: Bool }
 // cheapest way to a backup, and goes on by price. If she's still short, the fullest choice is tried
 // too.
 pub fn propose(course: Course, goal: Goal, starters: [Lesson]) -> List<LessonId> {
-  lessons = study.prerequisites_first(course.lessons).filter(lesson => not lesson.is_learned())
+  lessons = study.prerequisites_first(course.lessons.filter(lesson => not lesson.is_learned()))
   by_priority = Search(course, lessons, goal)
   first = by_priority.run(max_steps)
   if first.is_best { return first.ids }

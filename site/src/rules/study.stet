@@ -35,12 +35,18 @@ pub fn prerequisites_first(lessons: [Lesson]) -> List<Lesson> {
   ordered
 }
 
-// Where each lesson comes in the download list. This doesn't depend on what's been downloaded.
-pub fn list_ranks(course: Course) -> Map<LessonId, Size> {
+// Where each lesson comes once the prerequisites are put first.
+pub fn ranks_of(lessons: [Lesson]) -> Map<LessonId, Size> {
   var ranks = Map<LessonId, Size>()
-  for rank, lesson in prerequisites_first(course.lessons) { ranks[lesson.id] = rank }
+  for rank, lesson in prerequisites_first(lessons) { ranks[lesson.id] = rank }
 
   ranks
+}
+
+// Where each lesson comes in the download list. This doesn't depend on what's been downloaded. A
+// lesson that she has learned is waiting for nothing, so it pulls nothing ahead.
+pub fn list_ranks(course: Course) -> Map<LessonId, Size> {
+  ranks_of(course.lessons.map(it => if it.is_learned() { Lesson { ..it, needs: [] } } else { it }))
 }
 
 table urgency(stage: Stage) -> Int {
