@@ -1,4 +1,4 @@
-import test_tabs { css, open_tab }
+import test_tabs { css, open_tab, role }
 import time
 import ../pages { choose_file, column, data_field, enter, go_to, open_at, space_field, to_download }
 import ../rules/copies
@@ -20,6 +20,16 @@ test "each lesson that's left out says why" {
     "You'll have enough without it. To get it sooner, put it higher in Wanted.",
     "Adding it would take 140.9 MB more data.",
   ]
+}
+
+test "a lesson that's short of both data and space says so, and counts any data that's overspent" {
+  tab = open_at("Download list")
+  expect tab.texts(css(".left-out .hint")).last()
+    == "Adding it would take 114.9 MB more data and 174.9 MB more space."
+
+  tab.click(role(:checkbox, "Systems of equations"))
+  enter(tab, data_field, "30")
+  expect tab.texts(css(".left-out .hint"))[0] == "Adding it would take 8.5 MB more data."
 }
 
 test "each subject has another to turn to, without the work that rests on it" {
