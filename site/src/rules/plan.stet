@@ -65,7 +65,22 @@ pub fn Plan.left_out(self, board: Board) -> List<LeftOut> {
   others.map(lesson => LeftOut { lesson, reason: @reason_against(board, lesson) })
 }
 
+// With this much more of each, downloads of this size would fit.
+spec fn would_fit(board: Board, size: Megabytes, data: Megabytes, space: Megabytes) -> Bool {
+  board.trip.downloads.sum(it => it.size) + size <= board.trip.allowance + data
+    and size <= max(0, board.space) + space
+}
+
 fn Plan.reason_against(self, board: Board, lesson: Lesson) -> Reason {
+  // If she gets what she's told that it would take, that's enough.
+  spec with_it = @list.sum(it => it.size) + lesson.size
+  claim match result {
+    :waits_for(_) => true
+    :data_short(data) => would_fit(board, with_it, data, 0)
+    :space_short(space) => would_fit(board, with_it, 0, space)
+    :not_needed => would_fit(board, with_it, 0, 0)
+  }
+
   missing = board.course.unlearned_needs(lesson).filter(need => not @work.has(need))
   if not missing.is_empty() { return :waits_for(missing) }
 
