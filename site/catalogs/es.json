@@ -45,6 +45,7 @@
   "site/src/views/advice.Say.set_limits: Set your limits": "Poner tus límites",
   "site/src/views/advice.Say.more_data: More data or smaller lessons would help.": "Ayudaría tener más datos o lecciones más livianas.",
   "site/src/views/advice.Say.more_space: More free space or smaller lessons would help.": "Ayudaría tener más espacio libre o lecciones más livianas.",
+  "site/src/views/advice.Say.more_of_both: Smaller lessons would help, or else more of both data and free space.": "Ayudaría tener lecciones más livianas, o más datos y también más espacio libre.",
   "site/src/views/advice.Say.more_lessons: Add more lessons to fill the gap.": "Agrega más lecciones para llenar los días vacíos.",
   "site/src/views/board_menu.Say.menu: Your board": "Tu tablero",
   "site/src/views/board_menu.Say.privacy: Your board stays on this phone. A copy keeps it safe, or passes it to someone else.": "Tu tablero se queda en este celular. Con una copia lo proteges o se lo pasas a otra persona.",
@@ -137,6 +138,7 @@
   "site/src/views/explanations.Say.waits_for: It has to wait for {titles}.": "Tiene que esperar a {titles}.",
   "site/src/views/explanations.Say.data_short: Adding it would take {size} more data.": "Para agregarla harían falta {size} más de datos.",
   "site/src/views/explanations.Say.space_short: Adding it would take {size} more space.": "Para agregarla harían falta {size} más de espacio.",
+  "site/src/views/explanations.Say.both_short: Adding it would take {data} more data and {space} more space.": "Para agregarla harían falta {data} más de datos y {space} más de espacio.",
   "site/src/views/explanations.Say.not_needed: You'll have enough without it. To get it sooner, put it higher in Wanted.": "Tendrás suficiente sin ella. Para tenerla antes, súbela en Quiero.",
   "site/src/views/limits.Say.listed: {size} in the list": "{size} en la lista",
   "site/src/views/limits.Say.limits: Your limits": "Tus límites",

@@ -15,6 +15,7 @@ pub type Reason =
   | waits_for(List<Lesson>)
   | data_short(Megabytes)
   | space_short(Megabytes)
+  | both_short(data: Megabytes, space: Megabytes)
   | not_needed
 
 pub data LeftOut { lesson: Lesson, reason: Reason }
@@ -78,6 +79,7 @@ fn Plan.reason_against(self, board: Board, lesson: Lesson) -> Reason {
     :waits_for(_) => true
     :data_short(data) => would_fit(board, with_it, data, 0)
     :space_short(space) => would_fit(board, with_it, 0, space)
+    :both_short(data, space) => would_fit(board, with_it, data, space)
     :not_needed => would_fit(board, with_it, 0, 0)
   }
 
@@ -85,11 +87,12 @@ fn Plan.reason_against(self, board: Board, lesson: Lesson) -> Reason {
   if not missing.is_empty() { return :waits_for(missing) }
 
   size = @size() + lesson.size
-  if size <= board.budget() { return :not_needed }
-  if board.trip.data_left() <= board.free_space() {
-    :data_short(size - board.trip.data_left())
-  } else {
-    :space_short(size - board.free_space())
+  (data, space) = (board.trip.data_used() + size - board.trip.allowance, size - board.free_space())
+  match (data > 0, space > 0) {
+    (true, true) => :both_short(data, space)
+    (true, false) => :data_short(data)
+    (false, true) => :space_short(space)
+    (false, false) => :not_needed
   }
 }
 

@@ -12,7 +12,8 @@ test "a lesson that's left out has a reason" {
   lessons = [sample("M1"), sample("M2", size: 25), sample("M3", needs: [2])]
   waiting = Reason.waits_for([Lesson { ..lessons[1], id: 2 }])
   expect reasons(board_of(lessons, data: 30)) == [:data_short(5), waiting]
-  expect reasons(board_of(lessons, data: 30, space: 20)) == [:space_short(15), waiting]
+  expect reasons(board_of(lessons, data: 30, space: 20)) == [:both_short(5, 15), waiting]
+  expect reasons(board_of(lessons, space: 20)) == [:space_short(15), waiting]
   expect reasons(board_of(lessons, days: 1)) == [:not_needed, waiting]
 }
 
@@ -107,7 +108,7 @@ fn expect_true_reasons(board: Board, wait: Int) {
     == wanted.sorted_by(it => it.id)
 
   now = model.left_today(board)
-  data = max(0, board.trip.allowance - board.trip.downloads.sum(it => it.size))
+  data = board.trip.allowance - board.trip.downloads.sum(it => it.size)
   space = max(0, board.space)
   for left in left_out {
     with_it = plan.list + [left.lesson]
@@ -117,8 +118,10 @@ fn expect_true_reasons(board: Board, wait: Int) {
     expect is_useful == (left.reason is not :waits_for(_))
     match left.reason {
       :waits_for(needs) => expect needs.all(it => left.lesson.needs.has(it.id) and now[it.id] > 0)
-      :data_short(more) => expect more > 0 and more == size - data and data <= space
-      :space_short(more) => expect more > 0 and more == size - space and space < data
+      :data_short(more) => expect more > 0 and more == size - data and size <= space
+      :space_short(more) => expect more > 0 and more == size - space and size <= data
+      :both_short(more_data, more_space) => expect min(more_data, more_space) > 0
+        and (more_data, more_space) == (size - data, size - space)
       :not_needed => expect size <= min(data, space) and plan.minutes_short == 0
     }
   }

@@ -12,6 +12,7 @@ table Say            | text: Literal? {
   set_limits         | `Set your limits`
   more_data          | `More data or smaller lessons would help.`
   more_space         | `More free space or smaller lessons would help.`
+  more_of_both       | `Smaller lessons would help, or else more of both data and free space.`
   more_lessons       | `Add more lessons to fill the gap.`
 }
 
@@ -40,10 +41,11 @@ pub view Advice() {
 }
 
 fn remedy() -> Say {
-  for left in state.plan.left_out(state.board) {
+  left_out = state.plan.left_out(state.board)
+  for left in left_out {
     if left.reason is :data_short(_) { return :more_data }
     if left.reason is :space_short(_) { return :more_space }
   }
 
-  :more_lessons
+  if left_out.any(left => left.reason is :both_short(_, _)) { :more_of_both } else { :more_lessons }
 }

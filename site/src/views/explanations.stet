@@ -6,17 +6,18 @@ import ../state
 import ../words
 import ./subject { Facts, SubjectTag }
 
-table Say                          | text: Literal? {
-  backups                          | `If you get stuck`
-  after_trip(day: Text)            | `After your trip on {day}. What the calendar has you study before then isn't counted.`
-  stuck_in                         | `Stuck in`
-  turn_to(title: Text, time: Text) | `Turn to “{title}”. You'll have {time} of other work.`
-  nowhere                          | `You'll have nothing else to turn to. Add a small lesson in another subject, one that you could start straight away.`
-  left_out                         | `Not this time`
-  waits_for(titles: Text)          | `It has to wait for {titles}.`
-  data_short(size: Text)           | `Adding it would take {size} more data.`
-  space_short(size: Text)          | `Adding it would take {size} more space.`
-  not_needed                       | `You'll have enough without it. To get it sooner, put it higher in Wanted.`
+table Say                             | text: Literal? {
+  backups                             | `If you get stuck`
+  after_trip(day: Text)               | `After your trip on {day}. What the calendar has you study before then isn't counted.`
+  stuck_in                            | `Stuck in`
+  turn_to(title: Text, time: Text)    | `Turn to “{title}”. You'll have {time} of other work.`
+  nowhere                             | `You'll have nothing else to turn to. Add a small lesson in another subject, one that you could start straight away.`
+  left_out                            | `Not this time`
+  waits_for(titles: Text)             | `It has to wait for {titles}.`
+  data_short(size: Text)              | `Adding it would take {size} more data.`
+  space_short(size: Text)             | `Adding it would take {size} more space.`
+  both_short(data: Text, space: Text) | `Adding it would take {data} more data and {space} more space.`
+  not_needed                          | `You'll have enough without it. To get it sooner, put it higher in Wanted.`
 }
 
 Say is translated
@@ -75,6 +76,7 @@ fn explain(reason: Reason) -> Text {
     :waits_for(lessons) => :waits_for(words.titles(lessons))
     :data_short(size) => :data_short(words.size(size))
     :space_short(size) => :space_short(words.size(size))
+    :both_short(data, space) => :both_short(words.size(data), words.size(space))
     :not_needed => :not_needed
   })
 }

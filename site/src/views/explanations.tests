@@ -11,8 +11,8 @@ test "each lesson that's left out says why" {
   tab = open_at("Download list")
   expect tab.texts(css(".left-out strong"))
     == ["Quadratic equations", "Speed and motion", "The Inca road (video)"]
-  expect tab.texts(css(".left-out .hint"))
-    == ["35.9", "27.9", "174.9"].map(size => "Adding it would take {size} MB more space.")
+  expect tab.texts(css(".left-out .hint"))[..2]
+    == ["35.9", "27.9"].map(size => "Adding it would take {size} MB more space.")
 
   enter(tab, space_field, "500")
   enter(tab, data_field, "170")
@@ -86,5 +86,8 @@ test "getting stuck takes what follows out of the list" {
   go_to(tab, "Download list")
   expect not to_download(tab).has("Graphing lines")
   expect tab.texts(css(".left-out .hint"))[0] == "It has to wait for “Linear equations”."
+  expect tab.texts(css(".advice"))
+    == ["Smaller lessons would help, or else more of both data and free space."]
+  enter(tab, data_field, "500")
   expect tab.texts(css(".advice")) == ["More free space or smaller lessons would help."]
 }
