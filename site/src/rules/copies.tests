@@ -1,7 +1,7 @@
 import ./lesson { Lesson, LessonId, Stage }
 import ./samples { board_of, sample }
 
-test "a file with a circle, a missing prerequisite or an impossible size is refused" {
+test "a file with a circle, a missing prerequisite or an impossible number is refused" {
   saved = write(board_of([sample("M1"), sample("M2", needs: [1])]))
   expect read_board(saved) is not none
   for (right, wrong) in [
@@ -9,6 +9,8 @@ test "a file with a circle, a missing prerequisite or an impossible size is refu
     (`"needs":[1]`, `"needs":[2]`),
     (`"needs":[1]`, `"needs":[9]`),
     (`"size":10`, `"size":-10`),
+    (`"space":1000.00`, `"space":92233720368547758.07`),
+    (`"next_id":3`, `"next_id":9223372036854775807`),
   ] {
     expect read_board(saved.replace(right, wrong)) is none
   }
