@@ -1,5 +1,7 @@
+import ./cleanup
 import ./lesson { Lesson, LessonId, Stage }
-import ./samples { board_of, sample }
+import ./plan { Plan }
+import ./samples { board_of, january, sample }
 
 test "a file with a circle, a missing prerequisite or an impossible number is refused" {
   saved = write(board_of([sample("M1"), sample("M2", needs: [1])]))
@@ -13,6 +15,26 @@ test "a file with a circle, a missing prerequisite or an impossible number is re
     (`"next_id":3`, `"next_id":9223372036854775807`),
   ] {
     expect read_board(saved.replace(right, wrong)) is none
+  }
+}
+
+test "whichever number in a copy is made extreme, it's refused or the board can still be used" {
+  var board = board_of([sample("M1"), sample("M2"), sample("E1", status: :learned)])
+  board.move(1, :on_phone)
+  saved = write(board)
+  extreme = each("0", "1", "92233720368547758", "9223372036854775807")
+  sign = each("", "-")
+  digits = ascii_set("0123456789.")
+  for at in 1..saved.size {
+    if saved[at - 1] != ':' or not digits.has(saved[at]) { continue }
+    rest = saved[saved.bytes.skip(at, digits)..]
+    var opened = read_board("{saved[..at]}{sign}{extreme}{rest}") else continue
+    _ = Plan(opened, january(9)).left_out(opened)
+    cleanup.delete_all(edit opened)
+    opened.add(sample("S1"))
+    for lesson in copy opened.course.lessons { opened.move(lesson.id, :studying) }
+
+    expect opened.course.lessons.count(it => it.status == :studying) == 4
   }
 }
 
