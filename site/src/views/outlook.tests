@@ -22,6 +22,15 @@ test "the outlook says how much is missing, and the calendar shows where" {
   expect day(tab, 9) == "nothing to study"
 }
 
+test "each day's lessons can be read without a mouse" {
+  tab = open_tab("/")
+  expect not tab.has_text(css(".outlook"), "Linear equations, 35 min")
+  tab.press_in(css(".outlook summary"), "enter")
+  days = tab.texts(css(".outlook details li"))
+  expect days[0] == "Monday, Mar 1: Linear equations, 35 min; Past simple, 25 min"
+  expect days.size == 9 and days[8] == "Tuesday, Mar 9: nothing to study"
+}
+
 test "a day's bars are as tall as their share of it, and striped until they're downloaded" {
   tab = open_tab("/")
   whole = tab.bounding_box(css(".calendar li:nth-child(4) .sittings")).height
