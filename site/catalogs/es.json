@@ -168,6 +168,7 @@
   "site/src/views/outlook.Say.nothing_stored: Your phone has no work that you can do.": "Tu celular no tiene trabajo que puedas hacer.",
   "site/src/views/outlook.Say.added: The list adds {time}.": "La lista suma {time}.",
   "site/src/views/outlook.Say.calendar: Your study, day by day": "Tu estudio, día por día",
+  "site/src/views/outlook.Say.agenda: Each day's lessons": "Las lecciones de cada día",
   "site/src/views/outlook.Say.town: Town": "Feria",
   "site/src/views/outlook.Say.nothing: nothing to study": "nada que estudiar",
   "site/src/views/outlook.Say.to_download: Still to download": "Por descargar",

@@ -14,7 +14,7 @@ h2 :global(svg) { flex: none; width: 1.15em; height: 1.15em; margin-top: 0.05em 
   list-style: none;
 }
 
-li { position: relative; display: grid; grid-template: 1.35rem 5.5rem auto / minmax(0, 1fr); margin: 0 }
+.calendar li { position: relative; display: grid; grid-template: 1.35rem 5.5rem auto / minmax(0, 1fr); margin: 0 }
 
 .sittings {
   grid-row: 2;
@@ -57,3 +57,7 @@ li { position: relative; display: grid; grid-template: 1.35rem 5.5rem auto / min
 
 .key { column-gap: 1rem }
 i { display: inline-block; width: 0.7rem; height: 0.7rem; margin-inline-end: 0.3rem; border-radius: 3px; vertical-align: -1px }
+
+.agenda { margin-block: -0.5rem; border: 0; font-size: 0.875rem }
+.agenda ol { display: grid; gap: 0.35rem; margin: 0 0 0.5rem; padding: 0; list-style: none }
+.agenda li { margin: 0 }

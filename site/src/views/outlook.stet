@@ -22,6 +22,7 @@ table Say                      | text: Literal? {
   nothing_stored               | `Your phone has no work that you can do.`
   added(time: Text)            | `The list adds {time}.`
   calendar                     | `Your study, day by day`
+  agenda                       | `Each day's lessons`
   today                        | `Today`
   town                         | `Town`
   nothing                      | `nothing to study`
@@ -54,6 +55,7 @@ pub view Outlook() {
       <DayColumn day={Day { date: @trip_after, sittings: [] }} is_in_town={true} is_beyond={true}/>
     </ol>
     <Key days={@days}/>
+    <Agenda days={@days}/>
     <Advice/>
   </section>
 }
@@ -106,6 +108,16 @@ fn short_name(date: time.Date) -> Text {
 fn described(day: Day) -> Text {
   if day.sittings.is_empty() { return say(:nothing) }
   day.sittings.map(it => "{it.lesson.title}, {words.duration(it.minutes)}").join("; ")
+}
+
+// A phone has no pointer to rest on a day.
+view Agenda(days: [Day]) {
+  <details class="agenda">
+    <summary>{say(:agenda)}</summary>
+    <ol>
+      for day in days { <li><b>"{words.day(day.date)}: "</b>{described(day)}</li> }
+    </ol>
+  </details>
 }
 
 view Key(days: [Day]) {
