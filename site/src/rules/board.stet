@@ -59,6 +59,8 @@ spec fn is_hers_once_written_in(board: Board, after: Board) -> Bool {
 pub fn Board.add(edit self, lesson: Lesson) {
   claim @trip == old @trip and @space == old @space
   claim is_hers_once_written_in(old self, self)
+  claim @course.lessons.size == old @course.lessons.size + 1
+    and @course.lessons[..old @course.lessons.size] == old @course.lessons
 
   @course.add(lesson)
   @is_example = false
@@ -91,9 +93,9 @@ pub fn Board.revise(edit self, lesson: Lesson) {
     (@trip.data_used() > old @trip.data_used()) == old @trip.has_downloaded(lesson.id)
   }
 
-  (before, course) = (@lesson(lesson.id), copy @course)
+  before = @lesson(lesson.id)
   @course.revise(lesson)
-  if @course != course { @is_example = false }
+  if @course.find(lesson.id) != before { @is_example = false }
   if before.has_file() and lesson.size > before.size { @space -= lesson.size - before.size }
   for edit download in @trip.downloads {
     if download.lesson == lesson.id { download.size = lesson.size }
@@ -103,6 +105,7 @@ pub fn Board.revise(edit self, lesson: Lesson) {
 // The page can't tell whether the file went too, so this frees nothing.
 pub fn Board.remove(edit self, id: LessonId) {
   claim @trip == old @trip and @space == old @space
+  claim @course.find(id) is none
 
   @course.remove(id)
 }

@@ -190,6 +190,15 @@ pub fn Course.remove(edit self, id: LessonId) {
 // Puts a lesson just ahead of another, or at the end if there's no such lesson.
 pub fn Course.place(edit self, id: LessonId, before: LessonId?) {
   claim is_permutation(@lessons, old @lessons)
+  claim if succeeds {
+    any at, moved in @lessons {
+      moved.id == id and (at + 1 == @lessons.size or @lessons[at + 1].id == before)
+    }
+  }
+
+  claim every at, lesson in @lessons {
+    if succeeds and lesson.id == before and before != id { at > 0 and @lessons[at - 1].id == id }
+  }
 
   moved = @lessons.remove(@position(id))
   at = @lessons.find_where(lesson => lesson.id == before) else @lessons.size

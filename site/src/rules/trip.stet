@@ -73,7 +73,9 @@ pub fn Trip.catch_up(edit self, today: time.Date) {
   claim if old @day >= today { @day == old @day }
   claim if not old @has_left_town(today) { @downloads == old @downloads }
   claim @allowance == old @allowance and @days_apart == old @days_apart
-  claim if old @has_left_town(today) { @downloads.is_empty() and @data_left() == @allowance }
+  claim if old @day < today or old @has_left_town(today) {
+    @downloads.is_empty() and @data_left() == @allowance
+  }
 
   // The next one is the first that hasn't passed, in her usual rhythm.
   claim if old @day < today {
@@ -82,7 +84,7 @@ pub fn Trip.catch_up(edit self, today: time.Date) {
   }
 
   // So the allowance isn't renewed a second time on the same day.
-  claim not @has_left_town(today)
+  claim @day >= today and not @has_left_town(today)
 
   if @has_left_town(today) { @downloads.clear() }
   if @in_town_on is some(day) and day < today { @in_town_on = none }
