@@ -130,6 +130,7 @@ pub spec fn is_status_change(
   is_extra: Bool,
   after: Board,
 ) -> Bool {
+  is_gone = status == :deleted or (status == :wanted and board.trip.has_downloaded(lesson.id))
   board.course.lessons.has(lesson)
     and has_new_status(board.course, lesson.id, status, after.course)
     and has_same_settings(board, after)
@@ -137,12 +138,11 @@ pub spec fn is_status_change(
       after.trip.downloads
           == board.trip.downloads + [Download { lesson: lesson.id, size: lesson.size, is_extra }]
         and after.space == board.space - lesson.size
-    } else if lesson.has_file()
-        and (status == :deleted or (status == :wanted and board.trip.has_downloaded(lesson.id))) {
-          after.trip == board.trip and after.space == board.space + lesson.size
-        } else {
-          after.trip == board.trip and after.space == board.space
-        }
+    } else if lesson.has_file() and is_gone {
+      after.trip == board.trip and after.space == board.space + lesson.size
+    } else {
+      after.trip == board.trip and after.space == board.space
+    }
 }
 
 pub fn Board.set_status(edit self, id: LessonId, status: Status, is_extra: Bool = false) {
