@@ -1,5 +1,9 @@
 // Helpers that the page's tests share.
 import test_tabs { BrowserTab, css, in_row, open_tab, role }
+import time
+import ./rules/copies
+import ./rules/samples { two_chains }
+import ./rules/trip { days_after }
 
 pub fn column(tab: BrowserTab, stage: Str) -> List<Text> {
   tab.texts(css("[data-stage={stage}] .lesson h3"))
@@ -39,6 +43,22 @@ pub fn open_at(name: Str) -> BrowserTab {
   tab = open_tab("/")
   go_to(tab, name)
   tab
+}
+
+// The tests' clock starts on Monday, March 1.
+pub fn open_two_chains(days_to_trip: Int = 0) -> BrowserTab {
+  today = time.Date.of(2027, 3, 1) else panic("no such day")
+  tab = open_tab("/")
+  tab.store(:unsent, "board", copies.write(two_chains(days_after(today, days_to_trip))))
+  go_to(tab, "Download list")
+  tab
+}
+
+// Does what's in a lesson's menu on the board, and comes back to the list.
+pub fn choose_on_board(tab: BrowserTab, title: Str, item: Str) {
+  go_to(tab, "Board")
+  choose(tab, title, item)
+  go_to(tab, "Download list")
 }
 
 pub fn enter(tab: BrowserTab, field: Str, text: Str) {

@@ -50,3 +50,18 @@ pub fn english_and_math(greetings_minutes: StudyMinutes = 60) -> List<Lesson> {
     Lesson { ..english, title: "Numbers", size: 5, needs: [1] },
   ]
 }
+
+// There's room for Fractions, Decimals and Greetings, and for nothing more.
+pub fn two_chains(trip_day: time.Date) -> Board {
+  (math, english) =
+    (Lesson { ..sample(""), subject: "Math" }, Lesson { ..sample(""), subject: "English" })
+  lessons = [
+    Lesson { ..math, title: "Fractions", size: 30 },
+    Lesson { ..math, title: "Decimals", needs: [1] },
+    Lesson { ..math, title: "Percentages", needs: [2] },
+    Lesson { ..english, title: "Greetings" },
+    Lesson { ..english, title: "Numbers", size: 25, needs: [4] },
+  ]
+
+  Board(course_of(lessons), Trip(trip_day, 200), 50, 60)
+}
