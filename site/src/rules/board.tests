@@ -1,4 +1,7 @@
+import ./copies { read_board, write }
+import ./lesson { FileSize }
 import ./samples { board_of, january, sample }
+import ./trip { days_after }
 
 fn Board.amounts(self) -> (Megabytes, Megabytes) { (@trip.data_left(), @free_space()) }
 
@@ -91,4 +94,61 @@ test "a stuck lesson stays stuck when it's moved within its column" {
   var board = board_of([sample("M1", status: :stuck)])
   board.move(1, :studying)
   expect board.course.lessons[0].status == :stuck
+}
+
+// The rest of this file follows the free space through all that she can do to a board.
+
+type Pick = Int where 0 <= it <= 2
+type Tens = Int where 1 <= it <= 6
+
+type Deed =
+  | type_space(Tens)
+  | move(Pick, Stage)
+  | tick(Pick)
+  | untick(Pick)
+  | resize(Pick, Tens)
+  | mark_deleted(Pick)
+  | replace(Pick, Status)
+  | count_data_again
+  | wait_for_next_trip
+  | reload
+
+fn megabytes(tens: Tens) -> FileSize { Megabytes.units(1000 * tens) }
+
+fn three_lessons() -> Board {
+  board_of([sample("M1", size: 30), sample("M2"), sample("E1", status: :on_phone)], space: 50)
+}
+
+fn carry_out(edit board: Board, deed: Deed) {
+  lessons = copy board.course.lessons
+  match deed {
+    :type_space(tens) => board.set_free_space(megabytes(tens))
+    :move(at, stage) => board.move(lessons[at].id, stage)
+    :tick(at) => board.move(lessons[at].id, :on_phone)
+    :untick(at) => board.cancel_download(lessons[at].id)
+    :resize(at, tens) => board.revise(Lesson { ..lessons[at], size: megabytes(tens) })
+    :mark_deleted(at) => if lessons[at].has_file() { board.set_status(lessons[at].id, :deleted) }
+    :replace(at, status) => {
+      board.remove(lessons[at].id)
+      board.add(sample("S1", status: status))
+    }
+    :count_data_again => board.trip.downloads.clear()
+    :wait_for_next_trip => board.trip.catch_up(days_after(board.trip.day, 1))
+    :reload => board = read_board(write(board)) else panic("a copy should read back")
+  }
+}
+
+test "her free space only rises above what she typed by the files that she has deleted since" (
+  deeds: List<Deed>,
+) {
+  var board = three_lessons(), most: Megabytes = 50
+  for deed in deeds {
+    if deed is :type_space(tens) { most = megabytes(tens) }
+    if deed is :mark_deleted(at) and board.course.lessons[at].has_file() {
+      most += board.course.lessons[at].size
+    }
+
+    carry_out(edit board, deed)
+    expect board.free_space() <= most
+  }
 }
