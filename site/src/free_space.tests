@@ -1,6 +1,6 @@
 // The free space that the page shows, as she ticks lessons off, types over it and changes her mind.
 import test_tabs { BrowserTab, css, role }
-import ./pages { choose_on_board, enter, go_to, open_two_chains, space_field, to_download }
+import ./pages { choose, choose_on_board, enter, go_to, open_two_chains, space_field, to_download }
 
 with test_tabs
 
@@ -9,6 +9,13 @@ fn free_space(tab: BrowserTab) -> Text { tab.value(space_field) }
 fn data_used(tab: BrowserTab) -> List<Text> { tab.texts(css("#data .key .used")) }
 
 fn press_box(tab: BrowserTab, title: Str) { tab.click(role(:checkbox, title)) }
+
+fn set_size(tab: BrowserTab, title: Str, size: Str) {
+  go_to(tab, "Board")
+  choose(tab, title, "Edit")
+  enter(tab, "Size in MB", size)
+  go_to(tab, "Download list")
+}
 
 fn is_told_to_look(tab: BrowserTab) -> Bool {
   tab.screen().contains("look up your free space again")
@@ -43,4 +50,34 @@ test "a reload keeps track of which ticks came after she typed her free space" {
   expect free_space(tab) == "50.00" and not is_told_to_look(tab)
   press_box(tab, "Fractions")
   expect free_space(tab) == "50.00" and is_told_to_look(tab)
+}
+
+test "a mistyped size costs no room once it's put right" {
+  tab = open_two_chains()
+  press_box(tab, "Greetings")
+  expect free_space(tab) == "40.00"
+  set_size(tab, "Greetings", "100")
+  expect free_space(tab) == "0.00" and tab.count(css("#space .warning")) == 1
+  set_size(tab, "Greetings", "10")
+  expect free_space(tab) == "40.00" and tab.count(css("#space .warning")) == 0
+  expect to_download(tab) == ["Fractions", "Decimals"]
+  set_size(tab, "Greetings", "4")
+  expect free_space(tab) == "46.00"
+  press_box(tab, "Greetings")
+  expect free_space(tab) == "50.00" and not is_told_to_look(tab)
+}
+
+test "a smaller size gives back only what was taken since she typed, and a deletion gives it all" {
+  tab = open_two_chains()
+  press_box(tab, "Fractions")
+  enter(tab, space_field, "18")
+  set_size(tab, "Fractions", "40")
+  expect free_space(tab) == "8.00"
+  set_size(tab, "Fractions", "5")
+  expect free_space(tab) == "18.00"
+  choose_on_board(tab, "Fractions", "Move to Learned")
+  go_to(tab, "Make room")
+  tab.click("I deleted it: Fractions")
+  go_to(tab, "Download list")
+  expect free_space(tab) == "23.00"
 }
