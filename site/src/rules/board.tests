@@ -152,3 +152,45 @@ test "her free space only rises above what she typed by the files that she has d
     expect board.free_space() <= most
   }
 }
+
+// A slow model of the free space, written from README.md. It has a line for each amount that has
+// been taken or given back since she typed her figure.
+data Ledger { typed: Megabytes, lines: List<Line> = [] }
+
+// A line is closed once its lesson is no longer stored.
+data Line { lesson: LessonId, taken: Megabytes, is_open: Bool = true }
+
+fn Ledger.space(self) -> Megabytes { @typed - @lines.sum(it => it.taken) }
+
+fn Ledger.note(edit self, deed: Deed, board: Board, lesson: Lesson, after: Lesson) {
+  is_deleted = deed is :mark_deleted(_)
+  was_fetched = board.trip.downloads.any(it => it.lesson == lesson.id)
+  owed = @lines.filter(it => it.lesson == lesson.id and it.is_open).sum(it => it.taken)
+  taken: Megabytes = match (lesson.has_file(), after.has_file()) {
+    (false, false) => 0
+    (false, true) => after.size
+    (true, true) => max(after.size - lesson.size, -owed)
+    (true, false) => if is_deleted { -lesson.size } else if was_fetched { -owed } else { 0 }
+  }
+
+  @lines.push(Line { lesson: lesson.id, taken })
+  for edit line in @lines {
+    if line.lesson == lesson.id and not after.has_file() { line.is_open = false }
+  }
+}
+
+test "her free space is what a ledger of each amount taken and given back would say" (
+  deeds: List<Deed>,
+) {
+  var board = three_lessons(), ledger = Ledger { typed: 50 }
+  for deed in deeds {
+    before = copy board
+    carry_out(edit board, deed)
+    if deed is :type_space(tens) { ledger = Ledger { typed: megabytes(tens) } }
+    for lesson in before.course.lessons {
+      if board.course.find(lesson.id) is some(after) { ledger.note(deed, before, lesson, after) }
+    }
+
+    expect board.space == ledger.space()
+  }
+}
