@@ -4,7 +4,7 @@ import ./pages { choose, choose_on_board, enter, go_to, open_two_chains, space_f
 
 with test_tabs
 
-fn free_space(tab: BrowserTab) -> Text { tab.value(space_field) }
+fn free_space(tab: BrowserTab) -> F64? { tab.value(space_field).to_float() }
 
 fn data_used(tab: BrowserTab) -> List<Text> { tab.texts(css("#data .key .used")) }
 
@@ -25,7 +25,7 @@ test "taking back a download gives back no space that she has typed over since" 
   (tab, is_untick) = (open_two_chains(), each(true, false))
   expect to_download(tab) == ["Fractions", "Decimals", "Greetings"]
   press_box(tab, "Fractions")
-  expect free_space(tab) == "20.00"
+  expect free_space(tab) == 20.0
   enter(tab, space_field, "50")
   if is_untick {
     press_box(tab, "Fractions")
@@ -33,7 +33,7 @@ test "taking back a download gives back no space that she has typed over since" 
     choose_on_board(tab, "Fractions", "Move to Wanted")
   }
 
-  expect free_space(tab) == "50.00" and is_told_to_look(tab)
+  expect free_space(tab) == 50.0 and is_told_to_look(tab)
   expect data_used(tab) == if is_untick { [] } else { ["30 MB used"] }
   expect to_download(tab) == ["Fractions", "Decimals", "Greetings"]
 }
@@ -43,28 +43,28 @@ test "a reload keeps track of which ticks came after she typed her free space" {
   press_box(tab, "Fractions")
   enter(tab, space_field, "50")
   press_box(tab, "Greetings")
-  expect free_space(tab) == "40.00"
+  expect free_space(tab) == 40.0
   tab.reload()
   go_to(tab, "Download list")
   press_box(tab, "Greetings")
-  expect free_space(tab) == "50.00" and not is_told_to_look(tab)
+  expect free_space(tab) == 50.0 and not is_told_to_look(tab)
   press_box(tab, "Fractions")
-  expect free_space(tab) == "50.00" and is_told_to_look(tab)
+  expect free_space(tab) == 50.0 and is_told_to_look(tab)
 }
 
 test "a mistyped size costs no room once it's put right" {
   tab = open_two_chains()
   press_box(tab, "Greetings")
-  expect free_space(tab) == "40.00"
+  expect free_space(tab) == 40.0
   set_size(tab, "Greetings", "100")
-  expect free_space(tab) == "0.00" and tab.count(css("#space .warning")) == 1
+  expect free_space(tab) == 0.0 and tab.count(css("#space .warning")) == 1
   set_size(tab, "Greetings", "10")
-  expect free_space(tab) == "40.00" and tab.count(css("#space .warning")) == 0
+  expect free_space(tab) == 40.0 and tab.count(css("#space .warning")) == 0
   expect to_download(tab) == ["Fractions", "Decimals"]
   set_size(tab, "Greetings", "4")
-  expect free_space(tab) == "46.00"
+  expect free_space(tab) == 46.0
   press_box(tab, "Greetings")
-  expect free_space(tab) == "50.00" and not is_told_to_look(tab)
+  expect free_space(tab) == 50.0 and not is_told_to_look(tab)
 }
 
 test "a smaller size gives back only what was taken since she typed, and a deletion gives it all" {
@@ -72,12 +72,21 @@ test "a smaller size gives back only what was taken since she typed, and a delet
   press_box(tab, "Fractions")
   enter(tab, space_field, "18")
   set_size(tab, "Fractions", "40")
-  expect free_space(tab) == "8.00"
+  expect free_space(tab) == 8.0
   set_size(tab, "Fractions", "5")
-  expect free_space(tab) == "18.00"
+  expect free_space(tab) == 18.0
   choose_on_board(tab, "Fractions", "Move to Learned")
   go_to(tab, "Make room")
   tab.click("I deleted it: Fractions")
   go_to(tab, "Download list")
-  expect free_space(tab) == "23.00"
+  expect free_space(tab) == 23.0
+}
+
+test "moving this trip's download back frees all of it, and Undo makes that possible again" {
+  tab = open_two_chains()
+  press_box(tab, "Fractions")
+  enter(tab, space_field, "50")
+  tab.click("Undo the last change")
+  choose_on_board(tab, "Fractions", "Move to Wanted")
+  expect free_space(tab) == 50.0 and tab.is_visible("“Fractions” moved to Wanted.")
 }

@@ -8,6 +8,7 @@ table Say                             | text: Literal? {
   moved(title: Text, stage: Text)     | `“{title}” moved to {stage}.`
   downloaded(title: Text, size: Text) | `“{title}” is on your phone, and used {size} of this trip's data.`
   unstored(title: Text)               | `“{title}” is wanted again. If you delete its file, look up your free space again.`
+  uncounted(title: Text)              | `“{title}” is wanted again. It didn't free its whole size, so look up your free space again.`
   learned(title: Text)                | `You've learned “{title}”!`
 }
 
@@ -28,6 +29,14 @@ pub fn drop(id: LessonId, stage: Stage, before: LessonId?) {
   }, news: news_of(lesson, stage))
 }
 
+pub fn untick(lesson: Lesson) {
+  (id, news) = (lesson.id, if frees_less(lesson) { say(:uncounted(lesson.title)) } else { none })
+  state.change(board => board.cancel_download(id), news: news)
+}
+
+// Whether taking back a lesson's download would give back less than its size.
+fn frees_less(lesson: Lesson) -> Bool { state.board.taken_for(lesson.id) < lesson.size }
+
 fn news_of(lesson: Lesson, stage: Stage) -> Text? {
   if lesson.status.stage == stage { return none }
   match stage {
@@ -36,6 +45,7 @@ fn news_of(lesson: Lesson, stage: Stage) -> Text? {
       say(:downloaded(lesson.title, words.size(lesson.size)))
     :wanted if lesson.has_file() and not state.board.trip.has_downloaded(lesson.id) =>
       say(:unstored(lesson.title))
+    :wanted if lesson.has_file() and frees_less(lesson) => say(:uncounted(lesson.title))
     else => say(:moved(lesson.title, words.stage_name(stage)))
   }
 }

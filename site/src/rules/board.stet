@@ -15,12 +15,23 @@ pub type Board {
   // This goes below zero if she stores more than she said there was room for, so that taking the
   // lesson off again doesn't make up space.
   pub readonly space: Megabytes,
+  // What has been taken from the space for each stored lesson since she last typed it, and hasn't
+  // been given back. Her own figure already allows for anything before that.
+  pub readonly taken: Map<LessonId, Megabytes> = Map(),
   pub daily_minutes: DailyMinutes,
   // Whether the list goes on past the work that she needs, as suits data that expires.
   pub uses_spare_data: Bool = false,
   // The example becomes her own board as soon as she adds a lesson to it, or edits one.
   pub is_example: Bool = false,
 }
+  // allow(slow-guard): A board has a few hundred lessons at most, since they're typed by hand.
+  claim every id, amount in @taken {
+    @course.lessons.any(it => it.id == id and it.has_file() and 0 <= amount <= it.size)
+  }
+  // No room is made up. Only typing a figure or marking a file as deleted can raise the ceiling.
+  claim every method except [set_free_space, set_status] {
+    ceiling(@space, @taken) <= old ceiling(@space, @taken)
+  }
 
 pub Board is Json
 
@@ -33,12 +44,32 @@ pub fn Board.new(
   Board { course, trip, space: free_space, daily_minutes }
 }
 
-pub fn Board.free_space(self) -> Megabytes { max(0, @space) }
+// The free space that she'd have if all that has been taken were given back.
+spec fn ceiling(space: Megabytes, taken: Map<LessonId, Megabytes>) -> Megabytes {
+  max(0, space + taken.values().sum())
+}
+
+pub fn Board.free_space(self) -> Megabytes {
+  claim result <= ceiling(@space, @taken)
+
+  max(0, @space)
+}
 
 pub fn Board.set_free_space(edit self, amount: Amount) {
-  claim identical(self, Board { ..old self, space: amount })
+  claim identical(self, Board { ..old self, space: amount, taken: Map() })
+  claim ceiling(@space, @taken) == amount
 
   @space = amount
+  @taken = Map()
+}
+
+pub fn Board.taken_for(self, id: LessonId) -> Megabytes { @taken.get(id) else 0 }
+
+// This much is now taken for the lesson, and as much as before for each of the others.
+spec fn has_taken(board: Board, id: LessonId, amount: Megabytes, after: Board) -> Bool {
+  every it: LessonId {
+    after.taken_for(it) == if it == id { amount } else { board.taken_for(it) }
+  }
 }
 
 // The most that can still be downloaded on this trip.
@@ -57,7 +88,7 @@ spec fn is_hers_once_written_in(board: Board, after: Board) -> Bool {
 
 // Listing a lesson moves no file, even if it's one that she already has.
 pub fn Board.add(edit self, lesson: Lesson) {
-  claim @trip == old @trip and @space == old @space
+  claim @trip == old @trip and @space == old @space and @taken == old @taken
   claim is_hers_once_written_in(old self, self)
   claim @course.lessons.size == old @course.lessons.size + 1
     and @course.lessons[..old @course.lessons.size] == old @course.lessons
@@ -70,16 +101,17 @@ spec fn resized(download: Download, lesson: Lesson) -> Download {
   if download.lesson == lesson.id { Download { ..download, size: lesson.size } } else { download }
 }
 
-// If a stored lesson turns out to be larger, there's less room. The reverse doesn't hold, since she
-// may have read the free space off her phone since she stored it.
+// If a stored lesson turns out to be larger, there's less room. If it's smaller, the difference
+// comes back, as far as what was taken for it goes.
 pub fn Board.revise(edit self, lesson: Lesson) {
-  claim @space <= old @space
   claim if fails { identical(self, old self) }
   claim has_same_settings(Board { ..old self, is_example: @is_example }, self)
   claim is_hers_once_written_in(old self, self)
   claim if succeeds { @course.find(lesson.id)?.size == lesson.size }
   claim if succeeds and old @course.find(lesson.id) is some(before) {
-    @space == old @space - if before.has_file() { max(0, lesson.size - before.size) } else { 0 }
+    taken = old @taken_for(lesson.id)
+    more = if before.has_file() { max(lesson.size - before.size, -taken) } else { 0 }
+    @space == old @space - more and has_taken(old self, lesson.id, taken + more, self)
   }
 
   // Each time that she fetched it on this trip now counts at the new size, and the rest as before.
@@ -93,10 +125,15 @@ pub fn Board.revise(edit self, lesson: Lesson) {
     (@trip.data_used() > old @trip.data_used()) == old @trip.has_downloaded(lesson.id)
   }
 
-  before = @lesson(lesson.id)
+  (before, taken) = (@lesson(lesson.id), @taken_for(lesson.id))
   @course.revise(lesson)
   if @course.find(lesson.id) != before { @is_example = false }
-  if before.has_file() and lesson.size > before.size { @space -= lesson.size - before.size }
+  more = max(lesson.size - before.size, -taken)
+  if before.has_file() and more != 0 {
+    @space -= more
+    @taken[lesson.id] = taken + more
+  }
+
   for edit download in @trip.downloads {
     if download.lesson == lesson.id { download.size = lesson.size }
   }
@@ -105,9 +142,10 @@ pub fn Board.revise(edit self, lesson: Lesson) {
 // The page can't tell whether the file went too, so this frees nothing.
 pub fn Board.remove(edit self, id: LessonId) {
   claim @trip == old @trip and @space == old @space
-  claim @course.find(id) is none
+  claim @course.find(id) is none and has_taken(old self, id, 0, self)
 
   @course.remove(id)
+  @taken.swap_remove(id)
 }
 
 // Only the lessons, the trip's downloads and the space may differ.
@@ -122,7 +160,8 @@ pub spec fn has_same_settings(board: Board, after: Board) -> Bool {
 }
 
 // The lesson has this status, and no other is touched. A file that arrives takes both data and
-// space. One that's deleted, or that was only fetched on this trip, gives back just the space.
+// space. One that's deleted gives back its size, and one that was only fetched on this trip gives
+// back what was taken for it. Neither gives back data.
 pub spec fn is_status_change(
   board: Board,
   lesson: Lesson,
@@ -139,21 +178,34 @@ pub spec fn is_status_change(
           == board.trip.downloads + [Download { lesson: lesson.id, size: lesson.size, is_extra }]
         and after.space == board.space - lesson.size
     } else if lesson.has_file() and is_gone {
-      after.trip == board.trip and after.space == board.space + lesson.size
+      freed = if status == :deleted { lesson.size } else { board.taken_for(lesson.id) }
+      after.trip == board.trip and after.space == board.space + freed
     } else {
       after.trip == board.trip and after.space == board.space
     }
 }
 
+// All of a file that arrives is taken, and nothing is taken for a lesson that isn't stored.
+spec fn keeps_count(board: Board, lesson: Lesson, status: Status, after: Board) -> Bool {
+  if_stored = if lesson.has_file() { board.taken_for(lesson.id) } else { lesson.size }
+  has_taken(board, lesson.id, if status.has_file { if_stored } else { 0 }, after)
+}
+
 pub fn Board.set_status(edit self, id: LessonId, status: Status, is_extra: Bool = false) {
   claim match old @course.find(id) {
-    some(lesson) => succeeds and is_status_change(old self, lesson, status, is_extra, self)
+    some(lesson) => succeeds
+      and is_status_change(old self, lesson, status, is_extra, self)
+      and keeps_count(old self, lesson, status, self)
     none => fails and identical(self, old self)
   }
 
   // No room is made up. It comes from a file that she says she has deleted, or from taking back
   // what this trip's download took.
   claim @space <= old @space or status == :deleted or old @trip.has_downloaded(id)
+  claim if old @course.find(id) is some(lesson) {
+    deleted = if lesson.has_file() and status == :deleted { lesson.size } else { 0 }
+    ceiling(@space, @taken) <= old ceiling(@space, @taken) + deleted
+  }
 
   // The data that's counted as used grows by the size of a file that arrives.
   claim if old @course.find(id) is some(lesson) and status.has_file and not lesson.has_file() {
@@ -164,9 +216,15 @@ pub fn Board.set_status(edit self, id: LessonId, status: Status, is_extra: Bool 
   if status.has_file and not lesson.has_file() {
     @trip.downloads.push(Download { lesson: id, size: lesson.size, is_extra })
     @space -= lesson.size
+    @taken[id] = lesson.size
   } else if lesson.has_file() and not status.has_file {
-    // An older file may still be there, or may have been listed by mistake.
-    if status == :deleted or @trip.has_downloaded(id) { @space += lesson.size }
+    taken = @taken.swap_remove(id) else 0
+    if status == :deleted {
+      @space += lesson.size
+    } else if @trip.has_downloaded(id) {
+      // An older file may still be there, or may have been listed by mistake.
+      @space += taken
+    }
   }
 
   @course.set_status(id, status)
@@ -210,12 +268,14 @@ pub fn Board.move(edit self, id: LessonId, stage: Stage, is_extra: Bool = false)
   @set_status(id, status_after_move(stage, lesson.has_file()), is_extra: is_extra)
 }
 
-// The lesson is wanted again, its space is free, and its latest download no longer counts.
+// The lesson is wanted again, what was taken for it is free, and its latest download no longer
+// counts.
 pub spec fn is_untick(board: Board, lesson: Lesson, after: Board) -> Bool {
   downloads = board.trip.downloads
   has_new_status(board.course, lesson.id, :wanted, after.course)
     and has_same_settings(board, after)
-    and after.space == board.space + lesson.size
+    and after.space == board.space + board.taken_for(lesson.id)
+    and has_taken(board, lesson.id, 0, after)
     and downloads.find_last_where(download => download.lesson == lesson.id) is some(at)
     and after.trip.downloads == downloads.without(at)
 }
@@ -249,6 +309,10 @@ pub fn Board.before_last_tick(self) -> (Board, Lesson)? {
   if download.is_extra or lesson.status != :on_phone or lesson.size != download.size { return none }
   var before = self
   before.cancel_download(lesson.id) catch _ { panic("the lesson is on the board") }
+
+  // The list is worked out as if she had typed her free space before the tick, even if it was
+  // after.
+  before.space = @space + lesson.size
   (before, Lesson { ..lesson, status: :wanted })
 }
 

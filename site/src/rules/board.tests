@@ -73,13 +73,13 @@ test "removing a lesson returns neither data nor space" {
   expect board.amounts() == (37.5, 67.5)
 }
 
-test "a corrected size corrects the data, and never adds space" {
+test "a corrected size corrects the data and the space" {
   var board = one_lesson()
   board.move(1, :on_phone)
   board.revise(Lesson { ..sample("M1", size: 20), id: 1 })
   expect board.amounts() == (30, 60)
   board.revise(Lesson { ..sample("M1", size: 5), id: 1 })
-  expect board.amounts() == (45, 60)
+  expect board.amounts() == (45, 75)
 }
 
 test "storing too much and taking it off again doesn't make up space" {

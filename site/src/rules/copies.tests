@@ -18,6 +18,13 @@ test "a file with a circle, a missing prerequisite or an impossible number is re
   }
 }
 
+test "a copy is refused if it would give back more than a stored lesson could have taken" {
+  var board = board_of([sample("M1"), sample("M2")])
+  board.move(1, :on_phone)
+  with_taken = each(`[[1,10.01]]`, `[[1,-1]]`, `[[2,10]]`, `[[9,10]]`)
+  expect read_board(write(board).replace(`[[1,10.00]]`, with_taken)) is none
+}
+
 test "whichever number in a copy is made extreme, it's refused or the board can still be used" {
   var board = board_of([sample("M1"), sample("M2"), sample("E1", status: :learned)])
   board.move(1, :on_phone)
@@ -26,7 +33,7 @@ test "whichever number in a copy is made extreme, it's refused or the board can 
   sign = each("", "-")
   digits = ascii_set("0123456789.")
   for at in 1..saved.size {
-    if saved[at - 1] != ':' or not digits.has(saved[at]) { continue }
+    if saved[at - 1] is not ':' | '[' | ',' or not digits.has(saved[at]) { continue }
     rest = saved[saved.bytes.skip(at, digits)..]
     var opened = read_board("{saved[..at]}{sign}{extreme}{rest}") else continue
     _ = Plan(opened, january(9)).left_out(opened)
@@ -38,7 +45,7 @@ test "whichever number in a copy is made extreme, it's refused or the board can 
   }
 }
 
-test "a copy that the first release saved still opens" {
+test "a copy that the first release saved opens as if she had just typed its free space" {
   board = read_board(
     `{"course":{"lessons":[{"id":1,"title":"M1","subject":"M","size":12.5,"minutes":60,"needs":[],`
       + `"link":"","is_reference":false,"status":"on_phone","quarters_done":0}],"next_id":2},`
@@ -49,6 +56,7 @@ test "a copy that the first release saved still opens" {
 
   var expected = board_of([sample("M1", size: 12.5)], data: 50, space: 80)
   expected.move(1, :on_phone)
+  expected.set_free_space(67.5)
   expect board == expected
 }
 

@@ -22,7 +22,13 @@ pub fn ticking_keeps_the_rest(board: Board, today: time.Date, at: Size) -> Bool 
 
 proof fn tick_is_found(board: Board, lesson: Lesson, after: Board) {
   require is_tick(board, lesson, after)
-  claim after.before_last_tick() == some((board, lesson))
+  require after.taken.entry_list()
+    == board.taken.entry_list() + [MapEntry { key: lesson.id, value: lesson.size }]
+  claim after.before_last_tick() is some((before, ticked))
+    and identical(before, board)
+    and ticked == lesson
+
+  proof maps_go_by_entries()
 }
 
 // What's left of a list after a tick gives her two subjects if the whole list did.

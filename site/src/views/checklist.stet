@@ -2,6 +2,7 @@
 import icons { Icon }
 import messages
 import widgets/toasts
+import ../moves
 import ../rules/lesson { Lesson }
 import ../rules/plan { Step }
 import ../rules/study
@@ -73,7 +74,7 @@ view Row(step: Step) {
         aria-label={lesson.title}
         checked={step.is_downloaded}
         disabled={step.is_downloaded and lesson.status != :on_phone}
-        on.change={tick(lesson, checked)}
+        on.change={if checked { tick(lesson) } else { moves.untick(lesson) }}
       />
       <span class="words">
         <strong>{lesson.title}</strong>
@@ -97,13 +98,9 @@ view Row(step: Step) {
   </li>
 }
 
-fn tick(lesson: Lesson, is_downloaded: Bool) {
+fn tick(lesson: Lesson) {
   id = lesson.id
-  state.change(board => if is_downloaded {
-    board.move(id, :on_phone)
-  } else {
-    board.cancel_download(id)
-  })
+  state.change(board => board.move(id, :on_phone))
 }
 
 // Someone else may be the one who goes to town.
