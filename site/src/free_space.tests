@@ -90,3 +90,20 @@ test "moving this trip's download back frees all of it, and Undo makes that poss
   choose_on_board(tab, "Fractions", "Move to Wanted")
   expect free_space(tab) == 50.0 and tab.is_visible("“Fractions” moved to Wanted.")
 }
+
+test "typing the very figure that the field shows counts as typing it" {
+  (tab, key) = (open_two_chains(), each("enter", "tab"))
+  press_box(tab, "Fractions")
+  tab.type(space_field, tab.value(space_field))
+  tab.press_in(space_field, key)
+  press_box(tab, "Fractions")
+  expect free_space(tab) == 20.0 and is_told_to_look(tab)
+}
+
+test "passing through the field without typing doesn't" {
+  tab = open_two_chains()
+  press_box(tab, "Fractions")
+  tab.press_in(space_field, "tab")
+  press_box(tab, "Fractions")
+  expect free_space(tab) == 50.0 and not is_told_to_look(tab)
+}
