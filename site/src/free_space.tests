@@ -107,3 +107,16 @@ test "passing through the field without typing doesn't" {
   press_box(tab, "Fractions")
   expect free_space(tab) == 50.0 and not is_told_to_look(tab)
 }
+
+test "an untick keeps to any figure that she enters, and ignores what isn't a figure" {
+  set_time_limit(120s)
+  (tab, key) = (open_two_chains(), each("enter", "tab"))
+  for (text, left) in [("20", 20.0), ("20.00", 20.0), ("0", 0.0), ("lots", 50.0), ("", 50.0)] {
+    enter(tab, space_field, "50")
+    press_box(tab, "Fractions")
+    tab.type(space_field, text)
+    tab.press_in(space_field, key)
+    press_box(tab, "Fractions")
+    expect free_space(tab) == left
+  }
+}
