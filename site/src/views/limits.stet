@@ -73,17 +73,28 @@ pub view Limits() {
 }
 
 view FreeSpaceField() {
+  var is_typing = false
+
   live amount: Amount = Amount.of(state.board.free_space()) else max_amount
 
-  <label>
+  // A browser reports no change if she types what was there, but that's her own figure too.
+  fn finish_typing() {
+    if @is_typing { set_free_space(@amount) }
+    @is_typing = false
+  }
+
+  <label
+    on.input={@is_typing = true}
+    on.change={@is_typing = false}
+    on.keyup.enter={finish_typing()}
+    on.focusout={finish_typing()}
+  >
     {say(:free_space)}
-    <input
-      inputmode="decimal"
-      value={@amount}
-      on.change={state.change(it => it.set_free_space(value))}
-    />
+    <input inputmode="decimal" value={@amount} on.change={set_free_space(value)}/>
   </label>
 }
+
+fn set_free_space(amount: Amount) { state.change(board => board.set_free_space(amount)) }
 
 // This is for lessons that came from a friend's phone, and so cost no data.
 fn count_again() {
