@@ -1,6 +1,8 @@
 // The free space that the page shows, as she ticks lessons off, types over it and changes her mind.
-import test_tabs { BrowserTab, css, role }
-import ./pages { choose, choose_on_board, enter, go_to, open_two_chains, space_field, to_download }
+import test_tabs { BrowserTab, css, open_tab, role }
+import ./pages {
+  choose, choose_file, choose_on_board, enter, go_to, open_two_chains, space_field, to_download,
+}
 
 with test_tabs
 
@@ -119,4 +121,24 @@ test "an untick keeps to any figure that she enters, and ignores what isn't a fi
     press_box(tab, "Fractions")
     expect free_space(tab) == left
   }
+}
+
+// She had ticked Fractions, which left 5 MB too little, and has learned Greetings.
+const earlier_board: Str = `{"course":{"lessons":[`
+  + `{"id":1,"title":"Fractions","subject":"Math","size":30,"minutes":60,"status":"on_phone"},`
+  + `{"id":2,"title":"Greetings","subject":"English","size":10,"minutes":60,"status":"learned"}`
+  + `],"next_id":3},"space":-5,"daily_minutes":60,`
+  + `"trip":{"day":"2027-03-01","allowance":200,"downloads":[{"lesson":1,"size":30}]}}`
+
+test "an earlier release's board or copy opens as if she had just typed the space that it shows" {
+  (tab, is_copy) = (open_tab("/"), each(true, false))
+  if is_copy { choose_file(tab, earlier_board) } else { tab.store(:unsent, "board", earlier_board) }
+  go_to(tab, "Download list")
+  expect free_space(tab) == 0.0 and tab.count(css("#space .warning")) == 0
+  press_box(tab, "Fractions")
+  expect free_space(tab) == 0.0 and is_told_to_look(tab)
+  go_to(tab, "Make room")
+  tab.click("I deleted it: Greetings")
+  go_to(tab, "Download list")
+  expect free_space(tab) == 10.0
 }

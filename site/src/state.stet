@@ -36,7 +36,7 @@ fn local_today() -> time.Date {
 }
 
 fn caught_up(take board: Board, day: time.Date) -> Board {
-  board.trip.catch_up(day)
+  board.catch_up(day)
   board
 }
 
@@ -72,7 +72,7 @@ pub fn change<E>(make_change: pure fn(edit Board) fails E, news: Text? = none) f
   @today = day
   before = copy @board
   @saved.change(board => {
-    board.trip.catch_up(day)
+    board.catch_up(day)
     make_change(edit board)
   })
 

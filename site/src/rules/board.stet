@@ -1,6 +1,7 @@
 // Everything that the page saves. Each change to a lesson goes through here, so that the free space
 // and the data follow the files that come and go.
 import json { Json }
+import time
 import ./course { Course, Refusal, has_new_status }
 import ./lesson { Lesson, LessonId, Megabytes, QuartersDone, Stage, Status }
 import ./trip { Amount, Download, Trip }
@@ -18,6 +19,8 @@ pub type Board {
   // What has been taken from the space for each stored lesson since she last typed it, and hasn't
   // been given back. Her own figure already allows for anything before that.
   pub readonly taken: Map<LessonId, Megabytes> = Map(),
+  // This is false if it was saved by a release that didn't keep `taken`.
+  keeps_taken: Bool = false,
   pub daily_minutes: DailyMinutes,
   // Whether the list goes on past the work that she needs, as suits data that expires.
   pub uses_spare_data: Bool = false,
@@ -41,7 +44,7 @@ pub fn Board.new(
   free_space: Amount,
   daily_minutes: DailyMinutes,
 ) -> Board {
-  Board { course, trip, space: free_space, daily_minutes }
+  Board { course, trip, space: free_space, keeps_taken: true, daily_minutes }
 }
 
 // The free space that she'd have if all that has been taken were given back.
@@ -61,6 +64,17 @@ pub fn Board.set_free_space(edit self, amount: Amount) {
 
   @space = amount
   @taken = Map()
+}
+
+// Brings a saved board up to today. One from an earlier release is as if she had just typed its free
+// space, so it's no longer below zero, which nothing that was taken could now make up.
+pub fn Board.catch_up(edit self, today: time.Date) {
+  claim @keeps_taken and @taken == old @taken
+  claim @space == if old @keeps_taken { old @space } else { old @free_space() }
+
+  @trip.catch_up(today)
+  if not @keeps_taken { @space = @free_space() }
+  @keeps_taken = true
 }
 
 pub fn Board.taken_for(self, id: LessonId) -> Megabytes { @taken.get(id) else 0 }

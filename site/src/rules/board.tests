@@ -133,7 +133,7 @@ fn carry_out(edit board: Board, deed: Deed) {
       board.add(sample("S1", status: status))
     }
     :count_data_again => board.trip.downloads.clear()
-    :wait_for_next_trip => board.trip.catch_up(days_after(board.trip.day, 1))
+    :wait_for_next_trip => board.catch_up(days_after(board.trip.day, 1))
     :reload => board = read_board(write(board)) else panic("a copy should read back")
   }
 }

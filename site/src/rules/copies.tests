@@ -46,13 +46,15 @@ test "whichever number in a copy is made extreme, it's refused or the board can 
 }
 
 test "a copy that the first release saved opens as if she had just typed its free space" {
-  board = read_board(
+  var board = read_board(
     `{"course":{"lessons":[{"id":1,"title":"M1","subject":"M","size":12.5,"minutes":60,"needs":[],`
       + `"link":"","is_reference":false,"status":"on_phone","quarters_done":0}],"next_id":2},`
       + `"trip":{"day":"2027-01-10","days_apart":7,"allowance":50,`
       + `"downloads":[{"lesson":1,"size":12.5}]},`
       + `"space":67.5,"daily_minutes":60,"uses_spare_data":false,"is_example":false}`
-  )
+  ) else panic("it should read")
+
+  board.catch_up(january(10))
 
   var expected = board_of([sample("M1", size: 12.5)], data: 50, space: 80)
   expected.move(1, :on_phone)
