@@ -32,6 +32,13 @@ test "a lesson that's removed is no longer needed, and its id isn't used again" 
   expect course.remove(1) fails Refusal.no_such_lesson
 }
 
+test "a removed lesson's prerequisites are passed down, and none is needed twice" {
+  var course = chain()
+  course.revise(Lesson { ..sample("M3", needs: each([2], [2, 1], [1, 2])), id: 3 })
+  course.remove(2)
+  expect course.find(3)?.needs == [1]
+}
+
 test "a subject is the same whatever its case and accents" {
   var course = Course()
   for subject in ["Matemática", "English", "matematica"] {

@@ -1,0 +1,34 @@
+// What becomes of the lessons that needed one that she removes.
+import test_tabs { BrowserTab, css, in_row }
+import ./pages { choose, enter, go_to, on_card, open_two_chains, space_field, to_download }
+
+with test_tabs
+
+fn needs_of(tab: BrowserTab, title: Str) -> List<Text> { on_card(tab, title, ".needs") }
+
+test "a removed lesson's prerequisites take its place, until that's undone" {
+  tab = open_two_chains()
+  enter(tab, space_field, "25")
+  expect to_download(tab) == ["Greetings"]
+  go_to(tab, "Board")
+  choose(tab, "Decimals", "Remove from the board")
+  expect tab.is_visible("“Percentages” will need “Fractions” instead.")
+  tab.click("Remove")
+  go_to(tab, "Download list")
+  expect to_download(tab) == ["Greetings"]
+  expect tab.texts(in_row("Percentages", css(".hint"))) == ["It has to wait for “Fractions”."]
+  tab.click("Undo the last change")
+  go_to(tab, "Board")
+  expect needs_of(tab, "Percentages") == ["After “Decimals”"]
+}
+
+test "removing a learned lesson asks nothing, and passes nothing down" {
+  tab = open_two_chains()
+  enter(tab, space_field, "25")
+  go_to(tab, "Board")
+  choose(tab, "Decimals", "Move to Learned")
+  choose(tab, "Decimals", "Remove from the board")
+  expect tab.count(css("dialog")) == 0 and needs_of(tab, "Percentages").is_empty()
+  go_to(tab, "Download list")
+  expect to_download(tab) == ["Percentages", "Greetings"]
+}
