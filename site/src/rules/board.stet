@@ -66,8 +66,8 @@ pub fn Board.set_free_space(edit self, amount: Amount) {
   @taken = Map()
 }
 
-// Brings a saved board up to today. One from an earlier release is as if she had just typed its free
-// space, so it's no longer below zero, which nothing that was taken could now make up.
+// Brings a saved board up to today. One from an earlier release is as if she had just typed its
+// free space, so it's no longer below zero, which nothing that was taken could now make up.
 pub fn Board.catch_up(edit self, today: time.Date) {
   claim @keeps_taken and @taken == old @taken
   claim @space == if old @keeps_taken { old @space } else { old @free_space() }

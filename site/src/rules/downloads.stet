@@ -92,6 +92,22 @@ pub fn download_list(board: Board, today: time.Date) -> List<Lesson> {
   if board.trip.day <= today { list_in_town(board) } else { new_list(board, later) }
 }
 
+// Removing an unfinished lesson never lets another into the list before the prerequisites that it
+// had through that one. Only the proof calls this.
+pub fn list_after_removal(board: Board, id: LessonId, today: time.Date) -> List<Lesson> {
+  claim if succeeds and board.course.find(id) is some(removed) and not removed.is_learned() {
+    every at, lesson in result {
+      if board.course.lessons.any(it => it.id == lesson.id and it.needs.has(id)) {
+        every need in removed.needs { need == id or is_at_hand(board.course, result[..at], need) }
+      }
+    }
+  }
+
+  var after = board
+  after.remove(id)
+  download_list(after, today)
+}
+
 // This is list_in_town again, in a form that a proof can look inside.
 pub spec fn shown_in_town(board: Board) -> [Lesson] {
   decreases board.trip.downloads.size
