@@ -86,6 +86,7 @@
   "site/src/views/card_menu.Say.remove: Remove from the board": "Quitar del tablero",
   "site/src/views/card_menu.Say.remove_question: Remove “{title}”?": "¿Quitar “{title}”?",
   "site/src/views/card_menu.Say.remove_detail: It's needed for {titles}, which will then be suggested without it.": "Hace falta para {titles}. Si la quitas, ya no contará como requisito.",
+  "site/src/views/card_menu.Say.passed_down: {titles} will need {needs} instead.": "Hace falta para {titles}. Si la quitas, el requisito pasará a ser {needs}.",
   "site/src/views/card_menu.Say.remove_anyway: Remove": "Quitar",
   "site/src/views/card_menu.Say.removed: Removed “{title}”.": "Quitaste “{title}”.",
   "site/src/views/checklist.Say.heading: Download these, in this order": "Descarga esto, en este orden",

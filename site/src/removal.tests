@@ -32,3 +32,10 @@ test "removing a learned lesson asks nothing, and passes nothing down" {
   go_to(tab, "Download list")
   expect to_download(tab) == ["Percentages", "Greetings"]
 }
+
+test "the question names no prerequisites if the lesson has none" {
+  tab = open_two_chains()
+  go_to(tab, "Board")
+  choose(tab, "Fractions", "Remove from the board")
+  expect tab.is_visible("It's needed for “Decimals”, which will then be suggested without it.")
+}

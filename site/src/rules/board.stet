@@ -69,11 +69,17 @@ pub fn Board.set_free_space(edit self, amount: Amount) {
 // Brings a saved board up to today. One from an earlier release is as if she had just typed its
 // free space, so it's no longer below zero, which nothing that was taken could now make up.
 pub fn Board.catch_up(edit self, today: time.Date) {
-  claim @keeps_taken and @taken == old @taken
-  claim @space == if old @keeps_taken { old @space } else { old @free_space() }
+  claim @keeps_taken
+  claim if old @keeps_taken {
+    @space == old @space and @taken == old @taken
+  } else {
+    @space == old @free_space() and @taken.is_empty()
+  }
 
   @trip.catch_up(today)
-  if not @keeps_taken { @space = @free_space() }
+  if @keeps_taken { return }
+  @space = @free_space()
+  @taken = Map()
   @keeps_taken = true
 }
 
@@ -171,6 +177,7 @@ pub spec fn has_same_settings(board: Board, after: Board) -> Bool {
     and after.daily_minutes == board.daily_minutes
     and after.uses_spare_data == board.uses_spare_data
     and after.is_example == board.is_example
+    and after.keeps_taken == board.keeps_taken
 }
 
 // The lesson has this status, and no other is touched. A file that arrives takes both data and

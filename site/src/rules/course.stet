@@ -172,19 +172,48 @@ pub fn Course.revise(edit self, lesson: Lesson) {
   }
 }
 
-// Takes a lesson off the board. The lessons that needed it no longer do.
+// A lesson that needed the removed one needs its prerequisites instead, none twice. A learned one
+// was waiting for nothing, so it passes nothing down.
+spec fn is_passed_down(removed: Lesson, before: [LessonId], after: [LessonId]) -> Bool {
+  if not before.has(removed.id) { return after == before }
+  (every at, need in after { not after[..at].has(need) }) and every need: LessonId {
+    is_inherited = not removed.is_learned() and removed.needs.has(need)
+    after.has(need) == (need != removed.id and (before.has(need) or is_inherited))
+  }
+}
+
+fn needs_without(removed: Lesson, needs: [LessonId]) -> List<LessonId> {
+  claim is_passed_down(removed, needs, result)
+
+  place = needs.find(removed.id) else return needs
+  inherited = if removed.is_learned() { [] } else { removed.needs }
+  var left = List<LessonId>()
+  joined = needs[..place] + inherited + needs[place..]
+  for at, need in joined {
+    invariant every it: LessonId { left.has(it) == (it != removed.id and joined[..at].has(it)) }
+    invariant every i, it in left { not left[..i].has(it) }
+
+    if need != removed.id { left.push_unique(need) }
+  }
+
+  left
+}
+
+// Takes a lesson off the board. The others change only in what they need.
 pub fn Course.remove(edit self, id: LessonId) {
   claim fails == (old @find(id) is none)
   claim if succeeds { @find(id) is none and @lessons.size == old @lessons.size - 1 }
-  claim every it in old @lessons {
-    if succeeds and it.id != id {
-      @lessons.has(Lesson { ..it, needs: it.needs.filter(need => need != id) })
+  claim every before in old @lessons {
+    if old @find(id) is some(removed) and before.id != id {
+      any after in @lessons {
+        after == Lesson { ..before, needs: after.needs }
+          and is_passed_down(removed, before.needs, after.needs)
+      }
     }
   }
 
-  @lessons.remove(@position(id))
-  @lessons =
-    @lessons.map(lesson => Lesson { ..lesson, needs: lesson.needs.filter(need => need != id) })
+  removed = @lessons.remove(@position(id))
+  @lessons = @lessons.map(it => Lesson { ..it, needs: needs_without(removed, it.needs) })
 }
 
 // Puts a lesson just ahead of another, or at the end if there's no such lesson.

@@ -94,18 +94,46 @@ pub fn download_list(board: Board, today: time.Date) -> List<Lesson> {
 
 // Removing an unfinished lesson never lets another into the list before the prerequisites that it
 // had through that one. Only the proof calls this.
-pub fn list_after_removal(board: Board, id: LessonId, today: time.Date) -> List<Lesson> {
-  claim if succeeds and board.course.find(id) is some(removed) and not removed.is_learned() {
-    every at, lesson in result {
-      if board.course.lessons.any(it => it.id == lesson.id and it.needs.has(id)) {
-        every need in removed.needs { need == id or is_at_hand(board.course, result[..at], need) }
-      }
+pub fn list_after_removal(board: Board, removed: Lesson, today: time.Date) -> List<Lesson> {
+  require board.course.lessons.has(removed) and not removed.is_learned()
+  spec waiting = board.course.needing(removed.id)
+  spec needs = removed.needs.filter(need => need != removed.id)
+  claim succeeds and every at, lesson in result {
+    if waiting.any(it => it.id == lesson.id) {
+      every need in needs { is_at_hand(board.course, result[..at], need) }
     }
   }
 
   var after = board
-  after.remove(id)
-  download_list(after, today)
+  after.remove(removed.id)
+  prove every it in after.course.lessons {
+    board.course.lessons.any(before => before.id == it.id and before.status == it.status)
+  }
+
+  prove every it in after.course.lessons {
+    if waiting.any(before => before.id == it.id) {
+      every need in needs { it.needs.has(need) }
+    }
+  }
+
+  list = download_list(after, today)
+  prove is_wanted(after.course, list) and is_in_order(after.course, list)
+  prove every lesson in list { after.course.lessons.has(lesson) }
+  prove every lesson in list {
+    if waiting.any(it => it.id == lesson.id) {
+      every need in needs { lesson.needs.has(need) }
+    }
+  }
+
+  prove every at, lesson in list {
+    every need in lesson.needs { is_at_hand(after.course, list[..at], need) }
+  }
+
+  prove every at, lesson in list {
+    every need in lesson.needs { is_at_hand(board.course, list[..at], need) }
+  }
+
+  list
 }
 
 // This is list_in_town again, in a form that a proof can look inside.
@@ -213,6 +241,8 @@ fn admit(board: Board, start: [Lesson], proposal: [LessonId]) -> List<Lesson> {
 
 // Whether a lesson is learned, stored or in the list.
 pub fn is_at_hand(course: Course, list: [Lesson], id: LessonId) -> Bool {
+  claim result == (course.lessons.any(it => it.id == id and (it.is_learned() or it.has_file())) or list.any(it => it.id == id))
+
   course.lessons.any(lesson => lesson.id == id and lesson.status != :wanted)
     or list.any(lesson => lesson.id == id)
 }

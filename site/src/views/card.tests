@@ -41,9 +41,7 @@ test "a lesson can be put first, even if it's first already" {
 test "removing a prerequisite asks first, and Undo brings back what needed it" {
   tab = open_tab("/")
   choose(tab, "Past simple", "Remove from the board")
-  expect tab.is_visible(
-    "It's needed for “Telling a story”, which will then be suggested without it."
-  )
+  expect tab.is_visible("“Telling a story” will need “Present simple” instead.")
   tab.click("Cancel")
   expect column(tab, "on_phone").has("Past simple")
   choose(tab, "Past simple", "Remove from the board")

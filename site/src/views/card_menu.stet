@@ -10,17 +10,18 @@ import ../state
 import ../words
 import ./editor
 
-table Say                      | text: Literal? {
-  more(title: Text)            | `More for {title}`
-  change                       | `Edit`
-  move_to(stage: Text)         | `Move to {stage}`
-  put_first                    | `Put it first`
-  keep                         | `Keep for reference`
-  remove                       | `Remove from the board`
-  remove_question(title: Text) | `Remove “{title}”?`
-  remove_detail(titles: Text)  | `It's needed for {titles}, which will then be suggested without it.`
-  remove_anyway                | `Remove`
-  removed(title: Text)         | `Removed “{title}”.`
+table Say                                | text: Literal? {
+  more(title: Text)                      | `More for {title}`
+  change                                 | `Edit`
+  move_to(stage: Text)                   | `Move to {stage}`
+  put_first                              | `Put it first`
+  keep                                   | `Keep for reference`
+  remove                                 | `Remove from the board`
+  remove_question(title: Text)           | `Remove “{title}”?`
+  remove_detail(titles: Text)            | `It's needed for {titles}, which will then be suggested without it.`
+  passed_down(titles: Text, needs: Text) | `{titles} will need {needs} instead.`
+  remove_anyway                          | `Remove`
+  removed(title: Text)                   | `Removed “{title}”.`
 }
 
 Say is translated
@@ -52,7 +53,18 @@ fn put_first(lesson: Lesson) {
   state.change(board => board.place(id, board.course.lessons.first_where(it => it.id != id)?.id))
 }
 
-// This asks first only if the removal would unlock lessons that she isn't ready for.
+fn removal_detail(lesson: Lesson, titles: Text) -> Text {
+  needs = state.course.lessons.filter(it => lesson.needs.has(it.id))
+  say(
+    if needs.is_empty() {
+      :remove_detail(titles)
+    } else {
+      :passed_down(titles, words.titles(needs))
+    }
+  )
+}
+
+// This asks first only if the removal changes what an unfinished lesson has to wait for.
 action remove(lesson: Lesson) {
   skip if running
 
@@ -60,7 +72,7 @@ action remove(lesson: Lesson) {
   if not lesson.is_learned() and not later.is_empty() {
     is_sure = await dialog.confirm(
       say(:remove_question(lesson.title)),
-      detail: say(:remove_detail(words.titles(later))),
+      detail: removal_detail(lesson, words.titles(later)),
       accept: say(:remove_anyway),
       is_destructive: true,
     )
