@@ -1,6 +1,8 @@
 // What becomes of the lessons that needed one that she removes.
-import test_tabs { BrowserTab, css, in_row }
-import ./pages { choose, enter, go_to, on_card, open_two_chains, space_field, to_download }
+import test_tabs { BrowserTab, css, in_row, open_tab }
+import ./pages {
+  choose, enter, go_to, on_card, open_two_chains, pick_need, space_field, to_download,
+}
 
 with test_tabs
 
@@ -38,4 +40,15 @@ test "the question names no prerequisites if the lesson has none" {
   go_to(tab, "Board")
   choose(tab, "Fractions", "Remove from the board")
   expect tab.is_visible("It's needed for “Decimals”, which will then be suggested without it.")
+}
+
+test "a form that was open in another tab doesn't save over what a removal passed down" {
+  (tab, other) = (open_two_chains(), open_tab("/"))
+  go_to(tab, "Board")
+  choose(tab, "Percentages", "Edit")
+  pick_need(tab, "Greetings")
+  choose(other, "Decimals", "Remove from the board")
+  other.click("Remove")
+  tab.press_in("Title", "enter")
+  expect needs_of(other, "Percentages") == ["After “Fractions” and “Greetings”"]
 }
