@@ -52,3 +52,28 @@ test "a form that was open in another tab doesn't save over what a removal passe
   tab.press_in("Title", "enter")
   expect needs_of(other, "Percentages") == ["After “Fractions” and “Greetings”"]
 }
+
+type Picking = never_picks | picks_first | picks_between | picks_last
+
+test "an open form keeps what's passed down a chain, whenever she picks another prerequisite" {
+  set_time_limit(120s)
+  (tab, other, picking) = (open_tab("/"), open_tab("/"), each(Picking.all))
+  choose(tab, "Speed and motion", "Edit")
+  for (moment, title) in [
+    (Picking.picks_first, "Graphing lines"),
+    (:picks_between, "Linear equations"),
+  ] {
+    if picking == moment { pick_need(tab, "The cell") }
+    choose(other, title, "Remove from the board")
+    other.click("Remove")
+  }
+
+  if picking == :picks_last { pick_need(tab, "The cell") }
+  tab.press_in("Title", "enter")
+
+  // A card only names what isn't learned.
+  for title in ["Fractions", "The cell"] { choose(tab, title, "Move to Wanted") }
+
+  picked = if picking == :never_picks { "" } else { " and “The cell”" }
+  expect needs_of(tab, "Speed and motion") == ["After “Fractions”{picked}"]
+}
