@@ -74,13 +74,16 @@ fn draft_of(lesson: Lesson) -> Draft {
 fn Draft.brought_up_to_date(self, start: Draft) -> Draft {
   id = @id else return self
   latest = draft_of(state.course.find(id) else fail Say.gone)
+
+  // These may have been passed down from a prerequisite that was removed there.
+  new_needs = latest.needs.filter(need => not start.needs.has(need) and not @needs.has(need))
   Draft {
     ..self,
     title: if @title == start.title { latest.title } else { @title },
     subject: if @subject == start.subject { latest.subject } else { @subject },
     size: if @size == start.size { latest.size } else { @size },
     minutes: if @minutes == start.minutes { latest.minutes } else { @minutes },
-    needs: if @needs == start.needs { latest.needs } else { @needs },
+    needs: if @needs == start.needs { latest.needs } else { @needs + new_needs },
     link: if @link == start.link { latest.link } else { @link },
     is_reference: if @is_reference == start.is_reference {
       latest.is_reference
