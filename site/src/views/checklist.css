@@ -5,3 +5,5 @@ input { flex: none; width: 1.4rem; height: 1.4rem; margin: 0 }
 li { counter-increment: step }
 strong::before { content: counter(step) ". " }
 .total { margin-top: -0.75rem; color: var(--muted-foreground) }
+.early { display: flex; flex-wrap: wrap; align-items: center; gap: 0.5rem 0.75rem }
+.early p { flex: 1 1 16rem }

@@ -6,9 +6,11 @@ import ../moves
 import ../rules/lesson { Lesson }
 import ../rules/plan { Step }
 import ../rules/study
+import ../rules/trip { days_after }
 import ../state
 import ../words
 import ./editor
+import ./limits
 import ./subject { Facts }
 
 table Say                                   | text: Literal? {
@@ -18,6 +20,8 @@ table Say                                   | text: Literal? {
   none_wanted                               | `There's nothing to download yet. Add the lessons that you want on the board.`
   none_needed                               | `You don't need to download anything this time.`
   none_fit                                  | `None of the lessons that you want can be downloaded this time. The reasons are below.`
+  early(day: Text)                          | `Your trip is on {day}. Ticks count against its data, and may change the list.`
+  in_town                                   | `I'm in town today`
   after(titles: Text)                       | `After {titles}`
   open                                      | `Open`
   copy_list                                 | `Copy`
@@ -30,7 +34,7 @@ Say is translated
 pub view Checklist() {
   live steps = state.plan.checklist(state.board)
 
-  <section class="panel checklist">
+  <section class="panel checklist" tabindex="-1">
     <header>
       <h2>{say(:heading)}</h2>
       if not state.plan.list.is_empty() {
@@ -41,6 +45,7 @@ pub view Checklist() {
     </header>
     <p class="total">{summary(@steps)}</p>
     if not @steps.is_empty() {
+      <EarlyNote/>
       <ol class="rows">
         for step in @steps key step.lesson.id { <Row step={step}/> }
       </ol>
@@ -61,6 +66,18 @@ fn summary(steps: [Step]) -> Text {
   } else {
     say(:none_wanted)
   }
+}
+
+// The page can't know where she is, so a tick doesn't mean that she's in town.
+view EarlyNote() {
+  wait = state.board.trip.days_to_go(state.today)
+
+  if wait == 0 { return }
+
+  <div class="early">
+    <p class="hint">{say(:early(words.day(days_after(state.today, wait))))}</p>
+    <button class="small" on.click={limits.set_trip_day(0)}>{say(:in_town)}</button>
+  </div>
 }
 
 view Row(step: Step) {

@@ -1,5 +1,7 @@
-import test_tabs { css, open_tab, role }
-import ../pages { choose, column, data_field, enter, go_to, open_at, space_field, to_download }
+import test_tabs { BrowserTab, css, open_tab, role }
+import ../pages {
+  choose, column, data_field, enter, go_to, open_at, open_two_chains, space_field, to_download,
+}
 
 with test_tabs
 
@@ -77,4 +79,48 @@ test "a lesson's link can be opened from the list, and is copied with it" {
        https://example.org/rivers.pdf
 
     """
+}
+
+const early_note: List<Text> = [
+  "Your trip is on Wednesday, Mar 3. Ticks count against its data, and may change the list.",
+]
+
+fn open_two_days_early() -> BrowserTab {
+  tab = open_two_chains(days_to_trip: 2)
+  enter(tab, "Days between trips", "2")
+  enter(tab, space_field, "200")
+  tab
+}
+
+test "in town early, she can say so beside the list, which then stays put" {
+  tab = open_two_days_early()
+  expect to_download(tab) == ["Fractions", "Greetings"] and tab.texts(css(".early p")) == early_note
+  tab.click("I'm in town today")
+  expect tab.value("Next day in town") == "0" and tab.is_focused(css(".checklist"))
+  expect tab.count(css(".early")) == 0 and to_download(tab) == ["Fractions", "Greetings"]
+  for title in ["Fractions", "Greetings"] { tab.click(role(:checkbox, title)) }
+
+  expect tab.texts(css(".total")) == ["That's everything for this trip."]
+  expect tab.texts(css("#data .key .used")) == ["40 MB used"]
+}
+
+test "a tick doesn't mean that she's in town, and the button does just what Today does" {
+  tab = open_two_days_early()
+  for title in ["Fractions", "Greetings"] { tab.click(role(:checkbox, title)) }
+
+  expect tab.value("Next day in town") == "2" and tab.texts(css(".early p")) == early_note
+  tab.click("I'm in town today")
+  pressed = tab.stored(:unsent, "board")
+  tab.click("Undo the last change")
+  tab.type("Next day in town", "Today")
+  expect tab.stored(:unsent, "board") == pressed
+}
+
+test "the note shows as long as the checklist has lines, even if they're all ticked" {
+  tab = open_two_days_early()
+  enter(tab, data_field, "0")
+  expect tab.count(css(".checklist li")) == 0 and tab.count(css(".early")) == 0
+  enter(tab, data_field, "10")
+  tab.click(role(:checkbox, "Greetings"))
+  expect to_download(tab).is_empty() and tab.texts(css(".early p")) == early_note
 }

@@ -162,7 +162,7 @@ fn day_name(days_from_now: Int) -> Text {
   }
 }
 
-fn set_trip_day(days_from_now: Int) {
+pub fn set_trip_day(days_from_now: Int) {
   today = state.today
   state.change(board => board.trip.set_day(days_after(today, days_from_now), today))
 }
