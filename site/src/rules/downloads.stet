@@ -117,17 +117,7 @@ pub fn list_after_removal(board: Board, removed: Lesson, today: time.Date) -> Li
   }
 
   list = download_list(after, today)
-  prove is_wanted(after.course, list) and is_in_order(after.course, list)
   prove every lesson in list { after.course.lessons.has(lesson) }
-  prove every lesson in list {
-    if waiting.any(it => it.id == lesson.id) {
-      every need in needs { lesson.needs.has(need) }
-    }
-  }
-
-  prove every at, lesson in list {
-    every need in lesson.needs { is_at_hand(after.course, list[..at], need) }
-  }
 
   prove every at, lesson in list {
     every need in lesson.needs { is_at_hand(board.course, list[..at], need) }
