@@ -331,8 +331,8 @@ pub fn Board.before_last_tick(self) -> (Board, Lesson)? {
   var before = self
   before.cancel_download(lesson.id) catch _ { panic("the lesson is on the board") }
 
-  // The list is worked out as if she had typed her free space before the tick, even if it was
-  // after.
+  // This board is only for working out the list, so it has the whole size back even if she has
+  // typed her free space since. Typing a figure that agrees with the page's then changes no list.
   before.space = @space + lesson.size
   (before, Lesson { ..lesson, status: :wanted })
 }

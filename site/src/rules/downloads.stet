@@ -231,7 +231,9 @@ fn admit(board: Board, start: [Lesson], proposal: [LessonId]) -> List<Lesson> {
 
 // Whether a lesson is learned, stored or in the list.
 pub fn is_at_hand(course: Course, list: [Lesson], id: LessonId) -> Bool {
-  claim result == (course.lessons.any(it => it.id == id and (it.is_learned() or it.has_file())) or list.any(it => it.id == id))
+  claim result
+    == (course.lessons.any(it => it.id == id and (it.is_learned() or it.has_file()))
+      or list.any(it => it.id == id))
 
   course.lessons.any(lesson => lesson.id == id and lesson.status != :wanted)
     or list.any(lesson => lesson.id == id)

@@ -295,6 +295,18 @@ test "a year's list stays put too once she has fetched other lessons, or changed
   expect_to_stay_put(board, seed)
 }
 
+test "a year's list stays put if her phone shows the free space that she's told after a tick" {
+  for seed in 0..5 {
+    var board = years_board(seed)
+    list = download_list(board, january(10))
+    for at, lesson in list[..4] {
+      board.move(lesson.id, :on_phone)
+      board.set_free_space(board.free_space())
+      expect download_list(board, january(10)) == list[at + 1..]
+    }
+  }
+}
+
 test "marking the downloads that weren't in the list doesn't change any list" (seed: u32) {
   var plain = years_board(seed), rng = random.new(seed)
   var marked = copy plain
