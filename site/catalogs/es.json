@@ -158,6 +158,7 @@
   "site/src/views/limits.Say.days: Your days": "Tus días",
   "site/src/views/limits.Say.trip_day: Next day in town": "Próximo día en el pueblo",
   "site/src/views/limits.Say.out_of_range: {field}: enter a number from 1 to {most}.": "{field}: escribe un número de 1 a {most}.",
+  "site/src/views/limits.Say.bad_amount: {field}: enter a number from 0 to {most, number}, with two decimals at most.": "{field}: escribe un número de 0 a {most, number}, con dos decimales como máximo.",
   "site/src/views/limits.Say.today: Today": "Hoy",
   "site/src/views/limits.Say.tomorrow: Tomorrow": "Mañana",
   "site/src/views/limits.Say.days_apart: Days between trips": "Días entre viajes",

@@ -10,6 +10,14 @@ pub type StudyMinutes = Int where 1 <= it <= max_minutes
 pub type QuartersDone = Int where 0 <= it <= 3
 pub type LessonId = Int
 
+// Reads a number with a decimal point or comma. A third decimal is refused even if it's a zero,
+// since "1,200" may well mean more than a thousand.
+pub fn read_megabytes(text: Str) -> Megabytes? {
+  number = text.replace(",", ".")
+  if number.cut('.') is (_, some(decimals)) and decimals.size > 2 { return none }
+  Megabytes.read(number)
+}
+
 // The board's four columns.
 pub type Stage = wanted | on_phone | studying | learned
 

@@ -1,8 +1,10 @@
 // The trip's limits, and how much of each the list takes.
+import locale
 import messages
+import unicode
 import widgets/toasts
 import ../rules/board { max_daily_minutes }
-import ../rules/lesson { Megabytes }
+import ../rules/lesson { Megabytes, read_megabytes }
 import ../rules/trip { Amount, days_after, max_amount, max_days }
 import ../state
 import ../words
@@ -26,6 +28,7 @@ table Say                              | text: Literal? {
   days_apart                           | `Days between trips`
   daily_minutes                        | `Minutes of study a day`
   out_of_range(field: Text, most: Int) | `{field}: enter a number from 1 to {most}.`
+  bad_amount(field: Text, most: Int)   | `{field}: enter a number from 0 to {most, number}, with two decimals at most.`
 }
 
 Say is translated
@@ -37,14 +40,11 @@ pub view Limits() {
   <section class="panel limits">
     <h2>{say(:limits)}</h2>
     <div class="limit" id="data">
-      <label>
-        {say(:allowance)}
-        <input
-          inputmode="decimal"
-          value={@trip.allowance}
-          on.change={state.change(it => it.trip.allowance = value)}
-        />
-      </label>
+      <AmountField
+        label={say(:allowance)}
+        amount={@trip.allowance}
+        on.set={state.change(it => it.trip.allowance = value)}
+      />
       <Gauge used={@trip.data_used()} listed={@listed} spare={@trip.data_left() - @listed}/>
       if @trip.data_used() > @trip.allowance {
         <p class="alert warning">
@@ -83,15 +83,47 @@ view FreeSpaceField() {
     @is_typing = false
   }
 
-  <label
+  <AmountField
+    label={say(:free_space)}
+    amount={@amount}
+    on.set={set_free_space(value)}
     on.input={@is_typing = true}
     on.change={@is_typing = false}
     on.keyup.enter={finish_typing()}
     on.focusout={finish_typing()}
-  >
-    {say(:free_space)}
-    <input inputmode="decimal" value={@amount} on.change={set_free_space(value)}/>
+  />
+}
+
+// This field holds text, since one that's given a decimal shows both its places, and refuses a bad
+// entry without saying why.
+view AmountField(label: Str, amount: Amount, on.set: Amount, ...label) {
+  fn enter(typed: Str) {
+    if read_amount(typed) is some(entered) {
+      on.set(entered)
+    } else {
+      toasts.show(say(:bad_amount(label, max_amount)), kind: :warning)
+    }
+  }
+
+  <label ...>
+    {label} <input inputmode="decimal" value={without_zeros(amount)} on.change={enter(value)}/>
   </label>
+}
+
+fn without_zeros(amount: Amount) -> Text {
+  text = "{amount}"
+  text.strip_suffix(".00") else text.strip_suffix("0") else text
+}
+
+fn read_amount(typed: Str) -> Amount? {
+  Amount.of(try read_megabytes(ungrouped(unicode.trim(typed))))
+}
+
+// Takes the marks out from between the thousands, if they're just where the page would put them.
+fn ungrouped(typed: Str) -> Text {
+  (whole, _) = typed.cut_text(locale.decimal_mark())
+  number = whole.replace(",", "").replace(".", "").to_int() else return typed
+  if locale.number(number) == whole { "{number}{typed[whole.size..]}" } else { typed }
 }
 
 fn set_free_space(amount: Amount) { state.change(board => board.set_free_space(amount)) }

@@ -1,5 +1,5 @@
-import test_tabs { becomes_true, css, role, wait }
-import ../pages { data_field, enter, open_at, space_field, to_download }
+import test_tabs { becomes_true, css, open_blank_tab, role, wait }
+import ../pages { data_field, enter, go_to, open_at, open_two_chains, space_field, to_download }
 
 with test_tabs
 
@@ -26,6 +26,50 @@ test "a limit that makes no sense changes nothing" {
 
   expect tab.is_visible("Days between trips: enter a number from 1 to 60.")
   expect tab.is_disabled("Undo the last change")
+}
+
+test "the data and the free space read with no spare zeros" {
+  tab = open_two_chains()
+  expect tab.value(data_field) == "200" and tab.value(space_field) == "50"
+  enter(tab, space_field, "12.5")
+  tab.reload()
+  go_to(tab, "Download list")
+  expect tab.value(space_field) == "12.5"
+  for (typed, shown) in [("0.00", "0"), (" 10.05 ", "10.05"), ("10,50", "10.5"), ("100", "100")] {
+    enter(tab, data_field, typed)
+    expect tab.value(data_field) == shown
+  }
+}
+
+test "a bad amount is told the range, and changes nothing" {
+  set_time_limit(120s)
+  (tab, field) = (open_two_chains(), each(data_field, space_field))
+  notice = "{field}: enter a number from 0 to 1,000,000, with two decimals at most."
+  for typed in ["lots", "lots", "", "-5", "1000000.01", "1.000", "1,00,0"] {
+    enter(tab, field, typed)
+    expect tab.is_visible(notice)
+    expect tab.value(data_field) == "200" and tab.value(space_field) == "50"
+    tab.click("Dismiss")
+    expect becomes_true(5s, () => not tab.is_visible(notice))
+  }
+
+  expect tab.is_disabled("Undo the last change")
+}
+
+test "thousands can be grouped as they are on her phone" {
+  (language, typed, shown) = each(
+    ("en-US", "1,000,000", "1000000"),
+    ("es-PE", "1,200.5", "1200.5"),
+    ("es-ES", "12.000,5", "12000.5"),
+    ("es-ES", "1,200", "150"),
+  )
+  tab = open_blank_tab()
+  tab.set_language(language)
+  tab.visit("/")
+  go_to(tab, if language == "en-US" { "Download list" } else { "Descargas" })
+  tab.type(css("#data input"), typed)
+  tab.press_in(css("#data input"), "enter")
+  expect tab.value(css("#data input")) == shown
 }
 
 test "going over the allowance empties the list, and the count can be started again" {
