@@ -18,6 +18,14 @@ pub fn read_megabytes(text: Str) -> Megabytes? {
   Megabytes.read(number)
 }
 
+pub fn web_address(link: Str) -> Href? {
+  if link.lower_ascii().cut_text("://") is ("http" | "https", some(_)) {
+    safe_href(link)
+  } else {
+    none
+  }
+}
+
 // The board's four columns.
 pub type Stage = wanted | on_phone | studying | learned
 

@@ -3,13 +3,12 @@ import icons { Icon }
 import messages
 import widgets/toasts
 import ../moves
-import ../rules/lesson { Lesson }
+import ../rules/lesson { Lesson, web_address }
 import ../rules/plan { Step }
 import ../rules/study
 import ../rules/trip { days_after }
 import ../state
 import ../words
-import ./editor
 import ./limits
 import ./subject { Facts }
 
@@ -101,7 +100,7 @@ view Row(step: Step) {
         }
       </span>
     </label>
-    if editor.web_address(lesson.link) is some(address) {
+    if web_address(lesson.link) is some(address) {
       <a
         class="button small"
         href={address}

@@ -4,7 +4,7 @@ import router
 import unicode
 import widgets/dialog
 import ../rules/lesson {
-  FileSize, Lesson, LessonId, Megabytes, Status, StudyMinutes, max_minutes, max_size,
+  FileSize, Lesson, LessonId, Megabytes, Status, StudyMinutes, max_minutes, max_size, web_address,
 }
 import ../state
 import ./pickers { NeedsPicker, SubjectPicker }
@@ -112,14 +112,6 @@ fn Draft.lesson(self) -> Lesson {
     link,
     is_reference: @is_reference,
     status: @status,
-  }
-}
-
-pub fn web_address(link: Str) -> Href? {
-  if link.lower_ascii().cut_text("://") is ("http" | "https", some(_)) {
-    safe_href(link)
-  } else {
-    none
   }
 }
 
