@@ -2,7 +2,7 @@
 // and the data follow the files that come and go.
 import json { Json }
 import time
-import ./course { Course, Refusal, has_new_status }
+import ./course { Course, Refusal, has_new_status, is_merge }
 import ./lesson { Lesson, LessonId, Megabytes, QuartersDone, Stage, Status }
 import ./trip { Amount, Download, Trip }
 
@@ -157,6 +157,51 @@ pub fn Board.revise(edit self, lesson: Lesson) {
   for edit download in @trip.downloads {
     if download.lesson == lesson.id { download.size = lesson.size }
   }
+}
+
+// Each of her lessons is in the same place, with the same name, column, progress and marks, and
+// needs all that it did. Nothing about her limits has changed, or what she has used of them.
+pub spec fn keeps_progress(board: Board, after: Board) -> Bool {
+  has_same_settings(Board { ..board, is_example: after.is_example }, after)
+    and after.trip.downloads == board.trip.downloads
+    and after.space == board.space
+    and after.taken == board.taken
+    and after.course.lessons.size >= board.course.lessons.size
+    and every at, own in board.course.lessons {
+      now = after.course.lessons[at]
+      now == Lesson {
+        ..own,
+        size: now.size,
+        minutes: now.minutes,
+        link: now.link,
+        needs: now.needs,
+      }
+        and (every need in own.needs { now.needs.has(need) })
+        and (now.size == own.size or not (own.has_file() or board.trip.has_downloaded(own.id)))
+        and (now == own or not own.is_learned())
+    }
+}
+
+// Takes in the lessons of a pasted list, as `Course.merge` describes.
+pub fn Board.merge(edit self, listed: [Lesson]) {
+  claim is_merge(old @course, listed, @trip.downloads.map(it => it.lesson), @course)
+  claim keeps_progress(old self, self)
+  claim is_hers_once_written_in(old self, self)
+
+  before = copy @course
+  @course.merge(listed, @trip.downloads.map(download => download.lesson))
+  if @course != before { @is_example = false }
+}
+
+// Only the proof calls this.
+pub fn merging_again_changes_nothing(board: Board, listed: [Lesson]) -> Bool {
+  claim result
+
+  var once = board
+  once.merge(listed)
+  var twice = copy once
+  twice.merge(listed)
+  twice == once
 }
 
 // The page can't tell whether the file went too, so this frees nothing.

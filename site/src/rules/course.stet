@@ -1,7 +1,7 @@
 // All of a student's lessons, and which of them need which.
 import json { Json }
 import text_search
-import ./lesson { Lesson, LessonId, QuartersDone, Status }
+import ./lesson { Lesson, LessonId, QuartersDone, Status, is_correction }
 
 pub type Refusal = no_such_lesson | circular
 
@@ -170,6 +170,40 @@ pub fn Course.revise(edit self, lesson: Lesson) {
     status: @lessons[at].status,
     quarters_done: @lessons[at].quarters_done,
   }
+}
+
+// The lessons of a pasted list that aren't on the board yet.
+pub fn Course.new_among(self, listed: [Lesson]) -> List<Lesson> {
+  listed.filter(lesson => lesson.id >= @next_id)
+}
+
+// Each of her lessons is where it was, and is corrected if it's listed. The new ones follow.
+pub spec fn is_merge(course: Course, listed: [Lesson], fetched: [LessonId], after: Course) -> Bool {
+  after.lessons.size >= course.lessons.size
+    and after.lessons[course.lessons.size..] == listed.filter(it => it.id >= course.next_id)
+    and every at, own in course.lessons {
+      match listed.first_where(it => it.id == own.id) {
+        some(line) =>
+          is_correction(own, line, own.has_file() or fetched.has(own.id), after.lessons[at])
+        none => after.lessons[at] == own
+      }
+    }
+}
+
+// Takes in a pasted list, whose new lessons have the next ids, so that they can need each other. A
+// lesson that's stored or `fetched` keeps its size, since the space or the data was counted by it.
+pub fn Course.merge(edit self, listed: [Lesson], fetched: [LessonId]) {
+  require every at, lesson in @new_among(listed) { lesson.id == @next_id + at }
+  claim is_merge(old self, listed, fetched, self)
+
+  added = @new_among(listed)
+  corrected = @lessons.map(own => match listed.first_where(it => it.id == own.id) {
+    some(line) => own.corrected(line, own.has_file() or fetched.has(own.id))
+    none => own
+  })
+
+  @lessons = corrected + added
+  @next_id += added.size
 }
 
 // A lesson that needed the removed one needs its prerequisites instead, none twice. A learned one

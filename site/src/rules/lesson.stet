@@ -87,6 +87,33 @@ pub fn Lesson.after_studying(self, minutes: Int) -> Lesson {
   Lesson { ..self, minutes: @minutes_left() - minutes, quarters_done: 0 }
 }
 
+// A lesson that's learned is left alone. Any other takes the listed time, any listed link, and the
+// listed size unless it keeps its own. It gains the listed prerequisites, none twice.
+pub spec fn is_correction(own: Lesson, listed: Lesson, keeps_size: Bool, after: Lesson) -> Bool {
+  if own.is_learned() { return after == own }
+  size = if keeps_size { own.size } else { listed.size }
+  link = if listed.link == "" { own.link } else { listed.link }
+  after == Lesson { ..own, size, minutes: listed.minutes, link, needs: after.needs }
+    and after.needs.starts_with(own.needs)
+    and (every need in listed.needs { after.needs.has(need) })
+    and every at in own.needs.size..after.needs.size {
+      listed.needs.has(after.needs[at]) and not after.needs[..at].has(after.needs[at])
+    }
+}
+
+pub fn Lesson.corrected(self, listed: Lesson, keeps_size: Bool) -> Lesson {
+  claim is_correction(self, listed, keeps_size, result)
+
+  if @is_learned() { return self }
+  var after = self
+  after.minutes = listed.minutes
+  if not keeps_size { after.size = listed.size }
+  if not listed.link.is_empty() { after.link = listed.link }
+  for need in listed.needs { after.needs.push_unique(need) }
+
+  after
+}
+
 test "the time that's left follows the progress" {
   lesson = Lesson { title: "Fractions", subject: "Math", size: 1, minutes: 50 }
   expect lesson.minutes_left() == 50
