@@ -106,6 +106,7 @@
   "site/src/views/columns.Say.no_on_phone: Lessons land here once you've downloaded them.": "Aquí llegan las lecciones que ya descargaste.",
   "site/src/views/columns.Say.no_studying: Start a lesson that's on your phone.": "Empieza una lección que esté en tu celular.",
   "site/src/views/columns.Say.no_learned: What you finish goes here.": "Aquí va lo que terminas.",
+  "site/src/views/columns.Say.paste: Paste a list": "Pegar una lista",
   "site/src/views/editor.Say.learned: I've learned it, and it's on my phone": "Ya la aprendí y está en mi celular",
   "site/src/views/editor.Say.deleted: I've learned it, and it's not on my phone": "Ya la aprendí y no está en mi celular",
   "site/src/views/editor.Say.keep: Keep it for reference, even once it's learned": "Conservarla para consulta, aunque ya la haya aprendido",
@@ -177,6 +178,35 @@
   "site/src/views/outlook.Say.town: Town": "Feria",
   "site/src/views/outlook.Say.nothing: nothing to study": "nada que estudiar",
   "site/src/views/outlook.Say.to_download: Still to download": "Por descargar",
+  "site/src/views/paste.Say.heading: Paste a list": "Pegar una lista",
+  "site/src/views/paste.Say.format: One lesson to a line: subject; title; MB; minutes; earlier lessons; link": "Una lección por línea: curso; título; MB; minutos; lecciones previas; enlace",
+  "site/src/views/paste.Say.first_example: Math; Fractions; 30; 60": "Matemática; Fracciones; 30; 60",
+  "site/src/views/paste.Say.second_example: Math; Decimals; 10.5; 45": "Matemática; Decimales; 10.5; 45",
+  "site/src/views/paste.Say.third_example: Science; Speed; 5; 30; Decimals": "Ciencia; Velocidad; 5; 30; Decimales",
+  "site/src/views/paste.Say.earlier: The last two are optional. With no earlier lessons, it follows the line above in its subject. Write “-” for none, or join titles with “+”. A spreadsheet's rows work too.": "Los dos últimos son opcionales. Sin lecciones previas, va después de la línea anterior de su curso. Escribe “-” si no necesita ninguna, o une los títulos con “+”. También sirven las filas de una hoja de cálculo.",
+  "site/src/views/paste.Say.box: Your list": "Tu lista",
+  "site/src/views/paste.Say.mistakes: {count, plural, one {# line needs} other {# lines need}} correcting first.": "Primero hay que corregir {count, plural, one {# línea} other {# líneas}}.",
+  "site/src/views/paste.Say.counts: {added, number} new, {changed, number} changed, {unchanged, number} unchanged.": "{added, plural, one {# nueva} other {# nuevas}}, {changed, number} con cambios, {unchanged, number} sin cambios.",
+  "site/src/views/paste.Say.no_change: Nothing would change.": "No cambiaría nada.",
+  "site/src/views/paste.Say.apply: Apply the list": "Aplicar la lista",
+  "site/src/views/paste.Say.applied: The list is on your board.": "La lista ya está en tu tablero.",
+  "site/src/views/paste.Say.question: Throw away this list?": "¿Descartar esta lista?",
+  "site/src/views/paste_mistakes.Say.line: Line {number}": "Línea {number}",
+  "site/src/views/paste_mistakes.Say.too_many_fields: It has more than six fields.": "Tiene más de seis campos.",
+  "site/src/views/paste_mistakes.Say.no_subject: The subject is missing.": "Falta el curso.",
+  "site/src/views/paste_mistakes.Say.no_title: The title is missing. Put “;” between the fields.": "Falta el título. Separa los campos con “;”.",
+  "site/src/views/paste_mistakes.Say.no_size: The size is missing.": "Falta el tamaño.",
+  "site/src/views/paste_mistakes.Say.bad_size: The size has to be from 0.01 to {most} MB, with two decimals at most.": "El tamaño debe ser de 0.01 a {most} MB, con dos decimales como máximo.",
+  "site/src/views/paste_mistakes.Say.no_minutes: The minutes are missing.": "Faltan los minutos.",
+  "site/src/views/paste_mistakes.Say.bad_minutes: The time has to be from 1 to {most} whole minutes.": "El tiempo debe ser de 1 a {most} minutos enteros.",
+  "site/src/views/paste_mistakes.Say.bad_earlier: A “+” needs an earlier lesson's title on each side.": "Cada “+” necesita el título de una lección previa a cada lado.",
+  "site/src/views/paste_mistakes.Say.bad_link: The link has to be a web address that begins with https:// or http://.": "El enlace debe ser una dirección web que empiece con https:// o http://.",
+  "site/src/views/paste_mistakes.Say.repeats: Line {line} is already this lesson.": "Esta lección ya está en la línea {line}.",
+  "site/src/views/paste_mistakes.Say.matches_two: Two lessons on your board have this subject and title. Rename one of them.": "Dos lecciones de tu tablero tienen este curso y este título. Cámbiale el nombre a una.",
+  "site/src/views/paste_mistakes.Say.not_found: The earlier lesson “{title}” isn't on your board or in the list.": "La lección previa “{title}” no está en tu tablero ni en la lista.",
+  "site/src/views/paste_mistakes.Say.either_of_two: The earlier lesson “{title}” could be either of two. Rename one of them.": "La lección previa “{title}” podría ser cualquiera de dos. Cámbiale el nombre a una.",
+  "site/src/views/paste_mistakes.Say.circle: It would need “{title}”, and so the earlier lessons would go round in a circle.": "Necesitaría “{title}”, y así las lecciones previas formarían un círculo.",
+  "site/src/views/paste_mistakes.Say.board_full: It would take your board past {most} lessons.": "Tu tablero pasaría de {most} lecciones.",
   "site/src/views/pickers.Say.subject: Subject": "Curso",
   "site/src/views/pickers.Say.needs: Earlier lessons that it needs": "Lecciones que necesita antes",
   "site/src/views/pickers.Say.no_match: No lesson on the board matches.": "Ninguna lección del tablero coincide.",

@@ -12,6 +12,7 @@ import ./views/board_menu { BoardMenu, Notices }
 import ./views/board_screen { BoardScreen }
 import ./views/downloads_screen { DownloadsScreen }
 import ./views/editor { Editor }
+import ./views/paste { Paste }
 import ./views/room_screen { RoomScreen }
 
 // She has no connection at home, so one visit has to save the whole page on her phone.
@@ -68,6 +69,7 @@ view Page() {
     </tabs.Panel>
   </main>
   <Editor/>
+  <Paste/>
   <dialog.ConfirmDialog/>
   <toasts.ToastList/>
 }

@@ -1,9 +1,11 @@
 // Helpers that the page's tests share.
 import test_tabs { BrowserTab, css, in_row, open_tab, role }
 import time
+import ./rules/board { Board }
 import ./rules/copies
+import ./rules/course { Course }
 import ./rules/samples { two_chains }
-import ./rules/trip { days_after }
+import ./rules/trip { Trip, days_after }
 
 pub fn column(tab: BrowserTab, stage: Str) -> List<Text> {
   tab.texts(css("[data-stage={stage}] .lesson h3"))
@@ -46,10 +48,18 @@ pub fn open_at(name: Str) -> BrowserTab {
 }
 
 // The tests' clock starts on Monday, March 1.
-pub fn open_two_chains(days_to_trip: Int = 0) -> BrowserTab {
-  today = time.Date.of(2027, 3, 1) else panic("no such day")
+fn today() -> time.Date { time.Date.of(2027, 3, 1) else panic("no such day") }
+
+// It has the same limits as the two chains.
+pub fn open_empty() -> BrowserTab {
   tab = open_tab("/")
-  tab.store(:unsent, "board", copies.write(two_chains(days_after(today, days_to_trip))))
+  tab.store(:unsent, "board", copies.write(Board(Course(), Trip(today(), 200), 50, 60)))
+  tab
+}
+
+pub fn open_two_chains(days_to_trip: Int = 0) -> BrowserTab {
+  tab = open_tab("/")
+  tab.store(:unsent, "board", copies.write(two_chains(days_after(today(), days_to_trip))))
   go_to(tab, "Download list")
   tab
 }

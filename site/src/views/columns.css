@@ -13,6 +13,8 @@
 header { display: flex; align-items: center; gap: 0.45rem; padding-inline: 0.4rem }
 h2 { font-size: 1.1rem }
 header small { margin-inline-start: auto; color: var(--muted-foreground); white-space: nowrap }
+.adding { display: flex; flex-wrap: wrap; gap: 0.5rem }
+.adding button { flex: auto }
 .hint { padding: 0.5rem 0.4rem }
 
 .count {

@@ -9,9 +9,11 @@ import ../state
 import ../words
 import ./card { Card }
 import ./editor
+import ./paste
 
 table Say     | text: Literal? {
   add         | `Add a lesson`
+  paste       | `Paste a list`
   no_wanted   | `Add the lessons that you'd like to get. Those at the top are chosen first.`
   no_on_phone | `Lessons land here once you've downloaded them.`
   no_studying | `Start a lesson that's on your phone.`
@@ -51,9 +53,14 @@ pub view Columns() {
       <section class="stage" class.shown={stage == @shown} data-stage={stage.name}>
         <Heading stage={stage} lessons={@lists[at]}/>
         if stage == :wanted {
-          <button class="primary" on.click={editor.add_lesson()}>
-            <Icon name={icons.plus}/>{say(:add)}
-          </button>
+          <div class="adding">
+            <button class="primary" on.click={editor.add_lesson()}>
+              <Icon name={icons.plus}/>{say(:add)}
+            </button>
+            <button on.click={paste.open()}>
+              <Icon name={icons.clipboard_paste}/>{say(:paste)}
+            </button>
+          </div>
         }
         if @lists[at].is_empty() { <p class="hint">{say(empty_words(stage))}</p> }
         <sortable.Column board={@board} index={at} label={words.stage_name(stage)}>

@@ -178,7 +178,7 @@ view LessonDialog(start: Draft) {
   </dialog.Dialog>
 }
 
-fn confirm_discard() -> Bool {
+pub fn confirm_discard() -> Bool {
   await dialog.confirm(
     say(:discard_question),
     accept: say(:discard),
