@@ -207,6 +207,20 @@
   "site/src/views/paste_mistakes.Say.either_of_two: The earlier lesson “{title}” could be either of two. Rename one of them.": "La lección previa “{title}” podría ser cualquiera de dos. Cámbiale el nombre a una.",
   "site/src/views/paste_mistakes.Say.circle: It would need “{title}”, and so the earlier lessons would go round in a circle.": "Necesitaría “{title}”, y así las lecciones previas formarían un círculo.",
   "site/src/views/paste_mistakes.Say.board_full: It would take your board past {most} lessons.": "Tu tablero pasaría de {most} lecciones.",
+  "site/src/views/paste_preview.Say.kept: Sizes that stay": "Tamaños que no cambian",
+  "site/src/views/paste_preview.Say.keeps_size: “{title}” keeps its {size}, though the list says {listed}.": "“{title}” conserva sus {size}, aunque la lista dice {listed}.",
+  "site/src/views/paste_preview.Say.why_kept: You've downloaded these already. If a size is wrong, edit the lesson.": "Ya descargaste estas lecciones. Si un tamaño está mal, edita la lección.",
+  "site/src/views/paste_preview.Say.changed: Changed lessons": "Lecciones con cambios",
+  "site/src/views/paste_preview.Say.added: New lessons": "Lecciones nuevas",
+  "site/src/views/paste_preview.Say.needs: Needs {titles}": "Necesita {titles}",
+  "site/src/views/paste_preview.Say.needs_nothing: Needs nothing": "No necesita ninguna otra",
+  "site/src/views/paste_preview.Say.known: I know this already": "Ya la sé",
+  "site/src/views/paste_preview.Say.size: Size": "Tamaño",
+  "site/src/views/paste_preview.Say.time: Time": "Tiempo",
+  "site/src/views/paste_preview.Say.link: Link": "Enlace",
+  "site/src/views/paste_preview.Say.earlier: Needs": "Necesita",
+  "site/src/views/paste_preview.Say.no_link: none": "ninguno",
+  "site/src/views/paste_preview.Say.nothing: nothing": "nada",
   "site/src/views/pickers.Say.subject: Subject": "Curso",
   "site/src/views/pickers.Say.needs: Earlier lessons that it needs": "Lecciones que necesita antes",
   "site/src/views/pickers.Say.no_match: No lesson on the board matches.": "Ninguna lección del tablero coincide.",

@@ -15,6 +15,7 @@ h2 { font-size: 1.1rem }
 header small { margin-inline-start: auto; color: var(--muted-foreground); white-space: nowrap }
 .adding { display: flex; flex-wrap: wrap; gap: 0.5rem }
 .adding button { flex: auto }
+.adding button:not(.primary) { border: 1px solid var(--input); background: var(--paper) }
 .hint { padding: 0.5rem 0.4rem }
 
 .count {

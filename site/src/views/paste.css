@@ -13,5 +13,6 @@ footer {
   justify-content: end;
   gap: 0.5rem;
   padding-block: 0.75rem;
+  border-top: 1px solid var(--thread);
   background: inherit;
 }

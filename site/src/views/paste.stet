@@ -9,6 +9,7 @@ import ../rules/pasting { Preview }
 import ../state
 import ./editor
 import ./paste_mistakes { MistakeList }
+import ./paste_preview { PreviewLists }
 
 table Say              | text: Literal? {
   heading              | `Paste a list`
@@ -47,6 +48,9 @@ fn outcome_of(board: Board, text: Str) -> Outcome {
 view PasteDialog() {
   var text = ""
 
+  // A tick goes by name, so it stays with its lesson when the lines or the board change.
+  var known = Set<Name>()
+
   live outcome = outcome_of(state.board, @text)
   live can_apply = @outcome is :ready(preview) and not preview.changes_nothing()
   live has_work_to_lose = @can_apply or @outcome is :mistakes(_)
@@ -54,8 +58,8 @@ view PasteDialog() {
   // The list is matched afresh against what's saved. If another tab has only just given it a
   // mistake, nothing changes, and the preview is about to show why.
   fn apply() {
-    list = copy @text
-    state.change(board => pasting.apply(edit board, list, Set()), news: say(:applied)) catch _ {
+    (list, ticked) = (copy @text, copy @known)
+    state.change(board => pasting.apply(edit board, list, ticked), news: say(:applied)) catch _ {
       return
     }
 
@@ -87,7 +91,11 @@ view PasteDialog() {
     </div>
     <code_view.CodeField aria-label={say(:box)} autofocus indent={"\t"} value={edit @text}/>
     <p class="verdict" role="status">{verdict(@outcome)}</p>
-    if @outcome is :mistakes(mistakes) { <MistakeList mistakes={mistakes}/> }
+    match @outcome {
+      :blank => {}
+      :mistakes(mistakes) => <MistakeList mistakes={mistakes}/>
+      :ready(preview) => <PreviewLists preview={preview} known={edit @known}/>
+    }
     <footer>
       <button class="ghost" on.click={leave()}>{say(:cancel)}</button>
       <button class="primary" disabled={not @can_apply} on.click={apply()}>{say(:apply)}</button>

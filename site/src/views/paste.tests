@@ -1,5 +1,7 @@
-import test_tabs { BrowserTab, css, role }
-import ../pages { column, go_to, on_card, open_empty, open_two_chains, to_download }
+import test_tabs { BrowserTab, css, open_blank_tab, open_tab, role }
+import ../pages {
+  choose, column, fill_in, go_to, on_card, open_empty, open_two_chains, space_field, to_download,
+}
 import ../rules/copies
 import ../rules/lesson { Lesson }
 
@@ -29,6 +31,8 @@ fn told(tab: BrowserTab) -> Text { tab.texts(css(".verdict")).join(" ") }
 
 fn bad_lines(tab: BrowserTab) -> List<Text> { tab.texts(css(".mistakes strong")) }
 
+fn data_used(tab: BrowserTab) -> List<Text> { tab.texts(css("#data .key .used")) }
+
 fn saved_lessons(tab: BrowserTab) -> List<Lesson> {
   board = copies.read_board(tab.stored(:unsent, "board") else "") else panic("it's saved")
   board.course.lessons
@@ -53,6 +57,149 @@ test "a list fills an empty board, changes nothing the second time, and one Undo
   tab.click("Cancel")
   tab.click("Undo the last change")
   expect saved_lessons(tab).is_empty() and tab.is_disabled("Undo the last change")
+}
+
+test "a lesson that she knows already goes to Learned, with no file" {
+  tab = open_empty()
+  paste(tab, first_list)
+  for title in ["Fractions", "Numbers", "Numbers"] { tab.click("I know this already: {title}") }
+
+  // The tick stays with its lesson while the text is being corrected.
+  tab.type("Your list", "Art\n{first_list}")
+  tab.type("Your list", "\n{first_list}")
+  expect tab.is_checked("I know this already: Fractions")
+  tab.click("Apply the list")
+  expect column(tab, "learned") == ["Fractions"] and saved_lessons(tab)[0].status == :deleted
+  go_to(tab, "Download list")
+  expect to_download(tab) == ["Greetings", "Decimals", "Percentages"]
+  expect tab.value(space_field) == "50" and data_used(tab).is_empty()
+  go_to(tab, "Make room")
+  expect not tab.is_visible("I deleted it: Fractions")
+}
+
+test "the preview says what each new lesson needs, and from which other subject" {
+  (tab, text) = (
+    open_usual(),
+    """
+      Science; Speed; 5; 30; Units + decimals
+      Science; Units; 5; 30; -
+      Science; Review; 1; 10; -
+      Math; Review; 1; 10; Percentages
+      Science; Test; 1; 10; Review
+      """,
+  )
+  paste(tab, text)
+  expect tab.texts(css(".added strong")) == ["Speed", "Units", "Review", "Review", "Test"]
+  expect tab.texts(css(".added li:first-child .facts > *")) == ["Science", "5 MB", "30 min"]
+  expect tab.texts(css(".added p")) == [
+    "Needs “Units” and “Decimals” (Math)",
+    "Needs nothing",
+    "Needs nothing",
+    "Needs “Percentages”",
+    "Needs “Review”",
+  ]
+
+  tab.type("Your list", "{text}\nEnglish; Quiz; 1; 10; Review")
+  expect bad_lines(tab) == ["Line 6"]
+    and tab.texts(css(".mistakes p"))
+      == ["The earlier lesson “Review” could be either of two. Rename one of them."]
+  tab.type("Your list", text.replace("Units; 5; 30; -", "Units; 5; 30"))
+  expect bad_lines(tab) == ["Line 1", "Line 2"]
+}
+
+test "a corrected list shows each change from old to new, and keeps her progress" {
+  set_time_limit(120s)
+  tab = open_two_chains()
+  tab.click(role(:checkbox, "Fractions"))
+  go_to(tab, "Board")
+  tab.click("Start: Fractions")
+  tab.click("50% done: Fractions")
+  choose(tab, "Fractions", "Keep for reference")
+  tab.press("escape")
+  choose(tab, "Greetings", "Move to Learned")
+  paste(tab, """
+    MATH; fractions; 45; 80
+    Math; Mixed numbers; 5; 60
+    Math; Décimals; 12; 60
+    English; Greetings; 99; 99
+    English; Numbers; 25; 60
+    """)
+
+  expect told(tab) == "1 new, 2 changed, 2 unchanged."
+  expect tab.texts(css(".kept li")) == ["“Fractions” keeps its 30 MB, though the list says 45 MB."]
+  expect tab.texts(css(".changed strong, .changed p")) == [
+    "Fractions",
+    "Time: 1 h → 1 h 20 min",
+    "Decimals",
+    "Size: 10 MB → 12 MB",
+    "Needs: “Fractions” → “Fractions” and “Mixed numbers”",
+  ]
+
+  tab.click("Apply the list")
+  expect column(tab, "studying") == ["Fractions"]
+  expect on_card(tab, "Fractions", ".facts span, .badge")
+    == ["Math", "30 MB", "40 min left", "Reference"]
+  expect on_card(tab, "Decimals", ".facts span, .needs")
+    == ["Math", "12 MB", "1 h", "After “Fractions” and “Mixed numbers”"]
+  expect on_card(tab, "Greetings", ".facts span") == ["English", "10 MB", "1 h"]
+  expect column(tab, "wanted") == ["Decimals", "Percentages", "Numbers", "Mixed numbers"]
+  go_to(tab, "Download list")
+  expect tab.value(space_field) == "20" and data_used(tab) == ["30 MB used"]
+  expect to_download(tab) == ["Mixed numbers", "Decimals"]
+}
+
+test "this trip's download keeps its size back in Wanted, and a dash takes no prerequisite away" {
+  tab = open_two_chains()
+  tab.click(role(:checkbox, "Greetings"))
+  go_to(tab, "Board")
+  choose(tab, "Greetings", "Move to Wanted")
+  paste(tab, "English; Greetings; 40; 60\nMath; Decimals; 10; 60; -")
+  expect told(tab) == "0 new, 0 changed, 2 unchanged. Nothing would change."
+  expect tab.texts(css(".kept li")) == ["“Greetings” keeps its 10 MB, though the list says 40 MB."]
+  tab.click("Cancel")
+  expect on_card(tab, "Decimals", ".needs") == ["After “Fractions”"]
+  go_to(tab, "Download list")
+  expect data_used(tab) == ["10 MB used"]
+}
+
+test "the preview follows what another tab does to the board" {
+  set_time_limit(120s)
+  (tab, other) = (open_usual(), open_tab("/"))
+  paste(tab, "Art; Clay; 1; 30\nArt; Dye; 1; 30; Numbers\nMath; Fractions; 45; 60; ; http://a.pe")
+  for title in ["Clay", "Dye"] { tab.click("I know this already: {title}") }
+
+  expect tab.texts(css(".changed p")) == ["Size: 30 MB → 45 MB", "Link: none → http://a.pe"]
+  other.click("I have it: Fractions")
+  other.click(role(:button, "Add a lesson"))
+  fill_in(other, "clay", "Art", "1", "30")
+  other.click("Save")
+  expect told(tab) == "1 new, 1 changed, 1 unchanged." and tab.count(css(".kept li")) == 1
+
+  choose(other, "Numbers", "Remove from the board")
+  expect bad_lines(tab) == ["Line 2"] and tab.is_disabled("Apply the list")
+  other.click("Undo the last change")
+  tab.click("Apply the list")
+  expect column(other, "learned") == ["Dye"] and column(other, "wanted").last() == "clay"
+  expect on_card(other, "Fractions", ".facts span") == ["Math", "30 MB", "1 h"]
+}
+
+test "it's in Spanish too, and fits a small phone" {
+  tab = open_blank_tab()
+  tab.set_language("es-PE")
+  tab.resize(320, 640)
+  tab.visit("/")
+  tab.click(role(:button, "Pegar una lista"))
+  long = "W".repeat(60)
+  tab.type(
+    "Tu lista",
+    "{long}; {long}; 1; 1; Fracciones\nLetras; El Qhapaq Nan (video); 1; 1; ; http://a.pe/{long}",
+  )
+  expect told(tab) == "1 nueva, 1 con cambios, 0 sin cambios."
+  expect not tab.overflows_horizontally(css("dialog"))
+  button = tab.bounding_box(role(:button, "Aplicar la lista"))
+  expect button.y + button.height <= 640.0
+  tab.type("Tu lista", "A; {long}; 1; 1; {long}s")
+  expect bad_lines(tab) == ["Línea 1"] and not tab.overflows_horizontally(css("dialog"))
 }
 
 test "every bad line is named with its reason, and the text stays to be corrected" {
