@@ -89,8 +89,14 @@ view PasteDialog() {
       </div>
       <p class="hint">{say(:earlier)}</p>
     </div>
-    <code_view.CodeField aria-label={say(:box)} autofocus indent={"\t"} value={edit @text}/>
-    <p class="verdict" role="status">{verdict(@outcome)}</p>
+    // The field would indent at Tab, and its own way out is Escape, which closes the dialog.
+    <code_view.CodeField
+      aria-label={say(:box)}
+      autofocus
+      on.keydown.tab.prevent={Window.focus("paste-verdict")}
+      value={edit @text}
+    />
+    <p id="paste-verdict" tabindex="-1" class="verdict" role="status">{verdict(@outcome)}</p>
     match @outcome {
       :blank => {}
       :mistakes(mistakes) => <MistakeList mistakes={mistakes}/>

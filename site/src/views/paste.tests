@@ -257,3 +257,12 @@ test "the box's own example can be pasted" {
   tab.type("Your list", tab.texts(css(".format code")).join("\n"))
   expect told(tab) == "3 new, 0 changed, 0 unchanged."
 }
+
+test "Tab leaves the box, and its text as it was" {
+  tab = open_empty()
+  paste(tab, "Art; Clay; 1; 30")
+  for _ in 0..2 { tab.press("tab") }
+
+  expect tab.value("Your list") == "Art; Clay; 1; 30"
+  expect tab.is_focused("I know this already: Clay")
+}
