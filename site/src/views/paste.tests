@@ -24,7 +24,12 @@ fn open_usual() -> BrowserTab {
 
 fn paste(tab: BrowserTab, text: Str) {
   tab.click(role(:button, "Paste a list"))
-  tab.type("Your list", text)
+  tab.paste("Your list", text)
+}
+
+fn rewrite(tab: BrowserTab, text: Str) {
+  tab.type("Your list", "")
+  tab.paste("Your list", text)
 }
 
 fn told(tab: BrowserTab) -> Text { tab.texts(css(".verdict")).join(" ") }
@@ -65,8 +70,8 @@ test "a lesson that she knows already goes to Learned, with no file" {
   for title in ["Fractions", "Numbers", "Numbers"] { tab.click("I know this already: {title}") }
 
   // The tick stays with its lesson while the text is being corrected.
-  tab.type("Your list", "Art\n{first_list}")
-  tab.type("Your list", "\n{first_list}")
+  rewrite(tab, "Art\n{first_list}")
+  rewrite(tab, "\n{first_list}")
   expect tab.is_checked("I know this already: Fractions")
   tab.click("Apply the list")
   expect column(tab, "learned") == ["Fractions"] and saved_lessons(tab)[0].status == :deleted
@@ -99,11 +104,11 @@ test "the preview says what each new lesson needs, and from which other subject"
     "Needs “Review”",
   ]
 
-  tab.type("Your list", "{text}\nEnglish; Quiz; 1; 10; Review")
+  rewrite(tab, "{text}\nEnglish; Quiz; 1; 10; Review")
   expect bad_lines(tab) == ["Line 6"]
     and tab.texts(css(".mistakes p"))
       == ["The earlier lesson “Review” could be either of two. Rename one of them."]
-  tab.type("Your list", text.replace("Units; 5; 30; -", "Units; 5; 30"))
+  rewrite(tab, text.replace("Units; 5; 30; -", "Units; 5; 30"))
   expect bad_lines(tab) == ["Line 1", "Line 2"]
 }
 
@@ -229,10 +234,10 @@ test "every bad line is named with its reason, and the text stays to be correcte
   expect tab.is_disabled("Apply the list") and tab.value("Your list") == text
   expect saved_lessons(tab) == before
 
-  tab.type("Your list", "Math; Fractions; 30; 60; Percentages")
+  rewrite(tab, "Math; Fractions; 30; 60; Percentages")
   expect tab.texts(css(".mistakes p"))
     == ["It would need “Percentages”, and so the earlier lessons would go round in a circle."]
-  tab.type("Your list", "Math; Ratios; 8; 40")
+  rewrite(tab, "Math; Ratios; 8; 40")
   expect bad_lines(tab).is_empty() and not tab.is_disabled("Apply the list")
 }
 
@@ -254,7 +259,7 @@ test "a list isn't lost to a stray Escape or a reload, and an empty box just clo
 test "the box's own example can be pasted" {
   tab = open_empty()
   tab.click(role(:button, "Paste a list"))
-  tab.type("Your list", tab.texts(css(".format code")).join("\n"))
+  rewrite(tab, tab.texts(css(".format code")).join("\n"))
   expect told(tab) == "3 new, 0 changed, 0 unchanged."
 }
 
@@ -265,4 +270,21 @@ test "Tab leaves the box, and its text as it was" {
 
   expect tab.value("Your list") == "Art; Clay; 1; 30"
   expect tab.is_focused("I know this already: Clay")
+}
+
+test "600 lines make six chains of 100, and one more is a mistake" {
+  set_time_limit(120s)
+  tab = open_empty()
+  text =
+    List.filled_by(600, at => "Subject {at % 6}; Lesson {at / 6}; {1 + at % 37}; 45").join("\n")
+  paste(tab, "{text}\nArt; Clay; 1; 30")
+  expect bad_lines(tab) == ["Line 601"] and tab.is_disabled("Apply the list")
+  expect tab.texts(css(".mistakes p")) == ["It would take your board past 600 lessons."]
+  rewrite(tab, text)
+  expect told(tab) == "600 new, 0 changed, 0 unchanged."
+  tab.click("Apply the list")
+  expect column(tab, "wanted").size == 600
+  for at, lesson in saved_lessons(tab) {
+    expect lesson.needs == if at < 6 { [] } else { [lesson.id - 6] }
+  }
 }
