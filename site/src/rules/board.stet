@@ -201,6 +201,17 @@ pub fn merging_again_changes_nothing(board: Board, listed: [Lesson]) -> Bool {
   once.merge(listed)
   var twice = copy once
   twice.merge(listed)
+  prove once.course.new_among(listed).is_empty()
+  prove every at, lesson in once.course.lessons[..board.course.lessons.size] {
+    twice.course.lessons[at] == lesson
+  }
+
+  prove every lesson in board.course.new_among(listed) {
+    listed.first_where(it => it.id == lesson.id) == lesson
+  }
+
+  prove twice.course.lessons == once.course.lessons
+  prove twice.course == once.course
   twice == once
 }
 

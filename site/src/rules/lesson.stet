@@ -95,6 +95,7 @@ pub spec fn is_correction(own: Lesson, listed: Lesson, keeps_size: Bool, after: 
   link = if listed.link == "" { own.link } else { listed.link }
   after == Lesson { ..own, size, minutes: listed.minutes, link, needs: after.needs }
     and after.needs.starts_with(own.needs)
+    and (after.needs == own.needs or any need in listed.needs { not own.needs.has(need) })
     and (every need in listed.needs { after.needs.has(need) })
     and every at in own.needs.size..after.needs.size {
       listed.needs.has(after.needs[at]) and not after.needs[..at].has(after.needs[at])

@@ -13,7 +13,7 @@ table Say             | text: Literal? {
   changed             | `Changed lessons`
   added               | `New lessons`
   needs(titles: Text) | `Needs {titles}`
-  needs_nothing | `Needs nothing`
+  needs_nothing       | `Needs nothing`
   known               | `I know this already`
   size                | `Size`
   time                | `Time`
@@ -70,7 +70,9 @@ view NewRow(added: Version, edit known: Set<Name>) {
         <span>{words.size(added.lesson.size)}</span>
         <span>{words.duration(added.lesson.minutes)}</span>
       </span>
-      <p>{say(if added.needs.is_empty() { :needs_nothing } else { :needs(needs_of(added)) })}</p>
+      <p>
+        {say(if added.needs.is_empty() { :needs_nothing } else { :needs(needs_of(added)) })}
+      </p>
     </div>
     <label>
       <input
