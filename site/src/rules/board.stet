@@ -193,7 +193,7 @@ pub fn Board.merge(edit self, listed: [Lesson]) {
   if @course != before { @is_example = false }
 }
 
-// Only the proof calls this.
+// Merging the same lessons a second time leaves the board as it was. Only the proof calls this.
 pub fn merging_again_changes_nothing(board: Board, listed: [Lesson]) -> Bool {
   claim result
 
@@ -201,17 +201,6 @@ pub fn merging_again_changes_nothing(board: Board, listed: [Lesson]) -> Bool {
   once.merge(listed)
   var twice = copy once
   twice.merge(listed)
-  prove once.course.new_among(listed).is_empty()
-  prove every at, lesson in once.course.lessons[..board.course.lessons.size] {
-    twice.course.lessons[at] == lesson
-  }
-
-  prove every lesson in board.course.new_among(listed) {
-    listed.first_where(it => it.id == lesson.id) == lesson
-  }
-
-  prove twice.course.lessons == once.course.lessons
-  prove twice.course == once.course
   twice == once
 }
 
