@@ -27,7 +27,7 @@ pub type Board {
   // The example becomes her own board as soon as she adds a lesson to it, or edits one.
   pub is_example: Bool = false,
 }
-  // allow(slow-guard): A board has a few hundred lessons at most, since they're typed by hand.
+  // allow(slow-guard): A pasted list stops at 600 lessons, and any more are typed by hand.
   claim every id, amount in @taken {
     @course.lessons.any(it => it.id == id and it.has_file() and 0 <= amount <= it.size)
   }

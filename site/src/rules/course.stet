@@ -8,7 +8,7 @@ pub type Refusal = no_such_lesson | circular
 // The lessons are in the student's own order, with those that matter most at the front.
 pub type Course { pub readonly lessons: List<Lesson> = [], pub readonly next_id: LessonId = 1 }
   // An id names one lesson, and is never used again.
-  // allow(slow-guard): A board has a few hundred lessons at most, since they're typed by hand.
+  // allow(slow-guard): A pasted list stops at 600 lessons, and any more are typed by hand.
   claim every later in 0..@lessons.size {
     every earlier in 0..later { @lessons[earlier].id != @lessons[later].id }
   }
