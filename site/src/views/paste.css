@@ -2,7 +2,9 @@
 h2 { margin-bottom: 0.75rem }
 .format { display: grid; gap: 0.5rem; margin-bottom: 0.75rem }
 .sample { display: grid; padding: 0.5rem 0.75rem; border-radius: var(--radius); background: var(--wool) }
-.sample code { padding: 0; background: none; font-size: 0.8125rem }
+
+/* In a fixed-width font the Spanish lines would wrap on a phone, and look like six. */
+.sample code { padding: 0; background: none; font: inherit; font-size: 0.8125rem }
 .verdict { margin-block: 0.75rem; font-weight: 600 }
 
 /* The buttons stay in reach under a long preview. */
