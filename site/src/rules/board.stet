@@ -405,3 +405,15 @@ pub fn Board.set_reference(edit self, id: LessonId, is_reference: Bool) {
 
   @course.set_reference(id, is_reference)
 }
+
+// Only a wanted lesson can be marked, but any can be cleared.
+pub fn Board.set_must_get(edit self, id: LessonId, is_must_get: Bool) {
+  claim identical(self, Board { ..old self, course: @course })
+  claim @course.lessons == old @course.lessons.map(it => {
+    is_set = it.id == id and (it.status == :wanted or not is_must_get)
+    if is_set { Lesson { ..it, is_must_get } } else { it }
+  })
+
+  if is_must_get and @lesson(id).status != :wanted { return }
+  @course.set_must_get(id, is_must_get)
+}

@@ -96,6 +96,48 @@ test "a stuck lesson stays stuck when it's moved within its column" {
   expect board.course.lessons[0].status == :stuck
 }
 
+fn marked_lesson() -> Board {
+  var board = one_lesson()
+  board.set_must_get(1, true)
+  board
+}
+
+fn Board.is_marked(self) -> Bool { @course.lessons[0].is_must_get }
+
+test "a mark stays through a tick, an untick, an edit, a pasted list, a copy and the next trip" {
+  var board = marked_lesson()
+  board.move(1, :on_phone)
+  expect board.is_marked()
+  board.cancel_download(1)
+  expect board == marked_lesson()
+  board.revise(Lesson { ..sample("M1", size: 20), id: 1 })
+  board.merge([Lesson { ..sample("M1", size: 15), id: 1 }])
+  board.catch_up(january(11))
+  expect board.is_marked() and read_board(write(board)) == board
+}
+
+test "a mark goes once the lesson is learned, from whichever column, and doesn't come back" {
+  var board = marked_lesson()
+  board.move(1, each(Stage.wanted, :on_phone, :studying))
+  expect board.is_marked()
+  board.move(1, :learned)
+  expect not board.is_marked()
+  board.move(1, :wanted)
+  expect not board.is_marked()
+}
+
+test "only a wanted lesson can be marked, but one that's on the phone can be cleared" {
+  var board = marked_lesson()
+  board.set_must_get(1, false)
+  expect board == one_lesson()
+  board = marked_lesson()
+  board.move(1, :on_phone)
+  for is_must_get in [false, true] {
+    board.set_must_get(1, is_must_get)
+    expect not board.is_marked()
+  }
+}
+
 // The rest of this file follows the free space through all that she can do to a board.
 
 type Pick = Int where 0 <= it <= 2

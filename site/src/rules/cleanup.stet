@@ -8,7 +8,7 @@ spec fn is_spare(lesson: Lesson) -> Bool { lesson.status == :learned and not les
 // The lessons in `gone` are marked as deleted, and all else is as it was.
 spec fn is_cleared(lessons: [Lesson], gone: [Lesson], after: [Lesson]) -> Bool {
   after.size == lessons.size and every at, lesson in lessons {
-    after[at] == if gone.has(lesson) { Lesson { ..lesson, status: :deleted } } else { lesson }
+    after[at] == if gone.has(lesson) { lesson.with_status(:deleted) } else { lesson }
   }
 }
 

@@ -59,7 +59,7 @@ test "a copy that the first release saved opens as if she had just typed its fre
   var expected = board_of([sample("M1", size: 12.5)], data: 50, space: 80)
   expected.move(1, :on_phone)
   expected.set_free_space(67.5)
-  expect board == expected
+  expect board == expected and not board.course.lessons[0].is_must_get
 }
 
 type Id = LessonId where 1 <= it <= 4

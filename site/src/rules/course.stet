@@ -142,7 +142,8 @@ pub fn Course.add(edit self, lesson: Lesson) -> ignorable LessonId {
   id
 }
 
-// Replaces the details of the lesson that has this one's id, and keeps its status and progress.
+// Replaces the details of the lesson that has this one's id. It keeps its status, its progress and
+// whether she must get it, which the form doesn't show.
 pub fn Course.revise(edit self, lesson: Lesson) {
   claim if fails { identical(self, old self) }
   claim @lessons.size == old @lessons.size
@@ -154,6 +155,7 @@ pub fn Course.revise(edit self, lesson: Lesson) {
           ..lesson,
           subject: after.subject,
           needs: after.needs,
+          is_must_get: before.is_must_get,
           status: before.status,
           quarters_done: before.quarters_done,
         }
@@ -167,6 +169,7 @@ pub fn Course.revise(edit self, lesson: Lesson) {
   if lesson.needs.any(need => need == lesson.id or later.has(need)) { fail Refusal.circular }
   @lessons[at] = Lesson {
     ..@tidied(lesson),
+    is_must_get: @lessons[at].is_must_get,
     status: @lessons[at].status,
     quarters_done: @lessons[at].quarters_done,
   }
@@ -268,12 +271,12 @@ pub fn Course.place(edit self, id: LessonId, before: LessonId?) {
   @lessons.insert(at, moved)
 }
 
-// The lesson with this id has this status, and all else is as it was.
+// The lesson with this id has this status, and all the others are as they were.
 pub spec fn has_new_status(course: Course, id: LessonId, status: Status, after: Course) -> Bool {
   after.next_id == course.next_id
     and after.lessons.size == course.lessons.size
     and every at, lesson in course.lessons {
-      after.lessons[at] == if lesson.id == id { Lesson { ..lesson, status } } else { lesson }
+      after.lessons[at] == if lesson.id == id { lesson.with_status(status) } else { lesson }
     }
 }
 
@@ -281,7 +284,8 @@ pub fn Course.set_status(edit self, id: LessonId, status: Status) {
   claim fails == (old @find(id) is none)
   claim if fails { identical(self, old self) } else { has_new_status(old self, id, status, self) }
 
-  @lessons[@position(id)].status = status
+  at = @position(id)
+  @lessons[at] = @lessons[at].with_status(status)
 }
 
 pub fn Course.set_progress(edit self, id: LessonId, quarters_done: QuartersDone) {
@@ -296,4 +300,11 @@ pub fn Course.set_reference(edit self, id: LessonId, is_reference: Bool) {
     == old @lessons.map(it => if it.id == id { Lesson { ..it, is_reference } } else { it })
 
   @lessons[@position(id)].is_reference = is_reference
+}
+
+pub fn Course.set_must_get(edit self, id: LessonId, is_must_get: Bool) {
+  claim @lessons
+    == old @lessons.map(it => if it.id == id { Lesson { ..it, is_must_get } } else { it })
+
+  @lessons[@position(id)].is_must_get = is_must_get
 }

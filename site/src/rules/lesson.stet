@@ -49,6 +49,8 @@ pub data Lesson {
   needs: List<LessonId> = [],
   link: Text = "",
   is_reference: Bool = false,
+  // This only counts while the lesson is wanted, but stays in case it's wanted again.
+  is_must_get: Bool = false,
   status: Status = :wanted,
   quarters_done: QuartersDone = 0,
 }
@@ -65,6 +67,14 @@ pub fn Lesson.has_file(self) -> Bool {
   claim result == (@status is not :wanted | :deleted)
 
   @status.has_file
+}
+
+// Once she has learned a lesson, it's no longer one that she must get.
+pub fn Lesson.with_status(self, status: Status) -> Lesson {
+  claim result == Lesson { ..self, status, is_must_get: result.is_must_get }
+  claim result.is_must_get == (@is_must_get and status is not :learned | :deleted)
+
+  Lesson { ..self, status, is_must_get: @is_must_get and status.stage != :learned }
 }
 
 // This rounds up, so that an unfinished lesson always has some time left.

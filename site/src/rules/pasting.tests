@@ -70,6 +70,7 @@ fn drawn_board(edit rng: random.Rng) -> Board {
     status: if rng.below(2) == 0 { :wanted } else { Status.all[rng.below(6)] },
     quarters_done: rng.below(4),
     is_reference: rng.below(4) == 0,
+    is_must_get: rng.below(4) == 0,
   })
 
   var board = board_of(lessons)
