@@ -82,6 +82,7 @@
   "site/src/views/card_menu.Say.change: Edit": "Editar",
   "site/src/views/card_menu.Say.move_to: Move to {stage}": "Pasar a {stage}",
   "site/src/views/card_menu.Say.put_first: Put it first": "Ponerla primero",
+  "site/src/views/card_menu.Say.must_get: Must get": "Imprescindible",
   "site/src/views/card_menu.Say.keep: Keep for reference": "Conservar para consulta",
   "site/src/views/card_menu.Say.remove: Remove from the board": "Quitar del tablero",
   "site/src/views/card_menu.Say.remove_question: Remove “{title}”?": "¿Quitar “{title}”?",
@@ -164,6 +165,7 @@
   "site/src/views/limits.Say.tomorrow: Tomorrow": "Mañana",
   "site/src/views/limits.Say.days_apart: Days between trips": "Días entre viajes",
   "site/src/views/limits.Say.daily_minutes: Minutes of study a day": "Minutos de estudio al día",
+  "site/src/views/must_get.Say.must_get: Must get": "Imprescindible",
   "site/src/views/outlook.Say.enough: After this trip, you'll have enough work until {day}": "Con este viaje tendrás qué estudiar hasta el {day}",
   "site/src/views/outlook.Say.short: After this trip, you'll be {time} short before {day}": "Con este viaje te faltará material para {time} antes del {day}",
   "site/src/views/outlook.Say.trip_today: You're in town today.": "Hoy vas al pueblo.",

@@ -57,3 +57,7 @@ pub fn set_stuck(id: LessonId, is_stuck: Bool) {
 pub fn set_reference(id: LessonId, is_reference: Bool) {
   state.change(board => board.set_reference(id, is_reference))
 }
+
+pub fn set_must_get(id: LessonId, is_must_get: Bool) {
+  state.change(board => board.set_must_get(id, is_must_get))
+}

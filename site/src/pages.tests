@@ -4,7 +4,7 @@ import time
 import ./rules/board { Board }
 import ./rules/copies
 import ./rules/course { Course }
-import ./rules/samples { two_chains }
+import ./rules/samples { two_chains, with_volcanoes }
 import ./rules/trip { Trip, days_after }
 
 pub fn column(tab: BrowserTab, stage: Str) -> List<Text> {
@@ -58,8 +58,14 @@ pub fn open_empty() -> BrowserTab {
 }
 
 pub fn open_two_chains(days_to_trip: Int = 0) -> BrowserTab {
+  open_list_of(two_chains(days_after(today(), days_to_trip)))
+}
+
+pub fn open_volcanoes() -> BrowserTab { open_list_of(with_volcanoes(today())) }
+
+fn open_list_of(board: Board) -> BrowserTab {
   tab = open_tab("/")
-  tab.store(:unsent, "board", copies.write(two_chains(days_after(today(), days_to_trip))))
+  tab.store(:unsent, "board", copies.write(board))
   go_to(tab, "Download list")
   tab
 }

@@ -65,3 +65,10 @@ pub fn two_chains(trip_day: time.Date) -> Board {
 
   Board(course_of(lessons), Trip(trip_day, 200), 50, 60)
 }
+
+// Volcanoes is last in Wanted, and smaller lessons give more hours.
+pub fn with_volcanoes(trip_day: time.Date) -> Board {
+  var board = two_chains(trip_day)
+  board.add(Lesson { title: "Volcanoes", subject: "Science", size: 35, minutes: 30 })
+  board
+}

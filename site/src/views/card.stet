@@ -6,6 +6,7 @@ import ../rules/lesson { Lesson, QuartersDone }
 import ../state
 import ../words
 import ./card_menu { CardMenu }
+import ./must_get { MustGet }
 import ./step { Step }
 import ./subject { Facts, color_of }
 
@@ -43,6 +44,7 @@ pub view Card(lesson: Lesson) {
 
 view Badges(lesson: Lesson) {
   if state.plan.has(lesson.id) { <span class="badge primary">{say(:listed)}</span> }
+  <MustGet lesson={lesson}/>
   if lesson.status == :stuck { <span class="badge warning">{say(:stuck)}</span> }
   if lesson.is_reference {
     <span class="badge"><Icon name={icons.bookmark}/>{say(:reference)}</span>

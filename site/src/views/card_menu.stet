@@ -15,6 +15,7 @@ table Say                                | text: Literal? {
   change                                 | `Edit`
   move_to(stage: Text)                   | `Move to {stage}`
   put_first                              | `Put it first`
+  must_get | `Must get`
   keep                                   | `Keep for reference`
   remove                                 | `Remove from the board`
   remove_question(title: Text)           | `Remove “{title}”?`
@@ -31,6 +32,14 @@ pub view CardMenu(lesson: Lesson) {
     view label() { <Icon name={icons.ellipsis}/> }
     <MenuItem on.click={editor.edit_lesson(lesson)}>{say(:change)}</MenuItem>
     <MenuItem on.click={put_first(lesson)}>{say(:put_first)}</MenuItem>
+    if lesson.status == :wanted or lesson.is_must_get {
+      <CheckboxItem
+        checked={lesson.is_must_get}
+        on.click={moves.set_must_get(lesson.id, not lesson.is_must_get)}
+      >
+        {say(:must_get)}
+      </CheckboxItem>
+    }
     <CheckboxItem
       checked={lesson.is_reference}
       on.click={moves.set_reference(lesson.id, not lesson.is_reference)}

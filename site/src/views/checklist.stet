@@ -10,6 +10,7 @@ import ../rules/trip { days_after }
 import ../state
 import ../words
 import ./limits
+import ./must_get { MustGet }
 import ./subject { Facts }
 
 table Say                                   | text: Literal? {
@@ -95,6 +96,7 @@ view Row(step: Step) {
       <span class="words">
         <strong>{lesson.title}</strong>
         <Facts lesson={lesson}/>
+        <MustGet lesson={lesson}/>
         if not waiting_for.is_empty() {
           <small class="needs">{say(:after(words.titles(waiting_for)))}</small>
         }

@@ -4,6 +4,7 @@ import ../rules/plan { Reason }
 import ../rules/trip { days_after }
 import ../state
 import ../words
+import ./must_get { MustGet }
 import ./subject { Facts, SubjectTag }
 
 table Say                             | text: Literal? {
@@ -63,6 +64,7 @@ pub view LeftOut() {
           <div class="words">
             <strong>{left.lesson.title}</strong>
             <Facts lesson={left.lesson}/>
+            <MustGet lesson={left.lesson}/>
             <p class="hint">{explain(left.reason)}</p>
           </div>
         </li>

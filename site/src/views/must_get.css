@@ -1,0 +1,1 @@
+.must-get { justify-self: start }
