@@ -99,6 +99,17 @@ pub fn Board.budget(self) -> Megabytes {
   min(@trip.data_left(), @free_space())
 }
 
+// What the rest of a list is chosen on: she has these lessons, and that much less data and space.
+// They aren't among the trip's downloads, and this board is never saved.
+pub fn Board.after_downloading(self, list: [Lesson]) -> Board {
+  size = list.sum(lesson => lesson.size)
+  var after = self
+  after.course = @course.after_downloading(list)
+  after.trip.allowance -= size
+  after.space -= size
+  after
+}
+
 fn Board.lesson(self, id: LessonId) -> Lesson { @course.find(id) else fail Refusal.no_such_lesson }
 
 // An example is replaced without a question, so it mustn't hold a lesson that she has typed.

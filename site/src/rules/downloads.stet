@@ -5,6 +5,7 @@ import ./calendar
 import ./course { Course, is_further_on }
 import ./filling { fills_days, top_up }
 import ./lesson { Lesson, LessonId }
+import ./marks
 import ./search
 import ./starters { cheapest_starters, second_starters }
 import ./study { can_start }
@@ -164,7 +165,8 @@ fn new_list(board: Board, later: Course) -> List<Lesson> {
   claim keeps_backups(board, later, result)
   claim fills_days(board, later, result)
 
-  checked = checked_proposal(board, later)
+  head = marks.head_of_list(board)
+  checked = head + checked_proposal(board.after_downloading(head), later.after_downloading(head))
   list = top_up(board, later, checked)
   prove if has_backup(board.course, checked) { has_backup(board.course, list) }
   prove if has_backup(later, checked) { has_backup(later, list) }
@@ -209,7 +211,7 @@ fn goal(board: Board) -> search.Goal {
 }
 
 // Adds each proposed lesson to the list if the rules allow it, and skips it if they don't.
-fn admit(board: Board, start: [Lesson], proposal: [LessonId]) -> List<Lesson> {
+pub fn admit(board: Board, start: [Lesson], proposal: [LessonId]) -> List<Lesson> {
   proved require keeps_rules(board, start)
   claim keeps_rules(board, result)
   claim every lesson in start { result.has(lesson) }

@@ -72,3 +72,12 @@ pub fn with_volcanoes(trip_day: time.Date) -> Board {
   board.add(Lesson { title: "Volcanoes", subject: "Science", size: 35, minutes: 30 })
   board
 }
+
+// Marks the lessons that have these titles as ones that she must get.
+pub fn marking(take board: Board, marks: Str) -> Board {
+  for lesson in copy board.course.lessons {
+    if marks.words().list().has(lesson.title) { board.set_must_get(lesson.id, true) }
+  }
+
+  board
+}
