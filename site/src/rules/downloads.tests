@@ -1,6 +1,8 @@
 import random
-import ./drawn { Limits, Sketch, Small, Subject, board_from, drawn_board, years_board }
-import ./model { Left, has_two_ready, in_order, is_open, is_ready, left_after, minutes_studied }
+import ./drawn { Limits, Sketch, Small, Subject, board_from, drawn_board, with_marks, years_board }
+import ./model {
+  Left, for_marks, has_two_ready, in_order, is_open, is_ready, left_after, minutes_studied,
+}
 import ./plan { Plan }
 import ./samples { board_of, january, sample, titles }
 
@@ -95,8 +97,15 @@ test "a board that's too large to search gets two subjects from the only pair th
 
 // The rest of this file compares the list with a slow model, on boards of every shape.
 
-// What makes a list best, in order. All but the first are about the days after the trip.
-data Worth { has_two_today: Bool, has_backup: Bool, minutes: Int, backup_minutes: Int }
+// What makes a list best, in order. All but the first two are about the days after the trip.
+data Worth {
+  gets_marked: List<Bool>,
+  has_two_today: Bool,
+  has_backup: Bool,
+  minutes: Int,
+  backup_minutes: Int,
+}
+
 Worth is Ordered
 
 fn worth(board: Board, now: Left, later: Left, downloads: [Lesson]) -> Worth {
@@ -104,7 +113,9 @@ fn worth(board: Board, now: Left, later: Left, downloads: [Lesson]) -> Worth {
       .map(subject => minutes_studied(board, later, downloads, avoided: subject.name))
       .min()
     else 0
+  marked = board.course.lessons.filter(it => it.is_must_get and it.status == :wanted)
   Worth {
+    gets_marked: marked.map(it => is_usable(board, now, downloads, it)),
     has_two_today: has_two_ready(board, now, downloads),
     has_backup: backup > 0,
     minutes: min(
@@ -126,12 +137,14 @@ fn choices(board: Board, lessons: [Lesson], most: Int) -> List<List<Lesson>> {
   all.filter(choice => choice.is_empty() or choice.sum(it => it.size) <= limit)
 }
 
-// Whether she could get through every one of these downloads.
+// Whether a lesson is one of these downloads, and she could get through it.
+fn is_usable(board: Board, now: Left, downloads: [Lesson], lesson: Lesson) -> Bool {
+  minutes_studied(board, now, downloads.filter(it => it != lesson))
+    < minutes_studied(board, now, downloads)
+}
+
 fn is_all_usable(board: Board, now: Left, downloads: [Lesson]) -> Bool {
-  minutes = minutes_studied(board, now, downloads)
-  downloads.all(
-    lesson => minutes_studied(board, now, downloads.filter(it => it != lesson)) < minutes
-  )
+  downloads.all(lesson => is_usable(board, now, downloads, lesson))
 }
 
 fn expect_best_list(board: Board, wait: Int) {
@@ -150,16 +163,19 @@ fn expect_best_list(board: Board, wait: Int) {
     choice => worth(board, now, later, choice) == reached and is_all_usable(board, now, choice)
   )
   favorite = as_good.max_by(choice => order.map(it => choice.has(it))) else []
-  expect list == favorite.filter(it => board.uses_spare_data or list.has(it))
+  head = for_marks(board, favorite)
+  expect list
+    == head + favorite.filter(it => not head.has(it) and (board.uses_spare_data or list.has(it)))
   if not board.uses_spare_data { expect_nothing_spare(board, now, later, list) }
 }
 
 // A lesson can only be spare if it's ahead of one that's needed to fill the days, which may be one
-// that she has already fetched on this trip.
+// that she has already fetched on this trip, but not one that's there for a mark.
 fn expect_nothing_spare(board: Board, now: Left, later: Left, list: [Lesson]) {
   reached = worth(board, now, later, list)
+  chosen = list.filter(it => not for_marks(board, list).has(it))
   for lesson in reverse in_order(board.course.lessons) {
-    if not list.has(lesson) and not board.trip.has_downloaded(lesson.id) { continue }
+    if not chosen.has(lesson) and not board.trip.has_downloaded(lesson.id) { continue }
     var unfetched = copy board
     unfetched.move(lesson.id, :wanted)
     without = worth(unfetched, now, later, list.filter(it => it != lesson))
@@ -177,6 +193,33 @@ test "no choice of lessons is better than the list, which ends once it has enoug
 
 test "the list is the best one too when she'll use up a subject before the trip" (seed: u32) {
   for wait in 0..=4 { expect_best_list(drawn_board(seed, 6), wait) }
+}
+
+test "with marks, no choice gets an earlier marked lesson, or gets the same ones and is better" (
+  sketches: List<Sketch>,
+  limits: Limits,
+  seed: u32,
+) {
+  set_time_limit(120s)
+  for wait in [0, 1, 3] {
+    expect_best_list(with_marks(board_from(sketches, limits), seed), wait)
+    expect_best_list(with_marks(drawn_board(seed, 6), seed), wait)
+  }
+}
+
+test "a mark on a lesson that's on her phone has no say in a list that's chosen afresh" (
+  seed: u32,
+) {
+  var plain = drawn_board(seed, 12)
+  var marked = with_marks(plain, seed)
+  for lesson in marked.course.lessons.filter(it => it.is_must_get) {
+    plain.move(lesson.id, :on_phone, is_extra: true)
+    marked.move(lesson.id, :on_phone, is_extra: true)
+  }
+
+  for today in [8, 10] {
+    expect download_list(marked, january(today)) == download_list(plain, january(today))
+  }
 }
 
 test "a lesson that she has learned has no say in the list, by its place or by what it needed" (

@@ -118,3 +118,14 @@ pub fn years_board(seed: Int) -> Board {
   board.daily_minutes = 120 + 60 * rng.below(2)
   board
 }
+
+// Marks up to `most` of the wanted lessons as ones that she must get.
+pub fn with_marks(take board: Board, seed: Int, most: Int = 3) -> Board {
+  var rng = random.new(seed), wanted = board.course.lessons.filter(it => it.status == :wanted)
+  rng.shuffle(edit wanted)
+  for lesson in wanted[..min(wanted.size, 1 + rng.below(most))] {
+    board.set_must_get(lesson.id, true)
+  }
+
+  board
+}

@@ -107,3 +107,31 @@ pub fn minutes_studied(
     left[next.id] = 0
   }
 }
+
+// Whether she can't get to `later` without `earlier`.
+pub fn rests_on(board: Board, later: Lesson, earlier: Lesson) -> Bool {
+  board.course.lessons.any(it => {
+    later.needs.has(it.id)
+      and it.status is not :learned | :deleted
+      and (it == earlier or rests_on(board, it, earlier))
+  })
+}
+
+// Every order of these lessons in which none comes before one that it rests on.
+fn orders(board: Board, lessons: [Lesson]) -> List<List<Lesson>> {
+  if lessons.is_empty() { return [[]] }
+  lessons
+    .filter(first => not lessons.any(it => rests_on(board, first, it)))
+    .flat_map(first => orders(board, lessons.filter(it => it != first)).map(it => [first] + it))
+}
+
+// The marked lessons among these downloads and those that they rest on. Of all the orders for them,
+// it's the one that has the first marked lesson earliest, then the second, and so on.
+pub fn for_marks(board: Board, downloads: [Lesson]) -> List<Lesson> {
+  marked = board.course.lessons.filter(it => it.is_must_get and downloads.has(it))
+  needed = in_order(board.course.lessons).filter(it => {
+    downloads.has(it) and marked.any(mark => mark == it or rests_on(board, mark, it))
+  })
+
+  orders(board, needed).min_by(order => marked.filter_map(it => order.find(it))) else []
+}

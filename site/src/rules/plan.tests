@@ -1,4 +1,4 @@
-import ./drawn { Limits, Sketch, board_from, drawn_board }
+import ./drawn { Limits, Sketch, board_from, drawn_board, with_marks }
 import ./lesson { StudyMinutes }
 import ./model
 import ./samples { board_of, english_and_math, january, sample, titles }
@@ -135,6 +135,17 @@ test "each wanted lesson is in the list, or is left out for a reason that's true
   for wait in [0, 2] {
     expect_true_reasons(board_from(sketches, limits), wait)
     expect_true_reasons(drawn_board(seed, 30), wait)
+  }
+}
+
+test "a marked lesson is left out for a true reason too, and never because she has enough" (
+  seed: u32,
+) {
+  board = with_marks(drawn_board(seed, 30), seed, most: 10)
+  for wait in [0, 2] {
+    expect_true_reasons(board, wait)
+    left_out = Plan(board, january(10 - wait)).left_out(board)
+    expect not left_out.any(it => it.lesson.is_must_get and it.reason == :not_needed)
   }
 }
 
