@@ -82,6 +82,11 @@ pub spec fn keeps_backups(board: Board, later: Course, list: [Lesson]) -> Bool {
   }
 }
 
+// The list as it is now, and as it was when it was chosen, before the ticks that have shortened it.
+pub data Choice { list: List<Lesson>, before_ticks: List<LessonId> }
+
+fn Choice.new(list: List<Lesson>) -> Choice { Choice { list, before_ticks: list.map(it => it.id) } }
+
 // The lessons to download on the coming trip, in order.
 pub fn download_list(board: Board, today: time.Date) -> List<Lesson> {
   claim keeps_rules(board, result)
@@ -89,8 +94,12 @@ pub fn download_list(board: Board, today: time.Date) -> List<Lesson> {
   claim fills_days(board, calendar.course_at_trip(board, today), result)
   claim if board.trip.day <= today { result == shown_in_town(board) }
 
+  choose(board, today).list
+}
+
+pub fn choose(board: Board, today: time.Date) -> Choice {
   later = calendar.course_at_trip(board, today)
-  if board.trip.day <= today { list_in_town(board) } else { new_list(board, later) }
+  if board.trip.day <= today { list_in_town(board) } else { Choice(new_list(board, later)) }
 }
 
 // Removing an unfinished lesson never lets another into the list before the prerequisites that it
@@ -142,21 +151,21 @@ pub spec fn shown_in_town(board: Board) -> [Lesson] {
 
 // A search that's cut short may end elsewhere once a lesson is ticked off. So on the trip's day, a
 // tick only shortens the list that she was shown.
-fn list_in_town(board: Board) -> List<Lesson> {
-  claim keeps_rules(board, result) and keeps_backups(board, board.course, result)
-  claim fills_days(board, board.course, result)
-  claim result == shown_in_town(board)
+fn list_in_town(board: Board) -> Choice {
+  claim keeps_rules(board, result.list) and keeps_backups(board, board.course, result.list)
+  claim fills_days(board, board.course, result.list)
+  claim result.list == shown_in_town(board)
 
   if board.before_last_tick() is some((before, ticked)) {
-    shown = list_in_town(before)
+    Choice { list: shown, before_ticks } = list_in_town(before)
     if shown.find(ticked) is some(at) {
       proof ticks.tick_keeps_backup(before, shown, at, board)
       proof ticks.tick_keeps_days_filled(before, shown, at, board)
-      return shown[..at] + shown[at + 1..]
+      return Choice { list: shown[..at] + shown[at + 1..], before_ticks }
     }
   }
 
-  new_list(board, board.course)
+  Choice(new_list(board, board.course))
 }
 
 fn new_list(board: Board, later: Course) -> List<Lesson> {

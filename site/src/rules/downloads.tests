@@ -338,6 +338,19 @@ test "a year's list stays put too once she has fetched other lessons, or changed
   expect_to_stay_put(board, seed)
 }
 
+test "a list with marks stays put as she ticks and unticks it, and so do its lines" (seed: u32) {
+  set_time_limit(120s)
+  expect_to_stay_put(with_marks(drawn_board(seed, 12), seed, most: 6), seed)
+  expect_to_stay_put(with_marks(years_board(seed), seed, most: 6), seed)
+}
+
+test "it does so too once she has fetched a marked lesson ahead of what it rests on" (seed: u32) {
+  var board = with_marks(drawn_board(seed, 12), seed, most: 6)
+  marked = board.course.lessons.last_where(it => it.is_must_get) else return
+  board.move(marked.id, :studying)
+  expect_to_stay_put(board, seed)
+}
+
 test "a year's list stays put if her phone shows the free space that she's told after a tick" {
   for seed in 0..5 {
     var board = years_board(seed)

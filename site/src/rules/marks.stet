@@ -38,6 +38,11 @@ pub fn head_of_list(board: Board) -> List<Lesson> {
   list
 }
 
+// The order that these lessons would have in the list, if they were all wanted.
+pub fn in_order(course: Course, lessons: [Lesson]) -> List<LessonId> {
+  Paths(course).marked_first(lessons)
+}
+
 // What each unlearned lesson needs, and its usual place in the list.
 type Paths { needs: Map<LessonId, List<LessonId>>, ranks: Map<LessonId, Size> }
 

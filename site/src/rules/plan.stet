@@ -3,8 +3,9 @@ import time
 import ./board { Board }
 import ./calendar
 import ./cleanup
-import ./downloads
+import ./downloads { Choice }
 import ./lesson { Lesson, LessonId, Megabytes }
+import ./marks
 import ./study
 
 // A line of the checklist.
@@ -25,6 +26,8 @@ pub data Backup { key subject: Text, lesson: Lesson?, minutes: Int }
 
 pub data Plan {
   list: List<Lesson>,
+  // The list as it was chosen, before the ticks that have shortened it.
+  before_ticks: List<LessonId>,
   // All that she can study once the list is downloaded.
   work: List<Lesson>,
   minutes_short: Int,
@@ -33,10 +36,10 @@ pub data Plan {
 pub fn Plan.new(board: Board, today: time.Date) -> Plan {
   claim result.list == downloads.download_list(board, today)
 
-  list = downloads.download_list(board, today)
+  Choice { list, before_ticks } = downloads.choose(board, today)
   work = study.usable(board.course, list)
   minutes_short = max(0, downloads.minutes_needed(board, today) - study.minutes_in(work))
-  Plan { list, work, minutes_short }
+  Plan { list, before_ticks, work, minutes_short }
 }
 
 pub fn Plan.size(self) -> Megabytes { cleanup.total_size(@list) }
@@ -48,17 +51,43 @@ pub fn Plan.has(self, id: LessonId) -> Bool { @list.any(lesson => lesson.id == i
 pub fn Plan.checklist(self, board: Board) -> List<Step> {
   claim result.filter(step => not step.is_downloaded).map(step => step.lesson) == @list
 
-  ranks = study.list_ranks(board.course)
+  places = @places(board)
   var steps = @list.map(lesson => Step { lesson, is_downloaded: false })
   for lesson in board.course.lessons {
     invariant steps.filter(step => not step.is_downloaded).map(step => step.lesson) == @list
 
-    if not lesson.has_file() or not board.trip.has_downloaded(lesson.id) { continue }
-    at = steps.find_where(step => ranks[step.lesson.id] > ranks[lesson.id]) else steps.size
+    if not is_ticked(board, lesson) { continue }
+    at = steps.find_where(step => places[step.lesson.id] > places[lesson.id]) else steps.size
     steps.insert(at, Step { lesson, is_downloaded: true })
   }
 
   steps
+}
+
+fn is_ticked(board: Board, lesson: Lesson) -> Bool {
+  lesson.has_file() and board.trip.has_downloaded(lesson.id)
+}
+
+// Where each line of the checklist comes. The lessons alone can't say, since a mark only pulls its
+// lesson's prerequisites ahead if that was still wanted when the list was chosen. What she had
+// downloaded by then goes where it would be if it were still wanted.
+fn Plan.places(self, board: Board) -> Map<LessonId, Size> {
+  lines = board.course.lessons.filter(lesson => @has(lesson.id) or is_ticked(board, lesson))
+  ranks = positions(marks.in_order(board.course, lines))
+  var order = @before_ticks
+  for lesson in lines {
+    if order.has(lesson.id) { continue }
+    order.insert(order.find_where(id => ranks[id] > ranks[lesson.id]) else order.size, lesson.id)
+  }
+
+  positions(order)
+}
+
+fn positions(ids: [LessonId]) -> Map<LessonId, Size> {
+  var found = Map<LessonId, Size>()
+  for at, id in ids { found[id] = at }
+
+  found
 }
 
 pub fn Plan.left_out(self, board: Board) -> List<LeftOut> {

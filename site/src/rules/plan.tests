@@ -1,7 +1,7 @@
 import ./drawn { Limits, Sketch, board_from, drawn_board, with_marks }
-import ./lesson { StudyMinutes }
+import ./lesson { Stage, StudyMinutes }
 import ./model
-import ./samples { board_of, english_and_math, january, sample, titles }
+import ./samples { board_of, english_and_math, january, marking, sample, titles }
 import ./trip { Amount }
 
 fn reasons(board: Board) -> List<Reason> {
@@ -28,6 +28,15 @@ test "a ticked lesson keeps its place in the checklist" {
   steps = Plan(board, january(10)).checklist(board)
   expect titles(steps.map(step => step.lesson)) == "M1 E1 M2"
   expect steps.map(step => step.is_downloaded) == [false, false, true]
+}
+
+test "a marked lesson's line stays early once it's ticked or begun, even before the trip's day" {
+  var board = marking(board_of([sample("M1"), sample("E1"), sample("E2", needs: [2])]), "E2")
+  today = january(each(9, 10))
+  for (id, stage) in [(2, Stage.on_phone), (3, :on_phone), (3, :studying)] {
+    board.move(id, stage)
+    expect titles(Plan(board, today).checklist(board).map(step => step.lesson)) == "E1 E2 M1"
+  }
 }
 
 test "each subject's backup leaves out all that rests on that subject" {
