@@ -1,5 +1,8 @@
-import test_tabs { BrowserTab, css, open_blank_tab, open_tab, role }
-import ../pages { choose, choose_on_board, column, go_to, on_card, open_volcanoes }
+import test_tabs { BrowserTab, css, open_blank_tab, open_tab, role, wait }
+import ../pages {
+  choose, choose_file, choose_on_board, column, enter, go_to, on_card, open_volcanoes, space_field,
+  to_download,
+}
 
 with test_tabs
 
@@ -22,6 +25,103 @@ fn marked_cards(tab: BrowserTab) -> List<Text> {
 
 fn marked_rows(tab: BrowserTab, panel: Str) -> List<Text> {
   tab.texts(css("{panel} li:has(.must-get) strong"))
+}
+
+const unmarked_list: List<Text> = ["Fractions", "Decimals", "Greetings"]
+
+test "a marked lesson goes before more hours, until it's cleared or that's undone" {
+  tab = open_volcanoes()
+  expect to_download(tab) == unmarked_list
+  mark(tab, "Volcanoes")
+  expect to_download(tab) == ["Volcanoes", "Greetings"]
+  expect tab.texts(css(".total")) == ["2 lessons to get · 45 MB · 1 h 30 min"]
+  expect marked_rows(tab, ".checklist") == ["Volcanoes"] and marked_cards(tab) == ["Volcanoes"]
+  go_to(tab, "Board")
+  expect column(tab, "wanted").last() == "Volcanoes"
+  go_to(tab, "Download list")
+  if each(true, false) { mark(tab, "Volcanoes") } else { tab.click("Undo the last change") }
+  expect to_download(tab) == unmarked_list and marked_cards(tab).is_empty()
+}
+
+fn open_with_full_days() -> BrowserTab {
+  tab = open_volcanoes()
+  enter(tab, "Days between trips", "2")
+  for title in ["Fractions", "Greetings"] { choose_on_board(tab, title, "Move to On my phone") }
+
+  enter(tab, space_field, "100")
+  tab
+}
+
+test "a marked lesson is listed even when her days are full" {
+  tab = open_with_full_days()
+  expect to_download(tab).is_empty()
+  mark(tab, "Volcanoes")
+  expect to_download(tab) == ["Volcanoes"]
+}
+
+test "a marked lesson goes before a second subject" {
+  tab = open_volcanoes()
+  enter(tab, space_field, "40")
+  expect to_download(tab) == ["Fractions", "Greetings"]
+  mark(tab, "Volcanoes")
+  expect to_download(tab) == ["Volcanoes"]
+  expect tab.has_text(css(".backups"), "You'll have nothing else to turn to.")
+}
+
+test "marked lessons go by their order in Wanted, and not by when they were marked" {
+  tab = open_volcanoes()
+  enter(tab, space_field, "80")
+  for title in ["Volcanoes", "Greetings"] { mark(tab, title) }
+
+  expect to_download(tab) == ["Greetings", "Volcanoes", "Fractions"]
+}
+
+test "a marked lesson keeps its line and its mark through a tick and an untick" {
+  tab = open_volcanoes()
+  mark(tab, "Volcanoes")
+  tab.click(role(:checkbox, "Volcanoes"))
+  expect tab.texts(css(".checklist strong")) == ["Volcanoes", "Greetings"]
+  expect to_download(tab) == ["Greetings"] and marked_rows(tab, ".checklist") == ["Volcanoes"]
+  expect tab.value(space_field) == "15" and tab.texts(css("#data .key .used")) == ["35 MB used"]
+  tab.click(role(:checkbox, "Volcanoes"))
+  expect to_download(tab) == ["Volcanoes", "Greetings"] and marked_cards(tab) == ["Volcanoes"]
+}
+
+fn expect_smaller_volcanoes(tab: BrowserTab) {
+  expect marked_cards(tab) == ["Volcanoes"]
+  expect to_download(tab) == ["Volcanoes", "Greetings", "Numbers"]
+}
+
+test "a mark stays through a pasted list, a reload, a copy and the next trip" {
+  set_time_limit(120s)
+  tab = open_volcanoes()
+  mark(tab, "Volcanoes")
+  go_to(tab, "Board")
+  tab.click(role(:button, "Paste a list"))
+  tab.paste("Your list", "Science; Volcanoes; 15; 30")
+  tab.click("Apply the list")
+  expect_smaller_volcanoes(tab)
+  tab.reload()
+  expect_smaller_volcanoes(tab)
+
+  tab.click(role(:button, "Your board"))
+  tab.click("Save a copy")
+  other = open_tab("/", browser: "another phone")
+  choose_file(other, tab.downloads()[0].body)
+  expect_smaller_volcanoes(other)
+  other.close()
+
+  wait(24h)
+  expect tab.value("Next day in town") == "6"
+  expect_smaller_volcanoes(tab)
+}
+
+test "a mark goes once she has learned the lesson" {
+  tab = open_volcanoes()
+  mark(tab, "Volcanoes")
+  for item in ["Move to Learned", "Move to Wanted"] { choose_on_board(tab, "Volcanoes", item) }
+
+  expect marked_cards(tab).is_empty() and to_download(tab) == unmarked_list
 }
 
 test "a marked lesson says so on its card, and in its row, whether it's listed or left out" {
