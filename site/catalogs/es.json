@@ -95,6 +95,7 @@
   "site/src/views/checklist.Say.all_done: That's everything for this trip.": "Eso es todo por este viaje.",
   "site/src/views/checklist.Say.none_wanted: There's nothing to download yet. Add the lessons that you want on the board.": "Aún no hay nada que descargar. Agrega al tablero las lecciones que quieres.",
   "site/src/views/checklist.Say.none_needed: You don't need to download anything this time.": "Esta vez no necesitas descargar nada.",
+  "site/src/views/checklist.Say.marked_left_out: A lesson that you must get can't be downloaded this time. The reason is below.": "Esta vez no se puede descargar una lección imprescindible. Abajo dice por qué.",
   "site/src/views/checklist.Say.none_fit: None of the lessons that you want can be downloaded this time. The reasons are below.": "Esta vez no se puede descargar ninguna de las lecciones que quieres. Abajo dice por qué.",
   "site/src/views/checklist.Say.early: Your trip is on {day}. Ticks count against its data, and may change the list.": "Tu viaje es el {day}, así que lo que marques se descuenta de sus datos y puede cambiar la lista.",
   "site/src/views/checklist.Say.in_town: I'm in town today": "Hoy estoy en el pueblo",

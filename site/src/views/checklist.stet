@@ -4,6 +4,7 @@ import messages
 import widgets/toasts
 import ../moves
 import ../rules/lesson { Lesson, web_address }
+import ../rules/marks
 import ../rules/plan { Step }
 import ../rules/study
 import ../rules/trip { days_after }
@@ -19,6 +20,7 @@ table Say                                   | text: Literal? {
   all_done                                  | `That's everything for this trip.`
   none_wanted                               | `There's nothing to download yet. Add the lessons that you want on the board.`
   none_needed                               | `You don't need to download anything this time.`
+  marked_left_out                           | `A lesson that you must get can't be downloaded this time. The reason is below.`
   none_fit                                  | `None of the lessons that you want can be downloaded this time. The reasons are below.`
   early(day: Text)                          | `Your trip is on {day}. Ticks count against its data, and may change the list.`
   in_town                                   | `I'm in town today`
@@ -60,7 +62,7 @@ fn summary(steps: [Step]) -> Text {
   } else if not steps.is_empty() {
     say(:all_done)
   } else if state.plan.minutes_short == 0 {
-    say(:none_needed)
+    say(if state.course.lessons.any(marks.counts) { :marked_left_out } else { :none_needed })
   } else if state.course.lessons.any(lesson => lesson.status == :wanted) {
     say(:none_fit)
   } else {

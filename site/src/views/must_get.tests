@@ -59,6 +59,17 @@ test "a marked lesson is listed even when her days are full" {
   expect to_download(tab) == ["Volcanoes"]
 }
 
+test "she isn't told that she needs nothing while a marked lesson doesn't fit" {
+  tab = open_with_full_days()
+  tab.click("Start the data count again")
+  enter(tab, space_field, "30")
+  expect tab.texts(css(".total")) == ["You don't need to download anything this time."]
+  mark(tab, "Volcanoes")
+  expect tab.texts(css(".total"))
+    == ["A lesson that you must get can't be downloaded this time. The reason is below."]
+  expect tab.texts(css(".left-out .hint")).last() == "Adding it would take 5 MB more space."
+}
+
 test "a marked lesson goes before a second subject" {
   tab = open_volcanoes()
   enter(tab, space_field, "40")
