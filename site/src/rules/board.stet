@@ -102,6 +102,11 @@ pub fn Board.budget(self) -> Megabytes {
 // What the rest of a list is chosen on: she has these lessons, and that much less data and space.
 // They aren't among the trip's downloads, and this board is never saved.
 pub fn Board.after_downloading(self, list: [Lesson]) -> Board {
+  claim result.course == @course.after_downloading(list)
+  claim result.space == @space - list.sum(it => it.size)
+  claim result.trip.allowance == @trip.allowance - list.sum(it => it.size)
+  claim result.trip.downloads == @trip.downloads
+
   size = list.sum(lesson => lesson.size)
   var after = self
   after.course = @course.after_downloading(list)

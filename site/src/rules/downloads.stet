@@ -4,8 +4,9 @@ import ./board { Board }
 import ./calendar
 import ./course { Course, is_further_on }
 import ./filling { fills_days, top_up }
+import ./joining
 import ./lesson { Lesson, LessonId }
-import ./marks
+import ./marks { gets_marked }
 import ./search
 import ./starters { cheapest_starters, second_starters }
 import ./study { can_start }
@@ -48,39 +49,62 @@ pub spec fn are_starters(course: Course, first: Lesson, second: Lesson) -> Bool 
   first.subject != second.subject and can_start(course, first) and can_start(course, second)
 }
 
-pub spec fn can_afford(board: Board, first: Lesson, second: Lesson) -> Bool {
-  is_within_limits(board, [first, second].filter(lesson => lesson.status == :wanted))
-}
-
-pub spec fn can_afford_two(board: Board, course: Course) -> Bool {
+// She'll have two such lessons once the list is downloaded.
+pub spec fn has_two(course: Course, list: [Lesson]) -> Bool {
   any first in course.lessons {
     any second in course.lessons {
-      are_starters(course, first, second) and can_afford(board, first, second)
+      are_starters(course, first, second)
+        and (first.has_file() or list.has(first))
+        and (second.has_file() or list.has(second))
+    }
+  }
+}
+
+// Here and below, `head` is the start of the list, which is there for her marks and is paid for
+// first.
+pub spec fn can_afford(board: Board, first: Lesson, second: Lesson, head: [Lesson]) -> Bool {
+  is_within_limits(
+    board,
+    head + [first, second].filter(it => it.status == :wanted and not head.has(it)),
+  )
+}
+
+pub spec fn can_afford_two(board: Board, course: Course, head: [Lesson]) -> Bool {
+  any first in course.lessons {
+    any second in course.lessons {
+      are_starters(course, first, second) and can_afford(board, first, second, head)
     }
   }
 }
 
 // Whether she can afford two lessons for the trip's day that also leave her two subjects today.
-pub spec fn can_afford_both(board: Board, later: Course) -> Bool {
+pub spec fn can_afford_both(board: Board, later: Course, head: [Lesson]) -> Bool {
   any first in later.lessons {
     any second in later.lessons {
       are_starters(later, first, second)
-        and can_afford(board, first, second)
-        and has_backup(board.course, [first, second])
+        and can_afford(board, first, second, head)
+        and has_two(board.course, head + [first, second])
     }
   }
 }
 
 // If she could afford to have two subjects ready to start, then she'll have two. That goes for the
 // trip's day as well, unless those two would cost her the two of today.
-pub spec fn keeps_backups(board: Board, later: Course, list: [Lesson]) -> Bool {
-  (has_two_today, has_two_later) = (has_backup(board.course, list), has_backup(later, list))
-  if can_afford_two(board, board.course) {
-    has_two_today and (has_two_later or not can_afford_both(board, later))
+pub spec fn keeps_backups(board: Board, later: Course, list: [Lesson], head: [Lesson]) -> Bool {
+  (has_two_today, has_two_later) = (has_two(board.course, list), has_two(later, list))
+  if can_afford_two(board, board.course, head) {
+    has_two_today and (has_two_later or not can_afford_both(board, later, head))
   } else {
-    has_two_today or has_two_later or not can_afford_two(board, later)
+    has_two_today or has_two_later or not can_afford_two(board, later, head)
   }
 }
+
+// Her marks come first, and a second subject comes next.
+pub spec fn puts_marks_first(board: Board, later: Course, head: [Lesson], list: [Lesson]) -> Bool {
+  list.starts_with(head) and gets_marked(board, head) and keeps_backups(board, later, list, head)
+}
+
+pub spec fn is_unmarked(board: Board) -> Bool { board.course.lessons.all(it => not it.is_must_get) }
 
 // The list as it is now, and as it was when it was chosen, before the ticks that have shortened it.
 pub data Choice { list: List<Lesson>, before_ticks: List<LessonId> }
@@ -89,9 +113,12 @@ fn Choice.new(list: List<Lesson>) -> Choice { Choice { list, before_ticks: list.
 
 // The lessons to download on the coming trip, in order.
 pub fn download_list(board: Board, today: time.Date) -> List<Lesson> {
+  spec later = calendar.course_at_trip(board, today)
+  spec head = if board.trip.day <= today { head_in_town(board) } else { marks.head_of_list(board) }
   claim keeps_rules(board, result)
-  claim keeps_backups(board, calendar.course_at_trip(board, today), result)
-  claim fills_days(board, calendar.course_at_trip(board, today), result)
+  claim puts_marks_first(board, later, head, result)
+  claim if is_unmarked(board) { head.is_empty() and keeps_backups(board, later, result, []) }
+  claim fills_days(board, later, result)
   claim if board.trip.day <= today { result == shown_in_town(board) }
 
   choose(board, today).list
@@ -149,17 +176,35 @@ pub spec fn shown_in_town(board: Board) -> [Lesson] {
   []
 }
 
+// What's left of the head of the list that she was shown.
+spec fn head_in_town(board: Board) -> [Lesson] {
+  decreases board.trip.downloads.size
+
+  if board.before_last_tick() returns some((before, ticked)) {
+    if shown_in_town(before).find(ticked) is some(at) {
+      return ticks.head_after(head_in_town(before), at)
+    }
+  }
+
+  if marks.head_of_list(board) returns head { return head }
+  []
+}
+
 // A search that's cut short may end elsewhere once a lesson is ticked off. So on the trip's day, a
 // tick only shortens the list that she was shown.
 fn list_in_town(board: Board) -> Choice {
-  claim keeps_rules(board, result.list) and keeps_backups(board, board.course, result.list)
+  claim keeps_rules(board, result.list)
+  claim puts_marks_first(board, board.course, head_in_town(board), result.list)
+  claim if is_unmarked(board) { head_in_town(board).is_empty() }
   claim fills_days(board, board.course, result.list)
   claim result.list == shown_in_town(board)
 
   if board.before_last_tick() is some((before, ticked)) {
     Choice { list: shown, before_ticks } = list_in_town(before)
     if shown.find(ticked) is some(at) {
-      proof ticks.tick_keeps_backup(before, shown, at, board)
+      proof ticks.tick_keeps_rules(before, shown, at, board)
+      proof ticks.tick_keeps_backup(before, head_in_town(before), shown, at, board)
+      proof ticks.tick_keeps_marked(before, head_in_town(before), shown, at, board)
       proof ticks.tick_keeps_days_filled(before, shown, at, board)
       return Choice { list: shown[..at] + shown[at + 1..], before_ticks }
     }
@@ -171,21 +216,34 @@ fn list_in_town(board: Board) -> Choice {
 fn new_list(board: Board, later: Course) -> List<Lesson> {
   proved require is_further_on(board.course, later)
   claim keeps_rules(board, result)
-  claim keeps_backups(board, later, result)
+  claim puts_marks_first(board, later, marks.head_of_list(board), result)
   claim fills_days(board, later, result)
 
   head = marks.head_of_list(board)
-  checked = head + checked_proposal(board.after_downloading(head), later.after_downloading(head))
+  checked = with_the_rest(board, later, head)
   list = top_up(board, later, checked)
   prove if has_backup(board.course, checked) { has_backup(board.course, list) }
   prove if has_backup(later, checked) { has_backup(later, list) }
   list
 }
 
+// The rest is chosen as if she would find the head on her phone when she got to town.
+fn with_the_rest(board: Board, later: Course, head: [Lesson]) -> List<Lesson> {
+  proved require is_further_on(board.course, later) and keeps_rules(board, head)
+  claim result.starts_with(head) and keeps_rules(board, result)
+  claim keeps_backups(board, later, result, head)
+
+  (with_head, later_with_head) = (board.after_downloading(head), later.after_downloading(head))
+  rest = checked_proposal(with_head, later_with_head)
+  proof joining.keeps_the_rules(board, head, with_head, rest)
+  proof joining.keeps_the_backups(board, later, head, with_head, later_with_head, rest)
+  head + rest
+}
+
 fn checked_proposal(board: Board, later: Course) -> List<Lesson> {
   proved require is_further_on(board.course, later)
   claim keeps_rules(board, result)
-  claim keeps_backups(board, later, result)
+  claim keeps_backups(board, later, result, [])
 
   starters = cheapest_starters(board, later)
   ranks = study.list_ranks(board.course)
@@ -223,12 +281,24 @@ fn goal(board: Board) -> search.Goal {
 pub fn admit(board: Board, start: [Lesson], proposal: [LessonId]) -> List<Lesson> {
   proved require keeps_rules(board, start)
   claim keeps_rules(board, result)
-  claim every lesson in start { result.has(lesson) }
+  claim result.starts_with(start)
+  claim every lesson in result[start.size..] { proposal.has(lesson.id) }
+  claim every lesson in board.course.lessons {
+    if proposal.has(lesson.id) and lesson.status == :wanted and can_start(board.course, lesson) {
+      result.has(lesson) or result.sum(it => it.size) + lesson.size > board.budget()
+    }
+  }
 
   var list: List<Lesson> = start
   var left = board.budget() - start.sum(lesson => lesson.size)
-  for id in proposal {
+  for at, id in proposal {
     invariant keeps_rules(board, list) and left == board.budget() - list.sum(it => it.size)
+    invariant list.starts_with(start) and every it in list[start.size..] { proposal.has(it.id) }
+    invariant every it in board.course.lessons {
+      if proposal[..at].has(it.id) and it.status == :wanted and can_start(board.course, it) {
+        list.has(it) or it.size > left
+      }
+    }
 
     lesson = board.course.find(id) else continue
     if lesson.status != :wanted or list.has(lesson) or lesson.size > left { continue }
@@ -252,13 +322,7 @@ pub fn is_at_hand(course: Course, list: [Lesson], id: LessonId) -> Bool {
 
 // Whether she'll have lessons that she can start in two subjects, once the list is downloaded.
 pub fn has_backup(course: Course, list: [Lesson]) -> Bool {
-  claim result == any first in course.lessons {
-    any second in course.lessons {
-      are_starters(course, first, second)
-        and (first.has_file() or list.has(first))
-        and (second.has_file() or list.has(second))
-    }
-  }
+  claim result == has_two(course, list)
 
   ready = course.lessons.filter(
     lesson => (lesson.has_file() or list.has(lesson)) and can_start(course, lesson)

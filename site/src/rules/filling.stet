@@ -32,11 +32,11 @@ pub spec fn fills_days(board: Board, later: Course, list: [Lesson]) -> Bool {
 pub fn top_up(board: Board, later: Course, start: [Lesson]) -> List<Lesson> {
   proved require is_further_on(board.course, later) and keeps_rules(board, start)
   claim keeps_rules(board, result) and fills_days(board, later, result)
-  claim every lesson in start { result.has(lesson) }
+  claim result.starts_with(start)
 
   var list: List<Lesson> = start
   loop {
-    invariant keeps_rules(board, list) and every lesson in start { list.has(lesson) }
+    invariant keeps_rules(board, list) and list.starts_with(start)
 
     leaving = later.after_downloading(list)
     work = study.usable(leaving)

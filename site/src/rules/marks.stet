@@ -6,36 +6,79 @@ import ./lesson { Lesson, LessonId }
 import ./study { can_start }
 
 // The mark only counts while the lesson is wanted.
-pub fn counts(lesson: Lesson) -> Bool {
-  claim result == (lesson.is_must_get and lesson.status == :wanted)
+pub fn counts(lesson: Lesson) -> Bool { lesson.is_must_get and lesson.status == :wanted }
 
-  lesson.is_must_get and lesson.status == :wanted
+// If the lesson is ready to start, it's among these, or else wouldn't fit beside them.
+spec fn is_settled(board: Board, head: [Lesson], lesson: Lesson) -> Bool {
+  if can_start(board.course, lesson) {
+    head.has(lesson) or not is_within_limits(board, head + [lesson])
+  }
 }
 
-// Takes each marked lesson in turn, with the wanted lessons that it rests on, if they all fit.
+// Nothing but the head of the list can crowd out a marked lesson that's ready to start.
+pub spec fn gets_marked(board: Board, head: [Lesson]) -> Bool {
+  every lesson in board.course.lessons { not counts(lesson) or is_settled(board, head, lesson) }
+}
+
+// Goes for each marked lesson in turn, in their order in Wanted.
 pub fn head_of_list(board: Board) -> List<Lesson> {
-  claim keeps_rules(board, result)
+  spec course = board.course
+  claim keeps_rules(board, result) and gets_marked(board, result)
+
+  // Nothing comes before the first marked lesson, if it's ready to start and fits.
+  claim if course.lessons.filter(counts).first() is some(first) {
+    if can_start(course, first) and is_within_limits(board, [first]) { result.first() == first }
+  }
+
+  // An unmarked lesson is only here if a marked one has something to wait for.
+  claim if course.lessons.all(it => not counts(it) or can_start(course, it)) { result.all(counts) }
 
   marked = board.course.lessons.filter(counts)
   if marked.is_empty() { return [] }
   paths = Paths(board.course)
-  var list = List<Lesson>(), listed = Set<LessonId>()
-  for lesson in marked {
-    if listed.has(lesson.id) { continue }
-    earlier = paths.before(lesson)
-    if board.course.lessons.any(it => it.status == :stuck and earlier.has(it.id)) { continue }
-    missing = board.course.lessons.filter(
-      it => it.status == :wanted and earlier.has(it.id) and not listed.has(it.id)
-    )
+  var list = List<Lesson>()
+  for at, lesson in marked {
+    invariant keeps_rules(board, list) and (at > 0 or list.is_empty())
+    invariant every it in marked[..at] { is_settled(board, list, it) }
+    invariant if at > 0 and can_start(course, marked[0]) and is_within_limits(board, [marked[0]]) {
+      list.first() == marked[0]
+    }
 
-    left = board.budget() - list.sum(it => it.size)
-    if missing.sum(it => it.size) + lesson.size > left { continue }
-    ids = paths.marked_first(missing) + [lesson.id]
-    list = admit(board, list, ids)
-    for id in ids { listed.add(id) }
+    invariant if marked.all(it => can_start(course, it)) { list.all(counts) }
+
+    spec shorter = list
+    add_marked(board, paths, lesson, edit list)
+    prove list.sum(it => it.size) >= shorter.sum(it => it.size)
   }
 
   list
+}
+
+// Adds the lesson, after the wanted ones that it rests on, if they all fit and she can get to it.
+fn add_marked(board: Board, paths: Paths, lesson: Lesson, edit list: List<Lesson>) {
+  proved require keeps_rules(board, list) and board.course.lessons.has(lesson) and counts(lesson)
+  proved require every it in board.course.lessons {
+    not it.is_learned() or not paths.needs.has(it.id)
+  }
+
+  claim keeps_rules(board, list) and list.starts_with(old list)
+  claim is_settled(board, list, lesson)
+  claim if can_start(board.course, lesson) {
+    every it in list[old list.size..] { it == lesson }
+  }
+
+  listed = Set.of(list.map(it => it.id))
+  if listed.has(lesson.id) { return }
+  earlier = paths.before(lesson)
+  if board.course.lessons.any(it => it.status == :stuck and earlier.has(it.id)) { return }
+  missing = board.course.lessons.filter(
+    it => it.status == :wanted and earlier.has(it.id) and not listed.has(it.id)
+  )
+
+  prove if can_start(board.course, lesson) { missing.is_empty() }
+  left = board.budget() - list.sum(it => it.size)
+  if missing.sum(it => it.size) + lesson.size > left { return }
+  list = admit(board, list, paths.marked_first(missing) + [lesson.id])
 }
 
 // The order that these lessons would have in the list, if they were all wanted.
@@ -53,8 +96,14 @@ fn Paths.new(course: Course) -> Paths {
 
 // The lessons that she has to get through before this one, however many steps back they are.
 fn Paths.before(self, lesson: Lesson) -> Set<LessonId> {
+  claim if lesson.needs.all(id => not @needs.has(id)) { result.is_empty() }
+
   var found = Set<LessonId>(), to_visit = lesson.needs
   while to_visit.pop() is some(id) {
+    invariant if lesson.needs.all(it => not @needs.has(it)) {
+      found.is_empty() and to_visit.all(it => not @needs.has(it))
+    }
+
     if @needs.get(id) is some(needs) and found.add(id) { to_visit.extend(needs) }
   }
 
@@ -63,8 +112,12 @@ fn Paths.before(self, lesson: Lesson) -> Set<LessonId> {
 
 // Puts each marked lesson in turn as early as it can go, and the others in their usual order.
 fn Paths.marked_first(self, lessons: [Lesson]) -> List<LessonId> {
+  claim if lessons.is_empty() { result.is_empty() }
+
   var ids = List<LessonId>(), rest: List<Lesson> = lessons
   while rest.find_where(it => it.is_must_get) is some(at) {
+    invariant if lessons.is_empty() { ids.is_empty() and rest.is_empty() }
+
     marked = rest.remove(at)
     earlier = @before(marked)
     ids += @marked_first(rest.filter(it => earlier.has(it.id))) + [marked.id]

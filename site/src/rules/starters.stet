@@ -2,7 +2,7 @@
 import ./board { Board }
 import ./course { Course, is_further_on }
 import ./downloads {
-  are_starters, can_afford, can_afford_both, can_afford_two, has_backup, is_within_limits,
+  are_starters, can_afford, can_afford_both, can_afford_two, has_backup, has_two, is_within_limits,
   keeps_backups, keeps_rules,
 }
 import ./lesson { Lesson, Megabytes }
@@ -15,16 +15,14 @@ spec fn are_second_starters(board: Board, seconds: [Lesson]) -> Bool {
   })
     and every it in course.lessons {
       seconds.has(it)
-        == (is_within_limits(board, [it])
-          and has_backup(course, [it])
-          and not has_backup(course, []))
+        == (is_within_limits(board, [it]) and has_two(course, [it]) and not has_two(course, []))
     }
 }
 
 spec fn can_afford_one_of(board: Board, course: Course, seconds: [Lesson]) -> Bool {
   any first in course.lessons {
     any second in seconds {
-      are_starters(course, first, second) and can_afford(board, first, second)
+      are_starters(course, first, second) and can_afford(board, first, second, [])
     }
   }
 }
@@ -51,7 +49,7 @@ pub fn second_starters(board: Board) -> List<Lesson> {
 pub fn cheapest_starters(board: Board, later: Course) -> List<Lesson> {
   proved require is_further_on(board.course, later)
   claim keeps_rules(board, result.filter(lesson => not lesson.has_file()))
-  claim keeps_backups(board, later, result)
+  claim keeps_backups(board, later, result, [])
 
   seconds = second_starters(board)
   prove every it in seconds { later.lessons.has(it) and can_start(later, it) } by {
@@ -66,7 +64,7 @@ pub fn cheapest_starters(board: Board, later: Course) -> List<Lesson> {
   pair = cheapest_pair(board, board.course, [])
   for_today = pair.filter(lesson => not lesson.has_file())
   if for_today.is_empty() {
-    prove pair.is_empty() and not can_afford_two(board, board.course)
+    prove pair.is_empty() and not can_afford_two(board, board.course, [])
     prove every it in seconds { cost(it) > board.budget() }
     prove seconds.is_empty()
     return for_trip
@@ -98,11 +96,11 @@ fn cheapest_pair(board: Board, course: Course, seconds: [Lesson]) -> List<Lesson
       and course.lessons.has(result[0])
       and course.lessons.has(result[1])
       and are_starters(course, result[0], result[1])
-      and can_afford(board, result[0], result[1])
+      and can_afford(board, result[0], result[1], [])
       and (seconds.is_empty() or seconds.has(result[1])))
   claim if result.is_empty() {
     not (if seconds.is_empty() {
-      can_afford_two(board, course)
+      can_afford_two(board, course, [])
     } else {
       can_afford_one_of(board, course, seconds)
     })
@@ -132,21 +130,21 @@ fn cheapest_pair(board: Board, course: Course, seconds: [Lesson]) -> List<Lesson
 // Two downloads that give her a second subject today include one that would do so alone.
 proof fn one_is_enough(board: Board, later: Course, seconds: [Lesson]) {
   require are_second_starters(board, seconds)
-  claim if not seconds.is_empty() and can_afford_both(board, later) {
+  claim if not seconds.is_empty() and can_afford_both(board, later, []) {
     can_afford_one_of(board, later, seconds)
   }
 
   if seconds.is_empty() { return }
-  prove has_backup(board.course, [seconds[0]]) and not has_backup(board.course, [])
+  prove has_two(board.course, [seconds[0]]) and not has_two(board.course, [])
   prove every first in later.lessons {
     every second in later.lessons {
-      if can_afford(board, first, second) and has_backup(board.course, [first, second]) {
+      if can_afford(board, first, second, []) and has_two(board.course, [first, second]) {
         seconds.has(first) or seconds.has(second)
       }
     }
   } by {
-    prove has_backup(board.course, [first, second])
-      == (has_backup(board.course, [first]) or has_backup(board.course, [second]))
+    prove has_two(board.course, [first, second])
+      == (has_two(board.course, [first]) or has_two(board.course, [second]))
   }
 }
 

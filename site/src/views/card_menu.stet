@@ -15,7 +15,7 @@ table Say                                | text: Literal? {
   change                                 | `Edit`
   move_to(stage: Text)                   | `Move to {stage}`
   put_first                              | `Put it first`
-  must_get | `Must get`
+  must_get                               | `Must get`
   keep                                   | `Keep for reference`
   remove                                 | `Remove from the board`
   remove_question(title: Text)           | `Remove “{title}”?`
