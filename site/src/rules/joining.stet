@@ -28,10 +28,6 @@ pub proof fn keeps_the_rules(board: Board, head: [Lesson], after: Board, rest: [
   require has_head(board.course, head, after.course) and has_paid(board, head, after)
   require keeps_rules(board, head) and keeps_rules(after, rest)
   claim keeps_rules(board, head + rest)
-
-  list = head + rest
-  prove every it in rest { board.course.lessons.has(it) and not head.has(it) }
-  prove every at in head.size..list.size { list[..at] == head + rest[..at - head.size] }
 }
 
 pub proof fn keeps_the_backups(
@@ -46,9 +42,10 @@ pub proof fn keeps_the_backups(
   require has_paid(board, head, after) and keeps_backups(after, later_after, rest, [])
   claim keeps_backups(board, later, head + rest, head)
 
+  // One argument serves for today and for the trip's day.
   has_the_same_backup(board.course, head, after.course, rest)
-  has_the_same_backup(later, head, later_after, rest)
   affords_as_much(board, board.course, head, after, after.course)
+  has_the_same_backup(later, head, later_after, rest)
   affords_as_much(board, later, head, after, later_after)
 }
 
