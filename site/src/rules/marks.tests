@@ -1,6 +1,7 @@
 import ./downloads { download_list }
 import ./lesson { Status }
 import ./samples { board_of, january, marking, sample, titles }
+import ./trip { Amount }
 
 fn listed(board: Board, marks: Str, today: Int = 10) -> Text {
   titles(download_list(marking(board, marks), january(today)))
@@ -72,4 +73,15 @@ test "a marked lesson's work and subject count, but not for the days before the 
 test "nothing is kept just for being above a marked lesson that fills the days" {
   board = board_of([sample("M1", minutes: 20), sample("M2", minutes: 200)], days: 3)
   expect listed(board, "") == "M1 M2" and listed(board, "M2") == "M2"
+}
+
+test "600 marked lessons, each above the one that it needs, are listed as far as they fit" {
+  set_time_limit(120s)
+  chain = List.filled_by(600, at => sample("M", size: 1, needs: [at]))
+  data: Amount = each(600, 250)
+  var board = marking(board_of(chain, data: data), "M")
+  for id in 2..=600 { board.place(id, id - 1) }
+
+  expect download_list(board, january(10)).map(it => it.id)
+    == List.filled_by(data.units / 100, at => at + 1)
 }
