@@ -144,6 +144,7 @@ pub fn Board.revise(edit self, lesson: Lesson) {
   claim has_same_settings(Board { ..old self, is_example: @is_example }, self)
   claim is_hers_once_written_in(old self, self)
   claim if succeeds { @course.find(lesson.id)?.size == lesson.size }
+  claim @course.find(lesson.id)?.is_must_get == old @course.find(lesson.id)?.is_must_get
   claim if succeeds and old @course.find(lesson.id) is some(before) {
     taken = old @taken_for(lesson.id)
     more = if before.has_file() { max(lesson.size - before.size, -taken) } else { 0 }
