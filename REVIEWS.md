@@ -98,3 +98,98 @@ I saw each of these. They're deliberate or known, but could hurt her.
 - Quick double taps, an open form beside another tab's changes, the day after the trip, full storage,
   and a browser restarted offline in Spanish, in Lima's time zone.
 - Three boards of 600 lessons, with up to 250 ticks. A tick took 0.1 to 0.4 s, and no step took over 6 s.
+
+## 2027-01-09, a second look at the same code (cc00cf0)
+
+I tried the built page in Chromium where the review above didn't: dragging, trips that are days off,
+many weeks of use, middle-sized boards, the forms and small screens. I found three more bugs. None
+loses saved work, or breaks the limits, the prerequisites or the rule on deleting.
+
+### Bugs, worst first
+
+Each starts from a new board, with the trip today, 7 days between trips and 60 minutes a day.
+
+**1. Dragging a lesson to another column can add downloads that she doesn't need.** On a screen that
+shows all four columns, with 200 MB of data and 200 MB free, paste this. The list is Algebra and
+Reading, which is 10 MB and fills the week.
+
+    Math; Algebra; 5; 240
+    English; Reading; 5; 180
+    Art; Video 1; 60; 20
+    Art; Video 2; 60; 20
+    Art; Video 3; 60; 20
+
+Drag Algebra to On my phone, and then drag Reading there, below it.
+
+- Right: "That's everything for this trip", as it is when she presses "I have it" on each. README.md
+  says that the list stops at enough unless she asks to use spare data, and that lessons move by their
+  buttons or by dragging. The videos were behind both lessons, and she never put them higher.
+- Seen: after the first drag, the list is Reading and all three videos, 185 MB. After the second, her
+  phone has the whole week's 7 hours, and she's still told to download 180 MB. A reload doesn't help.
+- It also happens if she presses "I have it" on both, and then drags Algebra to Studying. The finished
+  list grows by 180 MB. Pressing Start instead leaves it finished.
+
+**2. On a board of only 22 lessons, the top of Wanted is left out though it fits, and she's told to put
+it higher.** With 150 MB of data and 500 MB free, paste eight lines from `Science; Video 1; 20; 15; -`
+to Video 8. Below them, paste 14 lines from `English; Reading 1; 2; 60; -` to Reading 14, with the even
+ones in Math.
+
+- Right: a list that begins with Video 1. Six videos and six readings are 132 MB, and fill the week in
+  three subjects. The page says "Those at the top are chosen first", and README.md that her order
+  decides among lists that are as good. It excepts only a "large board", and its examples of those
+  have 72 lessons or more.
+- Seen: the list is Readings 1 to 7, at 14 MB. Video 1, which is first in Wanted, says "You'll have
+  enough without it. To get it sooner, put it higher in Wanted." "Put it first" on a video changes
+  neither the list nor the advice.
+- Remove Reading 14, which is last in Wanted and isn't in the list, and the list becomes those six
+  videos and six readings.
+- On generated boards of videos and readings, 200 of each size, the first lesson in Wanted got that
+  advice on none with 20 lessons or fewer, on 8 with 40, on 18 with 60 and on 27 with 100.
+
+**3. Being stuck on a lesson that has a long file name for its title pushes the tabs off a phone's
+screen.** On a touch screen of 390 by 800, paste this, and press "I have it", "Start this lesson" and
+"I'm stuck on it".
+
+    Math; Aprendo_en_casa_semana_14_dia_3_secundaria_tercero_video_final.mp4; 1; 60
+
+- Right: the title wraps, as it does on its card, and the tabs stay along the bottom.
+- Seen: "You're stuck on…" runs off the side, and makes the page 600 pixels wide. The bar with Download
+  list and Make room is out of sight, 370 pixels below the screen's edge, after a reload too. A name
+  of 32 characters was fine.
+
+### For the owner to decide
+
+I saw each of these. They look deliberate, but could hurt her.
+
+- **Should two subjects today outrank the whole week after the trip, when no download can help today?**
+  With the trip 3 days off and 21 MB free, paste `Math; Fractions; 1; 60`, `Math; Decimals; 10; 210`,
+  `Science; Speed; 10; 210; Fractions` and `English; Greetings; 20; 15`, and press "I have it" on
+  Fractions. The list is Greetings alone, which leaves her 6 h 45 min short with "nothing else to turn
+  to". Decimals and Speed would fit instead, and fill the week in two subjects.
+- **Should the list plan for the help that she's told to ask for in town?** If she's stuck on the first
+  lesson of a chain, none of the rest is listed, even with 195 MB to spare and an empty week. The advice
+  is "Add more lessons to fill the gap", and not to clear the stuck mark once she has been helped.
+- **Should ñ count as a letter of its own?** With "Sílabas con N" learned, pasting "Sílabas con Ñ" in
+  that subject gives "1 unchanged", and the lesson isn't added. In one list, the second is refused.
+- **Should she be able to correct a subject's accents or capitals?** With two lessons in "matematica",
+  editing either to "Matemática" says "Saved", and keeps the old spelling.
+- **Should the form warn of a lesson that's on the board already?** It takes the same subject and title
+  again without a word, and the list then has her download both.
+- **Should a learned lesson start afresh when she wants it again?** A 2-hour lesson that she marked 75%
+  done, learned, deleted and moved back to Wanted counts as 30 minutes.
+
+### Tried, with nothing more found
+
+- 1,500 generated boards of up to 18 lessons, with the trip up to five days off, and stuck, partly done
+  and marked lessons. I checked prerequisites, limits, each day of the calendar, the time that she's
+  short, "If you get stuck", and that more data, more space or deleting helps when it's advised.
+- 6,400 random steps on the example board, with about 640 jumps of the date and 400 presses of Undo.
+  After each, I checked prerequisites, limits, the count of data and what can be deleted.
+- Some 40 odd numbers in the lesson form and the limits, in English and in Peru's Spanish, such as `1,200`,
+  `1.200`, `1:30` and `1.5 GB`. None was saved as a wrong amount.
+- Going back after a change of language, and a frozen tab that wakes after another has saved. Undo
+  erased nothing in either. Pressing Escape again and again in a form lost no text.
+- A connection that hangs, or answers with an error or someone else's page. The saved page opened in
+  about 3 s. A saved board that's cut short is announced, and one copy can be opened twice running.
+- Links with accents and spaces, and Spanish in dark mode at 320 pixels wide.
+- Changing the limits and the order after up to 236 ticks on 600 lessons, which took 0.7 s at most.
