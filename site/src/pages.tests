@@ -4,8 +4,9 @@ import time
 import ./rules/board { Board }
 import ./rules/copies
 import ./rules/course { Course }
+import ./rules/pasting
 import ./rules/samples { two_chains, with_volcanoes }
-import ./rules/trip { Trip, days_after }
+import ./rules/trip { Amount, Trip, days_after }
 
 pub fn column(tab: BrowserTab, stage: Str) -> List<Text> {
   tab.texts(css("[data-stage={stage}] .lesson h3"))
@@ -63,6 +64,13 @@ pub fn open_two_chains(days_to_trip: Int = 0) -> BrowserTab {
 
 pub fn open_volcanoes() -> BrowserTab { open_list_of(with_volcanoes(today())) }
 
+// The trip is today, and the board has just these lines.
+pub fn open_pasted(lines: [Text], data: Amount = 200, space: Amount = 200) -> BrowserTab {
+  var board = Board(Course(), Trip(today(), data), space, 60)
+  pasting.apply(edit board, lines.join("\n"), Set())
+  open_list_of(board)
+}
+
 fn open_list_of(board: Board) -> BrowserTab {
   tab = open_tab("/")
   tab.store(:unsent, "board", copies.write(board))
@@ -74,6 +82,17 @@ fn open_list_of(board: Board) -> BrowserTab {
 pub fn choose_on_board(tab: BrowserTab, title: Str, item: Str) {
   go_to(tab, "Board")
   choose(tab, title, item)
+  go_to(tab, "Download list")
+}
+
+pub const must_get = role(:menuitemcheckbox, "Must get")
+
+// Sets or clears a lesson's Must get mark, and comes back to the list.
+pub fn mark(tab: BrowserTab, title: Str) {
+  go_to(tab, "Board")
+  tab.click("More for {title}")
+  tab.click(must_get)
+  tab.press("escape")
   go_to(tab, "Download list")
 }
 

@@ -1,20 +1,10 @@
 import test_tabs { BrowserTab, css, open_blank_tab, open_tab, role, wait }
 import ../pages {
-  choose, choose_file, choose_on_board, column, enter, go_to, on_card, open_volcanoes, space_field,
+  choose, choose_file, choose_on_board, column, enter, go_to, mark, must_get, on_card, open_volcanoes, space_field,
   to_download,
 }
 
 with test_tabs
-
-const must_get = role(:menuitemcheckbox, "Must get")
-
-fn mark(tab: BrowserTab, title: Str) {
-  go_to(tab, "Board")
-  tab.click("More for {title}")
-  tab.click(must_get)
-  tab.press("escape")
-  go_to(tab, "Download list")
-}
 
 fn marked_cards(tab: BrowserTab) -> List<Text> {
   go_to(tab, "Board")
