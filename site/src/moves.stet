@@ -1,6 +1,7 @@
 // The things that she can do to a lesson from more than one place, each with its announcement.
 import messages
 import ./rules/lesson { Lesson, LessonId, Stage }
+import ./rules/moving { Shown }
 import ./state
 import ./words
 
@@ -14,19 +15,22 @@ table Say                             | text: Literal? {
 
 Say is translated
 
+fn what_is_shown() -> Shown { Shown { list: state.plan.list.map(it => it.id), today: state.today } }
+
 pub fn move(lesson: Lesson, stage: Stage) {
-  (id, is_extra) = (lesson.id, not state.plan.has(lesson.id))
-  state.change(board => board.move(id, stage, is_extra: is_extra), news: news_of(lesson, stage))
+  (id, shown) = (lesson.id, what_is_shown())
+  state.change(board => moving.press(edit board, id, stage, shown), news: news_of(lesson, stage))
 }
 
-// A drag also chooses the lesson's place in its column.
 pub fn drop(id: LessonId, stage: Stage, before: LessonId?) {
   lesson = state.course.find(id) else return
-  is_extra = not state.plan.has(id)
-  state.change(board => {
-    board.move(id, stage, is_extra: is_extra)
-    board.place(id, before)
-  }, news: news_of(lesson, stage))
+  (shown, news) = (what_is_shown(), news_of(lesson, stage))
+  state.change(board => moving.drop(edit board, id, stage, before, shown), news: news)
+}
+
+pub fn put_first(id: LessonId) {
+  shown = what_is_shown()
+  state.change(board => moving.put_first(edit board, id, shown))
 }
 
 pub fn untick(lesson: Lesson) {

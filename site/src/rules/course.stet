@@ -1,7 +1,7 @@
 // All of a student's lessons, and which of them need which.
 import json { Json }
 import text_search
-import ./lesson { Lesson, LessonId, QuartersDone, Status, is_correction }
+import ./lesson { Lesson, LessonId, QuartersDone, Stage, Status, is_correction }
 
 pub type Refusal = no_such_lesson | circular
 
@@ -29,6 +29,11 @@ pub fn Course.find(self, id: LessonId) -> Lesson? {
 
 fn Course.position(self, id: LessonId) -> Size {
   @lessons.find_where(lesson => lesson.id == id) else fail Refusal.no_such_lesson
+}
+
+// The lessons in one of the board's columns, from the top.
+pub fn Course.column(self, stage: Stage) -> List<Lesson> {
+  @lessons.filter(lesson => lesson.status.stage == stage)
 }
 
 // The subjects, in the order that they were first used, which dragging doesn't change.

@@ -31,7 +31,7 @@ pub view CardMenu(lesson: Lesson) {
   <Menu class="ghost icon small" aria-label={say(:more(lesson.title))}>
     view label() { <Icon name={icons.ellipsis}/> }
     <MenuItem on.click={editor.edit_lesson(lesson)}>{say(:change)}</MenuItem>
-    <MenuItem on.click={put_first(lesson)}>{say(:put_first)}</MenuItem>
+    <MenuItem on.click={moves.put_first(lesson.id)}>{say(:put_first)}</MenuItem>
     if lesson.status == :wanted or lesson.is_must_get {
       <CheckboxItem
         checked={lesson.is_must_get}
@@ -55,11 +55,6 @@ pub view CardMenu(lesson: Lesson) {
     <hr/>
     <MenuItem class="danger" on.click={remove(lesson)}>{say(:remove)}</MenuItem>
   </Menu>
-}
-
-fn put_first(lesson: Lesson) {
-  id = lesson.id
-  state.change(board => board.place(id, board.course.lessons.first_where(it => it.id != id)?.id))
 }
 
 fn removal_detail(lesson: Lesson, titles: Text) -> Text {

@@ -33,7 +33,7 @@ pub view Columns() {
   // A phone has room for only one column at a time.
   var shown = Stage.wanted
 
-  live lists = Stage.all.map(stage => state.course.lessons.filter(it => it.status.stage == stage))
+  live lists = Stage.all.map(stage => state.course.column(stage))
   live board = sortable.board(
     @lists,
     it => it.id,

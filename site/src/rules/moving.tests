@@ -1,0 +1,70 @@
+import random
+import ./drawn { drawn_board, with_marks }
+import ./lesson { Lesson }
+import ./samples { january }
+
+fn listed(board: Board) -> List<LessonId> { download_list(board, january(10)).map(it => it.id) }
+
+fn shown(board: Board) -> Shown { Shown { list: listed(board), today: january(10) } }
+
+// She has data to spare, and a marked lesson may be long enough to fill her days by itself.
+fn roomy_board(seed: Int) -> Board {
+  var rng = random.new(seed), board = with_marks(drawn_board(seed, 12), seed)
+  board.trip.allowance += 100
+  for lesson in board.course.lessons.filter(it => it.is_must_get) {
+    board.revise(Lesson { ..lesson, minutes: 30 + rng.below(400) })
+  }
+
+  board
+}
+
+fn one_of(edit rng: random.Rng, lessons: [Lesson]) -> LessonId? {
+  lessons.get(rng.below(lessons.size + 1))?.id
+}
+
+// Drops the lesson at a drawn place in the column, and expects it to land there.
+fn drag(edit board: Board, id: LessonId, stage: Stage, edit rng: random.Rng) {
+  var expected = board.course.column(stage).map(it => it.id).filter(it => it != id)
+  at = rng.below(expected.size + 1)
+  drop(edit board, id, stage, expected.get(at), shown(board))
+  expected.insert(at, id)
+  expect board.course.column(stage).map(it => it.id) == expected
+}
+
+test "a day of dragging gives the same lists as one of pressing I have it and Start" (seed: u32) {
+  var rng = random.new(seed), pressed = roomy_board(seed)
+  var dragged = copy pressed
+  for _ in 0..8 {
+    id = one_of(edit rng, download_list(pressed, january(10)))
+      else one_of(edit rng, pressed.course.lessons)
+      else continue
+    stage = if rng.below(2) == 0 { Stage.on_phone } else { :studying }
+    drag(edit dragged, id, stage, edit rng)
+    if pressed.course.find(id)?.status == :wanted {
+      press(edit pressed, id, :on_phone, shown(pressed))
+    }
+
+    press(edit pressed, id, stage, shown(pressed))
+    expect listed(dragged) == listed(pressed)
+  }
+}
+
+test "however she finished the list, it stays so as she starts and reorders lessons" (seed: u32) {
+  var rng = random.new(seed), board = roomy_board(seed)
+  while listed(board) is [first, ..] {
+    id = one_of(edit rng, download_list(board, january(10))) else first
+    press(edit board, id, if rng.below(4) == 0 { :studying } else { :on_phone }, shown(board))
+  }
+
+  for _ in 0..8 {
+    id = one_of(edit rng, board.course.lessons.filter(it => it.has_file())) else continue
+    match rng.below(4) {
+      0 => press(edit board, id, :studying, shown(board))
+      1 => put_first(edit board, id, shown(board))
+      2 => drag(edit board, id, :studying, edit rng)
+      else => drag(edit board, id, :on_phone, edit rng)
+    }
+
+    expect listed(board).is_empty()
+  }
+}
