@@ -15,7 +15,9 @@ table Say                             | text: Literal? {
 
 Say is translated
 
-fn what_is_shown() -> Shown { Shown { list: state.plan.list.map(it => it.id), today: state.today } }
+fn what_is_shown() -> Shown {
+  Shown { list: state.plan.list.map(it => it.id), today: state.today }
+}
 
 pub fn move(lesson: Lesson, stage: Stage) {
   (id, shown) = (lesson.id, what_is_shown())

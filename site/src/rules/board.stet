@@ -115,6 +115,13 @@ pub fn Board.after_downloading(self, list: [Lesson]) -> Board {
   after
 }
 
+// What the list is chosen on in town, so that beginning or arranging lessons has no say in it.
+pub fn Board.as_fetched(self) -> Board {
+  claim identical(result, Board { ..self, course: @course.as_fetched() })
+
+  Board { ..self, course: @course.as_fetched() }
+}
+
 fn Board.lesson(self, id: LessonId) -> Lesson { @course.find(id) else fail Refusal.no_such_lesson }
 
 // An example is replaced without a question, so it mustn't hold a lesson that she has typed.
@@ -383,13 +390,14 @@ pub spec fn is_tick(board: Board, lesson: Lesson, after: Board) -> Bool {
 }
 
 // The board without her latest download, and that lesson as it was. There's none if it wasn't in
-// the list, or once she has moved it on.
+// the list, or once she has moved it on or begun it early.
 pub fn Board.before_last_tick(self) -> (Board, Lesson)? {
   claim if result is some((before, lesson)) { is_tick(before, lesson, self) }
 
   download = try @trip.downloads.last()
   lesson = try @course.find(download.lesson)
-  if download.is_extra or lesson.status != :on_phone or lesson.size != download.size { return none }
+  if download.is_extra or download.is_begun_early { return none }
+  if lesson.status != :on_phone or lesson.size != download.size { return none }
   var before = self
   before.cancel_download(lesson.id) catch _ { panic("the lesson is on the board") }
 
@@ -412,6 +420,8 @@ pub fn unticking_undoes_a_tick(board: Board, id: LessonId) -> Bool {
 }
 
 pub fn Board.place(edit self, id: LessonId, before: LessonId?) { @course.place(id, before) }
+
+pub fn Board.shelve(edit self, id: LessonId, before: LessonId?) { @course.shelve(id, before) }
 
 pub fn Board.set_progress(edit self, id: LessonId, quarters_done: QuartersDone) {
   @course.set_progress(id, quarters_done)

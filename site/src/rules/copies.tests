@@ -63,7 +63,14 @@ test "a copy that the first release saved opens as if she had just typed its fre
 }
 
 type Id = LessonId where 1 <= it <= 4
-type Change = add(Id, Id) | revise(Id, Id, Id) | remove(Id) | place(Id, Id) | move(Id, Stage)
+
+type Change =
+  | add(Id, Id)
+  | revise(Id, Id, Id)
+  | remove(Id)
+  | place(Id, Id)
+  | shelve(Id, Id)
+  | move(Id, Stage)
 
 fn apply(edit board: Board, change: Change) {
   match change {
@@ -71,6 +78,7 @@ fn apply(edit board: Board, change: Change) {
     :revise(id, first, second) => board.revise(Lesson { ..sample("E", needs: [first, second]), id })
     :remove(id) => board.remove(id)
     :place(id, before) => board.place(id, before)
+    :shelve(id, before) => board.shelve(id, before)
     :move(id, stage) => board.move(id, stage)
   }
 }

@@ -5,8 +5,14 @@ import ./lesson { Lesson, LessonId, QuartersDone, Stage, Status, is_correction }
 
 pub type Refusal = no_such_lesson | circular
 
-// The lessons are in the student's own order, with those that matter most at the front.
-pub type Course { pub readonly lessons: List<Lesson> = [], pub readonly next_id: LessonId = 1 }
+pub type Course {
+  // These are in the student's own order, with those that matter most at the front.
+  pub readonly lessons: List<Lesson> = [],
+  pub readonly next_id: LessonId = 1,
+  // The order of the columns after Wanted. It's kept apart so that arranging what she has doesn't
+  // change what matters most. A lesson that isn't in it comes last.
+  pub readonly shelf: List<LessonId> = [],
+}
   // An id names one lesson, and is never used again.
   // allow(slow-guard): A pasted list stops at 600 lessons, and any more are typed by hand.
   claim every later in 0..@lessons.size {
@@ -31,9 +37,23 @@ fn Course.position(self, id: LessonId) -> Size {
   @lessons.find_where(lesson => lesson.id == id) else fail Refusal.no_such_lesson
 }
 
+pub fn positions(ids: [LessonId]) -> Map<LessonId, Size> {
+  var found = Map<LessonId, Size>()
+  for at, id in ids { found[id] = at }
+
+  found
+}
+
+// All the lessons, in the order of the shelf.
+pub fn Course.shelved(self) -> List<Lesson> {
+  places = positions(@shelf)
+  @lessons.sorted_by(lesson => places.get(lesson.id) else @shelf.size)
+}
+
 // The lessons in one of the board's columns, from the top.
 pub fn Course.column(self, stage: Stage) -> List<Lesson> {
-  @lessons.filter(lesson => lesson.status.stage == stage)
+  ordered: [Lesson] = if stage == :wanted { @lessons } else { @shelved() }
+  ordered.filter(lesson => lesson.status.stage == stage)
 }
 
 // The subjects, in the order that they were first used, which dragging doesn't change.
@@ -109,6 +129,23 @@ pub fn Course.after_downloading(self, list: [Lesson]) -> Course {
 
   lessons = @lessons.map(it => if list.has(it) { Lesson { ..it, status: :on_phone } } else { it })
   Course { ..self, lessons }
+}
+
+// Each lesson that she's studying is back in On my phone, and all the others are as they were.
+pub spec fn is_unbegun(course: Course, after: Course) -> Bool {
+  after.lessons.size == course.lessons.size and every at, it in course.lessons {
+    after.lessons[at]
+      == if it.status == :studying { Lesson { ..it, status: :on_phone } } else { it }
+  }
+}
+
+// The course as it would be if she had neither begun nor arranged the lessons on her phone.
+pub fn Course.as_fetched(self) -> Course {
+  claim is_unbegun(self, result) and result.next_id == @next_id and result.shelf.is_empty()
+
+  lessons =
+    @lessons.map(it => if it.status == :studying { Lesson { ..it, status: :on_phone } } else { it })
+  Course { ..self, lessons, shelf: [] }
 }
 
 // Spells a lesson's subject as the other lessons do. Otherwise "Matemática" could pass for a second
@@ -276,9 +313,20 @@ pub fn Course.place(edit self, id: LessonId, before: LessonId?) {
   @lessons.insert(at, moved)
 }
 
+// Does the same on the shelf, and leaves her own order alone.
+pub fn Course.shelve(edit self, id: LessonId, before: LessonId?) {
+  claim identical(self, Course { ..old self, shelf: @shelf })
+
+  shelved = @shelved().map(lesson => lesson.id)
+  var shelf = shelved.filter(it => it != id)
+  shelf.insert(shelf.find_where(it => it == before) else shelf.size, id)
+  if shelf != shelved { @shelf = shelf }
+}
+
 // The lesson with this id has this status, and all the others are as they were.
 pub spec fn has_new_status(course: Course, id: LessonId, status: Status, after: Course) -> Bool {
   after.next_id == course.next_id
+    and after.shelf == course.shelf
     and after.lessons.size == course.lessons.size
     and every at, lesson in course.lessons {
       after.lessons[at] == if lesson.id == id { lesson.with_status(status) } else { lesson }

@@ -114,19 +114,35 @@ fn Choice.new(list: List<Lesson>) -> Choice { Choice { list, before_ticks: list.
 // The lessons to download on the coming trip, in order.
 pub fn download_list(board: Board, today: time.Date) -> List<Lesson> {
   spec later = calendar.course_at_trip(board, today)
-  spec head = if board.trip.day <= today { head_in_town(board) } else { marks.head_of_list(board) }
+  spec is_in_town = board.trip.day <= today
+  spec fetched = board.as_fetched()
+  spec head = if is_in_town { head_in_town(fetched) } else { marks.head_of_list(board) }
   claim keeps_rules(board, result)
   claim puts_marks_first(board, later, head, result)
   claim if is_unmarked(board) { head.is_empty() and keeps_backups(board, later, result, []) }
-  claim fills_days(board, later, result)
-  claim if board.trip.day <= today { result == shown_in_town(board) }
+  claim fills_days(board, if is_in_town { fetched.course } else { later }, result)
+  claim if is_in_town { result == shown_in_town(fetched) }
 
   choose(board, today).list
 }
 
 pub fn choose(board: Board, today: time.Date) -> Choice {
   later = calendar.course_at_trip(board, today)
-  if board.trip.day <= today { list_in_town(board) } else { Choice(new_list(board, later)) }
+  if board.trip.day <= today { list_on_the_day(board) } else { Choice(new_list(board, later)) }
+}
+
+// In town, it doesn't matter which of the lessons on her phone she has begun, or their order.
+fn list_on_the_day(board: Board) -> Choice {
+  spec fetched = board.as_fetched()
+  claim keeps_rules(board, result.list)
+  claim puts_marks_first(board, board.course, head_in_town(fetched), result.list)
+  claim if is_unmarked(board) { head_in_town(fetched).is_empty() }
+  claim fills_days(board, fetched.course, result.list)
+  claim result.list == shown_in_town(fetched)
+
+  choice = list_in_town(board.as_fetched())
+  proof ticks.beginning_keeps_marks_first(board, fetched, head_in_town(fetched), choice.list)
+  choice
 }
 
 // Removing an unfinished lesson never lets another into the list before the prerequisites that it

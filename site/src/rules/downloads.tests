@@ -3,6 +3,7 @@ import ./drawn { Limits, Sketch, Small, Subject, board_from, drawn_board, with_m
 import ./model {
   Left, for_marks, has_two_ready, in_order, is_open, is_ready, left_after, minutes_studied,
 }
+import ./moving { Shown }
 import ./plan { Plan }
 import ./samples { board_of, january, sample, titles }
 
@@ -347,7 +348,8 @@ test "a list with marks stays put as she ticks and unticks it, and so do its lin
 test "it does so too once she has fetched a marked lesson ahead of what it rests on" (seed: u32) {
   var board = with_marks(drawn_board(seed, 12), seed, most: 6)
   marked = board.course.lessons.last_where(it => it.is_must_get) else return
-  board.move(marked.id, :studying)
+  list = download_list(board, january(10)).map(it => it.id)
+  moving.press(edit board, marked.id, :studying, Shown { list, today: january(10) })
   expect_to_stay_put(board, seed)
 }
 

@@ -24,6 +24,8 @@ pub data Limits {
   uses_spare_data: Bool,
   // These are drags within a column, which may put a lesson ahead of its prerequisites.
   drags: List<(Small, Small)>,
+  // These are drags among the lessons on her phone.
+  shelvings: List<(Small, Small)>,
   // These are fetched on this trip, on the list or off it, and then moved on.
   fetched: List<(Small, Stage?)>,
 }
@@ -46,6 +48,8 @@ pub fn board_from(sketches: [Sketch], limits: Limits) -> Board {
   board.uses_spare_data = limits.uses_spare_data
   if lessons.is_empty() { return board }
   for (moved, before) in limits.drags { board.place(moved % lessons.size + 1, before + 1) }
+
+  for (moved, before) in limits.shelvings { board.shelve(moved % lessons.size + 1, before + 1) }
 
   for (pick, stage) in limits.fetched[..min(limits.fetched.size, 3)] {
     board.move(pick % lessons.size + 1, :on_phone)

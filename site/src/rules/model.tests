@@ -28,10 +28,12 @@ fn put_after_needs(edit ordered: List<Lesson>, lesson: Lesson, lessons: [Lesson]
 
 // What she has begun comes first, then the rest of what's on the phone, and then what she wants.
 fn study_order(board: Board) -> List<Lesson> {
-  lessons = board.course.lessons
+  (lessons, shelf) = (board.course.lessons, board.course.shelf)
+  shelved = shelf.flat_map(id => lessons.filter(it => it.id == id))
+    + lessons.filter(it => not shelf.has(it.id))
   in_order(
-    lessons.filter(it => it.status is :studying | :stuck)
-      + lessons.filter(it => it.status == :on_phone)
+    shelved.filter(it => it.status is :studying | :stuck)
+      + shelved.filter(it => it.status == :on_phone)
       + lessons.filter(it => it.status == :wanted)
   )
 }

@@ -1,11 +1,66 @@
 import random
 import ./drawn { drawn_board, with_marks }
 import ./lesson { Lesson }
-import ./samples { january }
+import ./samples { board_of, january, marking, sample, titles }
+import ./study
 
 fn listed(board: Board) -> List<LessonId> { download_list(board, january(10)).map(it => it.id) }
 
 fn shown(board: Board) -> Shown { Shown { list: listed(board), today: january(10) } }
+
+test "the order that she drags her phone's lessons into is the one that she studies them in" {
+  var board = board_of([sample("M1"), sample("E1"), sample("S1"), sample("M2")])
+  for (id, before) in [(1, none), (2, some(1)), (3, some(1))] {
+    drop(edit board, id, :on_phone, before, shown(board))
+  }
+
+  expect titles(study.usable(board.course)) == "E1 S1 M1"
+  expect study.next_lesson(board.course)?.title == "E1"
+  put_first(edit board, 3, shown(board))
+  expect titles(board.course.column(:on_phone)) == "S1 E1 M1"
+}
+
+test "a lesson that was dragged to her phone has its old place in Wanted if it's unticked" {
+  var board = board_of([sample("M1"), sample("M2")])
+  drop(edit board, 1, :on_phone, none, shown(board))
+  board.cancel_download(1)
+  expect titles(board.course.column(:wanted)) == "M1 M2"
+}
+
+test "putting a stored lesson first brings forward what it needs, unless the list is finished" {
+  var board = board_of(
+    [
+      sample("M1"),
+      sample("M2"),
+      sample("M3"),
+      sample("M4", minutes: 5, needs: [3], status: :on_phone),
+    ],
+    days: 2,
+  )
+
+  is_finished = each(false, true)
+  if is_finished {
+    for id in 1..=2 { press(edit board, id, :on_phone, shown(board)) }
+  }
+
+  put_first(edit board, 4, shown(board))
+  expect listed(board) == if is_finished { [] } else { [3, 1] }
+  expect board.course.column(:on_phone)[0].id == 4
+}
+
+test "beginning a lesson before the list is finished has the rest of it chosen afresh" {
+  lessons = [
+    sample("M1"),
+    sample("E1"),
+    sample("S1", size: 15, minutes: 30),
+    sample("S2", size: 35, minutes: 30, needs: [3]),
+  ]
+  var board = marking(board_of(lessons, space: 50), "S2")
+  press(edit board, 4, :on_phone, shown(board))
+  expect listed(board) == [3]
+  press(edit board, 4, :studying, shown(board))
+  expect listed(board) == [1]
+}
 
 // She has data to spare, and a marked lesson may be long enough to fill her days by itself.
 fn roomy_board(seed: Int) -> Board {

@@ -3,6 +3,7 @@ import time
 import ./board { Board }
 import ./calendar
 import ./cleanup
+import ./course { positions }
 import ./downloads { Choice }
 import ./lesson { Lesson, LessonId, Megabytes }
 import ./marks
@@ -81,13 +82,6 @@ fn Plan.places(self, board: Board) -> Map<LessonId, Size> {
   }
 
   positions(order)
-}
-
-fn positions(ids: [LessonId]) -> Map<LessonId, Size> {
-  var found = Map<LessonId, Size>()
-  for at, id in ids { found[id] = at }
-
-  found
 }
 
 pub fn Plan.left_out(self, board: Board) -> List<LeftOut> {

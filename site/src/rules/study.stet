@@ -1,6 +1,6 @@
 // Which lessons can be studied, in what order, and what to turn to after getting stuck.
 import ./course { Course }
-import ./lesson { Lesson, LessonId, Stage }
+import ./lesson { Lesson, LessonId }
 
 // Keeps the lessons' order, except that a prerequisite is pulled ahead of the first that needs it.
 pub fn prerequisites_first(lessons: [Lesson]) -> List<Lesson> {
@@ -49,20 +49,12 @@ pub fn list_ranks(course: Course) -> Map<LessonId, Size> {
   ranks_of(course.lessons.map(it => if it.is_learned() { Lesson { ..it, needs: [] } } else { it }))
 }
 
-table urgency(stage: Stage) -> Int {
-  :studying => 0
-  :on_phone => 1
-  :wanted   => 2
-  :learned  => 3
-}
-
 // What she has begun comes first, then the rest of what's on the phone, and then what she wants.
 fn unfinished(course: Course) -> List<Lesson> {
   claim every lesson in result { course.lessons.has(lesson) and not lesson.is_learned() }
   claim every lesson in course.lessons { lesson.is_learned() or result.has(lesson) }
 
-  left = course.lessons.filter(lesson => not lesson.is_learned())
-  prerequisites_first(left.sorted_by(lesson => urgency(lesson.status.stage)))
+  prerequisites_first(course.column(:studying) + course.column(:on_phone) + course.column(:wanted))
 }
 
 pub fn learned_ids(course: Course) -> Set<LessonId> {
@@ -160,8 +152,8 @@ pub fn next_lesson(course: Course, other_than: Str? = none) -> Lesson? {
   }
 
   stuck = course.lessons.filter(lesson => lesson.status == :stuck).map(lesson => lesson.subject)
-  ready = course.lessons.filter(
+  ready = course.shelved().filter(
     lesson => lesson.has_file() and can_start(course, lesson) and lesson.subject != other_than
   )
-  ready.min_by(lesson => (stuck.has(lesson.subject), urgency(lesson.status.stage)))
+  ready.min_by(lesson => (stuck.has(lesson.subject), lesson.status != :studying))
 }

@@ -1,8 +1,10 @@
 // Proofs about ticking off the list on the trip's day. The page runs none of this.
 import time
 import ./board { Board, is_tick }
+import ./course { is_unbegun }
 import ./downloads {
   are_starters, can_afford, can_afford_two, download_list, has_two, is_unmarked, keeps_rules,
+  puts_marks_first,
 }
 import ./filling { fills_days }
 import ./lesson { Lesson }
@@ -17,7 +19,10 @@ pub fn ticking_keeps_the_rest(board: Board, today: time.Date, at: Size) -> Bool 
   if board.trip.day > today or at >= list.size { return true }
   var after = board
   after.move(list[at].id, :on_phone)
-  proof tick_is_found(board, list[at], after)
+  prove after.taken.entry_list()
+    == board.taken.entry_list() + [MapEntry { key: list[at].id, value: list[at].size }]
+  prove is_tick(board.as_fetched(), list[at], after.as_fetched())
+  proof tick_is_found(board.as_fetched(), list[at], after.as_fetched())
   download_list(after, today) == list[..at] + list[at + 1..]
 }
 
@@ -113,4 +118,39 @@ pub proof fn tick_keeps_days_filled(board: Board, list: [Lesson], at: Size, afte
   claim fills_days(after, after.course, list.without(at))
 
   prove after.course.after_downloading(list.without(at)) == board.course.after_downloading(list)
+}
+
+// A list that was chosen as if she had begun nothing is as good for the board that she really has.
+pub proof fn beginning_keeps_marks_first(
+  board: Board,
+  fetched: Board,
+  head: [Lesson],
+  list: [Lesson],
+) {
+  require is_unbegun(board.course, fetched.course)
+  require fetched.trip == board.trip and fetched.space == board.space
+  require keeps_rules(fetched, list) and puts_marks_first(fetched, fetched.course, head, list)
+  claim puts_marks_first(board, board.course, head, list)
+  claim is_unmarked(fetched) == is_unmarked(board)
+
+  (lessons, unbegun) = (board.course.lessons, fetched.course.lessons)
+  prove every i, it in lessons {
+    can_start(board.course, it) == can_start(fetched.course, unbegun[i])
+  }
+
+  prove gets_marked(board, head)
+  prove if has_two(fetched.course, list) { has_two(board.course, list) }
+  prove every i in 0..lessons.size {
+    every j in 0..lessons.size {
+      if are_starters(board.course, lessons[i], lessons[j])
+          and can_afford(board, lessons[i], lessons[j], head) {
+        are_starters(fetched.course, unbegun[i], unbegun[j])
+          and can_afford(fetched, unbegun[i], unbegun[j], head)
+      }
+    }
+  }
+
+  prove if can_afford_two(board, board.course, head) {
+    can_afford_two(fetched, fetched.course, head)
+  }
 }

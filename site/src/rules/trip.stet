@@ -15,6 +15,8 @@ pub data Download {
   size: FileSize,
   // It's known not to have been in the list, which saves working that list out again to see.
   is_extra: Bool = false,
+  // She began it before the list was finished, so the rest of that was chosen afresh.
+  is_begun_early: Bool = false,
 }
 
 pub type Trip {

@@ -1,7 +1,7 @@
 import test_tabs { BrowserTab, css, open_blank_tab, open_tab, role, wait }
 import ../pages {
-  choose, choose_file, choose_on_board, column, enter, go_to, mark, must_get, on_card, open_volcanoes, space_field,
-  to_download,
+  choose, choose_file, choose_on_board, column, enter, go_to, mark, must_get, on_card,
+  open_volcanoes, space_field, to_download,
 }
 
 with test_tabs

@@ -22,7 +22,7 @@ table Say                | text: Literal? {
 Say is translated
 
 pub view Today() {
-  live stuck = state.course.lessons.filter(lesson => lesson.status == :stuck)
+  live stuck = state.course.column(:studying).filter(lesson => lesson.status == :stuck)
 
   <section class="panel today-panel">
     <h2>{say(:heading)}</h2>
