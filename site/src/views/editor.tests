@@ -21,6 +21,20 @@ test "a new lesson joins the end of Wanted, with all that was typed" {
   expect on_card(tab, "Parabolas", ".badge").has("Reference")
 }
 
+test "a run of spaces counts as one in each of the form's names" {
+  tab = open_form()
+  fill_in(tab, "Clay", "Fine Art", "1", "30")
+  tab.click("Save and add another")
+  fill_in(tab, "Clay\u{a0} pots", "Fine  A", "1", "30")
+  expect tab.is_visible(role(:option, "Fine Art"))
+  tab.type("Subject", "Fine\u{a0}Art")
+  tab.type("Earlier lessons that it needs", "Graphing  lines")
+  tab.click(role(:option, "Graphing lines"))
+  tab.click("Save")
+  saved = tab.stored(:unsent, "board") else ""
+  expect saved.contains(`"title":"Clay pots","subject":"Fine Art"`)
+}
+
 test "each mistake gets its own sentence, and nothing is saved" {
   tab = open_form()
   for (title, subject, size, minutes, problem) in [

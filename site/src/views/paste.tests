@@ -1,6 +1,7 @@
 import test_tabs { BrowserTab, css, open_blank_tab, open_tab, role }
 import ../pages {
-  choose, column, fill_in, go_to, on_card, open_empty, open_two_chains, space_field, to_download,
+  choose, choose_file, column, fill_in, enter, go_to, on_card, open_empty, open_pasted,
+  open_two_chains, space_field, to_download,
 }
 import ../rules/copies
 import ../rules/lesson { Lesson }
@@ -287,4 +288,38 @@ test "600 lines make six chains of 100, and one more is a mistake" {
   for at, lesson in saved_lessons(tab) {
     expect lesson.needs == if at < 6 { [] } else { [lesson.id - 6] }
   }
+}
+
+const incas: List<Text> = [
+  "Social Studies; The Incas; 10; 60",
+  "Social  Studies; The Conquest; 10; 60",
+  "Math; Fractions; 10; 60",
+]
+
+test "a doubled space makes neither a second subject nor a second lesson" {
+  tab = open_empty()
+  paste(tab, incas.join("\n"))
+  tab.click("Apply the list")
+  expect on_card(tab, "The Conquest", ".needs") == ["After “The Incas”"]
+  go_to(tab, "Download list")
+  enter(tab, space_field, "20")
+  expect to_download(tab) == ["The Incas", "Fractions"]
+  go_to(tab, "Board")
+  paste(tab, "Social Studies; The  Incas; 10; 60")
+  expect told(tab) == "0 new, 0 changed, 1 unchanged."
+}
+
+test "a board or a copy that has both spellings opens with all its lessons, and one subject" {
+  tab = open_pasted([incas[0], "History; The Conquest; 10; 60", incas[2]])
+  saved = (tab.stored(:unsent, "board") else "").replace("History", "Social  Studies")
+  if each(true, false) {
+    tab.store(:unsent, "board", saved)
+  } else {
+    choose_file(tab, saved)
+    tab.click("Replace it")
+  }
+
+  go_to(tab, "Download list")
+  expect to_download(tab) == ["The Incas", "The Conquest", "Fractions"]
+  expect tab.texts(css(".backups .subject")) == ["Social Studies", "Math"]
 }
