@@ -77,6 +77,7 @@ pub fn Board.catch_up(edit self, today: time.Date) {
   }
 
   @trip.catch_up(today)
+  @course.tidy_names()
   if @keeps_taken { return }
   @space = @free_space()
   @taken = Map()

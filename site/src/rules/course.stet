@@ -1,7 +1,7 @@
 // All of a student's lessons, and which of them need which.
 import json { Json }
-import text_search
 import ./lesson { Lesson, LessonId, QuartersDone, Stage, Status, is_correction }
+import ./names { key_of, single_spaced }
 
 pub type Refusal = no_such_lesson | circular
 
@@ -151,12 +151,34 @@ pub fn Course.as_fetched(self) -> Course {
 // Spells a lesson's subject as the other lessons do. Otherwise "Matemática" could pass for a second
 // subject beside "matematica".
 fn Course.usual_spelling(self, lesson: Lesson) -> Text {
-  folded = text_search.fold(lesson.subject)
+  key = key_of(lesson.subject)
   for other in @lessons {
-    if other.id != lesson.id and text_search.fold(other.subject) == folded { return other.subject }
+    if other.id != lesson.id and key_of(other.subject) == key { return other.subject }
   }
 
-  lesson.subject
+  single_spaced(lesson.subject)
+}
+
+// An earlier release saved names with their runs of spaces, and so one subject in several
+// spellings. The first that was used is kept.
+pub fn Course.tidy_names(edit self) {
+  // No lesson is merged or dropped, and only its names change.
+  claim identical(self, Course { ..old self, lessons: @lessons })
+  claim @lessons.size == old @lessons.size and every at, before in old @lessons {
+    @lessons[at]
+      == Lesson { ..before, title: single_spaced(before.title), subject: @lessons[at].subject }
+  }
+
+  var by_key = Map<Text, Text>(), spellings = Map<Text, Text>()
+  for subject in @subjects() {
+    spellings[subject] = by_key.get_or_insert(key_of(subject), single_spaced(subject))
+  }
+
+  @lessons = @lessons.map(it => Lesson {
+    ..it,
+    title: single_spaced(it.title),
+    subject: spellings[it.subject],
+  })
 }
 
 // The saved lesson needs all that she said it does, apart from what isn't on the board.
@@ -167,14 +189,20 @@ spec fn keeps_needs(course: Course, written: Lesson, saved: Lesson) -> Bool {
 // A prerequisite may have been removed, in another tab, while the lesson was being written.
 fn Course.tidied(self, lesson: Lesson) -> Lesson {
   needs = lesson.needs.filter(need => @lessons.any(other => other.id == need))
-  Lesson { ..lesson, subject: @usual_spelling(lesson), needs }
+  Lesson { ..lesson, title: single_spaced(lesson.title), subject: @usual_spelling(lesson), needs }
 }
 
 // Adds a lesson at the end, under a new id.
 pub fn Course.add(edit self, lesson: Lesson) -> ignorable LessonId {
   claim @lessons.size == old @lessons.size + 1 and @lessons[..old @lessons.size] == old @lessons
   claim @lessons.last() is some(added)
-    and added == Lesson { ..lesson, id: result, subject: added.subject, needs: added.needs }
+    and added == Lesson {
+      ..lesson,
+      id: result,
+      title: single_spaced(lesson.title),
+      subject: added.subject,
+      needs: added.needs,
+    }
     and keeps_needs(old self, lesson, added)
 
   id = @next_id
@@ -195,6 +223,7 @@ pub fn Course.revise(edit self, lesson: Lesson) {
       keeps_needs(old self, lesson, after)
         and after == Lesson {
           ..lesson,
+          title: single_spaced(lesson.title),
           subject: after.subject,
           needs: after.needs,
           is_must_get: before.is_must_get,

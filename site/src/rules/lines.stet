@@ -1,6 +1,7 @@
 // Reads the lines of a pasted list, each of which is `subject; title; MB; minutes; earlier; link`.
 import unicode
 import ./lesson { FileSize, StudyMinutes, read_megabytes, web_address }
+import ./names { single_spaced }
 
 const max_fields = 6
 
@@ -32,8 +33,8 @@ pub fn read_lines(text: Str) -> List<Line> {
     if fields.is_empty() { continue }
     lines.push(Line {
       number: at + 1,
-      subject: fields[0],
-      title: field(fields, 1),
+      subject: single_spaced(fields[0]),
+      title: single_spaced(field(fields, 1)),
       earlier: read_earlier(field(fields, 4)),
       details: read_details(fields) catch fault { :faulty(fault) },
     })

@@ -1,9 +1,9 @@
 // Works out which lesson each line of a pasted list is, and which lessons it needs.
 import graph
-import text_search
 import ./course { Course }
 import ./lesson { Lesson, LessonId }
 import ./lines { FieldFault, Line }
+import ./names { key_of }
 
 pub const max_lessons = 600
 
@@ -19,11 +19,11 @@ pub type Fault =
 pub data Mistake { key line: Int, title: Text, fault: Fault }
 pub data Mistakes { all: List<Mistake> }
 
-// A subject and a title, without case or accents.
+// A subject and a title, without case, accents or extra spaces.
 pub data Name { subject: Text, title: Text }
 
 pub fn Name.new(subject: Str, title: Str) -> Name {
-  Name { subject: text_search.fold(subject), title: text_search.fold(title) }
+  Name { subject: key_of(subject), title: key_of(title) }
 }
 
 // The lessons on her board and in the list.

@@ -25,7 +25,8 @@ test "a run of spaces counts as one in each of the form's names" {
   tab = open_form()
   fill_in(tab, "Clay", "Fine Art", "1", "30")
   tab.click("Save and add another")
-  fill_in(tab, "Clay\u{a0} pots", "Fine  A", "1", "30")
+  fill_in(tab, "Clay\u{a0} pots", "", "1", "30")
+  tab.type("Subject", "Fine  A")
   expect tab.is_visible(role(:option, "Fine Art"))
   tab.type("Subject", "Fine\u{a0}Art")
   tab.type("Earlier lessons that it needs", "Graphing  lines")

@@ -306,7 +306,7 @@ test "a doubled space makes neither a second subject nor a second lesson" {
   expect to_download(tab) == ["The Incas", "Fractions"]
   go_to(tab, "Board")
   paste(tab, "Social Studies; The  Incas; 10; 60")
-  expect told(tab) == "0 new, 0 changed, 1 unchanged."
+  expect told(tab) == "0 new, 0 changed, 1 unchanged. Nothing would change."
 }
 
 test "a board or a copy that has both spellings opens with all its lessons, and one subject" {

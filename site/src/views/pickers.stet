@@ -4,6 +4,7 @@ import text_search
 import widgets/combobox { Combobox, MultiSelect, Option }
 import ../rules/course { Course }
 import ../rules/lesson { Lesson, LessonId }
+import ../rules/names { single_spaced }
 import ../state
 import ./subject { SubjectTag }
 
@@ -16,8 +17,9 @@ table Say  | text: Literal? {
 Say is translated
 
 pub view SubjectPicker(edit subject: Text) {
-  live offered =
-    state.subjects.filter(name => name != @subject and text_search.contains(name, @subject))
+  live offered = state.subjects.filter(
+    name => name != @subject and text_search.contains(name, single_spaced(@subject))
+  )
 
   <div class="field">
     <label for="lesson-subject">{say(:subject)}</label>
@@ -43,10 +45,11 @@ fn option_for(course: Course, lesson: Lesson) -> Option {
 // The lessons that this one could need without making a circle, with the newest first.
 fn could_need(id: LessonId?, typed: Str) -> List<Lesson> {
   later = if id is some(own) { state.course.resting_on(own) } else { Set() }
+  sought = single_spaced(typed)
   found = state.course.lessons.filter(
     lesson => lesson.id != id
       and not later.has(lesson.id)
-      and text_search.contains("{lesson.title} {lesson.subject}", typed)
+      and text_search.contains("{lesson.title} {lesson.subject}", sought)
   )
   found.sorted_by(lesson => -lesson.id)
 }
