@@ -1,7 +1,7 @@
-import test_tabs { BrowserTab, css, open_blank_tab, open_tab, role, wait }
+import test_tabs { BrowserTab, css, in_row, open_blank_tab, open_tab, role, wait }
 import ../pages {
-  choose, choose_file, choose_on_board, column, enter, go_to, mark, must_get, on_card,
-  open_volcanoes, space_field, to_download,
+  choose, choose_file, choose_on_board, column, data_field, enter, go_to, mark, must_get, on_card,
+  open_pasted, open_volcanoes, space_field, to_download,
 }
 
 with test_tabs
@@ -58,6 +58,49 @@ test "she isn't told that she needs nothing while a marked lesson doesn't fit" {
   expect tab.texts(css(".total"))
     == ["A lesson that you must get can't be downloaded this time. The reason is below."]
   expect tab.texts(css(".left-out .hint")).last() == "Adding it would take 5 MB more space."
+}
+
+fn reason(tab: BrowserTab, title: Str) -> List<Text> { tab.texts(in_row(title, css(".hint"))) }
+
+test "a marked lesson says what it would take together with the lesson that it rests on" {
+  tab = open_pasted([
+    "Math; Fractions; 1; 60",
+    "English; Greetings; 1; 60",
+    "Science; Rocks; 20; 30",
+    "Science; Volcanoes; 35; 30",
+  ])
+
+  enter(tab, "Days between trips", "2")
+  for title in ["Fractions", "Greetings"] { choose_on_board(tab, title, "Move to On my phone") }
+
+  tab.click("Start the data count again")
+  enter(tab, space_field, "50")
+  mark(tab, "Volcanoes")
+  expect to_download(tab).is_empty()
+  expect reason(tab, "Volcanoes") == ["With “Rocks”, it would take 5 MB more space."]
+  enter(tab, data_field, "52")
+  expect reason(tab, "Volcanoes")
+    == ["With “Rocks”, it would take 3 MB more data and 5 MB more space."]
+  for field in [data_field, space_field] { enter(tab, field, "55") }
+
+  expect to_download(tab) == ["Rocks", "Volcanoes"]
+}
+
+test "a marked lesson is counted beside only the marked ones that are listed ahead of it" {
+  tab = open_pasted(
+    ["Math; Fractions; 30; 60", "English; Greetings; 10; 60", "Science; Volcanoes; 35; 30"],
+    space: 30,
+  )
+
+  mark(tab, "Volcanoes")
+  expect to_download(tab) == ["Fractions"]
+  expect reason(tab, "Volcanoes") == ["Adding it would take 5 MB more space."]
+  expect reason(tab, "Greetings") == ["Adding it would take 10 MB more space."]
+  mark(tab, "Greetings")
+  expect to_download(tab) == ["Greetings"]
+  expect reason(tab, "Volcanoes") == ["Adding it would take 15 MB more space."]
+  enter(tab, space_field, "45")
+  expect to_download(tab) == ["Greetings", "Volcanoes"]
 }
 
 test "a marked lesson goes before a second subject" {
