@@ -1,3 +1,4 @@
+import random
 import ./drawn { Limits, Sketch, board_from, drawn_board, with_marks }
 import ./lesson { Stage, StudyMinutes }
 import ./model
@@ -155,6 +156,62 @@ test "a marked lesson is left out for a true reason too, and never because she h
     expect_true_reasons(board, wait)
     left_out = Plan(board, january(10 - wait)).left_out(board)
     expect not left_out.any(it => it.lesson.is_must_get and it.reason == :not_needed)
+  }
+}
+
+fn with_more(take board: Board, data: Megabytes, space: Megabytes) -> Board {
+  board.trip.allowance += data
+  board.set_free_space(board.free_space() + space)
+  board
+}
+
+fn expect_to_get_it(board: Board, today: time.Date, left: LeftOut, left_out: [LeftOut]) {
+  lesson = left.lesson
+  earlier = board.course.lessons.filter(it => model.rests_on(board, lesson, it))
+  expect (left.reason is :waits_for(_)) == earlier.any(it => it.status == :stuck)
+  (data, space): (Megabytes, Megabytes) = match left.reason {
+    :data_short(data) => (data, 0)
+    :space_short(space) => (0, space)
+    :both_short(data, space) => (data, space)
+    else => return
+  }
+
+  // Only a marked lesson above it, which was left out too, can take that room first.
+  list = Plan(with_more(board, data, space), today).list
+  above = left_out[..left_out.find(left) else 0].filter(it => it.lesson.is_must_get)
+  expect list.has(lesson) or above.any(it => list.has(it.lesson))
+
+  // Once she has ticked some, less may do by changing the list that those were ticked in.
+  if not board.trip.downloads.is_empty() { return }
+  if data > 0 {
+    expect not Plan(with_more(board, data - 0.01, space), today).has(lesson.id)
+  }
+
+  if space > 0 {
+    expect not Plan(with_more(board, data, space - 0.01), today).has(lesson.id)
+  }
+}
+
+test "what a marked lesson is said to take gets it listed, and no less would" (
+  sketches: List<Sketch>,
+  limits: Limits,
+  seed: u32,
+) {
+  set_time_limit(120s)
+  var rng = random.new(seed)
+  for drawn in [board_from(sketches, limits), drawn_board(seed, 12)] {
+    var board = with_marks(drawn, seed, most: 6)
+    today = january(10 - 2 * rng.below(2))
+    for _ in 0..3 {
+      plan = Plan(board, today)
+      left_out = plan.left_out(board)
+      for left in left_out.filter(it => it.lesson.is_must_get) {
+        expect_to_get_it(board, today, left, left_out)
+      }
+
+      if plan.list.is_empty() { break }
+      board.move(plan.list[rng.below(plan.list.size)].id, :on_phone)
+    }
   }
 }
 
