@@ -143,9 +143,11 @@
   "site/src/views/explanations.Say.nowhere: You'll have nothing else to turn to. Add a small lesson in another subject, one that you could start straight away.": "No tendrás otra cosa que estudiar. Agrega una lección liviana de otro curso, que puedas empezar de inmediato.",
   "site/src/views/explanations.Say.left_out: Not this time": "Esta vez no",
   "site/src/views/explanations.Say.waits_for: It has to wait for {titles}.": "Tiene que esperar a {titles}.",
-  "site/src/views/explanations.Say.data_short: Adding it would take {size} more data.": "Para agregarla harían falta {size} más de datos.",
-  "site/src/views/explanations.Say.space_short: Adding it would take {size} more space.": "Para agregarla harían falta {size} más de espacio.",
-  "site/src/views/explanations.Say.both_short: Adding it would take {data} more data and {space} more space.": "Para agregarla harían falta {data} más de datos y {space} más de espacio.",
+  "site/src/views/explanations.Say.takes: Adding it would take {more}.": "Para agregarla harían falta {more}.",
+  "site/src/views/explanations.Say.takes_with: With {titles}, it would take {more}.": "Junto con {titles}, harían falta {more}.",
+  "site/src/views/explanations.Say.data_short: {size} more data": "{size} más de datos",
+  "site/src/views/explanations.Say.space_short: {size} more space": "{size} más de espacio",
+  "site/src/views/explanations.Say.both_short: {data} more data and {space} more space": "{data} más de datos y {space} más de espacio",
   "site/src/views/explanations.Say.not_needed: You'll have enough without it. To get it sooner, put it higher in Wanted.": "Tendrás suficiente sin ella. Para tenerla antes, súbela en Quiero.",
   "site/src/views/limits.Say.listed: {size} in the list": "{size} en la lista",
   "site/src/views/limits.Say.limits: Your limits": "Tus límites",

@@ -96,6 +96,13 @@ pub fn mark(tab: BrowserTab, title: Str) {
   go_to(tab, "Download list")
 }
 
+// This comes back to the list too.
+pub fn switch_to_spanish(tab: BrowserTab) {
+  tab.click(role(:button, "Your board"))
+  tab.click("Español")
+  go_to(tab, "Descargas")
+}
+
 pub fn enter(tab: BrowserTab, field: Str, text: Str) {
   tab.type(field, text)
   tab.press_in(field, "enter")

@@ -2,7 +2,7 @@
 import ./board { Board }
 import ./course { Course }
 import ./downloads { admit, is_within_limits, keeps_rules }
-import ./lesson { Lesson, LessonId }
+import ./lesson { Lesson, LessonId, Megabytes }
 import ./study { can_start }
 
 // The mark only counts while the lesson is wanted.
@@ -70,7 +70,7 @@ fn add_marked(board: Board, paths: Paths, lesson: Lesson, edit list: List<Lesson
   listed = Set.of(list.map(it => it.id))
   if listed.has(lesson.id) { return }
   earlier = paths.before(lesson)
-  if board.course.lessons.any(it => it.status == :stuck and earlier.has(it.id)) { return }
+  if has_stuck(board.course, earlier) { return }
   missing = board.course.lessons.filter(
     it => it.status == :wanted and earlier.has(it.id) and not listed.has(it.id)
   )
@@ -79,6 +79,37 @@ fn add_marked(board: Board, paths: Paths, lesson: Lesson, edit list: List<Lesson
   left = board.budget() - list.sum(it => it.size)
   if missing.sum(it => it.size) + lesson.size > left { return }
   list = admit(board, list, paths.marked_first(missing) + [lesson.id])
+}
+
+// `brings` has the wanted lessons that a marked one rests on. `size` is that of the head of the list
+// as far as that lesson, if it were there.
+pub data Bundle { brings: List<Lesson>, size: Megabytes }
+
+// What it would take to get each marked lesson that wasn't `chosen`, unless it rests on a stuck one.
+pub fn left_out(course: Course, chosen: [LessonId]) -> Map<LessonId, Bundle> {
+  var bundles = Map<LessonId, Bundle>(), ahead = Set<LessonId>()
+  marked = course.lessons.filter(it => it.is_must_get)
+  if marked.is_empty() { return bundles }
+  (paths, wanted) = (Paths(course), course.column(:wanted))
+  for lesson in marked {
+    earlier = paths.before(lesson)
+
+    // One that she has ticked since still keeps what it rests on in the list.
+    if chosen.has(lesson.id) {
+      ahead.add(lesson.id)
+      for id in earlier { ahead.add(id) }
+    } else if counts(lesson) and not has_stuck(course, earlier) {
+      beside = wanted.sum(it => if ahead.has(it.id) or earlier.has(it.id) { it.size } else { 0 })
+      bundles[lesson.id] =
+        Bundle { brings: wanted.filter(it => earlier.has(it.id)), size: beside + lesson.size }
+    }
+  }
+
+  bundles
+}
+
+fn has_stuck(course: Course, ids: Set<LessonId>) -> Bool {
+  course.lessons.any(it => it.status == :stuck and ids.has(it.id))
 }
 
 // The order that these lessons would have in the list, if they were all wanted.

@@ -20,7 +20,8 @@ pub type Reason =
   | both_short(data: Megabytes, space: Megabytes)
   | not_needed
 
-pub data LeftOut { lesson: Lesson, reason: Reason }
+// A marked lesson's amounts include the wanted lessons that it `brings`.
+pub data LeftOut { lesson: Lesson, reason: Reason, brings: List<Lesson> = [] }
 
 // Where she can turn if she gets stuck in `subject`, and how much work that leaves her.
 pub data Backup { key subject: Text, lesson: Lesson?, minutes: Int }
@@ -86,7 +87,11 @@ fn Plan.places(self, board: Board) -> Map<LessonId, Size> {
 
 pub fn Plan.left_out(self, board: Board) -> List<LeftOut> {
   others = board.course.lessons.filter(lesson => lesson.status == :wanted and not @has(lesson.id))
-  others.map(lesson => LeftOut { lesson, reason: @reason_against(board, lesson) })
+  bundles = marks.left_out(board.course, @before_ticks)
+  others.map(lesson => match bundles.get(lesson.id) {
+    some(bundle) => LeftOut { lesson, reason: shortfall(board, bundle.size), brings: bundle.brings }
+    none => LeftOut { lesson, reason: @reason_against(board, lesson) }
+  })
 }
 
 // With this much more of each, downloads of this size would fit.
@@ -95,21 +100,28 @@ spec fn would_fit(board: Board, size: Megabytes, data: Megabytes, space: Megabyt
     and size <= max(0, board.space) + space
 }
 
-fn Plan.reason_against(self, board: Board, lesson: Lesson) -> Reason {
-  // If she gets what she's told that it would take, that's enough.
-  spec with_it = @list.sum(it => it.size) + lesson.size
-  claim match result {
+// If she gets what she's told that it would take, that's enough.
+spec fn is_enough(board: Board, size: Megabytes, reason: Reason) -> Bool {
+  match reason {
     :waits_for(_) => true
-    :data_short(data) => would_fit(board, with_it, data, 0)
-    :space_short(space) => would_fit(board, with_it, 0, space)
-    :both_short(data, space) => would_fit(board, with_it, data, space)
-    :not_needed => would_fit(board, with_it, 0, 0)
+    :data_short(data) => would_fit(board, size, data, 0)
+    :space_short(space) => would_fit(board, size, 0, space)
+    :both_short(data, space) => would_fit(board, size, data, space)
+    :not_needed => would_fit(board, size, 0, 0)
   }
+}
+
+fn Plan.reason_against(self, board: Board, lesson: Lesson) -> Reason {
+  claim is_enough(board, @list.sum(it => it.size) + lesson.size, result)
 
   missing = board.course.unlearned_needs(lesson).filter(need => not @work.has(need))
-  if not missing.is_empty() { return :waits_for(missing) }
+  if missing.is_empty() { shortfall(board, @size() + lesson.size) } else { :waits_for(missing) }
+}
 
-  size = @size() + lesson.size
+// How much more it would take to download this much.
+fn shortfall(board: Board, size: Megabytes) -> Reason {
+  claim is_enough(board, size, result)
+
   (data, space) = (board.trip.data_used() + size - board.trip.allowance, size - board.free_space())
   match (data > 0, space > 0) {
     (true, true) => :both_short(data, space)

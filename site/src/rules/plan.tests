@@ -18,6 +18,20 @@ test "a lesson that's left out has a reason" {
   expect reasons(board_of(lessons, days: 1)) == [:not_needed, waiting]
 }
 
+test "a marked lesson that rests on a stuck one has to wait, however little room there is" {
+  lessons = [sample("M1", status: :stuck), sample("M2", needs: [1]), sample("M3", needs: [2])]
+  board = marking(board_of(lessons, data: each(5, 100)), "M3")
+  expect reasons(board).last() == :waits_for([board.course.lessons[1]])
+}
+
+test "a marked lesson is counted beside what a ticked one above it keeps in the list" {
+  lessons = [sample("M1"), sample("M2", needs: [1]), sample("E1", size: 15)]
+  var board = marking(board_of(lessons, data: 20), "M2 E1")
+  expect reasons(board) == [:data_short(15)]
+  board.move(2, :on_phone)
+  expect reasons(board) == [:data_short(15)]
+}
+
 test "a ticked lesson keeps its place in the checklist" {
   var board = board_of([
     sample("M1"),
@@ -110,6 +124,22 @@ test "two subjects that are ready to start today come before her own order" {
   expect advice(board) == ["Fractions", "Math: nothing 0"]
 }
 
+// The lessons that one which is left out is counted beside, and those of them that it names.
+fn counted_with(board: Board, plan: Plan, lesson: Lesson) -> (List<Lesson>, List<Lesson>) {
+  if not lesson.is_must_get { return (plan.list, []) }
+  lessons = board.course.lessons
+  ahead = lessons[..lessons.find(lesson) else 0].filter(
+    it => it.is_must_get and plan.before_ticks.has(it.id)
+  )
+  wanted = lessons.filter(it => it.status == :wanted)
+  brings = wanted.filter(it => model.rests_on(board, lesson, it))
+  beside = wanted.filter(
+    it => brings.has(it) or ahead.any(mark => mark == it or model.rests_on(board, mark, it))
+  )
+
+  (beside, brings)
+}
+
 fn expect_true_reasons(board: Board, wait: Int) {
   plan = Plan(board, january(10 - wait))
   left_out = plan.left_out(board)
@@ -121,11 +151,13 @@ fn expect_true_reasons(board: Board, wait: Int) {
   data = board.trip.allowance - board.trip.downloads.sum(it => it.size)
   space = max(0, board.space)
   for left in left_out {
-    with_it = plan.list + [left.lesson]
+    (beside, brings) = counted_with(board, plan, left.lesson)
+    with_it = beside + [left.lesson]
     size = with_it.sum(it => it.size)
     is_useful =
-      model.minutes_studied(board, now, with_it) > model.minutes_studied(board, now, plan.list)
+      model.minutes_studied(board, now, with_it) > model.minutes_studied(board, now, beside)
     expect is_useful == (left.reason is not :waits_for(_))
+    expect left.brings == if is_useful { brings } else { [] }
     match left.reason {
       :waits_for(needs) => expect needs.all(it => left.lesson.needs.has(it.id) and now[it.id] > 0)
       :data_short(more) => expect more > 0 and more == size - data and size <= space
@@ -176,19 +208,15 @@ fn expect_to_get_it(board: Board, today: time.Date, left: LeftOut, left_out: [Le
     else => return
   }
 
-  // Only a marked lesson above it, which was left out too, can take that room first.
-  list = Plan(with_more(board, data, space), today).list
+  // Only a marked lesson above it, which was left out too, can change what it has to fit beside.
   above = left_out[..left_out.find(left) else 0].filter(it => it.lesson.is_must_get)
-  expect list.has(lesson) or above.any(it => list.has(it.lesson))
+  for (data_less, space_less) in [(Megabytes.units(0), Megabytes.units(0)), (0.01, 0), (0, 0.01)] {
+    if data_less > data or space_less > space { continue }
+    list = Plan(with_more(board, data - data_less, space - space_less), today).list
+    expect list.has(lesson) == (data_less + space_less == 0) or above.any(it => list.has(it.lesson))
 
-  // Once she has ticked some, less may do by changing the list that those were ticked in.
-  if not board.trip.downloads.is_empty() { return }
-  if data > 0 {
-    expect not Plan(with_more(board, data - 0.01, space), today).has(lesson.id)
-  }
-
-  if space > 0 {
-    expect not Plan(with_more(board, data, space - 0.01), today).has(lesson.id)
+    // Once she has ticked some, less may do by changing the list that those were ticked in.
+    if not board.trip.downloads.is_empty() { break }
   }
 }
 

@@ -1,24 +1,26 @@
 // The two panels that explain the list: where to turn when stuck, and what was left out.
 import messages
-import ../rules/plan { Reason }
+import ../rules/plan
 import ../rules/trip { days_after }
 import ../state
 import ../words
 import ./must_get { MustGet }
 import ./subject { Facts, SubjectTag }
 
-table Say                             | text: Literal? {
-  backups                             | `If you get stuck`
-  after_trip(day: Text)               | `After your trip on {day}. What the calendar has you study before then isn't counted.`
-  stuck_in                            | `Stuck in`
-  turn_to(title: Text, time: Text)    | `Turn to “{title}”. You'll have {time} of other work.`
-  nowhere                             | `You'll have nothing else to turn to. Add a small lesson in another subject, one that you could start straight away.`
-  left_out                            | `Not this time`
-  waits_for(titles: Text)             | `It has to wait for {titles}.`
-  data_short(size: Text)              | `Adding it would take {size} more data.`
-  space_short(size: Text)             | `Adding it would take {size} more space.`
-  both_short(data: Text, space: Text) | `Adding it would take {data} more data and {space} more space.`
-  not_needed                          | `You'll have enough without it. To get it sooner, put it higher in Wanted.`
+table Say                              | text: Literal? {
+  backups                              | `If you get stuck`
+  after_trip(day: Text)                | `After your trip on {day}. What the calendar has you study before then isn't counted.`
+  stuck_in                             | `Stuck in`
+  turn_to(title: Text, time: Text)     | `Turn to “{title}”. You'll have {time} of other work.`
+  nowhere                              | `You'll have nothing else to turn to. Add a small lesson in another subject, one that you could start straight away.`
+  left_out                             | `Not this time`
+  waits_for(titles: Text)              | `It has to wait for {titles}.`
+  takes(more: Text)                    | `Adding it would take {more}.`
+  takes_with(titles: Text, more: Text) | `With {titles}, it would take {more}.`
+  data_short(size: Text)               | `{size} more data`
+  space_short(size: Text)              | `{size} more space`
+  both_short(data: Text, space: Text)  | `{data} more data and {space} more space`
+  not_needed                           | `You'll have enough without it. To get it sooner, put it higher in Wanted.`
 }
 
 Say is translated
@@ -65,7 +67,7 @@ pub view LeftOut() {
             <strong>{left.lesson.title}</strong>
             <Facts lesson={left.lesson}/>
             <MustGet lesson={left.lesson}/>
-            <p class="hint">{explain(left.reason)}</p>
+            <p class="hint">{explain(left)}</p>
           </div>
         </li>
       }
@@ -73,12 +75,16 @@ pub view LeftOut() {
   </section>
 }
 
-fn explain(reason: Reason) -> Text {
-  say(match reason {
-    :waits_for(lessons) => :waits_for(words.titles(lessons))
+fn explain(left: plan.LeftOut) -> Text {
+  more = say(match left.reason {
+    :waits_for(lessons) => return say(:waits_for(words.titles(lessons)))
+    :not_needed => return say(:not_needed)
     :data_short(size) => :data_short(words.size(size))
     :space_short(size) => :space_short(words.size(size))
     :both_short(data, space) => :both_short(words.size(data), words.size(space))
-    :not_needed => :not_needed
   })
+
+  say(
+    if left.brings.is_empty() { :takes(more) } else { :takes_with(words.titles(left.brings), more) }
+  )
 }

@@ -1,7 +1,7 @@
 import test_tabs { BrowserTab, css, in_row, open_blank_tab, open_tab, role, wait }
 import ../pages {
   choose, choose_file, choose_on_board, column, data_field, enter, go_to, mark, must_get, on_card,
-  open_pasted, open_volcanoes, space_field, to_download,
+  open_pasted, open_volcanoes, space_field, switch_to_spanish, to_download,
 }
 
 with test_tabs
@@ -220,4 +220,13 @@ test "the mark is in Spanish too" {
   tab.click("Más opciones para Sistemas de ecuaciones")
   tab.click(role(:menuitemcheckbox, "Imprescindible"))
   expect tab.texts(css(".must-get")) == ["Imprescindible"]
+}
+
+test "what a marked lesson would take is in Spanish too" {
+  set_time_limit(120s)
+  tab = open_pasted(["Science; Rocks; 20; 30", "Science; Volcanoes; 35; 30"], data: 52, space: 50)
+  mark(tab, "Volcanoes")
+  switch_to_spanish(tab)
+  expect reason(tab, "Volcanoes")
+    == ["Junto con “Rocks”, harían falta 3 MB más de datos y 5 MB más de espacio."]
 }
