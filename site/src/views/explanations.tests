@@ -1,11 +1,16 @@
-import test_tabs { css, open_tab, role }
+import test_tabs { css, in_row, open_tab, role }
 import time
-import ../pages { choose_file, column, data_field, enter, go_to, open_at, space_field, to_download }
+import ../pages {
+  choose_file, column, data_field, enter, go_to, mark, open_at, open_pasted, space_field,
+  to_download,
+}
 import ../rules/copies
 import ../rules/samples { board_of, english_and_math }
 import ../rules/trip { days_after }
 
 with test_tabs
+
+const has_enough: Str = "You'll have enough without it. Mark it Must get if you want it anyway."
 
 test "each lesson that's left out says why" {
   tab = open_at("Download list")
@@ -16,10 +21,8 @@ test "each lesson that's left out says why" {
 
   enter(tab, space_field, "500")
   enter(tab, data_field, "170")
-  expect tab.texts(css(".left-out .hint")) == [
-    "You'll have enough without it. To get it sooner, put it higher in Wanted.",
-    "Adding it would take 140.9 MB more data.",
-  ]
+  expect tab.texts(css(".left-out .hint"))
+    == [has_enough, "Adding it would take 140.9 MB more data."]
 }
 
 test "a lesson that's short of both data and space says so, and counts any data that's overspent" {
@@ -30,6 +33,20 @@ test "a lesson that's short of both data and space says so, and counts any data 
   tab.click(role(:checkbox, "Systems of equations"))
   enter(tab, data_field, "30")
   expect tab.texts(css(".left-out .hint"))[0] == "Adding it would take 8.5 MB more data."
+}
+
+test "the top of Wanted is listed if a list that's as good can have it, and a mark gets another" {
+  videos = List.filled_by(8, at => "Video {at + 1}")
+  readings = List.filled_by(14, at => "Reading {at + 1}")
+  lines = videos.map(it => "Science; {it}; 20; 15; -")
+    + List.filled_by(14, at => "{["English", "Math"][at % 2]}; {readings[at]}; 2; 60; -")
+  tab = open_pasted(lines, data: 150, space: 500)
+  expect to_download(tab) == videos[..6] + readings[..6]
+  expect tab.texts(css(".total")) == ["12 lessons to get · 132 MB · 7 h 30 min"]
+  expect tab.texts(in_row("Video 7", css(".hint"))) == ["Adding it would take 2 MB more data."]
+  expect tab.texts(in_row("Reading 7", css(".hint"))) == [has_enough]
+  mark(tab, "Reading 7")
+  expect to_download(tab)[0] == "Reading 7"
 }
 
 test "each subject has another to turn to, without the work that rests on it" {
