@@ -191,6 +191,15 @@ test "a marked lesson is left out for a true reason too, and never because she h
   }
 }
 
+test "a lesson that's left out because she has enough is listed once she marks it" (seed: u32) {
+  (board, today) = (with_marks(drawn_board(seed, 12), seed), january(10 - Int(seed) % 3))
+  for left in Plan(board, today).left_out(board).filter(it => it.reason == :not_needed) {
+    var marked = copy board
+    marked.set_must_get(left.lesson.id, true)
+    expect Plan(marked, today).has(left.lesson.id)
+  }
+}
+
 fn with_more(take board: Board, data: Megabytes, space: Megabytes) -> Board {
   board.trip.allowance += data
   board.set_free_space(board.free_space() + space)
