@@ -148,7 +148,7 @@
   "site/src/views/explanations.Say.data_short: {size} more data": "{size} más de datos",
   "site/src/views/explanations.Say.space_short: {size} more space": "{size} más de espacio",
   "site/src/views/explanations.Say.both_short: {data} more data and {space} more space": "{data} más de datos y {space} más de espacio",
-  "site/src/views/explanations.Say.not_needed: You'll have enough without it. To get it sooner, put it higher in Wanted.": "Tendrás suficiente sin ella. Para tenerla antes, súbela en Quiero.",
+  "site/src/views/explanations.Say.not_needed: You'll have enough without it. Mark it Must get if you want it anyway.": "Tendrás suficiente sin ella. Si igual la quieres, márcala como Imprescindible.",
   "site/src/views/limits.Say.listed: {size} in the list": "{size} en la lista",
   "site/src/views/limits.Say.limits: Your limits": "Tus límites",
   "site/src/views/limits.Say.allowance: Data for each trip, in MB": "Datos para cada viaje, en MB",

@@ -81,11 +81,12 @@ fn add_marked(board: Board, paths: Paths, lesson: Lesson, edit list: List<Lesson
   list = admit(board, list, paths.marked_first(missing) + [lesson.id])
 }
 
-// `brings` has the wanted lessons that a marked one rests on. `size` is that of the head of the list
-// as far as that lesson, if it were there.
+// `brings` has the wanted lessons that a marked one rests on. `size` is that of the head of the
+// list as far as that lesson, if it were there.
 pub data Bundle { brings: List<Lesson>, size: Megabytes }
 
-// What it would take to get each marked lesson that wasn't `chosen`, unless it rests on a stuck one.
+// What it would take to get each marked lesson that wasn't `chosen`, unless it rests on a stuck
+// one.
 pub fn left_out(course: Course, chosen: [LessonId]) -> Map<LessonId, Bundle> {
   var bundles = Map<LessonId, Bundle>(), ahead = Set<LessonId>()
   marked = course.lessons.filter(it => it.is_must_get)
@@ -100,8 +101,10 @@ pub fn left_out(course: Course, chosen: [LessonId]) -> Map<LessonId, Bundle> {
       for id in earlier { ahead.add(id) }
     } else if counts(lesson) and not has_stuck(course, earlier) {
       beside = wanted.sum(it => if ahead.has(it.id) or earlier.has(it.id) { it.size } else { 0 })
-      bundles[lesson.id] =
-        Bundle { brings: wanted.filter(it => earlier.has(it.id)), size: beside + lesson.size }
+      bundles[lesson.id] = Bundle {
+        brings: wanted.filter(it => earlier.has(it.id)),
+        size: beside + lesson.size,
+      }
     }
   }
 

@@ -1,13 +1,14 @@
 // Looks for the downloads that give the most useful work for the budget. This is a knapsack problem
 // with prerequisites, so the search is cut short on a large board. Nothing here is trusted: it only
 // proposes, and downloads.stet decides.
-import ./course { Course }
+import ./course { Course, positions }
 import ./fullest { Option }
 import ./lesson { Lesson, LessonId, Megabytes }
 import ./study
 
-// How many lessons one search may look at, which keeps it quick on a cheap phone.
-const max_steps = 100_000
+// How many lessons a search may look at, which keeps it quick on a cheap phone.
+const max_steps = 200_000
+const quick_steps = 50_000
 
 pub data Goal {
   budget: Megabytes,
@@ -31,42 +32,65 @@ data Item {
   // Each subject that could hold it up, which includes those of its prerequisites.
   subjects: List<Size>,
   is_second_starter: Bool,
+  // The position of an earlier item that would do as well, and so is always taken before this one.
+  rival: Size? = none,
+}
+
+fn Item.does_as_well_as(self, other: Item) -> Bool {
+  @cost <= other.cost
+    and @minutes >= other.minutes
+    and @is_second_starter == other.is_second_starter
+    and @needs == other.needs
+    and @subjects == other.subjects
+}
+
+// `chosen` says which of the earlier items she has.
+fn Item.can_be_taken(self, chosen: [Bool], left: Megabytes) -> Bool {
+  @cost <= left
+    and @needs.all(need => chosen[need])
+    and (@cost == 0 or @rival is not some(rival) or chosen[rival])
 }
 
 // Scores are compared field by field, and nothing beyond the goal counts.
 data Score { has_second_starter: Bool, has_backup: Bool, minutes: Int, backup_minutes: Int }
 Score is Ordered
 
-data Search { items: List<Item>, subject_count: Size, goal: Goal }
-data Outcome { ids: List<LessonId>, score: Score, is_best: Bool }
+// `by_price` has the positions of the items, with those that cost least for each minute first.
+data Search { items: List<Item>, subject_count: Size, by_price: List<Size>, goal: Goal }
+
+// `ids` has all her work, whether it's stored or is to be downloaded.
+data Outcome { ids: Set<LessonId>, score: Score, is_best: Bool, steps: Int }
 
 // Returns the ids of the lessons to download, given the course as it'll be on the trip's day. If
 // the search in her own order is cut short, a second one begins with `starters`, which are the
 // cheapest way to a backup, and goes on by price. If she's still short, the fullest choice is tried
-// too.
+// too. Those two only find how good a list can be, and her order decides among such lists.
 pub fn propose(course: Course, goal: Goal, starters: [Lesson]) -> List<LessonId> {
   lessons = study.prerequisites_first(course.lessons.filter(lesson => not lesson.is_learned()))
   by_priority = Search(course, lessons, goal)
-  first = by_priority.run(max_steps)
-  if first.is_best { return first.ids }
+  first = by_priority.run(quick_steps)
+  if first.is_best { return by_priority.downloads(first.ids) }
 
-  by_price = study.prerequisites_first(starters + by_priority.thriftiest_first(lessons))
-  second = Search(course, by_price, goal).run(max_steps)
-  best = if second.score > first.score { second } else { first }
-  if second.is_best or best.score.minutes == goal.minutes { return best.ids }
+  thriftiest = study.prerequisites_first(starters + by_priority.thriftiest_first(lessons))
+  thrifty = Search(course, thriftiest, goal)
+  var best = thrifty.run(max_steps)
+  if not best.is_best and max(first.score.minutes, best.score.minutes) < goal.minutes {
+    by_fullness = study.prerequisites_first(by_priority.fullest_first(lessons))
+    third = Search(course, by_fullness, goal).run(0)
+    if third.score > best.score { best = third }
+  }
 
-  by_fullness = study.prerequisites_first(by_priority.fullest_first(lessons))
-  third = Search(course, by_fullness, goal).run(0)
-  if third.score > best.score { third.ids } else { best.ids }
+  if first.score >= best.score { return by_priority.downloads(first.ids) }
+  by_priority.downloads(thrifty.favoring(by_priority.items.map(item => item.id), best))
 }
 
 // Each of `lessons` has to come after its prerequisites.
 fn Search.new(course: Course, lessons: [Lesson], goal: Goal) -> Search {
-  learned = study.learned_ids(course)
-  var items = List<Item>(), positions = Map<LessonId, Size>(), subjects = Map<Text, Size>()
+  (learned, needed) = (study.learned_ids(course), Set.of(lessons.flat_map(lesson => lesson.needs)))
+  var items = List<Item>(), places = Map<LessonId, Size>(), subjects = Map<Text, Size>()
   for lesson in lessons {
     unlearned = lesson.needs.filter(need => not learned.has(need))
-    needs = unlearned.filter_map(need => positions.get(need))
+    needs = unlearned.filter_map(need => places.get(need))
     if lesson.status == :stuck or needs.size < unlearned.size { continue }
 
     var held_up_by: List<Size> = [subjects.get_or_insert(lesson.subject, subjects.size)]
@@ -75,65 +99,154 @@ fn Search.new(course: Course, lessons: [Lesson], goal: Goal) -> Search {
     }
 
     cost: Megabytes = if lesson.has_file() { 0 } else { lesson.size }
-    positions[lesson.id] = items.size
-    items.push(Item {
+    var item = Item {
       id: lesson.id,
       cost,
       minutes: lesson.minutes_left(),
       needs,
       subjects: held_up_by,
       is_second_starter: goal.second_starters.has(lesson.id),
-    })
+    }
+
+    if not needed.has(lesson.id) {
+      item.rival = items.find_last_where(it => it.does_as_well_as(item))
+    }
+
+    places[lesson.id] = items.size
+    items.push(item)
   }
 
-  Search { items, subject_count: subjects.size, goal }
+  by_price = List
+    .filled_by(items.size, at => Size(at))
+    .sorted_by(at => F64(items[at].cost.units) / F64(items[at].minutes))
+  Search { items, subject_count: subjects.size, by_price, goal }
 }
 
 // Tries the choices in order of priority, so that of those that are equally good, it finds the one
-// that favors the lessons at the front.
-fn Search.run(self, step_limit: Int) -> Outcome {
-  ceiling = @score(List.filled(@items.size, true))
-  var chosen = List.filled(@items.size, false)
+// that favors the lessons at the front. If only a `target` is of use, it stops there.
+fn Search.run(self, step_limit: Int, target: Score? = none) -> Outcome {
+  ceiling = target else @score(List.filled(@items.size, true))
+  var chosen = List.filled(@items.size, false), steps = @items.size
   @fill(edit chosen, 0)
-  var best = copy chosen, best_score = @score(chosen), steps = 0
-  while best_score < ceiling and steps < step_limit and @advance(edit chosen) {
+  var best = copy chosen, best_score = @score(chosen)
+  while best_score < ceiling and steps < step_limit and @give_up_last(edit chosen) is some(at) {
     steps += @items.size
+    wanted = target else Score { ..best_score, backup_minutes: best_score.backup_minutes + 1 }
+    if not @might_reach(wanted, chosen[..=at]) { continue }
+    @fill(edit chosen, at + 1)
     score = @score(chosen)
     if score > best_score { (best, best_score) = (copy chosen, score) }
   }
 
-  if not @goal.uses_spare_data { @trim(edit best) }
-  var ids = List<LessonId>()
+  var ids = Set<LessonId>()
   for at, item in @items {
-    if best[at] and item.cost > 0 { ids.push(item.id) }
+    if best[at] { ids.add(item.id) }
   }
 
-  Outcome { ids, score: best_score, is_best: best_score == ceiling or steps < step_limit }
+  Outcome { ids, score: best_score, is_best: best_score >= ceiling or steps < step_limit, steps }
+}
+
+// Settles each lesson in this order, and takes it if some choice that's as good as `best` has it,
+// along with those taken so far. If the steps run out, that's only so for the ones at the front.
+fn Search.favoring(take self, order: [LessonId], take best: Outcome) -> Set<LessonId> {
+  places = positions(@items.map(item => item.id))
+  var steps = 0
+  for id in order {
+    if steps >= max_steps { break }
+    at = places[id]
+    (cost, budget) = (@items[at].cost, @goal.budget)
+    if cost <= budget and @items[at].needs.all(need => best.ids.has(@items[need].id)) {
+      // From here on, it's as if she had it already.
+      (@items[at].cost, @goal.budget) = (0, budget - cost)
+      if best.ids.has(id) { continue }
+      other = @run(quick_steps, target: best.score)
+      steps += other.steps
+      if other.score >= best.score {
+        best = other
+        continue
+      }
+    }
+
+    // This puts it out of reach.
+    (@items[at].cost, @goal.budget) = (budget + 1, budget)
+  }
+
+  best.ids
 }
 
 // Keeps the choices before `from`, and after that takes each item that's ready and affordable.
 fn Search.fill(self, edit chosen: List<Bool>, from: Size) {
   var left = @goal.budget
   for at, item in @items {
-    if at >= from {
-      chosen[at] = item.cost <= left and item.needs.all(need => chosen[need])
-    }
-
+    if at >= from { chosen[at] = item.can_be_taken(chosen, left) }
     if chosen[at] { left -= item.cost }
   }
 }
 
-// Gives up the last download, and spends its share on what follows. Returns false if there's none.
-fn Search.advance(self, edit chosen: List<Bool>) -> Bool {
+// Gives up the last download, and returns its position.
+fn Search.give_up_last(self, edit chosen: List<Bool>) -> Size? {
   for at, item in reverse @items {
     if chosen[at] and item.cost > 0 {
       chosen[at] = false
-      @fill(edit chosen, at + 1)
-      return true
+      return at
     }
   }
 
-  false
+  none
+}
+
+// If this is false, no choice that begins this way scores as much as is `wanted`.
+fn Search.might_reach(self, wanted: Score, start: [Bool]) -> Bool {
+  var in_reach: List<Bool> = start, at_stake = List.filled(@subject_count, 0)
+  var left = @goal.budget, minutes = 0
+  for at, item in @items {
+    if at >= start.size { in_reach.push(item.can_be_taken(in_reach, left)) }
+    if not in_reach[at] or (at >= start.size and item.cost > 0) { continue }
+    left -= item.cost
+    minutes += item.minutes
+    for subject in item.subjects { at_stake[subject] += item.minutes }
+  }
+
+  most = @score(in_reach)
+  if most < wanted { return false }
+  if (most.has_second_starter, most.has_backup) > (wanted.has_second_starter, wanted.has_backup) {
+    return true
+  }
+
+  on_offer = @by_price.filter(at => at >= start.size and in_reach[at] and @items[at].cost > 0)
+  short = wanted.minutes - minutes
+  if most.minutes > wanted.minutes and @least_cost(on_offer, short + 1) <= left { return true }
+
+  // With no more minutes than are wanted, enough of them have to be outside her main subject.
+  main = at_stake.find(at_stake.max() else 0) else 0
+  others = on_offer.filter(at => not @items[at].subjects.has(main))
+  owed = max(0, wanted.backup_minutes - (minutes - at_stake[main]))
+  most.backup_minutes >= wanted.backup_minutes
+    and @least_cost(on_offer, short) <= left
+    and @least_cost(others, owed) + @least_cost(on_offer, short - owed) <= left
+}
+
+// What this much work would cost if she could buy these items by the minute, in this order.
+fn Search.least_cost(self, on_offer: [Size], minutes: Int) -> Megabytes {
+  var units = 0, short = minutes
+  for at in on_offer {
+    if short <= 0 { break }
+    units += @items[at].cost.units * min(short, @items[at].minutes) / @items[at].minutes
+    short -= @items[at].minutes
+  }
+
+  Megabytes.units(units)
+}
+
+// The lessons of this work that she has to download.
+fn Search.downloads(self, work: Set<LessonId>) -> List<LessonId> {
+  var chosen = @items.map(item => work.has(item.id)), ids = List<LessonId>()
+  if not @goal.uses_spare_data { @trim(edit chosen) }
+  for at, item in @items {
+    if chosen[at] and item.cost > 0 { ids.push(item.id) }
+  }
+
+  ids
 }
 
 // Data costs money, so this drops the downloads that the goal can do without, from the back. It

@@ -105,8 +105,7 @@ fn favorite(kinds: [Kind], places: [(Size, Int)], data: Int) -> List<Int> {
   as_good.max_by(counts => places.map(((kind, above)) => above < counts[kind])) else []
 }
 
-test "her order decides among the best lists of 16 to 40 videos and readings" (seed: u32) {
-  set_time_limit(120s)
+fn expect_her_order(seed: Int) {
   var rng = random.new(seed), order = List<Size>()
   kinds = List.filled_by(4, at => drawn_kind(edit rng, at < 2))
   for at, kind in kinds { order.grow_by(kind.count, at) }
@@ -138,3 +137,10 @@ test "her order decides among the best lists of 16 to 40 videos and readings" (s
   list = download_list(board, january(10))
   expect list == expected.filter(it => list.has(it)) and list.first() == expected.first()
 }
+
+test "her order decides among the best lists of 16 to 40 videos and readings" (seed: u32) {
+  set_time_limit(120s)
+  expect_her_order(seed)
+}
+
+test "lessons that are just alike don't use up the search's steps" { expect_her_order(120000001) }

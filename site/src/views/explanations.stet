@@ -20,7 +20,7 @@ table Say                              | text: Literal? {
   data_short(size: Text)               | `{size} more data`
   space_short(size: Text)              | `{size} more space`
   both_short(data: Text, space: Text)  | `{data} more data and {space} more space`
-  not_needed                           | `You'll have enough without it. To get it sooner, put it higher in Wanted.`
+  not_needed                           | `You'll have enough without it. Mark it Must get if you want it anyway.`
 }
 
 Say is translated
