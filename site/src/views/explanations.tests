@@ -97,6 +97,32 @@ test "a lesson that she'll finish before the trip is for today, and stays on her
   expect tab.has_text(css(".deletable"), "Nothing can go yet.")
 }
 
+const fractions: Str = "Math; Fractions; 1; 60"
+
+test "with nothing to turn to, she's told what a lesson that she already wants would take" {
+  tab = open_pasted(
+    [fractions, "Art; Shapes; 12; 60", "English; Greetings; 10; 60", "English; Numbers; 8; 60"],
+    data: 6,
+  )
+
+  expect to_download(tab) == ["Fractions"] and tab.texts(css(".backups .subject")) == ["Math"]
+  expect tab.texts(css(".backups .alert")) == [
+    "You'll have nothing else to turn to. “Greetings” would give you another subject. "
+      + "Adding it would take 5 MB more data.",
+  ]
+
+  enter(tab, data_field, "11")
+  expect to_download(tab) == ["Fractions", "Greetings"] and tab.count(css(".backups .alert")) == 0
+}
+
+test "she's told to add a lesson if Wanted has none that she could turn to" {
+  tab = open_pasted([fractions], data: 6)
+  expect tab.texts(css(".backups .alert")) == [
+    "You'll have nothing else to turn to. "
+      + "Add a small lesson in another subject, one that you could start straight away.",
+  ]
+}
+
 test "getting stuck takes what follows out of the list" {
   tab = open_tab("/")
   tab.click("I'm stuck: Linear equations")
