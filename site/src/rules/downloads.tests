@@ -264,7 +264,16 @@ fn expect_true_backups(board: Board, wait: Int) {
     expect (backup.lesson is none) == (backup.minutes == 0)
     if backup.lesson is some(lesson) {
       expect is_open(lesson, plan.list) and is_ready(lesson, later)
-      expect lesson.subject != backup.subject
+      expect lesson.subject != backup.subject and backup.missed is none
+    } else {
+      would_do = board.course.lessons.filter(
+        it => it.status == :wanted and it.subject != backup.subject and is_ready(it, later)
+      )
+
+      smallest = would_do.first_where(it => would_do.all(other => it.size <= other.size))
+      expect backup.missed?.lesson == smallest
+      expect backup.missed == plan.left_out(board).first_where(it => it.lesson == smallest)
+      expect backup.missed?.reason is not some(:waits_for(_) | :not_needed)
     }
   }
 }
@@ -277,6 +286,7 @@ test "what she's told to turn to is just the work that the calendar leaves for a
   for wait in 0..=4 {
     expect_true_backups(board_from(sketches, limits), wait)
     expect_true_backups(drawn_board(seed, 6), wait)
+    expect_true_backups(with_marks(drawn_board(seed, 6), seed), wait)
   }
 }
 

@@ -23,8 +23,9 @@ pub type Reason =
 // A marked lesson's amounts include the wanted lessons that it `brings`.
 pub data LeftOut { lesson: Lesson, reason: Reason, brings: List<Lesson> = [] }
 
-// Where she can turn if she gets stuck in `subject`, and how much work that leaves her.
-pub data Backup { key subject: Text, lesson: Lesson?, minutes: Int }
+// Where she can turn if she gets stuck in `subject`, and how much work that leaves her. If there's
+// nowhere, `missed` is the smallest wanted lesson that would do.
+pub data Backup { key subject: Text, lesson: Lesson?, minutes: Int, missed: LeftOut? = none }
 
 pub data Plan {
   list: List<Lesson>,
