@@ -141,6 +141,7 @@
   "site/src/views/explanations.Say.stuck_in: Stuck in": "Si te trabas en",
   "site/src/views/explanations.Say.turn_to: Turn to “{title}”. You'll have {time} of other work.": "Pasa a “{title}”. Tendrás {time} de otros cursos.",
   "site/src/views/explanations.Say.nowhere: You'll have nothing else to turn to. Add a small lesson in another subject, one that you could start straight away.": "No tendrás otra cosa que estudiar. Agrega una lección liviana de otro curso, que puedas empezar de inmediato.",
+  "site/src/views/explanations.Say.missed: You'll have nothing else to turn to. “{title}” would give you another subject.": "No tendrás otra cosa que estudiar. “{title}” te daría otro curso.",
   "site/src/views/explanations.Say.left_out: Not this time": "Esta vez no",
   "site/src/views/explanations.Say.waits_for: It has to wait for {titles}.": "Tiene que esperar a {titles}.",
   "site/src/views/explanations.Say.takes: Adding it would take {more}.": "Para agregarla harían falta {more}.",

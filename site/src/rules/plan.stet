@@ -3,7 +3,7 @@ import time
 import ./board { Board }
 import ./calendar
 import ./cleanup
-import ./course { positions }
+import ./course { Course, positions }
 import ./downloads { Choice }
 import ./lesson { Lesson, LessonId, Megabytes }
 import ./marks
@@ -139,8 +139,15 @@ pub fn Plan.backups(self, board: Board, today: time.Date) -> List<Backup> {
   subjects = later.subjects().filter(subject => work.any(it => it.subject == subject))
   subjects.map(subject => {
     rest = study.usable(later, @list, without_subject: subject)
-    Backup { subject, lesson: rest.first(), minutes: study.minutes_in(rest) }
+    missed = if rest.is_empty() { @smallest_missed(board, later, subject) } else { none }
+    Backup { subject, lesson: rest.first(), minutes: study.minutes_in(rest), missed }
   })
+}
+
+// Of the lessons in other subjects that she could start on the trip's day. The higher wins a tie.
+fn Plan.smallest_missed(self, board: Board, later: Course, subject: Str) -> LeftOut? {
+  would_do = @left_out(board).filter(it => it.lesson.subject != subject and study.can_start(later, it.lesson))
+  would_do.min_by(it => it.lesson.size)
 }
 
 // How many of the missing minutes she'd get by deleting all that can be deleted. The list itself

@@ -13,6 +13,7 @@ table Say                              | text: Literal? {
   stuck_in                             | `Stuck in`
   turn_to(title: Text, time: Text)     | `Turn to “{title}”. You'll have {time} of other work.`
   nowhere                              | `You'll have nothing else to turn to. Add a small lesson in another subject, one that you could start straight away.`
+  missed(title: Text)                  | `You'll have nothing else to turn to. “{title}” would give you another subject.`
   left_out                             | `Not this time`
   waits_for(titles: Text)              | `It has to wait for {titles}.`
   takes(more: Text)                    | `Adding it would take {more}.`
@@ -44,6 +45,8 @@ pub view Backups() {
             <span>"{say(:stuck_in)} "<SubjectTag subject={backup.subject}/></span>
             if backup.lesson is some(lesson) {
               <p class="hint">{say(:turn_to(lesson.title, words.duration(backup.minutes)))}</p>
+            } else if backup.missed is some(left) {
+              <p class="alert warning">"{say(:missed(left.lesson.title))} {explain(left)}"</p>
             } else {
               <p class="alert warning">{say(:nowhere)}</p>
             }

@@ -2,7 +2,7 @@ import test_tabs { css, in_row, open_tab, role }
 import time
 import ../pages {
   choose_file, column, data_field, enter, go_to, mark, open_at, open_pasted, space_field,
-  to_download,
+  switch_to_spanish, to_download,
 }
 import ../rules/copies
 import ../rules/samples { board_of, english_and_math }
@@ -113,6 +113,23 @@ test "with nothing to turn to, she's told what a lesson that she already wants w
 
   enter(tab, data_field, "11")
   expect to_download(tab) == ["Fractions", "Greetings"] and tab.count(css(".backups .alert")) == 0
+}
+
+test "that advice is in Spanish too, and so is the advice to mark a lesson" {
+  set_time_limit(120s)
+  tab = open_pasted(
+    ["Math; Fractions; 1; 420", "Math; Decimals; 1; 60", "English; Greetings; 10; 60"],
+    data: 6,
+  )
+
+  switch_to_spanish(tab)
+  expect tab.texts(css(".backups .alert")) == [
+    "No tendrás otra cosa que estudiar. “Greetings” te daría otro curso. "
+      + "Para agregarla harían falta 5 MB más de datos.",
+  ]
+
+  expect tab.texts(css(".left-out .hint"))[0]
+    == "Tendrás suficiente sin ella. Si igual la quieres, márcala como Imprescindible."
 }
 
 test "she's told to add a lesson if Wanted has none that she could turn to" {
