@@ -65,10 +65,14 @@ pub fn open_two_chains(days_to_trip: Int = 0) -> BrowserTab {
 pub fn open_volcanoes() -> BrowserTab { open_list_of(with_volcanoes(today())) }
 
 // The trip is today, and the board has just these lines.
-pub fn open_pasted(lines: [Text], data: Amount = 200, space: Amount = 200) -> BrowserTab {
+pub fn pasted(lines: [Text], data: Amount = 200, space: Amount = 200) -> Board {
   var board = Board(Course(), Trip(today(), data), space, 60)
   pasting.apply(edit board, lines.join("\n"), Set())
-  open_list_of(board)
+  board
+}
+
+pub fn open_pasted(lines: [Text], data: Amount = 200, space: Amount = 200) -> BrowserTab {
+  open_list_of(pasted(lines, data: data, space: space))
 }
 
 fn open_list_of(board: Board) -> BrowserTab {
