@@ -17,6 +17,11 @@
 }
 
 html, body { background: var(--wool) }
+
+/* A title or a subject may be a long file name, wherever it's shown. */
+body { overflow-wrap: anywhere }
+[role=option] { white-space: normal }
+
 button.small:not(.ghost, .primary), a.button.small {
   border: 1px solid var(--input);
   background: transparent;
@@ -46,7 +51,6 @@ h1, h2 { font-family: var(--font-heading) }
   column-gap: 0.6rem;
   color: var(--muted-foreground);
   font-size: 0.8125rem;
-  overflow-wrap: anywhere;
 }
 
 .panel {
@@ -77,7 +81,7 @@ h1, h2 { font-family: var(--font-heading) }
 }
 
 .rows > li:last-child { padding-bottom: 0 }
-.words { flex: 1; display: grid; min-width: 0; overflow-wrap: anywhere }
+.words { flex: 1; display: grid; min-width: 0 }
 
 /* A wide column and a narrow one, which become a single column on a phone. */
 .sides { display: grid; grid-template-columns: minmax(0, 1fr) 23rem; align-items: start; gap: 1rem }

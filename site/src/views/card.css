@@ -1,13 +1,12 @@
 .lesson { flex: 1; display: grid; gap: 0.15rem; min-width: 0 }
 header { display: flex; align-items: start; justify-content: space-between }
-h3 { padding-top: 0.4rem; font: 600 0.95rem/1.3 var(--font-sans); overflow-wrap: anywhere }
+h3 { padding-top: 0.4rem; font: 600 0.95rem/1.3 var(--font-sans) }
 
 .needs {
   display: flex;
   gap: 0.3rem;
   color: var(--muted-foreground);
   font-size: 0.8125rem;
-  overflow-wrap: anywhere;
 }
 
 .needs :global(svg) { flex: none; margin-top: 0.15rem }

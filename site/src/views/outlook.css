@@ -11,6 +11,7 @@ h2 :global(svg) { flex: none; width: 1.15em; height: 1.15em; margin-top: 0.05em 
   margin: 0 -4px;
   padding: 0 4px;
   overflow-x: auto;
+  overflow-wrap: normal;
   list-style: none;
 }
 
