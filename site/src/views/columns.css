@@ -10,7 +10,7 @@
   background: var(--wool-deep);
 }
 
-header { display: flex; align-items: center; gap: 0.45rem; padding-inline: 0.4rem }
+header { display: flex; align-items: center; gap: 0.45rem; padding-inline: 0.4rem; overflow-wrap: normal }
 h2 { font-size: 1.1rem }
 header small { margin-inline-start: auto; color: var(--muted-foreground); white-space: nowrap }
 .adding { display: flex; flex-wrap: wrap; gap: 0.5rem }
