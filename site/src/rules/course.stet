@@ -44,16 +44,19 @@ pub fn positions(ids: [LessonId]) -> Map<LessonId, Size> {
   found
 }
 
-// All the lessons, in the order of the shelf.
-pub fn Course.shelved(self) -> List<Lesson> {
+fn Course.as_on_shelf(self, take lessons: List<Lesson>) -> List<Lesson> {
   places = positions(@shelf)
-  @lessons.sorted_by(lesson => places.get(lesson.id) else @shelf.size)
+  lessons.sort_by(lesson => places.get(lesson.id) else @shelf.size)
+  lessons
 }
+
+// All the lessons, in the order of the shelf.
+pub fn Course.shelved(self) -> List<Lesson> { @as_on_shelf(@lessons) }
 
 // The lessons in one of the board's columns, from the top.
 pub fn Course.column(self, stage: Stage) -> List<Lesson> {
-  ordered: [Lesson] = if stage == :wanted { @lessons } else { @shelved() }
-  ordered.filter(lesson => lesson.status.stage == stage)
+  lessons = @lessons.filter(lesson => lesson.status.stage == stage)
+  if stage == :wanted { lessons } else { @as_on_shelf(lessons) }
 }
 
 // The subjects, in the order that they were first used, which dragging doesn't change.

@@ -146,7 +146,8 @@ pub fn Plan.backups(self, board: Board, today: time.Date) -> List<Backup> {
 
 // Of the lessons in other subjects that she could start on the trip's day. The higher wins a tie.
 fn Plan.smallest_missed(self, board: Board, later: Course, subject: Str) -> LeftOut? {
-  would_do = @left_out(board).filter(it => it.lesson.subject != subject and study.can_start(later, it.lesson))
+  would_do = @left_out(board)
+    .filter(it => it.lesson.subject != subject and study.can_start(later, it.lesson))
   would_do.min_by(it => it.lesson.size)
 }
 

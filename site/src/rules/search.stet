@@ -197,15 +197,23 @@ fn Search.give_up_last(self, edit chosen: List<Bool>) -> Size? {
 
 // If this is false, no choice that begins this way scores as much as is `wanted`.
 fn Search.might_reach(self, wanted: Score, start: [Bool]) -> Bool {
-  var in_reach: List<Bool> = start, at_stake = List.filled(@subject_count, 0)
-  var left = @goal.budget, minutes = 0
+  var in_reach = List.filled(@items.size, false), on_offer = List.filled(@items.size, false)
+  var at_stake = List.filled(@subject_count, 0), left = @goal.budget, minutes = 0
   for at, item in @items {
-    if at >= start.size { in_reach.push(item.can_be_taken(in_reach, left)) }
-    if not in_reach[at] or (at >= start.size and item.cost > 0) { continue }
+    in_reach[at] = if at < start.size { start[at] } else { item.can_be_taken(in_reach, left) }
+    if not in_reach[at] { continue }
+    on_offer[at] = at >= start.size and item.cost > 0
+    if on_offer[at] { continue }
     left -= item.cost
     minutes += item.minutes
     for subject in item.subjects { at_stake[subject] += item.minutes }
   }
+
+  // Only a second subject can make up for too few minutes. Most choices end here.
+  short = wanted.minutes - minutes
+  can_fill = @least_cost(on_offer, short) <= left
+  has_both = wanted.has_backup and (wanted.has_second_starter or @goal.second_starters.is_empty())
+  if has_both and not can_fill { return false }
 
   most = @score(in_reach)
   if most < wanted { return false }
@@ -213,26 +221,31 @@ fn Search.might_reach(self, wanted: Score, start: [Bool]) -> Bool {
     return true
   }
 
-  on_offer = @by_price.filter(at => at >= start.size and in_reach[at] and @items[at].cost > 0)
-  short = wanted.minutes - minutes
   if most.minutes > wanted.minutes and @least_cost(on_offer, short + 1) <= left { return true }
 
   // With no more minutes than are wanted, enough of them have to be outside her main subject.
   main = at_stake.find(at_stake.max() else 0) else 0
-  others = on_offer.filter(at => not @items[at].subjects.has(main))
   owed = max(0, wanted.backup_minutes - (minutes - at_stake[main]))
-  most.backup_minutes >= wanted.backup_minutes
-    and @least_cost(on_offer, short) <= left
-    and @least_cost(others, owed) + @least_cost(on_offer, short - owed) <= left
+  can_fill
+    and most.backup_minutes >= wanted.backup_minutes
+    and @least_cost(on_offer, owed, without_subject: main) + @least_cost(on_offer, short - owed)
+      <= left
 }
 
-// What this much work would cost if she could buy these items by the minute, in this order.
-fn Search.least_cost(self, on_offer: [Size], minutes: Int) -> Megabytes {
+// What this much work would cost if she could buy the items that are on offer by the minute.
+fn Search.least_cost(
+  self,
+  on_offer: [Bool],
+  minutes: Int,
+  without_subject: Size? = none,
+) -> Megabytes {
   var units = 0, short = minutes
-  for at in on_offer {
+  for at in @by_price {
     if short <= 0 { break }
-    units += @items[at].cost.units * min(short, @items[at].minutes) / @items[at].minutes
-    short -= @items[at].minutes
+    item = @items[at]
+    if not on_offer[at] or (without_subject is some(it) and item.subjects.has(it)) { continue }
+    units += item.cost.units * min(short, item.minutes) / item.minutes
+    short -= item.minutes
   }
 
   Megabytes.units(units)
