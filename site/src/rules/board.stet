@@ -2,7 +2,7 @@
 // and the data follow the files that come and go.
 import json { Json }
 import time
-import ./course { Course, Refusal, has_new_status, is_merge }
+import ./course { Course, Refusal, has_new_status, is_merge, keeps_all_but_names }
 import ./lesson { Lesson, LessonId, Megabytes, QuartersDone, Stage, Status }
 import ./trip { Amount, Download, Trip }
 
@@ -69,7 +69,7 @@ pub fn Board.set_free_space(edit self, amount: Amount) {
 // Brings a saved board up to today. One from an earlier release is as if she had just typed its
 // free space, so it's no longer below zero, which nothing that was taken could now make up.
 pub fn Board.catch_up(edit self, today: time.Date) {
-  claim @keeps_taken
+  claim @keeps_taken and keeps_all_but_names(old @course, @course)
   claim if old @keeps_taken {
     @space == old @space and @taken == old @taken
   } else {

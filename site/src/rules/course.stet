@@ -162,15 +162,19 @@ fn Course.usual_spelling(self, lesson: Lesson) -> Text {
   single_spaced(lesson.subject)
 }
 
+// No lesson is merged or dropped, and only its subject and its title's spaces can change.
+pub spec fn keeps_all_but_names(course: Course, after: Course) -> Bool {
+  after.lessons.size == course.lessons.size and every at, before in course.lessons {
+    now = after.lessons[at]
+    now == Lesson { ..before, title: single_spaced(before.title), subject: now.subject }
+  }
+}
+
 // An earlier release saved names with their runs of spaces, and so one subject in several
 // spellings. The first that was used is kept.
 pub fn Course.tidy_names(edit self) {
-  // No lesson is merged or dropped, and only its names change.
   claim identical(self, Course { ..old self, lessons: @lessons })
-  claim @lessons.size == old @lessons.size and every at, before in old @lessons {
-    @lessons[at]
-      == Lesson { ..before, title: single_spaced(before.title), subject: @lessons[at].subject }
-  }
+  claim keeps_all_but_names(old self, self)
 
   var by_key = Map<Text, Text>(), spellings = Map<Text, Text>()
   for subject in @subjects() {
