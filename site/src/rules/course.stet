@@ -55,6 +55,9 @@ pub fn Course.shelved(self) -> List<Lesson> { @as_on_shelf(@lessons) }
 
 // The lessons in one of the board's columns, from the top.
 pub fn Course.column(self, stage: Stage) -> List<Lesson> {
+  claim every it in result { @lessons.has(it) and it.status.stage == stage }
+  claim every it in @lessons { it.status.stage != stage or result.has(it) }
+
   lessons = @lessons.filter(lesson => lesson.status.stage == stage)
   if stage == :wanted { lessons } else { @as_on_shelf(lessons) }
 }
