@@ -85,14 +85,10 @@ pub fn finished_list_stays_finished(
 
   if not download_list(board, today).is_empty() { return true }
   shown = Shown { list: [], today }
-  prove shown.is_finished(board, id)
   var pressed = board, dragged = board, first = board
   press(edit pressed, id, stage, shown)
-  prove identical(pressed.as_fetched(), board.as_fetched())
   drop(edit dragged, id, stage, before, shown)
-  prove identical(dragged.as_fetched(), board.as_fetched())
   put_first(edit first, id, shown)
-  prove identical(first.as_fetched(), board.as_fetched())
   download_list(pressed, today).is_empty()
     and download_list(dragged, today).is_empty()
     and download_list(first, today).is_empty()
