@@ -1,50 +1,7 @@
-import test_tabs { BrowserTab, css, open_blank_tab, open_tab, role, wait }
-import ./pages { choose, column, fill_in, go_to, pasted }
-import ./rules/copies
+import test_tabs { css, open_tab, role, wait }
+import ./pages { column, go_to, open_phone }
 
 with test_tabs
-
-fn open_phone(width: Int = 320, height: Int = 640) -> BrowserTab {
-  tab = open_blank_tab()
-  tab.add_touch_screen()
-  tab.resize(width, height)
-  tab.visit("/")
-  tab
-}
-
-test "every tab fits a small phone, even with a title that can't be broken" {
-  tab = open_phone()
-  choose(tab, "Systems of equations", "Edit")
-  fill_in(tab, "W".repeat(60), "M".repeat(40), "1", "60")
-  tab.click("Save")
-  for name in ["Download list", "Make room", "Board"] {
-    go_to(tab, name)
-    expect not tab.overflows_horizontally(css("html"))
-    expect tab.bounding_box(css("h1")).y >= 0.0
-  }
-}
-
-const file_name: Str = "Aprendo_en_casa_semana_14_dia_3_secundaria_tercero_video_final.mp4"
-
-test "being stuck on a lesson with a long file name leaves the tabs along the bottom" {
-  set_time_limit(120s)
-  (width, subject) = (each(390, 320), each("Math", file_name))
-  tab = open_phone(width: width, height: 800)
-  tab.store(:unsent, "board", copies.write(pasted(["{subject}; {file_name}; 1; 60"])))
-  for step in ["I have it", "Start this lesson", "I'm stuck on it"] {
-    tab.click("{step}: {file_name}")
-    wait(7s)
-  }
-
-  expect tab.has_text(css(".today-panel .alert"), file_name)
-  expect not tab.overflows_horizontally(css(".today-panel .alert"))
-  for name in ["Download list", "Make room", "Board"] {
-    go_to(tab, name)
-    bar = tab.bounding_box(css(".screens"))
-    expect not tab.overflows_horizontally(css("html"))
-    expect (bar.width, bar.y + bar.height) == (F64(width), 800.0)
-  }
-}
 
 test "a phone shows one column at a time, which can still be put in order by dragging" {
   tab = open_phone()

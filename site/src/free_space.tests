@@ -1,14 +1,11 @@
 // The free space that the page shows, as she ticks lessons off, types over it and changes her mind.
 import test_tabs { BrowserTab, css, open_tab, role }
 import ./pages {
-  choose, choose_file, choose_on_board, enter, go_to, open_two_chains, space_field, to_download,
+  choose, choose_file, choose_on_board, data_used, enter, free_space, go_to, open_two_chains,
+  space_field, to_download,
 }
 
 with test_tabs
-
-fn free_space(tab: BrowserTab) -> F64? { tab.value(space_field).to_float() }
-
-fn data_used(tab: BrowserTab) -> List<Text> { tab.texts(css("#data .key .used")) }
 
 fn press_box(tab: BrowserTab, title: Str) { tab.click(role(:checkbox, title)) }
 

@@ -1,17 +1,12 @@
 import test_tabs { BrowserTab, css, open_tab, role }
-import ./pages { choose, choose_file, column, go_to, mark, open_pasted, space_field, to_download }
-import ./rules/board { Board }
+import ./pages {
+  choose, choose_file, column, free_space, go_to, mark, open_pasted, saved_board, space_field,
+  to_download,
+}
 import ./rules/copies
 import ./rules/drawn { years_board }
 
 with test_tabs
-
-fn saved_board(tab: BrowserTab) -> Board {
-  tab.click(role(:button, "Your board"))
-  tab.click("Save a copy")
-  [file] = tab.downloads() else panic("there should be one download")
-  copies.read_board(file.body.utf8_lossy()) else panic("a copy should read back")
-}
 
 test "a download is marked as extra only if it wasn't in the list, whether pressed or dragged" {
   tab = open_tab("/")
@@ -47,7 +42,7 @@ test "moving an older lesson back to Wanted frees nothing, and says what to do a
     "“Past simple” is wanted again. If you delete its file, look up your free space again."
   )
   go_to(tab, "Download list")
-  expect tab.value(space_field).to_float() == 90.0
+  expect free_space(tab) == 90.0
 }
 
 // Drops a lesson just inside the top or the bottom of a column.

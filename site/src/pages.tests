@@ -1,5 +1,5 @@
 // Helpers that the page's tests share.
-import test_tabs { BrowserTab, css, in_row, open_tab, role }
+import test_tabs { BrowserTab, css, in_row, open_blank_tab, open_tab, role }
 import time
 import ./rules/board { Board }
 import ./rules/copies
@@ -40,11 +40,28 @@ pub fn choose_file(tab: BrowserTab, contents: [u8]) {
   tab.type(css("input[type=file]"), "board.json")
 }
 
+// The page hears this as it would another tab's save.
+pub fn put_board(tab: BrowserTab, board: Board) { tab.store(:unsent, "board", copies.write(board)) }
+
+pub fn saved_text(tab: BrowserTab) -> Text { tab.stored(:unsent, "board") else panic("it's saved") }
+
+pub fn saved_board(tab: BrowserTab) -> Board {
+  copies.read_board(saved_text(tab)) else panic("what's saved should read back")
+}
+
 pub fn go_to(tab: BrowserTab, name: Str) { tab.click(css("[role=tab] span", text: name)) }
 
 pub fn open_at(name: Str) -> BrowserTab {
   tab = open_tab("/")
   go_to(tab, name)
+  tab
+}
+
+pub fn open_phone(width: Int = 320, height: Int = 640) -> BrowserTab {
+  tab = open_blank_tab()
+  tab.add_touch_screen()
+  tab.resize(width, height)
+  tab.visit("/")
   tab
 }
 
@@ -54,7 +71,7 @@ fn today() -> time.Date { time.Date.of(2027, 3, 1) else panic("no such day") }
 // It has the same limits as the two chains.
 pub fn open_empty() -> BrowserTab {
   tab = open_tab("/")
-  tab.store(:unsent, "board", copies.write(Board(Course(), Trip(today(), 200), 50, 60)))
+  put_board(tab, Board(Course(), Trip(today(), 200), 50, 60))
   tab
 }
 
@@ -77,7 +94,7 @@ pub fn open_pasted(lines: [Text], data: Amount = 200, space: Amount = 200) -> Br
 
 fn open_list_of(board: Board) -> BrowserTab {
   tab = open_tab("/")
-  tab.store(:unsent, "board", copies.write(board))
+  put_board(tab, board)
   go_to(tab, "Download list")
   tab
 }
@@ -116,6 +133,10 @@ pub fn enter(tab: BrowserTab, field: Str, text: Str) {
 pub fn to_download(tab: BrowserTab) -> List<Text> {
   tab.texts(css(".checklist li:not(.done) strong"))
 }
+
+pub fn data_used(tab: BrowserTab) -> List<Text> { tab.texts(css("#data .key .used")) }
+
+pub fn free_space(tab: BrowserTab) -> F64? { tab.value(space_field).to_float() }
 
 pub const data_field = "Data for each trip, in MB"
 pub const space_field = "Free space on your phone now, in MB"

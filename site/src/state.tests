@@ -1,5 +1,5 @@
 import test_tabs { BrowserTab, css, open_blank_tab, open_tab, role, wait }
-import ./pages { choose, choose_file, column, fill_in, go_to }
+import ./pages { choose, choose_file, column, fill_in, go_to, saved_text }
 
 with test_tabs
 
@@ -34,8 +34,6 @@ test "saving a lesson as it was doesn't offer to undo the change before" {
 
 // Some of these change nothing, or nothing the second time.
 type Deed = save_as_it_was | respell_subject | correct_time | open_same_copy | move_on
-
-fn saved_text(tab: BrowserTab) -> Text { tab.stored(:unsent, "board") else panic("it's saved") }
 
 fn carry_out(tab: BrowserTab, deed: Deed) {
   match deed {

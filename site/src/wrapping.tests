@@ -1,7 +1,6 @@
 // Takes titles and subjects that can't be broken to each place that shows one, on a small phone.
-import test_tabs { BrowserTab, css, open_blank_tab, role }
-import ./pages { choose, go_to, pasted }
-import ./rules/copies
+import test_tabs { BrowserTab, css, role, wait }
+import ./pages { choose, fill_in, go_to, open_phone, pasted, put_board }
 
 with test_tabs
 
@@ -35,11 +34,8 @@ fn open_long_names(has_backup: Bool = true) -> BrowserTab {
   board.set_must_get(8, true)
   board.set_status(9, if has_backup { :on_phone } else { :deleted })
 
-  tab = open_blank_tab()
-  tab.add_touch_screen()
-  tab.resize(320, 800)
-  tab.visit("/")
-  tab.store(:unsent, "board", copies.write(board))
+  tab = open_phone(height: 800)
+  put_board(tab, board)
   tab
 }
 
@@ -106,4 +102,37 @@ test "long names wrap in a list's preview and in its mistakes" {
   )
   expect_to_wrap(tab, if earlier == long("Large") { "dialog section" } else { ".mistakes" })
   expect not tab.overflows_horizontally(css("dialog"))
+}
+
+test "every tab fits a small phone, even with a title that can't be broken" {
+  tab = open_phone()
+  choose(tab, "Systems of equations", "Edit")
+  fill_in(tab, "W".repeat(60), "M".repeat(40), "1", "60")
+  tab.click("Save")
+  for name in ["Download list", "Make room", "Board"] {
+    go_to(tab, name)
+    expect not tab.overflows_horizontally(css("html"))
+    expect tab.bounding_box(css("h1")).y >= 0.0
+  }
+}
+
+test "being stuck on a lesson with a long file name leaves the tabs along the bottom" {
+  set_time_limit(120s)
+  file_name = long("Aprendo")
+  (width, subject) = (each(390, 320), each("Math", file_name))
+  tab = open_phone(width: width, height: 800)
+  put_board(tab, pasted(["{subject}; {file_name}; 1; 60"]))
+  for step in ["I have it", "Start this lesson", "I'm stuck on it"] {
+    tab.click("{step}: {file_name}")
+    wait(7s)
+  }
+
+  expect tab.has_text(css(".today-panel .alert"), file_name)
+  expect not tab.overflows_horizontally(css(".today-panel .alert"))
+  for name in ["Download list", "Make room", "Board"] {
+    go_to(tab, name)
+    bar = tab.bounding_box(css(".screens"))
+    expect not tab.overflows_horizontally(css("html"))
+    expect (bar.width, bar.y + bar.height) == (F64(width), 800.0)
+  }
 }

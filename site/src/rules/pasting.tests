@@ -62,7 +62,7 @@ fn drawn_row(edit rng: random.Rng) -> Row {
   }
 }
 
-fn drawn_board(edit rng: random.Rng) -> Board {
+fn board_of_few_names(edit rng: random.Rng) -> Board {
   lessons = List.filled_by(rng.below(7), at => Lesson {
     ..sample("", size: Megabytes.units(100 * (1 + rng.below(3))), needs: [rng.below(at + 1)]),
     subject: subjects[rng.below(2)],
@@ -172,7 +172,7 @@ test "a list does what the model does, its preview says so, and a second time ch
 ) {
   var rng = random.new(seed)
   for _ in 0..10 {
-    board = drawn_board(edit rng)
+    board = board_of_few_names(edit rng)
     rows = List.filled_by(1 + rng.below(5), _ => drawn_row(edit rng))
     (text, (lessons, bad)) = (written(board, rows), modeled(board, rows))
     preview = Preview(board, text) catch mistakes {

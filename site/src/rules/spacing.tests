@@ -35,7 +35,7 @@ fn drawn_lessons(edit rng: random.Rng) -> List<Lesson> {
 }
 
 // The board with the list applied, and the numbers of its bad lines.
-fn pasted(take board: Board, lines: [Text]) -> (Board, List<Int>) {
+fn after_pasting(take board: Board, lines: [Text]) -> (Board, List<Int>) {
   pasting.apply(edit board, lines.join("\n"), Set()) catch mistakes {
     return (board, mistakes.all.map(it => it.line))
   }
@@ -53,7 +53,7 @@ test "a list does the same however its names and earlier lessons are spaced" (se
     spaced.push(respaced(line, edit rng))
   }
 
-  expect pasted(board, spaced) == pasted(board, plain)
+  expect after_pasting(board, spaced) == after_pasting(board, plain)
 }
 
 test "a lesson that's added or edited is the same however it's spaced" (seed: u32) {

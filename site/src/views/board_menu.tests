@@ -1,7 +1,7 @@
 import test_tabs { css, open_blank_tab, open_tab, role }
 import ../pages {
-  choose, choose_file, column, data_field, enter, fill_in, go_to, pick_need, space_field,
-  to_download,
+  choose, choose_file, column, data_field, enter, fill_in, go_to, pick_need, saved_text,
+  space_field, to_download,
 }
 
 with test_tabs
@@ -64,10 +64,12 @@ test "an example that she has written her own lesson over isn't replaced without
 test "a copy opens on another phone" {
   tab = open_tab("/")
   tab.click("Start: Photosynthesis")
+  tab.click("I have it: Speed and motion")
   tab.click(role(:button, "Your board"))
   tab.click("Save a copy")
   [file] = tab.downloads() else panic("there should be one download")
   expect file.name == "market-day-2027-03-01.json"
+  expect file.body.utf8_lossy() == saved_text(tab)
 
   other = open_tab("/", browser: "another phone")
   choose_file(other, file.body)

@@ -1,6 +1,7 @@
 import test_tabs { BrowserTab, css, open_tab, role }
 import ../pages {
-  choose, column, data_field, enter, go_to, open_at, open_two_chains, space_field, to_download,
+  choose, column, data_field, data_used, enter, free_space, go_to, open_at, open_two_chains,
+  saved_text, space_field, to_download,
 }
 
 with test_tabs
@@ -33,9 +34,9 @@ test "a tick spends data and space and moves nothing in the list, and unticking 
   expect tab.texts(css(".checklist strong")) == before
   expect tab.texts(css("#data .key span"))
     == ["21 MB used", "43.9 MB in the list", "85.1 MB to spare"]
-  expect tab.value(space_field).to_float() == 69.0
+  expect free_space(tab) == 69.0
   tab.click(role(:checkbox, "Graphing lines"))
-  expect to_download(tab) == before and tab.value(space_field).to_float() == 90.0
+  expect to_download(tab) == before and free_space(tab) == 90.0
   expect tab.texts(css("#data .key span")) == ["64.9 MB in the list", "85.1 MB to spare"]
 }
 
@@ -52,7 +53,7 @@ test "a download that's marked on the board counts too, and can't be unticked on
   tab = open_tab("/")
   choose(tab, "Speed and motion", "Move to Studying")
   go_to(tab, "Download list")
-  expect tab.texts(css("#data .key .used")) == ["38 MB used"]
+  expect data_used(tab) == ["38 MB used"]
   expect tab.is_disabled(role(:checkbox, "Speed and motion"))
 }
 
@@ -101,7 +102,7 @@ test "in town early, she can say so beside the list, which then stays put" {
   for title in ["Fractions", "Greetings"] { tab.click(role(:checkbox, title)) }
 
   expect tab.texts(css(".total")) == ["That's everything for this trip."]
-  expect tab.texts(css("#data .key .used")) == ["40 MB used"]
+  expect data_used(tab) == ["40 MB used"]
 }
 
 test "a tick doesn't mean that she's in town, and the button does just what Today does" {
@@ -110,10 +111,10 @@ test "a tick doesn't mean that she's in town, and the button does just what Toda
 
   expect tab.value("Next day in town") == "2" and tab.texts(css(".early p")) == early_note
   tab.click("I'm in town today")
-  pressed = tab.stored(:unsent, "board")
+  pressed = saved_text(tab)
   tab.click("Undo the last change")
   tab.type("Next day in town", "Today")
-  expect tab.stored(:unsent, "board") == pressed
+  expect saved_text(tab) == pressed
 }
 
 test "the note shows as long as the checklist has lines, even if they're all ticked" {

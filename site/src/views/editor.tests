@@ -1,5 +1,5 @@
 import test_tabs { BrowserTab, css, open_tab, role }
-import ../pages { choose, column, fill_in, go_to, on_card, pick_need }
+import ../pages { choose, column, fill_in, go_to, on_card, pick_need, saved_text }
 
 with test_tabs
 
@@ -32,8 +32,7 @@ test "a run of spaces counts as one in each of the form's names" {
   tab.type("Earlier lessons that it needs", "Graphing  lines")
   tab.click(role(:option, "Graphing lines"))
   tab.click("Save")
-  saved = tab.stored(:unsent, "board") else ""
-  expect saved.contains(`"title":"Clay pots","subject":"Fine Art"`)
+  expect saved_text(tab).contains(`"title":"Clay pots","subject":"Fine Art"`)
 }
 
 test "each mistake gets its own sentence, and nothing is saved" {
@@ -207,7 +206,7 @@ test "two forms that change different details of a lesson give what one form wou
     for it in [other, tab, alone] { it.press_in("Title", "enter") }
 
     expect tab.count(css("dialog")) == 0
-    expect tab.stored(:unsent, "board") == alone.stored(:unsent, "board")
+    expect saved_text(tab) == saved_text(alone)
 
     // This brings the example back.
     for it in [tab, alone] { it.store(:unsent, "board", none) }

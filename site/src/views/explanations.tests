@@ -1,8 +1,8 @@
 import test_tabs { css, in_row, open_tab, role }
 import time
 import ../pages {
-  choose_file, column, data_field, enter, go_to, mark, open_at, open_pasted, space_field,
-  switch_to_spanish, to_download,
+  choose_file, column, data_field, enter, free_space, go_to, mark, open_at, open_pasted,
+  space_field, switch_to_spanish, to_download,
 }
 import ../rules/copies
 import ../rules/samples { board_of, english_and_math }
@@ -87,7 +87,7 @@ test "a lesson that she'll finish before the trip is for today, and stays on her
     "Turn to “Fractions”. You'll have 2 h of other work.",
     "Turn to “Numbers”. You'll have 1 h of other work.",
   ]
-  expect tab.value(space_field).to_float() == 100.0
+  expect free_space(tab) == 100.0
 
   enter(tab, data_field, "10")
   expect to_download(tab) == ["Fractions"] and tab.texts(css(".backups .subject")) == ["Math"]

@@ -1,5 +1,8 @@
 import test_tabs { becomes_true, css, open_blank_tab, role, wait }
-import ../pages { data_field, enter, go_to, open_at, open_two_chains, space_field, to_download }
+import ../pages {
+  data_field, data_used, enter, free_space, go_to, open_at, open_two_chains, space_field,
+  to_download,
+}
 
 with test_tabs
 
@@ -88,12 +91,12 @@ test "the day after a trip, the next one is a week on, with all its data" {
   tab.type("Next day in town", "Today")
   tab.click(role(:checkbox, "Graphing lines"))
   wait(14h)
-  expect tab.texts(css("#data .key .used")) == ["21 MB used"]
+  expect data_used(tab) == ["21 MB used"]
   wait(2h)
-  expect tab.count(css("#data .key .used")) == 0 and tab.value("Next day in town") == "6"
-  expect tab.value(space_field).to_float() == 69.0
+  expect data_used(tab).is_empty() and tab.value("Next day in town") == "6"
+  expect free_space(tab) == 69.0
   tab.click(role(:checkbox, "Telling a story"))
-  expect tab.texts(css("#data .key .used")) == ["6.5 MB used"]
+  expect data_used(tab) == ["6.5 MB used"]
 }
 
 test "the next trip has all its data too if she chooses its day before leaving town" {
@@ -102,7 +105,7 @@ test "the next trip has all its data too if she chooses its day before leaving t
   tab.click(role(:checkbox, "Graphing lines"))
   tab.type("Next day in town", "Thursday, Mar 4")
   wait(16h)
-  expect tab.count(css("#data .key .used")) == 0 and tab.value("Next day in town") == "2"
+  expect data_used(tab).is_empty() and tab.value("Next day in town") == "2"
 }
 
 test "the data gauge is drawn to scale" {

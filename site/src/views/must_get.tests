@@ -1,7 +1,7 @@
 import test_tabs { BrowserTab, css, in_row, open_blank_tab, open_tab, role, wait }
 import ../pages {
-  choose, choose_file, choose_on_board, column, data_field, enter, go_to, mark, must_get, on_card,
-  open_pasted, open_volcanoes, space_field, switch_to_spanish, to_download,
+  choose, choose_file, choose_on_board, column, data_field, data_used, enter, go_to, mark, must_get,
+  on_card, open_pasted, open_volcanoes, space_field, switch_to_spanish, to_download,
 }
 
 with test_tabs
@@ -126,7 +126,7 @@ test "a marked lesson keeps its line and its mark through a tick and an untick" 
   tab.click(role(:checkbox, "Volcanoes"))
   expect tab.texts(css(".checklist strong")) == ["Volcanoes", "Greetings"]
   expect to_download(tab) == ["Greetings"] and marked_rows(tab, ".checklist") == ["Volcanoes"]
-  expect tab.value(space_field) == "15" and tab.texts(css("#data .key .used")) == ["35 MB used"]
+  expect tab.value(space_field) == "15" and data_used(tab) == ["35 MB used"]
   tab.click(role(:checkbox, "Volcanoes"))
   expect to_download(tab) == ["Volcanoes", "Greetings"] and marked_cards(tab) == ["Volcanoes"]
 }

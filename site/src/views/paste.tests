@@ -1,10 +1,8 @@
 import test_tabs { BrowserTab, css, open_blank_tab, open_tab, role }
 import ../pages {
-  choose, choose_file, column, fill_in, enter, go_to, on_card, open_empty, open_pasted,
-  open_two_chains, space_field, to_download,
+  choose, choose_file, column, data_used, enter, fill_in, go_to, on_card, open_empty, open_pasted,
+  open_two_chains, saved_board, saved_text, space_field, to_download,
 }
-import ../rules/copies
-import ../rules/lesson { Lesson }
 
 with test_tabs
 
@@ -37,22 +35,16 @@ fn told(tab: BrowserTab) -> Text { tab.texts(css(".verdict")).join(" ") }
 
 fn bad_lines(tab: BrowserTab) -> List<Text> { tab.texts(css(".mistakes strong")) }
 
-fn data_used(tab: BrowserTab) -> List<Text> { tab.texts(css("#data .key .used")) }
-
-fn saved_lessons(tab: BrowserTab) -> List<Lesson> {
-  board = copies.read_board(tab.stored(:unsent, "board") else "") else panic("it's saved")
-  board.course.lessons
-}
-
 test "a list fills an empty board, changes nothing the second time, and one Undo takes it back" {
   (tab, text) = (open_empty(), first_list.replace(";", each(";", "\t")))
   paste(tab, text)
-  expect told(tab) == "5 new, 0 changed, 0 unchanged." and saved_lessons(tab).is_empty()
+  expect told(tab) == "5 new, 0 changed, 0 unchanged."
+    and saved_board(tab).course.lessons.is_empty()
   tab.click("Apply the list")
   expect column(tab, "wanted") == ["Fractions", "Greetings", "Decimals", "Percentages", "Numbers"]
   expect on_card(tab, "Percentages", ".facts span") == ["Math", "10.5 MB", "1 h"]
-  expect saved_lessons(tab).map(it => it.needs) == [[], [], [1], [3], [2]]
-  expect saved_lessons(tab)[4].link == "https://example.org/numbers"
+  expect saved_board(tab).course.lessons.map(it => it.needs) == [[], [], [1], [3], [2]]
+  expect saved_board(tab).course.lessons[4].link == "https://example.org/numbers"
   go_to(tab, "Download list")
   expect to_download(tab) == ["Fractions", "Greetings", "Decimals"]
 
@@ -62,7 +54,7 @@ test "a list fills an empty board, changes nothing the second time, and one Undo
   expect tab.is_disabled("Apply the list")
   tab.click("Cancel")
   tab.click("Undo the last change")
-  expect saved_lessons(tab).is_empty() and tab.is_disabled("Undo the last change")
+  expect saved_board(tab).course.lessons.is_empty() and tab.is_disabled("Undo the last change")
 }
 
 test "a lesson that she knows already goes to Learned, with no file" {
@@ -75,7 +67,8 @@ test "a lesson that she knows already goes to Learned, with no file" {
   rewrite(tab, "\n{first_list}")
   expect tab.is_checked("I know this already: Fractions")
   tab.click("Apply the list")
-  expect column(tab, "learned") == ["Fractions"] and saved_lessons(tab)[0].status == :deleted
+  expect column(tab, "learned") == ["Fractions"]
+    and saved_board(tab).course.lessons[0].status == :deleted
   go_to(tab, "Download list")
   expect to_download(tab) == ["Greetings", "Decimals", "Percentages"]
   expect tab.value(space_field) == "50" and data_used(tab).is_empty()
@@ -221,7 +214,7 @@ test "every bad line is named with its reason, and the text stays to be correcte
       Math; Maps; 8; 40; -; ftp://example.org/maps
       """,
   )
-  before = saved_lessons(tab)
+  before = saved_board(tab).course.lessons
   paste(tab, text)
   expect told(tab) == "5 lines need correcting first."
   expect bad_lines(tab) == ["Line 3", "Line 4", "Line 5", "Line 6", "Line 7"]
@@ -233,7 +226,7 @@ test "every bad line is named with its reason, and the text stays to be correcte
     "The link has to be a web address that begins with https:// or http://.",
   ]
   expect tab.is_disabled("Apply the list") and tab.value("Your list") == text
-  expect saved_lessons(tab) == before
+  expect saved_board(tab).course.lessons == before
 
   rewrite(tab, "Math; Fractions; 30; 60; Percentages")
   expect tab.texts(css(".mistakes p"))
@@ -285,7 +278,7 @@ test "600 lines make six chains of 100, and one more is a mistake" {
   expect told(tab) == "600 new, 0 changed, 0 unchanged."
   tab.click("Apply the list")
   expect column(tab, "wanted").size == 600
-  for at, lesson in saved_lessons(tab) {
+  for at, lesson in saved_board(tab).course.lessons {
     expect lesson.needs == if at < 6 { [] } else { [lesson.id - 6] }
   }
 }
@@ -311,7 +304,7 @@ test "a doubled space makes neither a second subject nor a second lesson" {
 
 test "a board or a copy that has both spellings opens with all its lessons, and one subject" {
   tab = open_pasted([incas[0], "History; The Conquest; 10; 60", incas[2]])
-  saved = (tab.stored(:unsent, "board") else "").replace("History", "Social  Studies")
+  saved = saved_text(tab).replace("History", "Social  Studies")
   if each(true, false) {
     tab.store(:unsent, "board", saved)
   } else {
