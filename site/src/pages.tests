@@ -34,6 +34,11 @@ pub fn pick_need(tab: BrowserTab, title: Str) {
   tab.click(role(:option, title))
 }
 
+pub fn paste(tab: BrowserTab, text: Str) {
+  tab.click(role(:button, "Paste a list"))
+  tab.paste("Your list", text)
+}
+
 pub fn choose_file(tab: BrowserTab, contents: [u8]) {
   tab.add_file("board.json", "application/json", contents)
   tab.click(role(:button, "Your board"))

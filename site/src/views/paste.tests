@@ -1,7 +1,7 @@
 import test_tabs { BrowserTab, css, open_blank_tab, open_tab, role }
 import ../pages {
   choose, choose_file, column, data_used, enter, fill_in, go_to, on_card, open_empty, open_pasted,
-  open_two_chains, saved_board, saved_text, space_field, to_download,
+  open_two_chains, paste, saved_board, saved_text, space_field, to_download,
 }
 
 with test_tabs
@@ -19,11 +19,6 @@ fn open_usual() -> BrowserTab {
   tab = open_two_chains()
   go_to(tab, "Board")
   tab
-}
-
-fn paste(tab: BrowserTab, text: Str) {
-  tab.click(role(:button, "Paste a list"))
-  tab.paste("Your list", text)
 }
 
 fn rewrite(tab: BrowserTab, text: Str) {
