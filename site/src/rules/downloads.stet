@@ -1,110 +1,18 @@
-// The download list, and the rules that it always keeps.
+// The download list, which keeps the rules in list_rules.stet.
 import time
+import ./admitting { admit, is_at_hand }
 import ./board { Board }
 import ./calendar
 import ./course { Course, is_further_on }
-import ./filling { fills_days, top_up }
+import ./filling { top_up }
 import ./joining
 import ./lesson { Lesson, LessonId }
-import ./marks { gets_marked }
+import ./list_rules { fills_days, is_unmarked, keeps_starters, keeps_rules, puts_marks_first }
+import ./marks
 import ./search
-import ./starters { cheapest_starters, second_starters }
-import ./study { can_start }
+import ./starters { cheapest_starters, has_two_starters, second_starters }
+import ./study
 import ./ticks
-
-// The list has only lessons that she wants, and none twice.
-spec fn is_wanted(course: Course, list: [Lesson]) -> Bool {
-  every at, lesson in list {
-    course.lessons.has(lesson) and lesson.status == :wanted and not list[..at].has(lesson)
-  }
-}
-
-// Each prerequisite is learned, already stored or earlier in the list.
-spec fn is_in_order(course: Course, list: [Lesson]) -> Bool {
-  every at, lesson in list {
-    every need in lesson.needs {
-      course.lessons.any(other => other.id == need and (other.is_learned() or other.has_file()))
-        or list[..at].any(earlier => earlier.id == need)
-    }
-  }
-}
-
-// With what she has already downloaded, the list stays within the allowance, and it fits on the
-// phone.
-pub spec fn is_within_limits(board: Board, list: [Lesson]) -> Bool {
-  size = list.sum(lesson => lesson.size)
-  list.is_empty()
-    or (board.trip.downloads.sum(it => it.size) + size <= board.trip.allowance
-      and size <= board.space)
-}
-
-pub spec fn keeps_rules(board: Board, list: [Lesson]) -> Bool {
-  is_wanted(board.course, list)
-    and is_in_order(board.course, list)
-    and is_within_limits(board, list)
-}
-
-// With two such lessons, she has somewhere to turn whichever subject she gets stuck in.
-pub spec fn are_starters(course: Course, first: Lesson, second: Lesson) -> Bool {
-  first.subject != second.subject and can_start(course, first) and can_start(course, second)
-}
-
-// She'll have two such lessons once the list is downloaded.
-pub spec fn has_two(course: Course, list: [Lesson]) -> Bool {
-  any first in course.lessons {
-    any second in course.lessons {
-      are_starters(course, first, second)
-        and (first.has_file() or list.has(first))
-        and (second.has_file() or list.has(second))
-    }
-  }
-}
-
-// Here and below, `head` is the start of the list, which is there for her marks and is paid for
-// first.
-pub spec fn can_afford(board: Board, first: Lesson, second: Lesson, head: [Lesson]) -> Bool {
-  is_within_limits(
-    board,
-    head + [first, second].filter(it => it.status == :wanted and not head.has(it)),
-  )
-}
-
-pub spec fn can_afford_two(board: Board, course: Course, head: [Lesson]) -> Bool {
-  any first in course.lessons {
-    any second in course.lessons {
-      are_starters(course, first, second) and can_afford(board, first, second, head)
-    }
-  }
-}
-
-// Whether she can afford two lessons for the trip's day that also leave her two subjects today.
-pub spec fn can_afford_both(board: Board, later: Course, head: [Lesson]) -> Bool {
-  any first in later.lessons {
-    any second in later.lessons {
-      are_starters(later, first, second)
-        and can_afford(board, first, second, head)
-        and has_two(board.course, head + [first, second])
-    }
-  }
-}
-
-// If she could afford to have two subjects ready to start, then she'll have two. That goes for the
-// trip's day as well, unless those two would cost her the two of today.
-pub spec fn keeps_backups(board: Board, later: Course, list: [Lesson], head: [Lesson]) -> Bool {
-  (has_two_today, has_two_later) = (has_two(board.course, list), has_two(later, list))
-  if can_afford_two(board, board.course, head) {
-    has_two_today and (has_two_later or not can_afford_both(board, later, head))
-  } else {
-    has_two_today or has_two_later or not can_afford_two(board, later, head)
-  }
-}
-
-// Her marks come first, and a second subject comes next.
-pub spec fn puts_marks_first(board: Board, later: Course, head: [Lesson], list: [Lesson]) -> Bool {
-  list.starts_with(head) and gets_marked(board, head) and keeps_backups(board, later, list, head)
-}
-
-pub spec fn is_unmarked(board: Board) -> Bool { board.course.lessons.all(it => not it.is_must_get) }
 
 // The list as it is now, and as it was when it was chosen, before the ticks that have shortened it.
 pub data Choice { list: List<Lesson>, before_ticks: List<LessonId> }
@@ -119,7 +27,7 @@ pub fn download_list(board: Board, today: time.Date) -> List<Lesson> {
   spec head = if is_in_town { head_in_town(fetched) } else { marks.head_of_list(board) }
   claim keeps_rules(board, result)
   claim puts_marks_first(board, later, head, result)
-  claim if is_unmarked(board) { head.is_empty() and keeps_backups(board, later, result, []) }
+  claim if is_unmarked(board) { head.is_empty() and keeps_starters(board, later, result, []) }
   claim fills_days(board, if is_in_town { fetched.course } else { later }, result)
   claim if is_in_town { result == shown_in_town(fetched) }
 
@@ -219,7 +127,7 @@ fn list_in_town(board: Board) -> Choice {
     Choice { list: shown, before_ticks } = list_in_town(before)
     if shown.find(ticked) is some(at) {
       proof ticks.tick_keeps_rules(before, shown, at, board)
-      proof ticks.tick_keeps_backup(before, head_in_town(before), shown, at, board)
+      proof ticks.tick_keeps_starters(before, head_in_town(before), shown, at, board)
       proof ticks.tick_keeps_marked(before, head_in_town(before), shown, at, board)
       proof ticks.tick_keeps_days_filled(before, shown, at, board)
       return Choice { list: shown[..at] + shown[at + 1..], before_ticks }
@@ -238,8 +146,8 @@ fn new_list(board: Board, later: Course) -> List<Lesson> {
   head = marks.head_of_list(board)
   checked = with_the_rest(board, later, head)
   list = top_up(board, later, checked)
-  prove if has_backup(board.course, checked) { has_backup(board.course, list) }
-  prove if has_backup(later, checked) { has_backup(later, list) }
+  prove if has_two_starters(board.course, checked) { has_two_starters(board.course, list) }
+  prove if has_two_starters(later, checked) { has_two_starters(later, list) }
   list
 }
 
@@ -247,30 +155,32 @@ fn new_list(board: Board, later: Course) -> List<Lesson> {
 fn with_the_rest(board: Board, later: Course, head: [Lesson]) -> List<Lesson> {
   proved require is_further_on(board.course, later) and keeps_rules(board, head)
   claim result.starts_with(head) and keeps_rules(board, result)
-  claim keeps_backups(board, later, result, head)
+  claim keeps_starters(board, later, result, head)
 
   (with_head, later_with_head) = (board.after_downloading(head), later.after_downloading(head))
   rest = checked_proposal(with_head, later_with_head)
   proof joining.keeps_the_rules(board, head, with_head, rest)
-  proof joining.keeps_the_backups(board, later, head, with_head, later_with_head, rest)
+  proof joining.keeps_the_starters(board, later, head, with_head, later_with_head, rest)
   head + rest
 }
 
 fn checked_proposal(board: Board, later: Course) -> List<Lesson> {
   proved require is_further_on(board.course, later)
   claim keeps_rules(board, result)
-  claim keeps_backups(board, later, result, [])
+  claim keeps_starters(board, later, result, [])
 
   starters = cheapest_starters(board, later)
   ranks = study.list_ranks(board.course)
   proposal = search.propose(later, goal(board), starters).sorted_by(id => ranks[id])
   list = admit(board, [], proposal)
-  if backups(board, later, list) >= backups(board, later, starters) { return list }
+  if starters_on_each_day(board, later, list) >= starters_on_each_day(board, later, starters) {
+    return list
+  }
 
   // The search begins with the starters if it has to, but this doesn't take its word for that.
   fallback = admit(board, starters.filter(lesson => not lesson.has_file()), proposal)
-  prove if has_backup(board.course, starters) { has_backup(board.course, fallback) }
-  prove if has_backup(later, starters) { has_backup(later, fallback) }
+  prove if has_two_starters(board.course, starters) { has_two_starters(board.course, fallback) }
+  prove if has_two_starters(later, starters) { has_two_starters(later, fallback) }
   fallback
 }
 
@@ -293,61 +203,7 @@ fn goal(board: Board) -> search.Goal {
   }
 }
 
-// Adds each proposed lesson to the list if the rules allow it, and skips it if they don't.
-pub fn admit(board: Board, start: [Lesson], proposal: [LessonId]) -> List<Lesson> {
-  proved require keeps_rules(board, start)
-  claim keeps_rules(board, result)
-  claim result.starts_with(start)
-  claim every lesson in result[start.size..] { proposal.has(lesson.id) }
-  claim every lesson in board.course.lessons {
-    if proposal.has(lesson.id) and lesson.status == :wanted and can_start(board.course, lesson) {
-      result.has(lesson) or result.sum(it => it.size) + lesson.size > board.budget()
-    }
-  }
-
-  var list: List<Lesson> = start
-  var left = board.budget() - start.sum(lesson => lesson.size)
-  for at, id in proposal {
-    invariant keeps_rules(board, list) and left == board.budget() - list.sum(it => it.size)
-    invariant list.starts_with(start) and every it in list[start.size..] { proposal.has(it.id) }
-    invariant every it in board.course.lessons {
-      if proposal[..at].has(it.id) and it.status == :wanted and can_start(board.course, it) {
-        list.has(it) or it.size > left
-      }
-    }
-
-    lesson = board.course.find(id) else continue
-    if lesson.status != :wanted or list.has(lesson) or lesson.size > left { continue }
-    if not lesson.needs.all(need => is_at_hand(board.course, list, need)) { continue }
-    left -= lesson.size
-    list.push(lesson)
-  }
-
-  list
-}
-
-// Whether a lesson is learned, stored or in the list.
-pub fn is_at_hand(course: Course, list: [Lesson], id: LessonId) -> Bool {
-  claim result
-    == (course.lessons.any(it => it.id == id and (it.is_learned() or it.has_file()))
-      or list.any(it => it.id == id))
-
-  course.lessons.any(lesson => lesson.id == id and lesson.status != :wanted)
-    or list.any(lesson => lesson.id == id)
-}
-
-// Whether she'll have lessons that she can start in two subjects, once the list is downloaded.
-pub fn has_backup(course: Course, list: [Lesson]) -> Bool {
-  claim result == has_two(course, list)
-
-  ready = course.lessons.filter(
-    lesson => (lesson.has_file() or list.has(lesson)) and can_start(course, lesson)
-  )
-  first = ready.first() else return false
-  ready.any(lesson => lesson.subject != first.subject)
-}
-
 // Whether she'll have two subjects ready to start today, which matters more, and on the trip's day.
-fn backups(board: Board, later: Course, list: [Lesson]) -> (Bool, Bool) {
-  (has_backup(board.course, list), has_backup(later, list))
+fn starters_on_each_day(board: Board, later: Course, list: [Lesson]) -> (Bool, Bool) {
+  (has_two_starters(board.course, list), has_two_starters(later, list))
 }

@@ -59,21 +59,6 @@ test "nor does fetching it the day before the trip, when the list is chosen agai
   expect listed(board, today: 9) == "M1"
 }
 
-test "a proposal that breaks the rules is cut down to one that doesn't" {
-  board = board_of(
-    [
-      sample("M1"),
-      sample("M2", needs: [1]),
-      sample("E1", status: :on_phone),
-      sample("E2", size: 11),
-      sample("E3", needs: [3]),
-    ],
-    data: 20,
-  )
-
-  expect titles(admit(board, [], [2, 99, 3, 1, 1, 4, 5, 2])) == "M1 E3"
-}
-
 test "two subjects today come before two after the trip, unless today's can't be afforded" {
   lessons = [
     sample("E1", status: :on_phone),
@@ -156,7 +141,7 @@ fn expect_best_list(board: Board, wait: Int) {
   every_choice = choices(board, order, order.size)
   expect reached == every_choice.map(choice => worth(board, now, later, choice)).max()
   expect is_all_usable(board, now, list)
-  expect has_backup(board.course, list) == reached.has_two_today
+  expect has_two_starters(board.course, list) == reached.has_two_today
   expect study.minutes_in(study.usable(board.course, list)) == minutes_studied(board, now, list)
 
   // Of the choices that are as good, it follows the one that favors the front of her order.

@@ -1,8 +1,8 @@
 // Makes sure that the list doesn't stop short while there's still something useful that fits.
 import ./board { Board }
 import ./course { Course, is_further_on }
-import ./downloads { is_within_limits, keeps_rules }
 import ./lesson { Lesson }
+import ./list_rules { fills_days, keeps_rules }
 import ./study
 
 // Each prerequisite is learned, or is part of the work that she can get through.
@@ -10,22 +10,6 @@ fn follows_on(course: Course, work: [Lesson], lesson: Lesson) -> Bool {
   lesson.needs.all(need => {
     work.any(it => it.id == need) or course.lessons.any(it => it.id == need and it.is_learned())
   })
-}
-
-// She leaves town with work for every day until the next trip, or else there's no other wanted
-// lesson that she could both afford and get to.
-pub spec fn fills_days(board: Board, later: Course, list: [Lesson]) -> Bool {
-  leaving = later.after_downloading(list)
-  if study.usable(leaving) returns work {
-    work.sum(it => it.minutes_left()) >= board.trip.days_apart * board.daily_minutes
-      or every lesson in leaving.lessons {
-        lesson.status != :wanted
-          or not is_within_limits(board, list + [lesson])
-          or any need in lesson.needs {
-            every it in leaving.lessons { it.id != need or not (it.is_learned() or work.has(it)) }
-          }
-      }
-  }
 }
 
 // A search that has done its job leaves nothing for this to add.

@@ -2,10 +2,10 @@
 // rules. The page runs none of this.
 import ./board { Board }
 import ./course { Course, is_further_on }
-import ./downloads {
-  are_starters, can_afford, can_afford_both, can_afford_two, has_two, keeps_backups, keeps_rules,
-}
 import ./lesson { Lesson }
+import ./list_rules {
+  are_starters, can_afford, can_afford_both, can_afford_two, has_two, keeps_starters, keeps_rules,
+}
 import ./study { can_start }
 
 // The head is on her phone, and all else is as it was.
@@ -30,7 +30,7 @@ pub proof fn keeps_the_rules(board: Board, head: [Lesson], after: Board, rest: [
   claim keeps_rules(board, head + rest)
 }
 
-pub proof fn keeps_the_backups(
+pub proof fn keeps_the_starters(
   board: Board,
   later: Course,
   head: [Lesson],
@@ -39,17 +39,17 @@ pub proof fn keeps_the_backups(
   rest: [Lesson],
 ) {
   require has_head(board.course, head, after.course) and has_head(later, head, later_after)
-  require has_paid(board, head, after) and keeps_backups(after, later_after, rest, [])
-  claim keeps_backups(board, later, head + rest, head)
+  require has_paid(board, head, after) and keeps_starters(after, later_after, rest, [])
+  claim keeps_starters(board, later, head + rest, head)
 
   // One argument serves for today and for the trip's day.
-  has_the_same_backup(board.course, head, after.course, rest)
+  has_the_same_starters(board.course, head, after.course, rest)
   affords_as_much(board, board.course, head, after, after.course)
-  has_the_same_backup(later, head, later_after, rest)
+  has_the_same_starters(later, head, later_after, rest)
   affords_as_much(board, later, head, after, later_after)
 }
 
-proof fn has_the_same_backup(course: Course, head: [Lesson], after: Course, rest: [Lesson]) {
+proof fn has_the_same_starters(course: Course, head: [Lesson], after: Course, rest: [Lesson]) {
   require has_head(course, head, after)
   claim has_two(after, rest) == has_two(course, head + rest)
 
@@ -90,6 +90,6 @@ proof fn affords_as_much(
       }
     }
   } by {
-    has_the_same_backup(board.course, head, after.course, [now[i], now[j]])
+    has_the_same_starters(board.course, head, after.course, [now[i], now[j]])
   }
 }

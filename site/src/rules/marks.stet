@@ -1,24 +1,13 @@
 // The head of the download list: the lessons that she must get, and what they rest on.
+import ./admitting { admit }
 import ./board { Board }
 import ./course { Course }
-import ./downloads { admit, is_within_limits, keeps_rules }
 import ./lesson { Lesson, LessonId, Megabytes }
+import ./list_rules { gets_marked, is_settled, is_within_limits, keeps_rules }
 import ./study { can_start }
 
 // The mark only counts while the lesson is wanted.
 pub fn counts(lesson: Lesson) -> Bool { lesson.is_must_get and lesson.status == :wanted }
-
-// If the lesson is ready to start, it's among these, or else wouldn't fit beside them.
-spec fn is_settled(board: Board, head: [Lesson], lesson: Lesson) -> Bool {
-  if can_start(board.course, lesson) {
-    head.has(lesson) or not is_within_limits(board, head + [lesson])
-  }
-}
-
-// Nothing but the head of the list can crowd out a marked lesson that's ready to start.
-pub spec fn gets_marked(board: Board, head: [Lesson]) -> Bool {
-  every lesson in board.course.lessons { not counts(lesson) or is_settled(board, head, lesson) }
-}
 
 // Goes for each marked lesson in turn, in their order in Wanted.
 pub fn head_of_list(board: Board) -> List<Lesson> {

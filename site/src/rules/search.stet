@@ -63,8 +63,8 @@ data Outcome { ids: Set<LessonId>, score: Score, is_best: Bool, steps: Int }
 
 // Returns the ids of the lessons to download, given the course as it'll be on the trip's day. If
 // the search in her own order is cut short, a second one begins with `starters`, which are the
-// cheapest way to a backup, and goes on by price. If she's still short, the fullest choice is tried
-// too. Those two only find how good a list can be, and her order decides among such lists.
+// cheapest way to two subjects, and goes on by price. If she's still short, the fullest choice is
+// tried too. Those two only find how good a list can be, and her order decides among such lists.
 pub fn propose(course: Course, goal: Goal, starters: [Lesson]) -> List<LessonId> {
   lessons = study.prerequisites_first(course.lessons.filter(lesson => not lesson.is_learned()))
   by_priority = Search(course, lessons, goal)

@@ -1,11 +1,11 @@
 // Finds the cheapest way to two subjects that are ready to start, for the list to fall back on.
 import ./board { Board }
 import ./course { Course, is_further_on }
-import ./downloads {
-  are_starters, can_afford, can_afford_both, can_afford_two, has_backup, has_two, is_within_limits,
-  keeps_backups, keeps_rules,
-}
 import ./lesson { Lesson, Megabytes }
+import ./list_rules {
+  are_starters, can_afford, can_afford_both, can_afford_two, has_two, is_within_limits,
+  keeps_starters, keeps_rules,
+}
 import ./study { can_start }
 
 spec fn are_second_starters(board: Board, seconds: [Lesson]) -> Bool {
@@ -27,6 +27,17 @@ spec fn can_afford_one_of(board: Board, course: Course, seconds: [Lesson]) -> Bo
   }
 }
 
+// Whether she'll have lessons that she can start in two subjects, once the list is downloaded.
+pub fn has_two_starters(course: Course, list: [Lesson]) -> Bool {
+  claim result == has_two(course, list)
+
+  ready = course.lessons.filter(
+    lesson => (lesson.has_file() or list.has(lesson)) and can_start(course, lesson)
+  )
+  first = ready.first() else return false
+  ready.any(lesson => lesson.subject != first.subject)
+}
+
 fn cost(lesson: Lesson) -> Megabytes {
   if lesson.has_file() { 0 } else { lesson.size }
 }
@@ -36,7 +47,7 @@ pub fn second_starters(board: Board) -> List<Lesson> {
   claim are_second_starters(board, result)
 
   course = board.course
-  if has_backup(course, []) { return [] }
+  if has_two_starters(course, []) { return [] }
   stored = course.lessons.first_where(it => it.has_file() and can_start(course, it)) else return []
   budget = board.budget()
   course.lessons.filter(
@@ -49,7 +60,7 @@ pub fn second_starters(board: Board) -> List<Lesson> {
 pub fn cheapest_starters(board: Board, later: Course) -> List<Lesson> {
   proved require is_further_on(board.course, later)
   claim keeps_rules(board, result.filter(lesson => not lesson.has_file()))
-  claim keeps_backups(board, later, result, [])
+  claim keeps_starters(board, later, result, [])
 
   seconds = second_starters(board)
   prove every it in seconds { later.lessons.has(it) and can_start(later, it) } by {
@@ -57,8 +68,8 @@ pub fn cheapest_starters(board: Board, later: Course) -> List<Lesson> {
   }
 
   for_trip = cheapest_pair(board, later, seconds)
-  prove seconds.is_empty() or for_trip.is_empty() != has_backup(board.course, for_trip)
-  if has_backup(board.course, for_trip) { return for_trip }
+  prove seconds.is_empty() or for_trip.is_empty() != has_two_starters(board.course, for_trip)
+  if has_two_starters(board.course, for_trip) { return for_trip }
 
   // The one that's on her phone is left out, since she may have finished it by the trip.
   pair = cheapest_pair(board, board.course, [])
@@ -73,7 +84,7 @@ pub fn cheapest_starters(board: Board, later: Course) -> List<Lesson> {
   // With no `seconds`, nothing on her phone is ready, so both of the pair will be there for the
   // trip.
   prove if seconds.is_empty() { not pair[0].has_file() and not pair[1].has_file() }
-  prove if seconds.is_empty() { has_backup(later, for_today) } by {
+  prove if seconds.is_empty() { has_two_starters(later, for_today) } by {
     if seconds.is_empty() {
       stays_ready(board.course, later, pair[0])
       stays_ready(board.course, later, pair[1])
@@ -90,7 +101,8 @@ fn cheapest_pair(board: Board, course: Course, seconds: [Lesson]) -> List<Lesson
   proved require is_further_on(board.course, course)
   proved require every it in seconds { course.lessons.has(it) and can_start(course, it) }
   claim keeps_rules(board, result.filter(lesson => not lesson.has_file()))
-  claim result.is_empty() or has_backup(course, result.filter(lesson => not lesson.has_file()))
+  claim result.is_empty()
+    or has_two_starters(course, result.filter(lesson => not lesson.has_file()))
   claim result.is_empty()
     or (result.size == 2
       and course.lessons.has(result[0])

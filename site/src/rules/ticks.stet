@@ -2,13 +2,12 @@
 import time
 import ./board { Board, is_tick }
 import ./course { is_unbegun }
-import ./downloads {
-  are_starters, can_afford, can_afford_two, download_list, has_two, is_unmarked, keeps_rules,
-  puts_marks_first,
-}
-import ./filling { fills_days }
+import ./downloads { download_list }
 import ./lesson { Lesson }
-import ./marks { gets_marked }
+import ./list_rules {
+  are_starters, can_afford, can_afford_two, fills_days, gets_marked, has_two, is_unmarked,
+  keeps_rules, puts_marks_first,
+}
 import ./study { can_start }
 
 // Ticking any lesson of the list leaves the rest of it as it was, on a board of any size.
@@ -49,7 +48,7 @@ pub spec fn head_after(head: [Lesson], at: Int) -> [Lesson] {
 }
 
 // What's left of a list after a tick gives her two subjects if the whole list did.
-pub proof fn tick_keeps_backup(
+pub proof fn tick_keeps_starters(
   board: Board,
   head: [Lesson],
   list: [Lesson],
