@@ -1,17 +1,12 @@
 // The download list, which keeps the rules in list_rules.stet.
 import time
-import ./admitting { admit, is_at_hand }
+import ./admitting { is_at_hand }
 import ./board { Board }
 import ./calendar
-import ./course { Course, is_further_on }
-import ./filling { top_up }
-import ./joining
+import ./choosing { fresh_list }
 import ./lesson { Lesson, LessonId }
-import ./list_rules { fills_days, is_unmarked, keeps_starters, keeps_rules, puts_marks_first }
+import ./list_rules { fills_days, is_unmarked, keeps_rules, keeps_starters, puts_marks_first }
 import ./marks
-import ./search
-import ./starters { cheapest_starters, has_two_starters, second_starters }
-import ./study
 import ./ticks
 
 // The list as it is now, and as it was when it was chosen, before the ticks that have shortened it.
@@ -36,7 +31,7 @@ pub fn download_list(board: Board, today: time.Date) -> List<Lesson> {
 
 pub fn choose(board: Board, today: time.Date) -> Choice {
   later = calendar.course_at_trip(board, today)
-  if board.trip.day <= today { list_on_the_day(board) } else { Choice(new_list(board, later)) }
+  if board.trip.day <= today { list_on_the_day(board) } else { Choice(fresh_list(board, later)) }
 }
 
 // In town, it doesn't matter which of the lessons on her phone she has begun, or their order.
@@ -96,7 +91,7 @@ pub spec fn shown_in_town(board: Board) -> [Lesson] {
     if shown.find(ticked) is some(at) { return shown.without(at) }
   }
 
-  if new_list(board, board.course) returns list { return list }
+  if fresh_list(board, board.course) returns list { return list }
   []
 }
 
@@ -134,76 +129,5 @@ fn list_in_town(board: Board) -> Choice {
     }
   }
 
-  Choice(new_list(board, board.course))
-}
-
-fn new_list(board: Board, later: Course) -> List<Lesson> {
-  proved require is_further_on(board.course, later)
-  claim keeps_rules(board, result)
-  claim puts_marks_first(board, later, marks.head_of_list(board), result)
-  claim fills_days(board, later, result)
-
-  head = marks.head_of_list(board)
-  checked = with_the_rest(board, later, head)
-  list = top_up(board, later, checked)
-  prove if has_two_starters(board.course, checked) { has_two_starters(board.course, list) }
-  prove if has_two_starters(later, checked) { has_two_starters(later, list) }
-  list
-}
-
-// The rest is chosen as if she would find the head on her phone when she got to town.
-fn with_the_rest(board: Board, later: Course, head: [Lesson]) -> List<Lesson> {
-  proved require is_further_on(board.course, later) and keeps_rules(board, head)
-  claim result.starts_with(head) and keeps_rules(board, result)
-  claim keeps_starters(board, later, result, head)
-
-  (with_head, later_with_head) = (board.after_downloading(head), later.after_downloading(head))
-  rest = checked_proposal(with_head, later_with_head)
-  proof joining.keeps_the_rules(board, head, with_head, rest)
-  proof joining.keeps_the_starters(board, later, head, with_head, later_with_head, rest)
-  head + rest
-}
-
-fn checked_proposal(board: Board, later: Course) -> List<Lesson> {
-  proved require is_further_on(board.course, later)
-  claim keeps_rules(board, result)
-  claim keeps_starters(board, later, result, [])
-
-  starters = cheapest_starters(board, later)
-  ranks = study.list_ranks(board.course)
-  proposal = search.propose(later, goal(board), starters).sorted_by(id => ranks[id])
-  list = admit(board, [], proposal)
-  if starters_on_each_day(board, later, list) >= starters_on_each_day(board, later, starters) {
-    return list
-  }
-
-  // The search begins with the starters if it has to, but this doesn't take its word for that.
-  fallback = admit(board, starters.filter(lesson => not lesson.has_file()), proposal)
-  prove if has_two_starters(board.course, starters) { has_two_starters(board.course, fallback) }
-  prove if has_two_starters(later, starters) { has_two_starters(later, fallback) }
-  fallback
-}
-
-// The study time that should be on the phone as she leaves town, counting from today. Downloads
-// can't help before the trip, so those days only count as far as what's stored now will last.
-pub fn minutes_needed(board: Board, today: time.Date) -> Int {
-  stored = study.minutes_in(study.usable(board.course))
-  before_trip = board.trip.days_to_go(today) * board.daily_minutes
-  min(stored, before_trip) + board.trip.days_apart * board.daily_minutes
-}
-
-fn goal(board: Board) -> search.Goal {
-  search.Goal {
-    budget: board.budget(),
-    second_starters: second_starters(board).map(lesson => lesson.id),
-    minutes: board.trip.days_apart * board.daily_minutes,
-    backup_minutes: board.daily_minutes,
-    uses_spare_data: board.uses_spare_data,
-    downloaded: board.trip.downloads.map(download => download.lesson),
-  }
-}
-
-// Whether she'll have two subjects ready to start today, which matters more, and on the trip's day.
-fn starters_on_each_day(board: Board, later: Course, list: [Lesson]) -> (Bool, Bool) {
-  (has_two_starters(board.course, list), has_two_starters(later, list))
+  Choice(fresh_list(board, board.course))
 }

@@ -6,6 +6,8 @@ import ./model {
 import ./moving { Shown }
 import ./plan { Plan }
 import ./samples { board_of, january, sample, titles }
+import ./starters { has_two_starters }
+import ./study
 
 fn listed(board: Board, today: Int = 10) -> Text { titles(download_list(board, january(today))) }
 

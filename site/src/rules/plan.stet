@@ -41,8 +41,16 @@ pub fn Plan.new(board: Board, today: time.Date) -> Plan {
 
   Choice { list, before_ticks } = downloads.choose(board, today)
   work = study.usable(board.course, list)
-  minutes_short = max(0, downloads.minutes_needed(board, today) - study.minutes_in(work))
+  minutes_short = max(0, minutes_needed(board, today) - study.minutes_in(work))
   Plan { list, before_ticks, work, minutes_short }
+}
+
+// The study time that should be on the phone as she leaves town, counting from today. Downloads
+// can't help before the trip, so those days only count as far as what's stored now will last.
+fn minutes_needed(board: Board, today: time.Date) -> Int {
+  stored = study.minutes_in(study.usable(board.course))
+  before_trip = board.trip.days_to_go(today) * board.daily_minutes
+  min(stored, before_trip) + board.trip.days_apart * board.daily_minutes
 }
 
 pub fn Plan.size(self) -> Megabytes { cleanup.total_size(@list) }

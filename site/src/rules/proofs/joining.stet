@@ -1,12 +1,9 @@
 // Proofs that the head of a list, joined to a rest that was chosen with it on her phone, keeps the
-// rules. The page runs none of this.
-import ./board { Board }
-import ./course { Course, is_further_on }
-import ./lesson { Lesson }
-import ./list_rules {
-  are_starters, can_afford, can_afford_both, can_afford_two, has_two, keeps_starters, keeps_rules,
-}
-import ./study { can_start }
+// rules.
+part of choosing
+
+import ../list_rules { are_starters, can_afford, can_afford_both, can_afford_two, has_two }
+import ../study { can_start }
 
 // The head is on her phone, and all else is as it was.
 spec fn has_head(course: Course, head: [Lesson], after: Course) -> Bool {
@@ -24,13 +21,13 @@ spec fn has_paid(board: Board, head: [Lesson], after: Board) -> Bool {
     and after.trip.downloads == board.trip.downloads
 }
 
-pub proof fn keeps_the_rules(board: Board, head: [Lesson], after: Board, rest: [Lesson]) {
+proof fn joining_keeps_rules(board: Board, head: [Lesson], after: Board, rest: [Lesson]) {
   require has_head(board.course, head, after.course) and has_paid(board, head, after)
   require keeps_rules(board, head) and keeps_rules(after, rest)
   claim keeps_rules(board, head + rest)
 }
 
-pub proof fn keeps_the_starters(
+proof fn joining_keeps_starters(
   board: Board,
   later: Course,
   head: [Lesson],
