@@ -6,6 +6,8 @@ import ./course { Course, Refusal, has_new_status, is_merge, keeps_all_but_names
 import ./lesson { Lesson, LessonId, Megabytes, QuartersDone, Stage, Status }
 import ./trip { Amount, Download, Trip }
 
+part proofs/board
+
 pub const max_daily_minutes = 720
 
 pub type DailyMinutes = Int where 1 <= it <= max_daily_minutes
@@ -218,17 +220,6 @@ pub fn Board.merge(edit self, listed: [Lesson]) {
   if @course != before { @is_example = false }
 }
 
-// Merging the same lessons a second time leaves the board as it was. Only the proof calls this.
-pub fn merging_again_changes_nothing(board: Board, listed: [Lesson]) -> Bool {
-  claim result
-
-  var once = board
-  once.merge(listed)
-  var twice = copy once
-  twice.merge(listed)
-  twice == once
-}
-
 // The page can't tell whether the file went too, so this frees nothing.
 pub fn Board.remove(edit self, id: LessonId) {
   claim @trip == old @trip and @space == old @space
@@ -406,18 +397,6 @@ pub fn Board.before_last_tick(self) -> (Board, Lesson)? {
   // typed her free space since. Typing a figure that agrees with the page's then changes no list.
   before.space = @space + lesson.size
   (before, Lesson { ..lesson, status: :wanted })
-}
-
-// Ticking a wanted lesson and unticking it leaves the board just as it was. Only the proof calls
-// this.
-pub fn unticking_undoes_a_tick(board: Board, id: LessonId) -> Bool {
-  claim succeeds and result
-
-  if board.course.find(id)?.status != :wanted { return true }
-  var after = board
-  after.move(id, :on_phone)
-  after.cancel_download(id)
-  after == board
 }
 
 pub fn Board.place(edit self, id: LessonId, before: LessonId?) { @course.place(id, before) }

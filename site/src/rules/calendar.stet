@@ -6,6 +6,8 @@ import ./lesson { Lesson, LessonId }
 import ./study { minutes_in }
 import ./trip { days_after }
 
+part proofs/calendar
+
 // The part of a lesson that falls on one day.
 pub data Sitting { lesson: Lesson, minutes: Int }
 pub data Day { key date: time.Date, sittings: List<Sitting> }
@@ -79,28 +81,6 @@ pub fn course_at_trip(board: Board, today: time.Date) -> Course {
   later = board.course.after_studying(studied)
   proof turns_are_honest(course, line, minutes, later)
   later
-}
-
-// A lesson only gets time once all those ahead of it in the line are finished.
-proof fn turns_are_honest(course: Course, line: [Lesson], minutes: Int, later: Course) {
-  require study.is_doable(course, [], line) and is_further_on(course, later)
-  require minutes >= 0
-  require is_studied_in_turn(course, line, minutes, later)
-  claim is_honest_progress(course, later)
-
-  prove every turn in 0..line.size {
-    every earlier in 0..turn {
-      minutes_in(line[..earlier]) + line[earlier].minutes_left() <= minutes_in(line[..turn])
-    }
-  }
-
-  prove every turn in 0..line.size {
-    if minutes > minutes_in(line[..turn]) {
-      every it in line[..turn] {
-        later.lessons.any(other => other.id == it.id and other.is_learned())
-      }
-    }
-  }
 }
 
 fn line_up(edit queue: Deque<Sitting>, lessons: [Lesson]) {

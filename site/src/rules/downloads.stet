@@ -1,13 +1,13 @@
 // The download list, which keeps the rules in list_rules.stet.
 import time
-import ./admitting { is_at_hand }
 import ./board { Board }
 import ./calendar
 import ./choosing { fresh_list }
 import ./lesson { Lesson, LessonId }
 import ./list_rules { fills_days, is_unmarked, keeps_rules, keeps_starters, puts_marks_first }
 import ./marks
-import ./ticks
+
+part proofs/beginning, proofs/removal, proofs/ticking
 
 // The list as it is now, and as it was when it was chosen, before the ticks that have shortened it.
 pub data Choice { list: List<Lesson>, before_ticks: List<LessonId> }
@@ -44,42 +44,8 @@ fn list_on_the_day(board: Board) -> Choice {
   claim result.list == shown_in_town(fetched)
 
   choice = list_in_town(board.as_fetched())
-  proof ticks.beginning_keeps_marks_first(board, fetched, head_in_town(fetched), choice.list)
+  proof beginning_keeps_marks_first(board, fetched, head_in_town(fetched), choice.list)
   choice
-}
-
-// Removing an unfinished lesson never lets another into the list before the prerequisites that it
-// had through that one. Only the proof calls this.
-pub fn list_after_removal(board: Board, removed: Lesson, today: time.Date) -> List<Lesson> {
-  require board.course.lessons.has(removed) and not removed.is_learned()
-  spec waiting = board.course.needing(removed.id)
-  spec needs = removed.needs.filter(need => need != removed.id)
-  claim succeeds and every at, lesson in result {
-    if waiting.any(it => it.id == lesson.id) {
-      every need in needs { is_at_hand(board.course, result[..at], need) }
-    }
-  }
-
-  var after = board
-  after.remove(removed.id)
-  prove every it in after.course.lessons {
-    board.course.lessons.any(before => before.id == it.id and before.status == it.status)
-  }
-
-  prove every it in after.course.lessons {
-    if waiting.any(before => before.id == it.id) {
-      every need in needs { it.needs.has(need) }
-    }
-  }
-
-  list = download_list(after, today)
-  prove every lesson in list { after.course.lessons.has(lesson) }
-
-  prove every at, lesson in list {
-    every need in lesson.needs { is_at_hand(board.course, list[..at], need) }
-  }
-
-  list
 }
 
 // This is list_in_town again, in a form that a proof can look inside.
@@ -101,7 +67,7 @@ spec fn head_in_town(board: Board) -> [Lesson] {
 
   if board.before_last_tick() returns some((before, ticked)) {
     if shown_in_town(before).find(ticked) is some(at) {
-      return ticks.head_after(head_in_town(before), at)
+      return head_after(head_in_town(before), at)
     }
   }
 
@@ -121,10 +87,10 @@ fn list_in_town(board: Board) -> Choice {
   if board.before_last_tick() is some((before, ticked)) {
     Choice { list: shown, before_ticks } = list_in_town(before)
     if shown.find(ticked) is some(at) {
-      proof ticks.tick_keeps_rules(before, shown, at, board)
-      proof ticks.tick_keeps_starters(before, head_in_town(before), shown, at, board)
-      proof ticks.tick_keeps_marked(before, head_in_town(before), shown, at, board)
-      proof ticks.tick_keeps_days_filled(before, shown, at, board)
+      proof tick_keeps_rules(before, shown, at, board)
+      proof tick_keeps_starters(before, head_in_town(before), shown, at, board)
+      proof tick_keeps_marked(before, head_in_town(before), shown, at, board)
+      proof tick_keeps_days_filled(before, shown, at, board)
       return Choice { list: shown[..at] + shown[at + 1..], before_ticks }
     }
   }

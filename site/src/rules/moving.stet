@@ -1,8 +1,9 @@
 // What her buttons and drags do to the board, which depends on the download list that she's shown.
 import time
 import ./board { Board }
-import ./downloads { download_list }
 import ./lesson { LessonId, Stage }
+
+part proofs/moving
 
 pub data Shown { list: List<LessonId>, today: time.Date }
 
@@ -50,46 +51,4 @@ pub fn put_first(edit board: Board, id: LessonId, shown: Shown) {
   }
 
   board.shelve(id, board.course.shelved().first_where(it => it.id != id)?.id)
-}
-
-// On the trip's day, a drag to On my phone or Studying leaves just the list that the button would.
-// Only the proof calls this.
-pub fn dragging_is_as_pressing(
-  board: Board,
-  id: LessonId,
-  stage: Stage,
-  before: LessonId?,
-  shown: Shown,
-) -> Bool {
-  require board.trip.day <= shown.today and stage is :on_phone | :studying
-  claim if succeeds { result }
-
-  var pressed = board, dragged = board
-  press(edit pressed, id, stage, shown)
-  drop(edit dragged, id, stage, before, shown)
-  prove identical(dragged.as_fetched(), pressed.as_fetched())
-  download_list(dragged, shown.today) == download_list(pressed, shown.today)
-}
-
-// On the trip's day, she can start or reorder what's on her phone, and a list that's finished stays
-// so. Only the proof calls this.
-pub fn finished_list_stays_finished(
-  board: Board,
-  id: LessonId,
-  stage: Stage,
-  before: LessonId?,
-  today: time.Date,
-) -> Bool {
-  require board.trip.day <= today and is_rearranging(board, id, stage)
-  claim succeeds and result
-
-  if not download_list(board, today).is_empty() { return true }
-  shown = Shown { list: [], today }
-  var pressed = board, dragged = board, first = board
-  press(edit pressed, id, stage, shown)
-  drop(edit dragged, id, stage, before, shown)
-  put_first(edit first, id, shown)
-  download_list(pressed, today).is_empty()
-    and download_list(dragged, today).is_empty()
-    and download_list(first, today).is_empty()
 }

@@ -3,6 +3,8 @@ import json { Json }
 import time
 import ./lesson { FileSize, LessonId, Megabytes }
 
+part proofs/trip
+
 pub const max_days = 60
 pub const max_amount = 1_000_000
 
@@ -93,16 +95,4 @@ pub fn Trip.catch_up(edit self, today: time.Date) {
   if @day >= today { return }
   wait = time.days_between(today, @day).floor_mod(@days_apart)
   @day = days_after(today, wait)
-}
-
-// What she spends in town doesn't count against a later trip, even if she chooses its day before
-// this one is over. Only the proof calls this.
-pub fn later_trip_has_its_own_data(trip: Trip, chosen: time.Date, now: time.Date) -> Bool {
-  claim result
-
-  if time.days_between(trip.day, chosen) <= 1 or now <= trip.day { return true }
-  var later = trip
-  later.set_day(chosen, trip.day)
-  later.catch_up(now)
-  later.data_left() == trip.allowance
 }
