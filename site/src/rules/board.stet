@@ -2,11 +2,11 @@
 // and the data follow the files that come and go.
 import json { Json }
 import time
-import ./course { Course, Refusal, has_new_status, is_merge, keeps_all_but_names }
+import ./course { Course, Refusal, has_new_status, is_merge }
 import ./lesson { Lesson, LessonId, Megabytes, QuartersDone, Stage, Status }
 import ./trip { Amount, Download, Trip }
 
-part proofs/board
+part board/planning, board/upgrade, proofs/board
 
 pub const max_daily_minutes = 720
 
@@ -68,22 +68,12 @@ pub fn Board.set_free_space(edit self, amount: Amount) {
   @taken = Map()
 }
 
-// Brings a saved board up to today. One from an earlier release is as if she had just typed its
-// free space, so it's no longer below zero, which nothing that was taken could now make up.
+// Brings a saved board up to today, and up to this release.
 pub fn Board.catch_up(edit self, today: time.Date) {
-  claim @keeps_taken and keeps_all_but_names(old @course, @course)
-  claim if old @keeps_taken {
-    @space == old @space and @taken == old @taken
-  } else {
-    @space == old @free_space() and @taken.is_empty()
-  }
+  claim is_upgrade(old self, self)
 
   @trip.catch_up(today)
-  @course.tidy_names()
-  if @keeps_taken { return }
-  @space = @free_space()
-  @taken = Map()
-  @keeps_taken = true
+  @upgrade()
 }
 
 pub fn Board.taken_for(self, id: LessonId) -> Megabytes { @taken.get(id) else 0 }
@@ -100,29 +90,6 @@ pub fn Board.budget(self) -> Megabytes {
   claim result == max(0, min(@trip.allowance - @trip.downloads.sum(it => it.size), @space))
 
   min(@trip.data_left(), @free_space())
-}
-
-// What the rest of a list is chosen on: she has these lessons, and that much less data and space.
-// They aren't among the trip's downloads, and this board is never saved.
-pub fn Board.after_downloading(self, list: [Lesson]) -> Board {
-  claim result.course == @course.after_downloading(list)
-  claim result.space == @space - list.sum(it => it.size)
-  claim result.trip.allowance == @trip.allowance - list.sum(it => it.size)
-  claim result.trip.downloads == @trip.downloads
-
-  size = list.sum(lesson => lesson.size)
-  var after = self
-  after.course = @course.after_downloading(list)
-  after.trip.allowance -= size
-  after.space -= size
-  after
-}
-
-// What the list is chosen on in town, so that beginning or arranging lessons has no say in it.
-pub fn Board.as_fetched(self) -> Board {
-  claim identical(result, Board { ..self, course: @course.as_fetched() })
-
-  Board { ..self, course: @course.as_fetched() }
 }
 
 fn Board.lesson(self, id: LessonId) -> Lesson { @course.find(id) else fail Refusal.no_such_lesson }
@@ -374,29 +341,6 @@ pub fn Board.cancel_download(edit self, id: LessonId) {
   if @lesson(id).status != :on_phone { return }
   @set_status(id, :wanted)
   @trip.downloads.remove(at)
-}
-
-// All that happened between these two boards is that she ticked off this lesson.
-pub spec fn is_tick(board: Board, lesson: Lesson, after: Board) -> Bool {
-  lesson.status == :wanted and is_status_change(board, lesson, :on_phone, false, after)
-}
-
-// The board without her latest download, and that lesson as it was. There's none if it wasn't in
-// the list, or once she has moved it on or begun it early.
-pub fn Board.before_last_tick(self) -> (Board, Lesson)? {
-  claim if result is some((before, lesson)) { is_tick(before, lesson, self) }
-
-  download = try @trip.downloads.last()
-  lesson = try @course.find(download.lesson)
-  if download.is_extra or download.is_begun_early { return none }
-  if lesson.status != :on_phone or lesson.size != download.size { return none }
-  var before = self
-  before.cancel_download(lesson.id) catch _ { panic("the lesson is on the board") }
-
-  // This board is only for working out the list, so it has the whole size back even if she has
-  // typed her free space since. Typing a figure that agrees with the page's then changes no list.
-  before.space = @space + lesson.size
-  (before, Lesson { ..lesson, status: :wanted })
 }
 
 pub fn Board.place(edit self, id: LessonId, before: LessonId?) { @course.place(id, before) }

@@ -138,6 +138,48 @@ test "only a wanted lesson can be marked, but one that's on the phone can be cle
   }
 }
 
+test "a listed lesson is corrected in its place, and new ones follow with the next ids" {
+  own = Lesson { ..sample("M2", needs: [1]), link: "https://example.org/a", is_reference: true }
+  var board = board_of([sample("M1"), own])
+  link = each("", "https://example.org/b")
+  board.merge([
+    Lesson { ..sample("M3", needs: [4]), id: 3 },
+    Lesson { ..sample("m2", size: 12, minutes: 80, needs: [3, 1]), id: 2, link },
+    Lesson { ..sample("M4"), id: 4 },
+  ])
+
+  kept_link = if link.is_empty() { own.link } else { link }
+  expect board.course.lessons[1]
+    == Lesson { ..own, id: 2, size: 12, minutes: 80, needs: [1, 3], link: kept_link }
+  expect board.course.lessons.map(it => it.needs) == [[], [1, 3], [4], []]
+  expect board.course.next_id == 5
+}
+
+test "a list leaves a learned lesson alone, and the size of one that's stored or was fetched" {
+  var board = board_of([
+    sample("M1", status: each(:learned, :deleted)),
+    sample("M2", status: :stuck),
+    sample("M3"),
+    sample("M4"),
+  ])
+
+  board.move(3, :on_phone)
+  board.move(3, :wanted)
+  board.merge(board.course.lessons.map(it => Lesson { ..it, size: 5, minutes: 30 }))
+  expect board.course.lessons.map(it => (it.size, it.minutes))
+    == [(10, 60), (10, 30), (10, 30), (5, 30)]
+  expect board.free_space() == 1000 and board.trip.data_used() == 10
+}
+
+test "the example becomes her own once a list changes it" {
+  var board = board_of([sample("M1")])
+  board.is_example = true
+  board.merge([Lesson { ..sample("M1"), id: 1 }])
+  expect board.is_example
+  board.merge([Lesson { ..sample("M1", minutes: 5), id: 1 }])
+  expect not board.is_example
+}
+
 // The rest of this file follows the free space through all that she can do to a board.
 
 type Pick = Int where 0 <= it <= 2
@@ -235,46 +277,4 @@ test "her free space is what a ledger of each amount taken and given back would 
 
     expect board.space == ledger.space()
   }
-}
-
-test "a listed lesson is corrected in its place, and new ones follow with the next ids" {
-  own = Lesson { ..sample("M2", needs: [1]), link: "https://example.org/a", is_reference: true }
-  var board = board_of([sample("M1"), own])
-  link = each("", "https://example.org/b")
-  board.merge([
-    Lesson { ..sample("M3", needs: [4]), id: 3 },
-    Lesson { ..sample("m2", size: 12, minutes: 80, needs: [3, 1]), id: 2, link },
-    Lesson { ..sample("M4"), id: 4 },
-  ])
-
-  kept_link = if link.is_empty() { own.link } else { link }
-  expect board.course.lessons[1]
-    == Lesson { ..own, id: 2, size: 12, minutes: 80, needs: [1, 3], link: kept_link }
-  expect board.course.lessons.map(it => it.needs) == [[], [1, 3], [4], []]
-  expect board.course.next_id == 5
-}
-
-test "a list leaves a learned lesson alone, and the size of one that's stored or was fetched" {
-  var board = board_of([
-    sample("M1", status: each(:learned, :deleted)),
-    sample("M2", status: :stuck),
-    sample("M3"),
-    sample("M4"),
-  ])
-
-  board.move(3, :on_phone)
-  board.move(3, :wanted)
-  board.merge(board.course.lessons.map(it => Lesson { ..it, size: 5, minutes: 30 }))
-  expect board.course.lessons.map(it => (it.size, it.minutes))
-    == [(10, 60), (10, 30), (10, 30), (5, 30)]
-  expect board.free_space() == 1000 and board.trip.data_used() == 10
-}
-
-test "the example becomes her own once a list changes it" {
-  var board = board_of([sample("M1")])
-  board.is_example = true
-  board.merge([Lesson { ..sample("M1"), id: 1 }])
-  expect board.is_example
-  board.merge([Lesson { ..sample("M1", minutes: 5), id: 1 }])
-  expect not board.is_example
 }
