@@ -1,7 +1,8 @@
 // The things that she can do to a lesson from more than one place, each with its announcement.
 import messages
+import ./rules/in_town { Shown }
 import ./rules/lesson { Lesson, LessonId, Stage }
-import ./rules/moving { Shown }
+import ./rules/moving
 import ./state
 import ./words
 

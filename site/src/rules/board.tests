@@ -49,15 +49,6 @@ test "unticking takes back that lesson's download alone, and only until she begi
   expect board.course.lessons.map(it => it.status) == [:wanted, :on_phone, :studying]
 }
 
-test "going back over her ticks stops at an extra download, so that those cost no searches" {
-  var board = board_of([sample("M1"), sample("M2")])
-  board.move(1, :on_phone, is_extra: true)
-  expect board.before_last_tick() is none
-  before = copy board
-  board.move(2, :on_phone)
-  expect board.before_last_tick() == some((before, before.course.lessons[1]))
-}
-
 test "a lesson from the last trip can't be unticked for more data on this one" {
   var board = one_lesson()
   board.move(1, :on_phone)

@@ -1,15 +1,15 @@
 import random
 import ./drawn { Limits, Sketch, Small, Subject, board_from, drawn_board, with_marks, years_board }
+import ./in_town { Shown }
+import ./lesson { Lesson, LessonId }
 import ./model {
   Left, for_marks, has_two_ready, in_order, is_open, is_ready, left_after, minutes_studied,
 }
-import ./moving { Shown }
+import ./moving
 import ./plan { Plan }
-import ./samples { board_of, january, sample, titles }
+import ./samples { board_of, january, list_for, listed, sample }
 import ./starters { has_two_starters }
 import ./study
-
-fn listed(board: Board, today: Int = 10) -> Text { titles(download_list(board, january(today))) }
 
 test "the tighter of the two limits decides, and a lesson may fill it exactly" {
   lessons = [sample("M1"), sample("M2", needs: [1]), sample("M3", needs: [2])]
@@ -137,7 +137,7 @@ fn is_all_usable(board: Board, now: Left, downloads: [Lesson]) -> Bool {
 
 fn expect_best_list(board: Board, wait: Int) {
   (now, later) = (left_after(board, 0), left_after(board, wait))
-  list = download_list(board, january(10 - wait))
+  list = list_for(board, today: 10 - wait)
   reached = worth(board, now, later, list)
   order = in_order(board.course.lessons)
   every_choice = choices(board, order, order.size)
@@ -206,7 +206,7 @@ test "a mark on a lesson that's on her phone has no say in a list that's chosen 
   }
 
   for today in [8, 10] {
-    expect download_list(marked, january(today)) == download_list(plain, january(today))
+    expect list_for(marked, today: today) == list_for(plain, today: today)
   }
 }
 
@@ -223,7 +223,7 @@ test "a lesson that she has learned has no say in the list, by its place or by w
   }
 
   for today in [8, 10] {
-    expect download_list(other, january(today)) == download_list(board, january(today))
+    expect list_for(other, today: today) == list_for(board, today: today)
   }
 }
 
@@ -234,7 +234,7 @@ test "on a term's board, she has two subjects today and after the trip, if she c
   set_time_limit(120s)
   (board, wait) = (drawn_board(seed, 60), 1 + Int(seed) % 4)
   (now, later) = (left_after(board, 0), left_after(board, wait))
-  list = download_list(board, january(10 - wait))
+  list = list_for(board, today: 10 - wait)
   pairs = choices(board, board.course.lessons.filter(it => is_ready(it, later)), 2)
   expect (has_two_ready(board, now, list), has_two_ready(board, later, list))
     == pairs.map(it => (has_two_ready(board, now, it), has_two_ready(board, later, it))).max()
@@ -283,11 +283,11 @@ test "the rest of the list stays put as she downloads it, in any order" (
   picks: List<Small>,
 ) {
   var board = board_from(sketches, limits)
-  var left = download_list(board, january(10))
+  var left = list_for(board)
   for pick in picks {
     if left.is_empty() { break }
     board.move(left.remove(pick % left.size).id, :on_phone)
-    expect download_list(board, january(10)) == left
+    expect list_for(board) == left
     expect board.trip.data_used() <= board.trip.allowance and board.space >= 0
   }
 }
@@ -298,7 +298,7 @@ fn checklist_ids(board: Board) -> List<LessonId> {
 
 // Ticks off the whole list in a drawn order, and now and then takes an earlier tick back.
 fn expect_to_stay_put(take board: Board, seed: Int) {
-  (list, lines) = (download_list(board, january(10)), checklist_ids(board))
+  (list, lines) = (list_for(board), checklist_ids(board))
   var rng = random.new(seed), left = copy list
   while not left.is_empty() {
     pick = list[rng.below(list.size)]
@@ -309,7 +309,7 @@ fn expect_to_stay_put(take board: Board, seed: Int) {
       board.move(left.remove(rng.below(left.size)).id, :on_phone)
     }
 
-    expect download_list(board, january(10)) == left
+    expect list_for(board) == left
     expect checklist_ids(board) == lines
   }
 }
@@ -325,7 +325,7 @@ test "a year's list stays put too once she has fetched other lessons, or changed
   set_time_limit(120s)
   var board = years_board(seed), rng = random.new(seed)
   for _ in 0..rng.below(3) {
-    board.move(download_list(board, january(10))[0].id, :on_phone)
+    board.move(list_for(board)[0].id, :on_phone)
     match rng.below(3) {
       0 => board.move(1 + rng.below(72), :on_phone, is_extra: rng.below(2) == 0)
       1 => board.daily_minutes = 60 + rng.below(120)
@@ -345,7 +345,7 @@ test "a list with marks stays put as she ticks and unticks it, and so do its lin
 test "it does so too once she has fetched a marked lesson ahead of what it rests on" (seed: u32) {
   var board = with_marks(drawn_board(seed, 12), seed, most: 6)
   marked = board.course.lessons.last_where(it => it.is_must_get) else return
-  list = download_list(board, january(10)).map(it => it.id)
+  list = list_for(board).map(it => it.id)
   moving.press(edit board, marked.id, :studying, Shown { list, today: january(10) })
   expect_to_stay_put(board, seed)
 }
@@ -353,11 +353,11 @@ test "it does so too once she has fetched a marked lesson ahead of what it rests
 test "a year's list stays put if her phone shows the free space that she's told after a tick" {
   for seed in 0..5 {
     var board = years_board(seed)
-    list = download_list(board, january(10))
+    list = list_for(board)
     for at, lesson in list[..4] {
       board.move(lesson.id, :on_phone)
       board.set_free_space(board.free_space())
-      expect download_list(board, january(10)) == list[at + 1..]
+      expect list_for(board) == list[at + 1..]
     }
   }
 }
@@ -366,11 +366,11 @@ test "marking the downloads that weren't in the list doesn't change any list" (s
   var plain = years_board(seed), rng = random.new(seed)
   var marked = copy plain
   for _ in 0..4 {
-    list = download_list(plain, january(10))
+    list = list_for(plain)
     id = if rng.below(2) == 0 { list[0].id } else { 1 + rng.below(72) }
     plain.move(id, :on_phone)
     marked.move(id, :on_phone, is_extra: not list.any(it => it.id == id))
-    expect download_list(marked, january(10)) == download_list(plain, january(10))
+    expect list_for(marked) == list_for(plain)
   }
 }
 
@@ -396,7 +396,7 @@ fn most_minutes(board: Board, later: Left, subjects: [Text]) -> Int {
 
 fn expect_fullest_list(board: Board, wait: Int) {
   (now, later) = (left_after(board, 0), left_after(board, wait))
-  list = download_list(board, january(10 - wait))
+  list = list_for(board, today: 10 - wait)
   (minutes, needed) =
     (minutes_studied(board, later, list), board.daily_minutes * board.trip.days_apart)
   expect Plan(board, january(10 - wait)).minutes_short == max(0, needed - minutes)

@@ -1,16 +1,9 @@
 // What her buttons and drags do to the board, which depends on the download list that she's shown.
-import time
 import ./board { Board }
+import ./in_town { Shown }
 import ./lesson { LessonId, Stage }
 
 part proofs/moving
-
-pub data Shown { list: List<LessonId>, today: time.Date }
-
-// Whether she's in town, and has nothing left to get once she has this lesson.
-fn Shown.is_finished(self, board: Board, id: LessonId) -> Bool {
-  board.trip.day <= @today and @list.all(it => it == id)
-}
 
 // The lesson is on her phone, and this move only starts it, puts it back or leaves it where it is.
 fn is_rearranging(board: Board, id: LessonId, stage: Stage) -> Bool {
@@ -25,11 +18,8 @@ pub fn press(edit board: Board, id: LessonId, stage: Stage, shown: Shown) {
   }
 
   is_begun = stage == :studying and board.course.find(id)?.status.stage != :studying
-  board.move(id, stage, is_extra: not shown.list.has(id))
-  if not is_begun or shown.is_finished(board, id) { return }
-  for edit download in board.trip.downloads {
-    if download.lesson == id { download.is_begun_early = true }
-  }
+  board.move(id, stage, is_extra: shown.is_extra(id))
+  if is_begun { in_town.note_beginning(edit board, id, shown) }
 }
 
 // A drag also chooses the lesson's place in its column. A place among the lessons on her phone says

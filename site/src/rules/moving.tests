@@ -1,12 +1,12 @@
 import random
 import ./drawn { drawn_board, with_marks }
 import ./lesson { Lesson }
-import ./samples { board_of, january, marking, sample, titles }
+import ./samples { board_of, january, list_for, listed, marking, sample, titles }
 import ./study
 
-fn listed(board: Board) -> List<LessonId> { download_list(board, january(10)).map(it => it.id) }
-
-fn shown(board: Board) -> Shown { Shown { list: listed(board), today: january(10) } }
+fn shown(board: Board) -> Shown {
+  Shown { list: list_for(board).map(it => it.id), today: january(10) }
+}
 
 test "the order that she drags her phone's lessons into is the one that she studies them in" {
   var board = board_of([sample("M1"), sample("E1"), sample("S1"), sample("M2")])
@@ -44,7 +44,7 @@ test "putting a stored lesson first brings forward what it needs, unless the lis
   }
 
   put_first(edit board, 4, shown(board))
-  expect listed(board) == if is_finished { [] } else { [3, 1] }
+  expect listed(board) == if is_finished { "" } else { "M3 M1" }
   expect board.course.column(:on_phone)[0].id == 4
 }
 
@@ -57,9 +57,9 @@ test "beginning a lesson before the list is finished has the rest of it chosen a
   ]
   var board = marking(board_of(lessons, space: 50), "S2")
   press(edit board, 4, :on_phone, shown(board))
-  expect listed(board) == [3]
+  expect listed(board) == "S1"
   press(edit board, 4, :studying, shown(board))
-  expect listed(board) == [1]
+  expect listed(board) == "M1"
 }
 
 // She has data to spare, and a marked lesson may be long enough to fill her days by itself.
@@ -90,7 +90,7 @@ test "a day of dragging gives the same lists as one of pressing I have it and St
   var rng = random.new(seed), pressed = roomy_board(seed)
   var dragged = copy pressed
   for _ in 0..8 {
-    id = one_of(edit rng, download_list(pressed, january(10)))
+    id = one_of(edit rng, list_for(pressed))
       else one_of(edit rng, pressed.course.lessons)
       else continue
     stage = if rng.below(2) == 0 { Stage.on_phone } else { :studying }
@@ -100,14 +100,14 @@ test "a day of dragging gives the same lists as one of pressing I have it and St
     }
 
     press(edit pressed, id, stage, shown(pressed))
-    expect listed(dragged) == listed(pressed)
+    expect list_for(dragged) == list_for(pressed)
   }
 }
 
 test "however she finished the list, it stays so as she starts and reorders lessons" (seed: u32) {
   var rng = random.new(seed), board = roomy_board(seed)
-  while listed(board) is [first, ..] {
-    id = one_of(edit rng, download_list(board, january(10))) else first
+  while list_for(board) is [first, ..] {
+    id = one_of(edit rng, list_for(board)) else first.id
     press(edit board, id, if rng.below(4) == 0 { :studying } else { :on_phone }, shown(board))
   }
 
@@ -120,6 +120,6 @@ test "however she finished the list, it stays so as she starts and reorders less
       else => drag(edit board, id, :on_phone, edit rng)
     }
 
-    expect listed(board).is_empty()
+    expect list_for(board).is_empty()
   }
 }

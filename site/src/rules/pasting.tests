@@ -1,8 +1,7 @@
 import random
 import ./copies
-import ./downloads { download_list }
 import ./lesson { Megabytes, Status }
-import ./samples { board_of, january, sample, titles, two_chains }
+import ./samples { board_of, january, listed, sample, two_chains }
 
 test "a corrected list keeps her progress, and the download list follows its prerequisites" {
   var board = two_chains(january(10))
@@ -22,7 +21,7 @@ test "a corrected list keeps her progress, and the download list follows its pre
   expect preview.kept_sizes.map(it => (it.lesson.id, it.lesson.size, it.listed)) == [(1, 30, 45)]
   apply(edit board, text, Set())
   expect board.course.lessons[0].minutes_left() == 40
-  expect titles(download_list(board, january(10))) == "Mixed numbers Decimals"
+  expect listed(board) == "Mixed numbers Decimals"
 }
 
 // The rest compares pasting with a slow model, on so few names that they often meet. Here a lesson

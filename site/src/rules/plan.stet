@@ -4,7 +4,8 @@ import ./board { Board }
 import ./calendar
 import ./cleanup
 import ./course { Course, positions }
-import ./downloads { Choice }
+import ./downloads { download_list }
+import ./in_town { DownloadList }
 import ./lesson { Lesson, LessonId, Megabytes }
 import ./marks
 import ./study
@@ -37,9 +38,9 @@ pub data Plan {
 }
 
 pub fn Plan.new(board: Board, today: time.Date) -> Plan {
-  claim result.list == downloads.download_list(board, today)
+  claim result.list == download_list(board, today).lessons
 
-  Choice { list, before_ticks } = downloads.choose(board, today)
+  DownloadList { lessons: list, before_ticks } = download_list(board, today)
   work = study.usable(board.course, list)
   minutes_short = max(0, minutes_needed(board, today) - study.minutes_in(work))
   Plan { list, before_ticks, work, minutes_short }

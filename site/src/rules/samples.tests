@@ -2,6 +2,7 @@
 import time
 import ./board { Board }
 import ./course { Course }
+import ./downloads { download_list }
 import ./lesson { FileSize, Lesson, LessonId, Status, StudyMinutes }
 import ./trip { Amount, DaysApart, Trip }
 
@@ -37,6 +38,13 @@ pub fn board_of(
 ) -> Board {
   Board(course_of(lessons), Trip(january(10), data, days_apart: days), space, 60)
 }
+
+// The download list on this day of January.
+pub fn list_for(board: Board, today: Int = 10) -> List<Lesson> {
+  download_list(board, january(today)).lessons
+}
+
+pub fn listed(board: Board, today: Int = 10) -> Text { titles(list_for(board, today: today)) }
 
 // One lesson is on the phone, and the only other one in its subject is last in Wanted.
 pub fn english_and_math(greetings_minutes: StudyMinutes = 60) -> List<Lesson> {

@@ -1,6 +1,5 @@
 import random
-import ./downloads { download_list }
-import ./samples { board_of, course_of, january, sample, titles }
+import ./samples { board_of, course_of, list_for, sample, titles }
 
 fn proposed(
   lessons: [Lesson],
@@ -130,11 +129,11 @@ fn expect_her_order(seed: Int) {
   var board = board_of(lessons, data: Megabytes.units(100 * data))
   expected = board.course.lessons.filter(it => places[it.id - 1].1 < counts[order[it.id - 1]])
   board.uses_spare_data = true
-  expect download_list(board, january(10)) == expected
+  expect list_for(board) == expected
 
   // Otherwise it stops at enough, and so only leaves some of those out.
   board.uses_spare_data = false
-  list = download_list(board, january(10))
+  list = list_for(board)
   expect list == expected.filter(it => list.has(it)) and list.first() == expected.first()
 }
 

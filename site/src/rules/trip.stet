@@ -15,9 +15,8 @@ pub type Amount = Megabytes where 0 <= it <= max_amount
 pub data Download {
   lesson: LessonId,
   size: FileSize,
-  // It's known not to have been in the list, which saves working that list out again to see.
+  // Either of these means that it wasn't just a tick in the list, as in_town.stet explains.
   is_extra: Bool = false,
-  // She began it before the list was finished, so the rest of that was chosen afresh.
   is_begun_early: Bool = false,
 }
 

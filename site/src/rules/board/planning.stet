@@ -17,32 +17,19 @@ pub fn Board.after_downloading(self, list: [Lesson]) -> Board {
   after
 }
 
-// What the list is chosen on in town, so that beginning or arranging lessons has no say in it.
+// The board as it would be if she had neither begun nor arranged the lessons on her phone.
 pub fn Board.as_fetched(self) -> Board {
   claim identical(result, Board { ..self, course: @course.as_fetched() })
 
   Board { ..self, course: @course.as_fetched() }
 }
 
-// All that happened between these two boards is that she ticked off this lesson.
-pub spec fn is_tick(board: Board, lesson: Lesson, after: Board) -> Bool {
-  lesson.status == :wanted and is_status_change(board, lesson, :on_phone, false, after)
-}
-
-// The board without her latest download, and that lesson as it was. There's none if it wasn't in
-// the list, or once she has moved it on or begun it early.
-pub fn Board.before_last_tick(self) -> (Board, Lesson)? {
-  claim if result is some((before, lesson)) { is_tick(before, lesson, self) }
-
-  download = try @trip.downloads.last()
-  lesson = try @course.find(download.lesson)
-  if download.is_extra or download.is_begun_early { return none }
-  if lesson.status != :on_phone or lesson.size != download.size { return none }
+// The board before she fetched a lesson that's still in On my phone. It has the whole size back
+// even if she has typed her free space since, so a figure that agrees with the page's changes no
+// list.
+pub fn Board.before_fetching(self, lesson: Lesson) -> Board {
   var before = self
   before.cancel_download(lesson.id) catch _ { panic("the lesson is on the board") }
-
-  // This board is only for working out the list, so it has the whole size back even if she has
-  // typed her free space since. Typing a figure that agrees with the page's then changes no list.
   before.space = @space + lesson.size
-  (before, Lesson { ..lesson, status: :wanted })
+  before
 }

@@ -1,5 +1,5 @@
 // A proof that beginning a lesson in town takes nothing from a list that was chosen before.
-part of downloads
+part of in_town
 
 import ../course { is_unbegun }
 

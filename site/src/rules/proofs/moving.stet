@@ -1,15 +1,16 @@
 // Proofs about what her ticks, buttons and drags do to the list on the trip's day.
 part of moving
 
-import ../board { is_tick }
+import time
 import ../downloads { download_list }
+import ../in_town { before_last_tick, is_tick }
 import ../lesson { Lesson }
 
 // Ticking any lesson of the list leaves the rest of it as it was, on a board of any size.
 pub fn ticking_keeps_the_rest(board: Board, today: time.Date, at: Size) -> Bool {
   claim succeeds and result
 
-  list = download_list(board, today)
+  list = download_list(board, today).lessons
   if board.trip.day > today or at >= list.size { return true }
   var after = board
   after.move(list[at].id, :on_phone)
@@ -17,14 +18,14 @@ pub fn ticking_keeps_the_rest(board: Board, today: time.Date, at: Size) -> Bool 
     == board.taken.entry_list() + [MapEntry { key: list[at].id, value: list[at].size }]
   prove is_tick(board.as_fetched(), list[at], after.as_fetched())
   proof tick_is_found(board.as_fetched(), list[at], after.as_fetched())
-  download_list(after, today) == list[..at] + list[at + 1..]
+  download_list(after, today).lessons == list[..at] + list[at + 1..]
 }
 
 proof fn tick_is_found(board: Board, lesson: Lesson, after: Board) {
   require is_tick(board, lesson, after)
   require after.taken.entry_list()
     == board.taken.entry_list() + [MapEntry { key: lesson.id, value: lesson.size }]
-  claim after.before_last_tick() is some((before, ticked))
+  claim before_last_tick(after) is some((before, ticked))
     and identical(before, board)
     and ticked == lesson
 
@@ -46,7 +47,7 @@ pub fn dragging_is_as_pressing(
   press(edit pressed, id, stage, shown)
   drop(edit dragged, id, stage, before, shown)
   prove identical(dragged.as_fetched(), pressed.as_fetched())
-  download_list(dragged, shown.today) == download_list(pressed, shown.today)
+  download_list(dragged, shown.today).lessons == download_list(pressed, shown.today).lessons
 }
 
 // On the trip's day, she can start or reorder what's on her phone, and a list that's finished stays
@@ -61,13 +62,13 @@ pub fn finished_list_stays_finished(
   require board.trip.day <= today and is_rearranging(board, id, stage)
   claim succeeds and result
 
-  if not download_list(board, today).is_empty() { return true }
+  if not download_list(board, today).lessons.is_empty() { return true }
   shown = Shown { list: [], today }
   var pressed = board, dragged = board, first = board
   press(edit pressed, id, stage, shown)
   drop(edit dragged, id, stage, before, shown)
   put_first(edit first, id, shown)
-  download_list(pressed, today).is_empty()
-    and download_list(dragged, today).is_empty()
-    and download_list(first, today).is_empty()
+  download_list(pressed, today).lessons.is_empty()
+    and download_list(dragged, today).lessons.is_empty()
+    and download_list(first, today).lessons.is_empty()
 }

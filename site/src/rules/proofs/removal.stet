@@ -2,6 +2,7 @@
 part of downloads
 
 import ../admitting { is_at_hand }
+import ../lesson { Lesson }
 
 // Removing an unfinished lesson never lets another into the list before the prerequisites that it
 // had through that one.
@@ -27,7 +28,7 @@ pub fn list_after_removal(board: Board, removed: Lesson, today: time.Date) -> Li
     }
   }
 
-  list = download_list(after, today)
+  list = download_list(after, today).lessons
   prove every lesson in list { after.course.lessons.has(lesson) }
 
   prove every at, lesson in list {

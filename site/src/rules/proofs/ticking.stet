@@ -1,7 +1,6 @@
 // Proofs that what's left of a list after a tick keeps all the rules that the list did.
-part of downloads
+part of in_town
 
-import ../board { is_tick }
 import ../list_rules { are_starters, can_afford, can_afford_two, gets_marked, has_two }
 import ../study { can_start }
 
