@@ -34,11 +34,11 @@
   "site/src/example.Say.motion: Speed and motion": "Velocidad y movimiento",
   "site/src/example.Say.rivers: Deep Rivers, chapter 1": "Los ríos profundos, capítulo 1",
   "site/src/example.Say.inca_road: The Inca road (video)": "El Qhapaq Ñan (video)",
-  "site/src/moves.Say.moved: “{title}” moved to {stage}.": "“{title}” pasó a {stage}.",
-  "site/src/moves.Say.downloaded: “{title}” is on your phone, and used {size} of this trip's data.": "“{title}” está en tu celular y gastó {size} de los datos de este viaje.",
-  "site/src/moves.Say.unstored: “{title}” is wanted again. If you delete its file, look up your free space again.": "“{title}” volvió a Quiero. Si borras su archivo, vuelve a mirar tu espacio libre.",
-  "site/src/moves.Say.uncounted: “{title}” is wanted again. It didn't free its whole size, so look up your free space again.": "“{title}” volvió a Quiero. No liberó todo su tamaño, así que vuelve a mirar tu espacio libre.",
-  "site/src/moves.Say.learned: You've learned “{title}”!": "¡Aprendiste “{title}”!",
+  "site/src/actions.Say.moved: “{title}” moved to {stage}.": "“{title}” pasó a {stage}.",
+  "site/src/actions.Say.downloaded: “{title}” is on your phone, and used {size} of this trip's data.": "“{title}” está en tu celular y gastó {size} de los datos de este viaje.",
+  "site/src/actions.Say.unstored: “{title}” is wanted again. If you delete its file, look up your free space again.": "“{title}” volvió a Quiero. Si borras su archivo, vuelve a mirar tu espacio libre.",
+  "site/src/actions.Say.uncounted: “{title}” is wanted again. It didn't free its whole size, so look up your free space again.": "“{title}” volvió a Quiero. No liberó todo su tamaño, así que vuelve a mirar tu espacio libre.",
+  "site/src/actions.Say.learned: You've learned “{title}”!": "¡Aprendiste “{title}”!",
   "site/src/state.Say.undo: Undo": "Deshacer",
   "site/src/views/advice.Say.delete: Deleting what you've learned would make room for {time} more.": "Si borras lo que ya aprendiste, habrá espacio para {time} más.",
   "site/src/views/advice.Say.see: See what can go": "Ver qué se puede borrar",

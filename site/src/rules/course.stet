@@ -9,8 +9,9 @@ pub type Course {
   // These are in the student's own order, with those that matter most at the front.
   pub readonly lessons: List<Lesson> = [],
   pub readonly next_id: LessonId = 1,
-  // The order of the columns after Wanted. It's kept apart so that arranging what she has doesn't
-  // change what matters most. A lesson that isn't in it comes last.
+  // A second order of the lessons, in which On my phone, Studying and Learned are shown. It's kept
+  // apart so that arranging what she has doesn't change what matters most. It has the wanted
+  // lessons too, so that each has a place when it arrives. One that isn't in it yet comes last.
   pub readonly shelf: List<LessonId> = [],
 }
   // An id names one lesson, and is never used again.

@@ -1,4 +1,6 @@
-// What her buttons and drags do to the board, which depends on the download list that she's shown.
+// What her ticks, buttons and drags do to the board. There are two orders to keep: her own, which
+// `place` changes and the list follows, and the shelf's, which `shelve` changes. A move also
+// depends on the list that she's shown, as in_town.stet explains.
 import ./board { Board }
 import ./in_town { Shown }
 import ./lesson { LessonId, Stage }
@@ -6,12 +8,13 @@ import ./lesson { LessonId, Stage }
 part proofs/moving
 
 // The lesson is on her phone, and this move only starts it, puts it back or leaves it where it is.
-fn is_rearranging(board: Board, id: LessonId, stage: Stage) -> Bool {
+spec fn is_rearranging(board: Board, id: LessonId, stage: Stage) -> Bool {
   board.course.find(id) is some(lesson)
     and (lesson.status, stage) is (:on_phone | :studying, :on_phone | :studying)
       | (:stuck, :studying)
 }
 
+// Moves a lesson to a column, as a button or a tick does. It keeps its place in both orders.
 pub fn press(edit board: Board, id: LessonId, stage: Stage, shown: Shown) {
   claim if is_rearranging(old board, id, stage) and shown.is_finished(old board, id) {
     succeeds and identical(board.as_fetched(), old board.as_fetched())
@@ -22,11 +25,15 @@ pub fn press(edit board: Board, id: LessonId, stage: Stage, shown: Shown) {
   if is_begun { in_town.note_beginning(edit board, id, shown) }
 }
 
-// A drag also chooses the lesson's place in its column. A place among the lessons on her phone says
-// nothing of how much she wants those that aren't.
+// A drag also chooses the lesson's place in its column.
 pub fn drop(edit board: Board, id: LessonId, stage: Stage, before: LessonId?, shown: Shown) {
   press(edit board, id, stage, shown)
+
+  // A drag in On my phone or Studying mustn't change what she wants most. One in Learned safely
+  // can, since a learned lesson has no say in the list. It sets the place that it would go back to.
   if stage is :wanted | :learned { board.place(id, before) }
+
+  // Wanted isn't shown in this order, but its lessons will be once they're on her phone.
   board.shelve(id, before)
 }
 

@@ -27,6 +27,17 @@ test "a lesson that was dragged to her phone has its old place in Wanted if it's
   expect titles(board.course.column(:wanted)) == "M1 M2"
 }
 
+test "a drag in Learned or in Wanted also gives the lesson its place in the columns that it goes to" {
+  (stage, next) = each((Stage.learned, Stage.wanted), (:wanted, :on_phone))
+  var board = board_of([sample("M1"), sample("M2")])
+  press(edit board, 1, stage, shown(board))
+  drop(edit board, 2, stage, 1, shown(board))
+  expect titles(board.course.column(stage)) == "M2 M1"
+  for id in 1..=2 { press(edit board, id, next, shown(board)) }
+
+  expect titles(board.course.column(next)) == "M2 M1"
+}
+
 test "putting a stored lesson first brings forward what it needs, unless the list is finished" {
   var board = board_of(
     [

@@ -1,7 +1,7 @@
 // One lesson on the board, with a button for its next step.
 import icons { Icon }
 import messages
-import ../moves
+import ../actions
 import ../rules/lesson { Lesson, QuartersDone }
 import ../state
 import ../words
@@ -54,20 +54,24 @@ view Badges(lesson: Lesson) {
 
 view Buttons(lesson: Lesson) {
   match lesson.status {
-    :wanted => <Step label={say(:got_it)} lesson={lesson} on.press={moves.move(lesson, :on_phone)}/>
+    :wanted => <Step
+      label={say(:got_it)}
+      lesson={lesson}
+      on.press={actions.move(lesson, :on_phone)}
+    />
     :on_phone => <Step
       label={say(:start)}
       lesson={lesson}
-      on.press={moves.move(lesson, :studying)}
+      on.press={actions.move(lesson, :studying)}
     />
     :studying | :stuck => {
       is_stuck = lesson.status == :stuck
       <Step
         label={say(if is_stuck { :get_unstuck } else { :get_stuck })}
         lesson={lesson}
-        on.press={moves.set_stuck(lesson.id, not is_stuck)}
+        on.press={actions.set_stuck(lesson.id, not is_stuck)}
       />
-      <Step label={say(:finish)} lesson={lesson} on.press={moves.move(lesson, :learned)}/>
+      <Step label={say(:finish)} lesson={lesson} on.press={actions.move(lesson, :learned)}/>
     }
     :learned | :deleted => {}
   }

@@ -3,7 +3,7 @@ import icons { Icon }
 import messages
 import widgets/dialog
 import widgets/menus { CheckboxItem, Menu, MenuItem }
-import ../moves
+import ../actions
 import ../rules/cleanup
 import ../rules/lesson { Lesson, Stage }
 import ../state
@@ -31,24 +31,24 @@ pub view CardMenu(lesson: Lesson) {
   <Menu class="ghost icon small" aria-label={say(:more(lesson.title))}>
     view label() { <Icon name={icons.ellipsis}/> }
     <MenuItem on.click={editor.edit_lesson(lesson)}>{say(:change)}</MenuItem>
-    <MenuItem on.click={moves.put_first(lesson.id)}>{say(:put_first)}</MenuItem>
+    <MenuItem on.click={actions.put_first(lesson.id)}>{say(:put_first)}</MenuItem>
     if lesson.status == :wanted or lesson.is_must_get {
       <CheckboxItem
         checked={lesson.is_must_get}
-        on.click={moves.set_must_get(lesson.id, not lesson.is_must_get)}
+        on.click={actions.set_must_get(lesson.id, not lesson.is_must_get)}
       >
         {say(:must_get)}
       </CheckboxItem>
     }
     <CheckboxItem
       checked={lesson.is_reference}
-      on.click={moves.set_reference(lesson.id, not lesson.is_reference)}
+      on.click={actions.set_reference(lesson.id, not lesson.is_reference)}
     >
       {say(:keep)}
     </CheckboxItem>
     <hr/>
     for stage in Stage.all if stage != lesson.status.stage {
-      <MenuItem on.click={moves.move(lesson, stage)}>
+      <MenuItem on.click={actions.move(lesson, stage)}>
         {say(:move_to(words.stage_name(stage)))}
       </MenuItem>
     }

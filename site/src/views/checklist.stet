@@ -2,7 +2,7 @@
 import icons { Icon }
 import messages
 import widgets/toasts
-import ../moves
+import ../actions
 import ../rules/lesson { Lesson, web_address }
 import ../rules/marks
 import ../rules/plan { Step }
@@ -93,7 +93,7 @@ view Row(step: Step) {
         aria-label={lesson.title}
         checked={step.is_downloaded}
         disabled={step.is_downloaded and lesson.status != :on_phone}
-        on.change={if checked { tick(lesson) } else { moves.untick(lesson) }}
+        on.change={if checked { actions.tick(lesson.id) } else { actions.untick(lesson) }}
       />
       <span class="words">
         <strong>{lesson.title}</strong>
@@ -116,11 +116,6 @@ view Row(step: Step) {
       </a>
     }
   </li>
-}
-
-fn tick(lesson: Lesson) {
-  id = lesson.id
-  state.change(board => board.move(id, :on_phone))
 }
 
 // Someone else may be the one who goes to town.

@@ -2,7 +2,7 @@
 import icons { Icon }
 import messages
 import extra/sortable
-import ../moves
+import ../actions
 import ../rules/lesson { Lesson, Stage }
 import ../rules/study
 import ../state
@@ -38,7 +38,7 @@ pub view Columns() {
     @lists,
     it => it.id,
     it => it.title,
-    on.move: moves.drop(value.id, Stage.all[value.to.list], value.before),
+    on.move: actions.drop(value.id, Stage.all[value.to.list], value.before),
   )
 
   <div class="switcher">

@@ -1,7 +1,7 @@
 // The tab that says what can be deleted.
 import icons { Icon }
 import messages
-import ../moves
+import ../actions
 import ../rules/cleanup
 import ../rules/lesson { Lesson, Megabytes }
 import ../state
@@ -70,7 +70,7 @@ view DeletableRow(lesson: Lesson) {
       }
     </div>
     <div class="row">
-      <Step label={say(:keep)} lesson={lesson} on.press={moves.set_reference(lesson.id, true)}/>
+      <Step label={say(:keep)} lesson={lesson} on.press={actions.set_reference(lesson.id, true)}/>
       <Step label={say(:deleted)} lesson={lesson} on.press={delete(lesson)}/>
     </div>
   </li>
@@ -100,7 +100,7 @@ view Kept() {
           <Step
             label={say(:release)}
             lesson={lesson}
-            on.press={moves.set_reference(lesson.id, false)}
+            on.press={actions.set_reference(lesson.id, false)}
           />
         </li>
       }

@@ -1,6 +1,6 @@
 // What to study now, and what to turn to if that doesn't go well.
 import messages
-import ../moves
+import ../actions
 import ../rules/lesson { Lesson }
 import ../rules/study
 import ../state
@@ -43,10 +43,14 @@ view Suggestion(lesson: Lesson) {
     <div class="words"><strong>{lesson.title}</strong><Facts lesson={lesson}/></div>
     <div class="row">
       if lesson.status == :studying {
-        <Step label={say(:finish)} lesson={lesson} on.press={moves.move(lesson, :learned)}/>
-        <Step label={say(:get_stuck)} lesson={lesson} on.press={moves.set_stuck(lesson.id, true)}/>
+        <Step label={say(:finish)} lesson={lesson} on.press={actions.move(lesson, :learned)}/>
+        <Step
+          label={say(:get_stuck)}
+          lesson={lesson}
+          on.press={actions.set_stuck(lesson.id, true)}
+        />
       } else {
-        <Step label={say(:start)} lesson={lesson} on.press={moves.move(lesson, :studying)}/>
+        <Step label={say(:start)} lesson={lesson} on.press={actions.move(lesson, :studying)}/>
       }
     </div>
   </div>

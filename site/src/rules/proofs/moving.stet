@@ -13,7 +13,7 @@ pub fn ticking_keeps_the_rest(board: Board, today: time.Date, at: Size) -> Bool 
   list = download_list(board, today).lessons
   if board.trip.day > today or at >= list.size { return true }
   var after = board
-  after.move(list[at].id, :on_phone)
+  press(edit after, list[at].id, :on_phone, Shown { list: list.map(it => it.id), today })
   prove after.taken.entry_list()
     == board.taken.entry_list() + [MapEntry { key: list[at].id, value: list[at].size }]
   prove is_tick(board.as_fetched(), list[at], after.as_fetched())
@@ -59,7 +59,7 @@ pub fn finished_list_stays_finished(
   before: LessonId?,
   today: time.Date,
 ) -> Bool {
-  require board.trip.day <= today and is_rearranging(board, id, stage)
+  proved require board.trip.day <= today and is_rearranging(board, id, stage)
   claim succeeds and result
 
   if not download_list(board, today).lessons.is_empty() { return true }

@@ -1,4 +1,5 @@
-// The things that she can do to a lesson from more than one place, each with its announcement.
+// What the views call when she acts on a lesson. Each saves one change, with any announcement. What
+// a move does to the board is up to rules/moving.stet.
 import messages
 import ./rules/in_town { Shown }
 import ./rules/lesson { Lesson, LessonId, Stage }
@@ -34,6 +35,12 @@ pub fn drop(id: LessonId, stage: Stage, before: LessonId?) {
 pub fn put_first(id: LessonId) {
   shown = what_is_shown()
   state.change(board => moving.put_first(edit board, id, shown))
+}
+
+// A tick is the same move as "I have it", but the box is all the news that it needs.
+pub fn tick(id: LessonId) {
+  shown = what_is_shown()
+  state.change(board => moving.press(edit board, id, :on_phone, shown))
 }
 
 pub fn untick(lesson: Lesson) {
