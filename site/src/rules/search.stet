@@ -1,10 +1,12 @@
 // Looks for the downloads that give the most useful work for the budget. This is a knapsack problem
 // with prerequisites, so the search is cut short on a large board. Nothing here is trusted: it only
-// proposes, and downloads.stet decides.
-import ./course { Course, positions }
+// proposes, and choosing.stet decides.
+import ./course { Course }
 import ./fullest { Option }
 import ./lesson { Lesson, LessonId, Megabytes }
 import ./study
+
+part search/settling
 
 // How many lessons a search may look at, which keeps it quick on a cheap phone.
 const max_steps = 200_000
@@ -22,9 +24,14 @@ pub data Goal {
   downloaded: List<LessonId> = [],
 }
 
+// A search only has a choice about an `open` lesson. One that's `stored` is on her phone, and the
+// other two are what `favor_her_order` has decided about one that was open.
+type Standing = open | stored | promised | ruled_out
+
 // A lesson that could be part of her work.
 data Item {
   id: LessonId,
+  standing: Standing,
   cost: Megabytes,
   minutes: Int,
   // The positions of its unlearned prerequisites, which are earlier items.
@@ -46,17 +53,28 @@ fn Item.does_as_well_as(self, other: Item) -> Bool {
 
 // `chosen` says which of the earlier items she has.
 fn Item.can_be_taken(self, chosen: [Bool], left: Megabytes) -> Bool {
-  @cost <= left
-    and @needs.all(need => chosen[need])
-    and (@cost == 0 or @rival is not some(rival) or chosen[rival])
+  is_available = match @standing {
+    :open => @cost <= left and (@rival is not some(rival) or chosen[rival])
+    :stored | :promised => true
+    :ruled_out => false
+  }
+
+  is_available and @needs.all(need => chosen[need])
 }
 
 // Scores are compared field by field, and nothing beyond the goal counts.
 data Score { has_second_starter: Bool, has_backup: Bool, minutes: Int, backup_minutes: Int }
 Score is Ordered
 
-// `by_price` has the positions of the items, with those that cost least for each minute first.
-data Search { items: List<Item>, subject_count: Size, by_price: List<Size>, goal: Goal }
+data Search {
+  items: List<Item>,
+  subject_count: Size,
+  // The positions of the items, with those that cost least for each minute first.
+  by_price: List<Size>,
+  goal: Goal,
+  // What's left of the budget for the open items, once the promised ones are paid for.
+  unspent: Megabytes,
+}
 
 // `ids` has all her work, whether it's stored or is to be downloaded.
 data Outcome { ids: Set<LessonId>, score: Score, is_best: Bool, steps: Int }
@@ -81,7 +99,7 @@ pub fn propose(course: Course, goal: Goal, starters: [Lesson]) -> List<LessonId>
   }
 
   if first.score >= best.score { return by_priority.downloads(first.ids) }
-  by_priority.downloads(thrifty.favoring(by_priority.items.map(item => item.id), best))
+  by_priority.downloads(thrifty.favor_her_order(by_priority.items.map(item => item.id), best))
 }
 
 // Each of `lessons` has to come after its prerequisites.
@@ -98,10 +116,10 @@ fn Search.new(course: Course, lessons: [Lesson], goal: Goal) -> Search {
       if not held_up_by.has(subject) { held_up_by.push(subject) }
     }
 
-    cost: Megabytes = if lesson.has_file() { 0 } else { lesson.size }
     var item = Item {
       id: lesson.id,
-      cost,
+      standing: if lesson.has_file() { :stored } else { :open },
+      cost: if lesson.has_file() { 0 } else { lesson.size },
       minutes: lesson.minutes_left(),
       needs,
       subjects: held_up_by,
@@ -119,7 +137,7 @@ fn Search.new(course: Course, lessons: [Lesson], goal: Goal) -> Search {
   by_price = List
     .filled_by(items.size, at => Size(at))
     .sorted_by(at => F64(items[at].cost.units) / F64(items[at].minutes))
-  Search { items, subject_count: subjects.size, by_price, goal }
+  Search { items, subject_count: subjects.size, by_price, goal, unspent: goal.budget }
 }
 
 // Tries the choices in order of priority, so that of those that are equally good, it finds the one
@@ -146,47 +164,19 @@ fn Search.run(self, step_limit: Int, target: Score? = none) -> Outcome {
   Outcome { ids, score: best_score, is_best: best_score >= ceiling or steps < step_limit, steps }
 }
 
-// Settles each lesson in this order, and takes it if some choice that's as good as `best` has it,
-// along with those taken so far. If the steps run out, that's only so for the ones at the front.
-fn Search.favoring(take self, order: [LessonId], take best: Outcome) -> Set<LessonId> {
-  places = positions(@items.map(item => item.id))
-  var steps = 0
-  for id in order {
-    if steps >= max_steps { break }
-    at = places[id]
-    (cost, budget) = (@items[at].cost, @goal.budget)
-    if cost <= budget and @items[at].needs.all(need => best.ids.has(@items[need].id)) {
-      // From here on, it's as if she had it already.
-      (@items[at].cost, @goal.budget) = (0, budget - cost)
-      if best.ids.has(id) { continue }
-      other = @run(quick_steps, target: best.score)
-      steps += other.steps
-      if other.score >= best.score {
-        best = other
-        continue
-      }
-    }
-
-    // This puts it out of reach.
-    (@items[at].cost, @goal.budget) = (budget + 1, budget)
-  }
-
-  best.ids
-}
-
 // Keeps the choices before `from`, and after that takes each item that's ready and affordable.
 fn Search.fill(self, edit chosen: List<Bool>, from: Size) {
-  var left = @goal.budget
+  var left = @unspent
   for at, item in @items {
     if at >= from { chosen[at] = item.can_be_taken(chosen, left) }
-    if chosen[at] { left -= item.cost }
+    if chosen[at] and item.standing == :open { left -= item.cost }
   }
 }
 
-// Gives up the last download, and returns its position.
+// Gives up the last open item that's chosen, and returns its position.
 fn Search.give_up_last(self, edit chosen: List<Bool>) -> Size? {
   for at, item in reverse @items {
-    if chosen[at] and item.cost > 0 {
+    if chosen[at] and item.standing == :open {
       chosen[at] = false
       return at
     }
@@ -198,13 +188,13 @@ fn Search.give_up_last(self, edit chosen: List<Bool>) -> Size? {
 // If this is false, no choice that begins this way scores as much as is `wanted`.
 fn Search.might_reach(self, wanted: Score, start: [Bool]) -> Bool {
   var in_reach = List.filled(@items.size, false), on_offer = List.filled(@items.size, false)
-  var at_stake = List.filled(@subject_count, 0), left = @goal.budget, minutes = 0
+  var at_stake = List.filled(@subject_count, 0), left = @unspent, minutes = 0
   for at, item in @items {
     in_reach[at] = if at < start.size { start[at] } else { item.can_be_taken(in_reach, left) }
     if not in_reach[at] { continue }
-    on_offer[at] = at >= start.size and item.cost > 0
+    on_offer[at] = at >= start.size and item.standing == :open
     if on_offer[at] { continue }
-    left -= item.cost
+    if item.standing == :open { left -= item.cost }
     minutes += item.minutes
     for subject in item.subjects { at_stake[subject] += item.minutes }
   }
@@ -256,7 +246,7 @@ fn Search.downloads(self, work: Set<LessonId>) -> List<LessonId> {
   var chosen = @items.map(item => work.has(item.id)), ids = List<LessonId>()
   if not @goal.uses_spare_data { @trim(edit chosen) }
   for at, item in @items {
-    if chosen[at] and item.cost > 0 { ids.push(item.id) }
+    if chosen[at] and item.standing == :open { ids.push(item.id) }
   }
 
   ids
@@ -268,10 +258,13 @@ fn Search.downloads(self, work: Set<LessonId>) -> List<LessonId> {
 fn Search.trim(self, edit chosen: List<Bool>) {
   reached = @score(chosen)
   for at, item in reverse @items {
-    if not chosen[at] or (item.cost == 0 and not @goal.downloaded.has(item.id)) { continue }
+    if not chosen[at] or (item.standing == :stored and not @goal.downloaded.has(item.id)) {
+      continue
+    }
+
     chosen[at] = false
     without = @score(chosen)
-    chosen[at] = without < reached or item.cost == 0
+    chosen[at] = without < reached or item.standing == :stored
     if without.minutes < reached.minutes { return }
   }
 }
