@@ -6,7 +6,7 @@ import ./fullest { Option }
 import ./lesson { Lesson, LessonId, Megabytes }
 import ./study
 
-part search/settling
+part search/bounds, search/settling
 
 // How many lessons a search may look at, which keeps it quick on a cheap phone.
 const max_steps = 200_000
@@ -183,62 +183,6 @@ fn Search.give_up_last(self, edit chosen: List<Bool>) -> Size? {
   }
 
   none
-}
-
-// If this is false, no choice that begins this way scores as much as is `wanted`.
-fn Search.might_reach(self, wanted: Score, start: [Bool]) -> Bool {
-  var in_reach = List.filled(@items.size, false), on_offer = List.filled(@items.size, false)
-  var at_stake = List.filled(@subject_count, 0), left = @unspent, minutes = 0
-  for at, item in @items {
-    in_reach[at] = if at < start.size { start[at] } else { item.can_be_taken(in_reach, left) }
-    if not in_reach[at] { continue }
-    on_offer[at] = at >= start.size and item.standing == :open
-    if on_offer[at] { continue }
-    if item.standing == :open { left -= item.cost }
-    minutes += item.minutes
-    for subject in item.subjects { at_stake[subject] += item.minutes }
-  }
-
-  // Only a second subject can make up for too few minutes. Most choices end here.
-  short = wanted.minutes - minutes
-  can_fill = @least_cost(on_offer, short) <= left
-  has_both = wanted.has_backup and (wanted.has_second_starter or @goal.second_starters.is_empty())
-  if has_both and not can_fill { return false }
-
-  most = @score(in_reach)
-  if most < wanted { return false }
-  if (most.has_second_starter, most.has_backup) > (wanted.has_second_starter, wanted.has_backup) {
-    return true
-  }
-
-  if most.minutes > wanted.minutes and @least_cost(on_offer, short + 1) <= left { return true }
-
-  // With no more minutes than are wanted, enough of them have to be outside her main subject.
-  main = at_stake.find(at_stake.max() else 0) else 0
-  owed = max(0, wanted.backup_minutes - (minutes - at_stake[main]))
-  can_fill
-    and most.backup_minutes >= wanted.backup_minutes
-    and @least_cost(on_offer, owed, without_subject: main) + @least_cost(on_offer, short - owed)
-      <= left
-}
-
-// What this much work would cost if she could buy the items that are on offer by the minute.
-fn Search.least_cost(
-  self,
-  on_offer: [Bool],
-  minutes: Int,
-  without_subject: Size? = none,
-) -> Megabytes {
-  var units = 0, short = minutes
-  for at in @by_price {
-    if short <= 0 { break }
-    item = @items[at]
-    if not on_offer[at] or (without_subject is some(it) and item.subjects.has(it)) { continue }
-    units += item.cost.units * min(short, item.minutes) / item.minutes
-    short -= item.minutes
-  }
-
-  Megabytes.units(units)
 }
 
 // The lessons of this work that she has to download.
