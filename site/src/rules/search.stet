@@ -2,15 +2,14 @@
 // with prerequisites, so the search is cut short on a large board. Nothing here is trusted: it only
 // proposes, and choosing.stet decides.
 import ./course { Course }
-import ./fullest { Option }
 import ./lesson { Lesson, LessonId, Megabytes }
 import ./study
 
-part search/bounds, search/settling
+part search/bounds, search/improving, search/settling
 
-// How many lessons a search may look at, which keeps it quick on a cheap phone.
-const max_steps = 200_000
-const quick_steps = 50_000
+// A step is a look at one lesson, and the limits on steps keep the page quick on a cheap phone. The
+// search in her order gets few, since there's a better way to go on if it doesn't end soon.
+const steps_in_her_order = 50_000
 
 pub data Goal {
   budget: Megabytes,
@@ -66,6 +65,9 @@ fn Item.can_be_taken(self, chosen: [Bool], left: Megabytes) -> Bool {
 data Score { has_second_starter: Bool, has_backup: Bool, minutes: Int, backup_minutes: Int }
 Score is Ordered
 
+// The least score that beats this one: a minute more in the field that counts least.
+fn Score.next_up(self) -> Score { Score { ..self, backup_minutes: @backup_minutes + 1 } }
+
 data Search {
   items: List<Item>,
   subject_count: Size,
@@ -76,30 +78,20 @@ data Search {
   unspent: Megabytes,
 }
 
-// `ids` has all her work, whether it's stored or is to be downloaded.
-data Outcome { ids: Set<LessonId>, score: Score, is_best: Bool, steps: Int }
+// A choice of all her work, whether it's stored or is to be downloaded.
+data Work { ids: Set<LessonId>, score: Score }
 
-// Returns the ids of the lessons to download, given the course as it'll be on the trip's day. If
-// the search in her own order is cut short, a second one begins with `starters`, which are the
-// cheapest way to two subjects, and goes on by price. If she's still short, the fullest choice is
-// tried too. Those two only find how good a list can be, and her order decides among such lists.
+// The best work that a search has found. If it was cut short, there may be better.
+data Outcome { best: Work, is_cut_short: Bool, steps: Int }
+
+// Returns the ids of the lessons to download, given the course as it'll be on the trip's day.
+// `starters` are the cheapest way to two subjects.
 pub fn propose(course: Course, goal: Goal, starters: [Lesson]) -> List<LessonId> {
   lessons = study.prerequisites_first(course.lessons.filter(lesson => not lesson.is_learned()))
-  by_priority = Search(course, lessons, goal)
-  first = by_priority.run(quick_steps)
-  if first.is_best { return by_priority.downloads(first.ids) }
-
-  thriftiest = study.prerequisites_first(starters + by_priority.thriftiest_first(lessons))
-  thrifty = Search(course, thriftiest, goal)
-  var best = thrifty.run(max_steps)
-  if not best.is_best and max(first.score.minutes, best.score.minutes) < goal.minutes {
-    by_fullness = study.prerequisites_first(by_priority.fullest_first(lessons))
-    third = Search(course, by_fullness, goal).run(0)
-    if third.score > best.score { best = third }
-  }
-
-  if first.score >= best.score { return by_priority.downloads(first.ids) }
-  by_priority.downloads(thrifty.favor_her_order(by_priority.items.map(item => item.id), best))
+  in_her_order = Search(course, lessons, goal)
+  found = in_her_order.run(steps_in_her_order)
+  if not found.is_cut_short { return in_her_order.downloads(found.best) }
+  in_her_order.downloads(in_her_order.improve_on(found.best, course, lessons, starters))
 }
 
 // Each of `lessons` has to come after its prerequisites.
@@ -144,24 +136,34 @@ fn Search.new(course: Course, lessons: [Lesson], goal: Goal) -> Search {
 // that favors the lessons at the front. If only a `target` is of use, it stops there.
 fn Search.run(self, step_limit: Int, target: Score? = none) -> Outcome {
   ceiling = target else @score(List.filled(@items.size, true))
-  var chosen = List.filled(@items.size, false), steps = @items.size
-  @fill(edit chosen, 0)
+  var chosen = @first_choice(), steps = @items.size
   var best = copy chosen, best_score = @score(chosen)
   while best_score < ceiling and steps < step_limit and @give_up_last(edit chosen) is some(at) {
     steps += @items.size
-    wanted = target else Score { ..best_score, backup_minutes: best_score.backup_minutes + 1 }
-    if not @might_reach(wanted, chosen[..=at]) { continue }
+    if not @might_reach(target else best_score.next_up(), chosen[..=at]) { continue }
     @fill(edit chosen, at + 1)
     score = @score(chosen)
     if score > best_score { (best, best_score) = (copy chosen, score) }
   }
 
+  is_cut_short = best_score < ceiling and steps >= step_limit
+  Outcome { best: Work { ids: @ids_of(best), score: best_score }, is_cut_short, steps }
+}
+
+// Takes each item in turn, if it's ready and affordable.
+fn Search.first_choice(self) -> List<Bool> {
+  var chosen = List.filled(@items.size, false)
+  @fill(edit chosen, 0)
+  chosen
+}
+
+fn Search.ids_of(self, chosen: [Bool]) -> Set<LessonId> {
   var ids = Set<LessonId>()
   for at, item in @items {
-    if best[at] { ids.add(item.id) }
+    if chosen[at] { ids.add(item.id) }
   }
 
-  Outcome { ids, score: best_score, is_best: best_score >= ceiling or steps < step_limit, steps }
+  ids
 }
 
 // Keeps the choices before `from`, and after that takes each item that's ready and affordable.
@@ -186,8 +188,8 @@ fn Search.give_up_last(self, edit chosen: List<Bool>) -> Size? {
 }
 
 // The lessons of this work that she has to download.
-fn Search.downloads(self, work: Set<LessonId>) -> List<LessonId> {
-  var chosen = @items.map(item => work.has(item.id)), ids = List<LessonId>()
+fn Search.downloads(self, work: Work) -> List<LessonId> {
+  var chosen = @items.map(item => work.ids.has(item.id)), ids = List<LessonId>()
   if not @goal.uses_spare_data { @trim(edit chosen) }
   for at, item in @items {
     if chosen[at] and item.standing == :open { ids.push(item.id) }
@@ -231,28 +233,4 @@ fn Search.score(self, chosen: [Bool]) -> Score {
     minutes: min(minutes, @goal.minutes),
     backup_minutes: min(backup, @goal.backup_minutes),
   }
-}
-
-// Puts the lessons that cost least for each minute at the front. A lesson is counted along with its
-// costliest line of prerequisites, so that a small worksheet doesn't drag in a large video.
-fn Search.thriftiest_first(self, lessons: [Lesson]) -> List<Lesson> {
-  var lines = List<(Int, Int)>(), prices = Map<LessonId, Int>()
-  for item in @items {
-    (cost_before, minutes_before) = item.needs.map(need => lines[need]).max() else (0, 0)
-    (cost, minutes) = (cost_before + item.cost.units, minutes_before + item.minutes)
-    lines.push((cost, minutes))
-    prices[item.id] = cost * 1000 / minutes
-  }
-
-  lessons.sorted_by(lesson => prices.get(lesson.id) else Int.max_value())
-}
-
-// Puts the lessons that together give the most work at the front.
-fn Search.fullest_first(self, lessons: [Lesson]) -> List<Lesson> {
-  options =
-    @items.map(item => Option { cost: item.cost, minutes: item.minutes, after: item.needs.max() })
-  var ids = Set<LessonId>()
-  for at in fullest.pack(options, @goal.budget, @goal.minutes) { ids.add(@items[at].id) }
-
-  lessons.sorted_by(lesson => not ids.has(lesson.id))
 }

@@ -142,4 +142,6 @@ test "her order decides among the best lists of 16 to 40 videos and readings" (s
   expect_her_order(seed)
 }
 
+// This seed draws 36 lessons that need nothing. Without `Item.rival`, the search tries the same few
+// choices with different copies of a lesson until its steps run out, and so misses her order.
 test "lessons that are just alike don't use up the search's steps" { expect_her_order(120000001) }
