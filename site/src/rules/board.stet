@@ -183,7 +183,7 @@ pub fn Board.merge(edit self, listed: [Lesson]) {
   claim is_hers_once_written_in(old self, self)
 
   before = copy @course
-  @course.merge(listed, @trip.downloads.map(download => download.lesson))
+  @course.merge(listed, @trip.downloaded())
   if @course != before { @is_example = false }
 }
 

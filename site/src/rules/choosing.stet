@@ -69,7 +69,7 @@ fn goal(board: Board) -> search.Goal {
     minutes: board.trip.days_apart * board.daily_minutes,
     backup_minutes: board.daily_minutes,
     uses_spare_data: board.uses_spare_data,
-    downloaded: board.trip.downloads.map(download => download.lesson),
+    downloaded: board.trip.downloaded(),
   }
 }
 

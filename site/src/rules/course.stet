@@ -1,7 +1,7 @@
 // All of a student's lessons, and which of them need which.
 import json { Json }
 import ./lesson { Lesson, LessonId, QuartersDone, Stage, Status, is_correction }
-import ./names { key_of, single_spaced }
+import ./names { single_spaced, usual_spellings }
 
 pub type Refusal = no_such_lesson | circular
 
@@ -155,17 +155,6 @@ pub fn Course.as_fetched(self) -> Course {
   Course { ..self, lessons, shelf: [] }
 }
 
-// Spells a lesson's subject as the other lessons do. Otherwise "Matemática" could pass for a second
-// subject beside "matematica".
-fn Course.usual_spelling(self, lesson: Lesson) -> Text {
-  key = key_of(lesson.subject)
-  for other in @lessons {
-    if other.id != lesson.id and key_of(other.subject) == key { return other.subject }
-  }
-
-  single_spaced(lesson.subject)
-}
-
 // No lesson is merged or dropped, and only its subject and its title's spaces can change.
 pub spec fn keeps_all_but_names(course: Course, after: Course) -> Bool {
   after.lessons.size == course.lessons.size and every at, before in course.lessons {
@@ -180,11 +169,7 @@ pub fn Course.tidy_names(edit self) {
   claim identical(self, Course { ..old self, lessons: @lessons })
   claim keeps_all_but_names(old self, self)
 
-  var by_key = Map<Text, Text>(), spellings = Map<Text, Text>()
-  for subject in @subjects() {
-    spellings[subject] = by_key.get_or_insert(key_of(subject), single_spaced(subject))
-  }
-
+  spellings = usual_spellings(@subjects())
   @lessons = @lessons.map(it => Lesson {
     ..it,
     title: single_spaced(it.title),
@@ -197,10 +182,13 @@ spec fn keeps_needs(course: Course, written: Lesson, saved: Lesson) -> Bool {
   saved.needs == written.needs.filter(need => course.lessons.any(other => other.id == need))
 }
 
-// A prerequisite may have been removed, in another tab, while the lesson was being written.
+// The subject is spelled as the other lessons have it. A prerequisite may have been removed, in
+// another tab, while the lesson was being written.
 fn Course.tidied(self, lesson: Lesson) -> Lesson {
   needs = lesson.needs.filter(need => @lessons.any(other => other.id == need))
-  Lesson { ..lesson, title: single_spaced(lesson.title), subject: @usual_spelling(lesson), needs }
+  others: List<Text> = @lessons.filter_map(it => if it.id != lesson.id { it.subject } else { none })
+  subject = usual_spellings(others + [lesson.subject])[lesson.subject]
+  Lesson { ..lesson, title: single_spaced(lesson.title), subject, needs }
 }
 
 // Adds a lesson at the end, under a new id.
@@ -275,15 +263,15 @@ pub spec fn is_merge(course: Course, listed: [Lesson], fetched: [LessonId], afte
     }
 }
 
-// Takes in a pasted list, whose new lessons have the next ids, so that they can need each other. A
-// lesson that's stored or `fetched` keeps its size, since the space or the data was counted by it.
+// Takes in a pasted list, whose new lessons have the next ids, so that they can need each other.
+// `fetched` has this trip's downloads.
 pub fn Course.merge(edit self, listed: [Lesson], fetched: [LessonId]) {
   require every at, lesson in @new_among(listed) { lesson.id == @next_id + at }
   claim is_merge(old self, listed, fetched, self)
 
   added = @new_among(listed)
   corrected = @lessons.map(own => match listed.first_where(it => it.id == own.id) {
-    some(line) => own.corrected(line, own.has_file() or fetched.has(own.id))
+    some(line) => own.corrected(line, own.keeps_size(fetched))
     none => own
   })
 

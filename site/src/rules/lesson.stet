@@ -112,6 +112,10 @@ pub spec fn is_correction(own: Lesson, listed: Lesson, keeps_size: Bool, after: 
     }
 }
 
+// A pasted list can't change the size of a lesson that's stored, or that was `fetched` on this
+// trip, since the space or the data was counted by it.
+pub fn Lesson.keeps_size(self, fetched: [LessonId]) -> Bool { @has_file() or fetched.has(@id) }
+
 pub fn Lesson.corrected(self, listed: Lesson, keeps_size: Bool) -> Lesson {
   claim is_correction(self, listed, keeps_size, result)
 

@@ -3,7 +3,7 @@ import graph
 import ./course { Course }
 import ./lesson { Lesson, LessonId }
 import ./lines { FieldFault, Line }
-import ./names { key_of }
+import ./names { key_of, usual_spellings }
 
 pub const max_lessons = 600
 
@@ -31,8 +31,6 @@ type Directory {
   by_name: Map<Name, List<LessonId>> = Map(),
   by_title: Map<Text, List<LessonId>> = Map(),
   titles: Map<LessonId, Text> = Map(),
-  // How each subject was first spelled.
-  spellings: Map<Text, Text> = Map(),
 }
 
 fn Directory.add(edit self, id: LessonId, subject: Str, title: Str) {
@@ -40,7 +38,6 @@ fn Directory.add(edit self, id: LessonId, subject: Str, title: Str) {
   @by_name.get_or_insert(name, []).push(id)
   @by_title.get_or_insert(name.title, []).push(id)
   @titles[id] = title
-  if not @spellings.has(name.subject) { @spellings[name.subject] = subject }
 }
 
 // The lessons with this title in this subject, or else in the others.
@@ -81,12 +78,12 @@ pub fn match_lines(course: Course, lines: [Line]) -> List<Lesson> {
   }))
 
   if not mistakes.is_empty() { fail Mistakes { all: mistakes } }
-  entries.map(entry => entry.lesson(directory))
+  spellings = usual_spellings(course.lessons.map(it => it.subject) + lines.map(it => it.subject))
+  entries.map(entry => entry.lesson(spellings[entry.line.subject]))
 }
 
-fn Entry.lesson(self, directory: Directory) -> Lesson {
+fn Entry.lesson(self, subject: Str) -> Lesson {
   (some(id), :sound(size, minutes, link)) = (@id, @line.details) else panic("it has no fault")
-  subject = directory.spellings[@name.subject]
   Lesson { id, title: @line.title, subject, size, minutes, needs: @needs, link }
 }
 

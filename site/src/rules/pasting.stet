@@ -42,7 +42,7 @@ pub fn Preview.new(board: Board, text: Str) -> Preview {
   var merged = copy board
   merged.merge(listed)
 
-  (before, after) = (by_id(board), by_id(merged))
+  (before, after, fetched) = (by_id(board), by_id(merged), board.trip.downloaded())
   var preview = Preview {}
   for line in listed {
     own = before.get(line.id) else {
@@ -59,7 +59,7 @@ pub fn Preview.new(board: Board, text: Str) -> Preview {
       })
     }
 
-    if line.size != own.size and (own.has_file() or board.trip.has_downloaded(own.id)) {
+    if line.size != own.size and own.keeps_size(fetched) {
       preview.kept_sizes.push(KeptSize { lesson: own, listed: line.size })
     }
   }

@@ -43,6 +43,8 @@ pub fn Trip.data_used(self) -> Megabytes { @downloads.sum(download => download.s
 
 pub fn Trip.data_left(self) -> Megabytes { max(0, @allowance - @data_used()) }
 
+pub fn Trip.downloaded(self) -> List<LessonId> { @downloads.map(download => download.lesson) }
+
 pub fn Trip.has_downloaded(self, id: LessonId) -> Bool {
   @downloads.any(download => download.lesson == id)
 }
