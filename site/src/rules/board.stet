@@ -85,6 +85,9 @@ spec fn has_taken(board: Board, id: LessonId, amount: Megabytes, after: Board) -
   }
 }
 
+// The work that it takes to fill every day from one trip to the next.
+pub fn Board.minutes_between_trips(self) -> Int { @trip.days_apart * @daily_minutes }
+
 // The most that can still be downloaded on this trip.
 pub fn Board.budget(self) -> Megabytes {
   claim result == max(0, min(@trip.allowance - @trip.downloads.sum(it => it.size), @space))

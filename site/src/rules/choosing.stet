@@ -66,7 +66,7 @@ fn goal(board: Board) -> search.Goal {
   search.Goal {
     budget: board.budget(),
     second_starters: second_starters(board).map(lesson => lesson.id),
-    minutes: board.trip.days_apart * board.daily_minutes,
+    minutes: board.minutes_between_trips(),
     backup_minutes: board.daily_minutes,
     uses_spare_data: board.uses_spare_data,
     downloaded: board.trip.downloaded(),

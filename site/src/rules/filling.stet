@@ -24,7 +24,7 @@ pub fn top_up(board: Board, later: Course, start: [Lesson]) -> List<Lesson> {
 
     leaving = later.after_downloading(list)
     work = study.usable(leaving)
-    if study.minutes_in(work) >= board.trip.days_apart * board.daily_minutes { return list }
+    if study.minutes_in(work) >= board.minutes_between_trips() { return list }
     left = board.budget() - list.sum(it => it.size)
     next = leaving.lessons.first_where(
       it => it.status == :wanted and it.size <= left and follows_on(leaving, work, it)

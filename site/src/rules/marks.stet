@@ -58,12 +58,7 @@ fn add_marked(board: Board, paths: Paths, lesson: Lesson, edit list: List<Lesson
 
   listed = Set.of(list.map(it => it.id))
   if listed.has(lesson.id) { return }
-  earlier = paths.before(lesson)
-  if has_stuck(board.course, earlier) { return }
-  missing = board.course.lessons.filter(
-    it => it.status == :wanted and earlier.has(it.id) and not listed.has(it.id)
-  )
-
+  missing = paths.brought_by(lesson, board.course, besides: listed) else return
   prove if can_start(board.course, lesson) { missing.is_empty() }
   left = board.budget() - list.sum(it => it.size)
   if missing.sum(it => it.size) + lesson.size > left { return }
@@ -82,26 +77,19 @@ pub fn left_out(course: Course, chosen: [LessonId]) -> Map<LessonId, Bundle> {
   if marked.is_empty() { return bundles }
   (paths, wanted) = (Paths(course), course.column(:wanted))
   for lesson in marked {
-    earlier = paths.before(lesson)
-
     // One that she has ticked since still keeps what it rests on in the list.
     if chosen.has(lesson.id) {
       ahead.add(lesson.id)
-      for id in earlier { ahead.add(id) }
-    } else if counts(lesson) and not has_stuck(course, earlier) {
-      beside = wanted.sum(it => if ahead.has(it.id) or earlier.has(it.id) { it.size } else { 0 })
-      bundles[lesson.id] = Bundle {
-        brings: wanted.filter(it => earlier.has(it.id)),
-        size: beside + lesson.size,
-      }
+      for id in paths.before(lesson) { ahead.add(id) }
+    } else if counts(lesson) and paths.brought_by(lesson, course) is some(brings) {
+      size = wanted.sum(it => if ahead.has(it.id) { it.size } else { 0 })
+        + brings.sum(it => if ahead.has(it.id) { 0 } else { it.size })
+        + lesson.size
+      bundles[lesson.id] = Bundle { brings, size }
     }
   }
 
   bundles
-}
-
-fn has_stuck(course: Course, ids: Set<LessonId>) -> Bool {
-  course.lessons.any(it => it.status == :stuck and ids.has(it.id))
 }
 
 // The order that these lessons would have in the list, if they were all wanted.
@@ -131,6 +119,21 @@ fn Paths.before(self, lesson: Lesson) -> Set<LessonId> {
   }
 
   found
+}
+
+// The wanted lessons that a marked one brings with it, or none if it rests on one that she's stuck
+// on.
+fn Paths.brought_by(
+  self,
+  lesson: Lesson,
+  course: Course,
+  besides: Set<LessonId> = Set(),
+) -> List<Lesson>? {
+  earlier = @before(lesson)
+  if course.lessons.any(it => it.status == :stuck and earlier.has(it.id)) { return none }
+  course.lessons.filter(
+    it => it.status == :wanted and earlier.has(it.id) and not besides.has(it.id)
+  )
 }
 
 // Puts each marked lesson in turn as early as it can go, and the others in their usual order.

@@ -51,7 +51,7 @@ pub fn Plan.new(board: Board, today: time.Date) -> Plan {
 fn minutes_needed(board: Board, today: time.Date) -> Int {
   stored = study.minutes_in(study.usable(board.course))
   before_trip = board.trip.days_to_go(today) * board.daily_minutes
-  min(stored, before_trip) + board.trip.days_apart * board.daily_minutes
+  min(stored, before_trip) + board.minutes_between_trips()
 }
 
 pub fn Plan.size(self) -> Megabytes { cleanup.total_size(@list) }

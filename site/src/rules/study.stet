@@ -1,5 +1,5 @@
 // Which lessons can be studied, in what order, and what to turn to after getting stuck.
-import ./course { Course }
+import ./course { Course, positions }
 import ./lesson { Lesson, LessonId }
 
 // Keeps the lessons' order, except that a prerequisite is pulled ahead of the first that needs it.
@@ -37,10 +37,7 @@ pub fn prerequisites_first(lessons: [Lesson]) -> List<Lesson> {
 
 // Where each lesson comes once the prerequisites are put first.
 pub fn ranks_of(lessons: [Lesson]) -> Map<LessonId, Size> {
-  var ranks = Map<LessonId, Size>()
-  for rank, lesson in prerequisites_first(lessons) { ranks[lesson.id] = rank }
-
-  ranks
+  positions(prerequisites_first(lessons).map(lesson => lesson.id))
 }
 
 // Where each lesson comes in the download list. This doesn't depend on what's been downloaded. A
