@@ -1,11 +1,10 @@
 import random
-import ./drawn { Limits, Sketch, Small, Subject, board_from, drawn_board, with_marks, years_board }
-import ./in_town { Shown }
-import ./lesson { Lesson, LessonId }
+import ./drawn { Limits, Sketch, board_from, drawn_board, with_marks, years_board }
+import ./lesson { Lesson }
 import ./model {
-  Left, for_marks, has_two_ready, in_order, is_open, is_ready, left_after, minutes_studied,
+  Left, choices, for_marks, has_two_ready, in_order, is_all_usable, is_ready, left_after,
+  minutes_studied, most_minutes, worth,
 }
-import ./moving
 import ./plan { Plan }
 import ./samples { board_of, january, list_for, listed, sample }
 import ./starters { has_two_starters }
@@ -83,57 +82,7 @@ test "a board that's too large to search gets two subjects from the only pair th
   expect listed(board_of(lessons, data: 40.6), today: 9) == "M0 S1"
 }
 
-// The rest of this file compares the list with a slow model, on boards of every shape.
-
-// What makes a list best, in order. All but the first two are about the days after the trip.
-data Worth {
-  gets_marked: List<Bool>,
-  has_two_today: Bool,
-  has_backup: Bool,
-  minutes: Int,
-  backup_minutes: Int,
-}
-
-Worth is Ordered
-
-fn worth(board: Board, now: Left, later: Left, downloads: [Lesson]) -> Worth {
-  backup = Subject.all
-      .map(subject => minutes_studied(board, later, downloads, avoided: subject.name))
-      .min()
-    else 0
-  marked = board.course.lessons.filter(it => it.is_must_get and it.status == :wanted)
-  Worth {
-    gets_marked: marked.map(it => is_usable(board, now, downloads, it)),
-    has_two_today: has_two_ready(board, now, downloads),
-    has_backup: backup > 0,
-    minutes: min(
-      minutes_studied(board, later, downloads),
-      board.daily_minutes * board.trip.days_apart,
-    ),
-    backup_minutes: min(backup, board.daily_minutes),
-  }
-}
-
-// Every way to choose up to `most` of these lessons that she can afford.
-fn choices(board: Board, lessons: [Lesson], most: Int) -> List<List<Lesson>> {
-  var all: List<List<Lesson>> = [[]]
-  for lesson in lessons.filter(it => it.status == :wanted) {
-    all = all + all.filter(choice => choice.size < most).map(choice => choice + [lesson])
-  }
-
-  limit = min(board.trip.allowance - board.trip.downloads.sum(it => it.size), board.space)
-  all.filter(choice => choice.is_empty() or choice.sum(it => it.size) <= limit)
-}
-
-// Whether a lesson is one of these downloads, and she could get through it.
-fn is_usable(board: Board, now: Left, downloads: [Lesson], lesson: Lesson) -> Bool {
-  minutes_studied(board, now, downloads.filter(it => it != lesson))
-    < minutes_studied(board, now, downloads)
-}
-
-fn is_all_usable(board: Board, now: Left, downloads: [Lesson]) -> Bool {
-  downloads.all(lesson => is_usable(board, now, downloads, lesson))
-}
+// The rest of this file compares the list with the slow model in model.tests.
 
 fn expect_best_list(board: Board, wait: Int) {
   (now, later) = (left_after(board, 0), left_after(board, wait))
@@ -238,160 +187,6 @@ test "on a term's board, she has two subjects today and after the trip, if she c
   pairs = choices(board, board.course.lessons.filter(it => is_ready(it, later)), 2)
   expect (has_two_ready(board, now, list), has_two_ready(board, later, list))
     == pairs.map(it => (has_two_ready(board, now, it), has_two_ready(board, later, it))).max()
-}
-
-fn expect_true_backups(board: Board, wait: Int) {
-  later = left_after(board, wait)
-  plan = Plan(board, january(10 - wait))
-  backups = plan.backups(board, january(10 - wait))
-  with_work = plan.work.filter(it => later[it.id] > 0).map(it => it.subject)
-  expect backups.map(it => it.subject) == board.course.subjects().filter(it => with_work.has(it))
-  for backup in backups {
-    expect backup.minutes == minutes_studied(board, later, plan.list, avoided: backup.subject)
-    expect (backup.lesson is none) == (backup.minutes == 0)
-    if backup.lesson is some(lesson) {
-      expect is_open(lesson, plan.list) and is_ready(lesson, later)
-      expect lesson.subject != backup.subject and backup.missed is none
-    } else {
-      would_do = board.course.lessons.filter(
-        it => it.status == :wanted and it.subject != backup.subject and is_ready(it, later)
-      )
-
-      smallest = would_do.first_where(it => would_do.all(other => it.size <= other.size))
-      expect backup.missed?.lesson == smallest
-      expect backup.missed == plan.left_out(board).first_where(it => it.lesson == smallest)
-      expect backup.missed?.reason is not some(:waits_for(_) | :not_needed)
-    }
-  }
-}
-
-test "what she's told to turn to is just the work that the calendar leaves for after the trip" (
-  sketches: List<Sketch>,
-  limits: Limits,
-  seed: u32,
-) {
-  for wait in 0..=4 {
-    expect_true_backups(board_from(sketches, limits), wait)
-    expect_true_backups(drawn_board(seed, 6), wait)
-    expect_true_backups(with_marks(drawn_board(seed, 6), seed), wait)
-  }
-}
-
-test "the rest of the list stays put as she downloads it, in any order" (
-  sketches: List<Sketch>,
-  limits: Limits,
-  picks: List<Small>,
-) {
-  var board = board_from(sketches, limits)
-  var left = list_for(board)
-  for pick in picks {
-    if left.is_empty() { break }
-    board.move(left.remove(pick % left.size).id, :on_phone)
-    expect list_for(board) == left
-    expect board.trip.data_used() <= board.trip.allowance and board.space >= 0
-  }
-}
-
-fn checklist_ids(board: Board) -> List<LessonId> {
-  Plan(board, january(10)).checklist(board).map(step => step.lesson.id)
-}
-
-// Ticks off the whole list in a drawn order, and now and then takes an earlier tick back.
-fn expect_to_stay_put(take board: Board, seed: Int) {
-  (list, lines) = (list_for(board), checklist_ids(board))
-  var rng = random.new(seed), left = copy list
-  while not left.is_empty() {
-    pick = list[rng.below(list.size)]
-    if not left.has(pick) and rng.below(4) == 0 {
-      board.cancel_download(pick.id)
-      left = list.filter(it => it == pick or left.has(it))
-    } else {
-      board.move(left.remove(rng.below(left.size)).id, :on_phone)
-    }
-
-    expect list_for(board) == left
-    expect checklist_ids(board) == lines
-  }
-}
-
-test "a year's list stays put as she ticks and unticks it" {
-  set_time_limit(120s)
-  for seed in 0..20 { expect_to_stay_put(years_board(seed), seed) }
-}
-
-test "a year's list stays put too once she has fetched other lessons, or changed a limit" (
-  seed: u32,
-) {
-  set_time_limit(120s)
-  var board = years_board(seed), rng = random.new(seed)
-  for _ in 0..rng.below(3) {
-    board.move(list_for(board)[0].id, :on_phone)
-    match rng.below(3) {
-      0 => board.move(1 + rng.below(72), :on_phone, is_extra: rng.below(2) == 0)
-      1 => board.daily_minutes = 60 + rng.below(120)
-      else => board.uses_spare_data = true
-    }
-  }
-
-  expect_to_stay_put(board, seed)
-}
-
-test "a list with marks stays put as she ticks and unticks it, and so do its lines" (seed: u32) {
-  set_time_limit(120s)
-  expect_to_stay_put(with_marks(drawn_board(seed, 12), seed, most: 6), seed)
-  expect_to_stay_put(with_marks(years_board(seed), seed, most: 6), seed)
-}
-
-test "it does so too once she has fetched a marked lesson ahead of what it rests on" (seed: u32) {
-  var board = with_marks(drawn_board(seed, 12), seed, most: 6)
-  marked = board.course.lessons.last_where(it => it.is_must_get) else return
-  list = list_for(board).map(it => it.id)
-  moving.press(edit board, marked.id, :studying, Shown { list, today: january(10) })
-  expect_to_stay_put(board, seed)
-}
-
-test "a year's list stays put if her phone shows the free space that she's told after a tick" {
-  for seed in 0..5 {
-    var board = years_board(seed)
-    list = list_for(board)
-    for at, lesson in list[..4] {
-      board.move(lesson.id, :on_phone)
-      board.set_free_space(board.free_space())
-      expect list_for(board) == list[at + 1..]
-    }
-  }
-}
-
-test "marking the downloads that weren't in the list doesn't change any list" (seed: u32) {
-  var plain = years_board(seed), rng = random.new(seed)
-  var marked = copy plain
-  for _ in 0..4 {
-    list = list_for(plain)
-    id = if rng.below(2) == 0 { list[0].id } else { 1 + rng.below(72) }
-    plain.move(id, :on_phone)
-    marked.move(id, :on_phone, is_extra: not list.any(it => it.id == id))
-    expect list_for(marked) == list_for(plain)
-  }
-}
-
-// The most work that the budget can buy in these subjects, on a year's board. For each whole number
-// of megabytes, it tries every length of every subject's chain.
-fn most_minutes(board: Board, later: Left, subjects: [Text]) -> Int {
-  budget = max(0, board.trip.allowance.units - board.trip.downloads.sum(it => it.size.units)) / 100
-  var most = List.filled(budget + 1, 0)
-  for subject in subjects {
-    without = copy most
-    var cost = 0, minutes = 0
-    for lesson in board.course.lessons.filter(it => it.subject == subject) {
-      if lesson.status == :wanted { cost += lesson.size.units / 100 }
-      minutes += later[lesson.id]
-      for spent in cost..=budget {
-        most[spent] = max(most[spent], without[spent - cost] + minutes)
-      }
-    }
-  }
-
-  min(most[budget], board.daily_minutes * board.trip.days_apart)
 }
 
 fn expect_fullest_list(board: Board, wait: Int) {

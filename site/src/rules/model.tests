@@ -1,6 +1,7 @@
-// A slow, plain model of her days, written from README.md. It calls none of the code that it
-// checks, so that one slip can't change both.
+// A slow, plain model of her days and of the best list, written from README.md. It calls none of
+// the code that it checks, so that one slip can't change both.
 import ./board { Board }
+import ./drawn { Subject }
 import ./lesson { Lesson, LessonId }
 
 // The minutes that each lesson still takes.
@@ -136,4 +137,74 @@ pub fn for_marks(board: Board, downloads: [Lesson]) -> List<Lesson> {
   })
 
   orders(board, needed).min_by(order => marked.filter_map(it => order.find(it))) else []
+}
+
+// What makes a list best, in order. All but the first two are about the days after the trip.
+pub data Worth {
+  gets_marked: List<Bool>,
+  has_two_today: Bool,
+  has_backup: Bool,
+  minutes: Int,
+  backup_minutes: Int,
+}
+
+pub Worth is Ordered
+
+pub fn worth(board: Board, now: Left, later: Left, downloads: [Lesson]) -> Worth {
+  backup = Subject.all
+      .map(subject => minutes_studied(board, later, downloads, avoided: subject.name))
+      .min()
+    else 0
+  marked = board.course.lessons.filter(it => it.is_must_get and it.status == :wanted)
+  Worth {
+    gets_marked: marked.map(it => is_usable(board, now, downloads, it)),
+    has_two_today: has_two_ready(board, now, downloads),
+    has_backup: backup > 0,
+    minutes: min(
+      minutes_studied(board, later, downloads),
+      board.daily_minutes * board.trip.days_apart,
+    ),
+    backup_minutes: min(backup, board.daily_minutes),
+  }
+}
+
+// Every way to choose up to `most` of these lessons that she can afford.
+pub fn choices(board: Board, lessons: [Lesson], most: Int) -> List<List<Lesson>> {
+  var all: List<List<Lesson>> = [[]]
+  for lesson in lessons.filter(it => it.status == :wanted) {
+    all = all + all.filter(choice => choice.size < most).map(choice => choice + [lesson])
+  }
+
+  limit = min(board.trip.allowance - board.trip.downloads.sum(it => it.size), board.space)
+  all.filter(choice => choice.is_empty() or choice.sum(it => it.size) <= limit)
+}
+
+// Whether a lesson is one of these downloads, and she could get through it.
+fn is_usable(board: Board, now: Left, downloads: [Lesson], lesson: Lesson) -> Bool {
+  minutes_studied(board, now, downloads.filter(it => it != lesson))
+    < minutes_studied(board, now, downloads)
+}
+
+pub fn is_all_usable(board: Board, now: Left, downloads: [Lesson]) -> Bool {
+  downloads.all(lesson => is_usable(board, now, downloads, lesson))
+}
+
+// The most work that the budget can buy in these subjects, on a year's board. For each whole number
+// of megabytes, it tries every length of every subject's chain.
+pub fn most_minutes(board: Board, later: Left, subjects: [Text]) -> Int {
+  budget = max(0, board.trip.allowance.units - board.trip.downloads.sum(it => it.size.units)) / 100
+  var most = List.filled(budget + 1, 0)
+  for subject in subjects {
+    without = copy most
+    var cost = 0, minutes = 0
+    for lesson in board.course.lessons.filter(it => it.subject == subject) {
+      if lesson.status == :wanted { cost += lesson.size.units / 100 }
+      minutes += later[lesson.id]
+      for spent in cost..=budget {
+        most[spent] = max(most[spent], without[spent - cost] + minutes)
+      }
+    }
+  }
+
+  min(most[budget], board.daily_minutes * board.trip.days_apart)
 }

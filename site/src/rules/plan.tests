@@ -264,3 +264,40 @@ test "the ticked lines are this trip's downloads that she still has, in the list
   expect plan.checklist(board)
     == lines.map(it => Step { lesson: it, is_downloaded: it.status != :wanted })
 }
+
+fn expect_true_backups(board: Board, wait: Int) {
+  later = model.left_after(board, wait)
+  plan = Plan(board, january(10 - wait))
+  backups = plan.backups(board, january(10 - wait))
+  with_work = plan.work.filter(it => later[it.id] > 0).map(it => it.subject)
+  expect backups.map(it => it.subject) == board.course.subjects().filter(it => with_work.has(it))
+  for backup in backups {
+    expect backup.minutes == model.minutes_studied(board, later, plan.list, avoided: backup.subject)
+    expect (backup.lesson is none) == (backup.minutes == 0)
+    if backup.lesson is some(lesson) {
+      expect model.is_open(lesson, plan.list) and model.is_ready(lesson, later)
+      expect lesson.subject != backup.subject and backup.missed is none
+    } else {
+      would_do = board.course.lessons.filter(
+        it => it.status == :wanted and it.subject != backup.subject and model.is_ready(it, later)
+      )
+
+      smallest = would_do.first_where(it => would_do.all(other => it.size <= other.size))
+      expect backup.missed?.lesson == smallest
+      expect backup.missed == plan.left_out(board).first_where(it => it.lesson == smallest)
+      expect backup.missed?.reason is not some(:waits_for(_) | :not_needed)
+    }
+  }
+}
+
+test "what she's told to turn to is just the work that the calendar leaves for after the trip" (
+  sketches: List<Sketch>,
+  limits: Limits,
+  seed: u32,
+) {
+  for wait in 0..=4 {
+    expect_true_backups(board_from(sketches, limits), wait)
+    expect_true_backups(drawn_board(seed, 6), wait)
+    expect_true_backups(with_marks(drawn_board(seed, 6), seed), wait)
+  }
+}
