@@ -12,8 +12,8 @@ part proofs/removal
 
 // The lessons to download on the coming trip, in order.
 pub fn download_list(board: Board, today: time.Date) -> DownloadList {
-  spec later = calendar.course_at_trip(board, today)
   spec is_in_town = board.trip.day <= today
+  spec later = if is_in_town { board.course } else { calendar.course_at_trip(board, today) }
   spec fetched = board.as_fetched()
   spec head = if is_in_town { replayed_head(fetched) } else { marks.head_of_list(board) }
   claim keeps_rules(board, result.lessons)

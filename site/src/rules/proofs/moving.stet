@@ -12,13 +12,26 @@ pub fn ticking_keeps_the_rest(board: Board, today: time.Date, at: Size) -> Bool 
 
   list = download_list(board, today).lessons
   if board.trip.day > today or at >= list.size { return true }
-  var after = board
-  press(edit after, list[at].id, :on_phone, Shown { list: list.map(it => it.id), today })
-  prove after.taken.entry_list()
-    == board.taken.entry_list() + [MapEntry { key: list[at].id, value: list[at].size }]
+  after = after_ticking(board, list[at], Shown { list: list.map(it => it.id), today })
   prove is_tick(board.as_fetched(), list[at], after.as_fetched())
   proof tick_is_found(board.as_fetched(), list[at], after.as_fetched())
   download_list(after, today).lessons == list[..at] + list[at + 1..]
+}
+
+// This is the call that the checklist makes. It's apart so that its proof needn't look at the list.
+fn after_ticking(board: Board, lesson: Lesson, shown: Shown) -> Board {
+  claim if board.course.lessons.has(lesson)
+      and lesson.status == :wanted
+      and shown.list.has(lesson.id) {
+    succeeds
+      and is_tick(board, lesson, result)
+      and result.taken.entry_list()
+        == board.taken.entry_list() + [MapEntry { key: lesson.id, value: lesson.size }]
+  }
+
+  var after = board
+  press(edit after, lesson.id, :on_phone, shown)
+  after
 }
 
 proof fn tick_is_found(board: Board, lesson: Lesson, after: Board) {
