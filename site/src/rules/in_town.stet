@@ -6,8 +6,7 @@
 // 1. `as_fetched` forgets which lessons on her phone she has begun, and how she has arranged them.
 // 2. `before_last_tick` takes back her ticks, from the latest, for as long as there are any.
 // 3. A list is chosen for the board that's left, and `replay_ticks` takes each ticked lesson out.
-//    If one isn't there, as after a change of limit, the list is chosen afresh from that download
-//    on.
+//    If one isn't there, as after a change of limit, the list is chosen afresh from that point.
 //
 // Step 2 stops at a download that isn't just a tick, so the list is chosen afresh from there too.
 // The board alone can't show two of those, so they're noted on the download when she makes the
@@ -18,7 +17,6 @@ import ./board { Board, is_status_change }
 import ./choosing { fresh_list }
 import ./lesson { Lesson, LessonId }
 import ./list_rules { fills_days, is_unmarked, keeps_rules, puts_marks_first }
-import ./marks
 
 part proofs/beginning, proofs/ticking
 
@@ -100,31 +98,4 @@ fn replay_ticks(board: Board) -> DownloadList {
   }
 
   DownloadList(fresh_list(board, board.course))
-}
-
-// This is replay_ticks again, in a form that a proof can look inside.
-pub spec fn replayed_list(board: Board) -> [Lesson] {
-  decreases board.trip.downloads.size
-
-  if before_last_tick(board) returns some((before, ticked)) {
-    shown = replayed_list(before)
-    if shown.find(ticked) is some(at) { return shown.without(at) }
-  }
-
-  if fresh_list(board, board.course) returns list { return list }
-  []
-}
-
-// What's left of the head of the list that she was shown.
-pub spec fn replayed_head(board: Board) -> [Lesson] {
-  decreases board.trip.downloads.size
-
-  if before_last_tick(board) returns some((before, ticked)) {
-    if replayed_list(before).find(ticked) is some(at) {
-      return head_after(replayed_head(before), at)
-    }
-  }
-
-  if marks.head_of_list(board) returns head { return head }
-  []
 }

@@ -61,7 +61,8 @@ fn Item.can_be_taken(self, chosen: [Bool], left: Megabytes) -> Bool {
   is_available and @needs.all(need => chosen[need])
 }
 
-// Scores are compared field by field, and nothing beyond the goal counts.
+// Scores are compared field by field, and nothing beyond the goal counts. Her backup is the work
+// that's left if she gets stuck in the subject that holds up the most.
 data Score { has_second_starter: Bool, has_backup: Bool, minutes: Int, backup_minutes: Int }
 Score is Ordered
 

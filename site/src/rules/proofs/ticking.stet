@@ -2,7 +2,35 @@
 part of in_town
 
 import ../list_rules { are_starters, can_afford, can_afford_two, gets_marked, has_two }
+import ../marks
 import ../study { can_start }
+
+// This is replay_ticks again, in a form that a proof can look inside.
+pub spec fn replayed_list(board: Board) -> [Lesson] {
+  decreases board.trip.downloads.size
+
+  if before_last_tick(board) returns some((before, ticked)) {
+    shown = replayed_list(before)
+    if shown.find(ticked) is some(at) { return shown.without(at) }
+  }
+
+  if fresh_list(board, board.course) returns list { return list }
+  []
+}
+
+// What's left of the head of the list that she was shown.
+pub spec fn replayed_head(board: Board) -> [Lesson] {
+  decreases board.trip.downloads.size
+
+  if before_last_tick(board) returns some((before, ticked)) {
+    if replayed_list(before).find(ticked) is some(at) {
+      return head_after(replayed_head(before), at)
+    }
+  }
+
+  if marks.head_of_list(board) returns head { return head }
+  []
+}
 
 // What's left of a list after a tick still keeps the rules.
 proof fn tick_keeps_rules(board: Board, list: [Lesson], at: Size, after: Board) {

@@ -3,7 +3,7 @@ part of search
 
 import ../course { positions }
 
-// One lesson's search gets only a share of the steps, so that it can't leave none for the others.
+// One lesson's search gets only a share of the steps, so that some are left for the others.
 const steps_to_settle_all = 200_000
 const steps_to_settle_one = 50_000
 
