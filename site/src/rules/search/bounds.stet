@@ -38,9 +38,12 @@ fn Search.prospect(self, start: [Bool]) -> Prospect {
   for at, item in @items {
     in_reach[at] = if at < start.size { start[at] } else { item.can_be_taken(in_reach, left) }
     if not in_reach[at] { continue }
-    on_offer[at] = at >= start.size and item.standing == :open
-    if on_offer[at] { continue }
-    if item.standing == :open { left -= item.cost }
+    if item.standing == :open {
+      on_offer[at] = at >= start.size
+      if on_offer[at] { continue }
+      left -= item.cost
+    }
+
     minutes += item.minutes
     for subject in item.subjects { at_stake[subject] += item.minutes }
   }
